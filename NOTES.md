@@ -1,0 +1,15 @@
+# Notes
+
+## Open questions about the spec
+- **Which needs must be met?** The spec has the user name only those that must be met more than once. So every need that any option meets is required once, unless the caller gives another number. Zero waives a need.
+- **What comes back when a need can't be covered?** `solve` fails and names every such need. It returns no partial cover, which a caller could mistake for a whole one.
+- **Can an option be chosen twice?** No. A need that's required twice takes two different options.
+
+## Rules that must always hold
+1. The cover that I get meets every need as often as I required.
+2. If that can't be done, I'm told exactly which needs fall short. If it can, I'm never told that it can't.
+3. I can't remove any chosen option, even a free one, without leaving a need short.
+4. No valid cover costs less than the lower bound.
+5. The cost that I'm told is the sum of the chosen options' costs.
+6. Every reason that I'm given, for an option that stays or one that was set aside, is true.
+7. The search stops within the effort that I allow, and the same input gives the same answer.
