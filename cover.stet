@@ -4,6 +4,8 @@ pub module
 
 import ./solver/numbering { Numbered }
 import ./solver/problem
+import ./solver/greedy
+import ./solver/selection { Selection }
 
 // A whole number that isn't negative, in any unit, such as cents or milliseconds.
 pub type Cost = problem.Cost
@@ -14,8 +16,44 @@ pub data Option { name: Text, cost: Cost, meets: List<Text> }
 // A need that's required more often than all the options together can meet it.
 pub data Shortage { need: Text, required: Size, available: Size }
 
+pub data Cover {
+  // In the order that the options were given.
+  chosen: List<Choice>,
+  cost: Cost,
+}
+
+// A chosen option, and why it stays.
+pub data Choice {
+  // Its index in the options that were given.
+  position: Size,
+  name: Text,
+  cost: Cost,
+  // The needs that would fall short without it. There's always at least one.
+  needed_for: List<Text>,
+}
+
+pub type Refusal =
+  | uncoverable(List<Shortage>)
+  // Reasons name options, so two with one name would make them ambiguous.
+  | duplicate_name(Text)
+  // All the options together cost more than an Int holds.
+  | costs_too_large
+
+// Returns a low-cost cover that has no option to spare. A need is required once if an option meets
+// it, unless `times` gives another number. That may be 0, or be for a need that no option meets.
+pub fn solve(options: [Option], times: Map<Text, Size> = Map()) -> Cover fails Refusal {
+  check_options(options)
+  numbered = numbering.number_needs(options, times)
+  short = shortages_in(numbered)
+  if not short.is_empty() { fail :uncoverable(short) }
+
+  best = Selection.trimmed(numbered.problem, greedy.pick(numbered.problem))
+    else panic("greedy finds a cover if there is one")
+  Cover { chosen: choices(options, numbered, best.picks), cost: best.cost }
+}
+
 // Returns every need that can't be met as often as required, so an empty list means that there's a
-// cover. A need is required once if an option meets it, unless `times` gives another number.
+// cover. Its arguments are the same as `solve`'s.
 pub fn shortages(options: [Option], times: Map<Text, Size> = Map()) -> List<Shortage> {
   shortages_in(numbering.number_needs(options, times))
 }
@@ -30,4 +68,26 @@ fn shortages_in(numbered: Numbered) -> List<Shortage> {
   }
 
   found
+}
+
+fn check_options(options: [Option]) fails Refusal {
+  var names = Set<Text>(), total = 0
+  for option in options {
+    if not names.add(option.name) { fail :duplicate_name(option.name) }
+    total = total.checked_add(option.cost) else fail :costs_too_large
+  }
+}
+
+fn choices(options: [Option], numbered: Numbered, picks: [Bool]) -> List<Choice> {
+  counts = numbered.problem.tally(picks)
+  var chosen = List<Choice>()
+  for position, option in options {
+    if not picks[position] { continue }
+    needed_for = numbered.problem.meets[position]
+      .filter(need => counts[need] == numbered.problem.demands[need])
+      .map(need => numbered.need_names[need])
+    chosen.push(Choice { position, name: option.name, cost: option.cost, needed_for })
+  }
+
+  chosen
 }

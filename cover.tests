@@ -11,3 +11,33 @@ test "every need that can't be covered is named" {
     Shortage { need: "z", required: 1, available: 0 },
   ]
 }
+
+fn names(cover: Cover) -> Text { cover.chosen.map(choice => choice.name).join(" ") }
+
+test "each chosen option comes with the needs that depend on it" {
+  cover = solve([option("a", 2, "x y"), option("b", 9, "x y z"), option("c", 3, "y z")])
+  expect cover.cost == 5
+  expect cover.chosen == [
+    Choice { position: 0, name: "a", cost: 2, needed_for: ["x"] },
+    Choice { position: 2, name: "c", cost: 3, needed_for: ["z"] },
+  ]
+}
+
+test "a need that's required twice takes two options, and one that's waived takes none" {
+  options = [option("a", 1, "x x"), option("b", 5, "x"), option("c", 4, "x"), option("d", 0, "y")]
+  expect names(solve(options, Map.of_pairs([("x", 2), ("y", 0)]))) == "a c"
+}
+
+test "no needs take no options" {
+  expect solve([]).cost == 0
+  expect solve([option("idle", 0, "")]).chosen.is_empty()
+}
+
+test "input that has no clear answer is refused" {
+  expect solve([], Map.of_pairs([("x", 1)])) fails :uncoverable([
+    Shortage { need: "x", required: 1, available: 0 },
+  ])
+  expect solve([option("a", 1, "x"), option("a", 2, "y")]) fails :duplicate_name("a")
+  expect solve([option("a", Int.max_value(), "x"), option("b", 1, "y")]) fails :costs_too_large
+  expect solve([option("a", Int.max_value() - 1, "x"), option("b", 1, "y")]).cost == Int.max_value()
+}

@@ -53,3 +53,14 @@ pub fn Problem.tally(self, picks: [Bool]) -> List<Int> {
 pub fn add_to_each(edit counts: List<Int>, needs: [Size], amount: Int) {
   for need in needs { counts[need] += amount }
 }
+
+pub fn Problem.total_cost(self, picks: [Bool]) -> Cost {
+  require picks.size == @costs.size
+
+  var total: Cost = 0
+  for option, is_picked in picks {
+    if is_picked { total += @costs[option] }
+  }
+
+  total
+}

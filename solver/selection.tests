@@ -1,0 +1,13 @@
+fn sample() -> Problem { Problem.new([1, 5, 1, 0], [[0], [0, 1], [1], [1]], [1, 1]) }
+
+test "the dearest spare options go first" {
+  selection = Selection.trimmed(sample(), [true, true, true, true]) else panic("it's a cover")
+  expect selection.picks == [true, false, false, true] and selection.cost == 1
+}
+
+test "a spare option goes even if it's free" {
+  expect Selection.trimmed(sample(), [false, true, false, true])?.picks
+    == [false, true, false, false]
+}
+
+expect Selection.trimmed(sample(), [false, false, true, true]) is none

@@ -1,0 +1,97 @@
+// Judges the package's answers by the spec's words, on problems small enough to try every choice.
+
+import cover { Cover, Option, Shortage }
+import random
+
+data Case { options: List<Option>, times: Map<Text, Size> }
+
+fn Case.needs(self) -> List<Text> {
+  Set.of(@options.flat_map(option => option.meets) + @times.keys()).keys()
+}
+
+fn Case.required(self, need: Str) -> Size { @times.get(need) else 1 }
+
+fn times_met(options: [Option], need: Str) -> Size {
+  options.count(option => option.meets.any(met => met == need))
+}
+
+fn Case.left_short(self, chosen: [Option]) -> List<Text> {
+  @needs().filter(need => times_met(chosen, need) < @required(need))
+}
+
+fn without(options: [Option], name: Str) -> List<Option> {
+  options.filter(option => option.name != name)
+}
+
+// The cost of the cheapest cover that has all of `taken` and any of `rest`.
+fn Case.cheapest(self, taken: [Option], rest: [Option]) -> Int? {
+  if not @left_short(taken + rest).is_empty() { return none }
+  next = rest.first() else return taken.sum(option => option.cost)
+  [@cheapest(taken + [next], rest[1..]), @cheapest(taken, rest[1..])].filter_map(cost => cost).min()
+}
+
+fn Case.check_choice(self, answer: Cover) {
+  chosen = answer.chosen.map(choice => @options[choice.position])
+  expect answer.chosen.map(choice => (choice.name, choice.cost))
+    == chosen.map(option => (option.name, option.cost))
+  expect Set.of(chosen.map(option => option.name)).size == chosen.size
+  expect @left_short(chosen).is_empty()
+  expect answer.cost == chosen.sum(option => option.cost)
+  for choice in answer.chosen {
+    expect not choice.needed_for.is_empty()
+    expect choice.needed_for == @left_short(without(chosen, choice.name))
+  }
+}
+
+fn Case.check(self) {
+  short = @left_short(@options).map(need => {
+    Shortage { need, required: @required(need), available: times_met(@options, need) }
+  })
+
+  expect cover.shortages(@options, @times) == short
+  cheapest = @cheapest([], @options) else {
+    expect cover.solve(@options, @times) fails :uncoverable(named) and named == short
+    return
+  }
+
+  answer = cover.solve(@options, @times)
+  @check_choice(answer)
+  expect cheapest <= answer.cost
+}
+
+// Ties, free options, and costs that a float can't tell apart are all common.
+fn random_case(seed: Int) -> Case {
+  var rng = random.new(seed), options = List<Option>(), times = Map<Text, Size>()
+  need_count = rng.between(1, 9)
+  base = [0, 1, 20, 1 << 59][rng.below(4)]
+  spread = [1, 3, 30][rng.below(3)]
+  for number in 0..rng.between(1, 10) {
+    meets = List.filled_by(rng.between(1, 5), _ => "n{rng.below(need_count)}")
+    options.push(Option { name: "o{number}", cost: base + rng.below(spread), meets })
+  }
+
+  for _ in 0..rng.below(4) { times["n{rng.below(need_count)}"] = rng.below(4) }
+  Case { options, times }
+}
+
+test "random problems are answered as the spec says" {
+  set_time_limit(120s)
+  for seed in 0..400 { random_case(seed).check() }
+}
+
+type Need = w | x | y | z
+type Times = Int where 0 <= it <= 3
+
+test "generated problems are answered as the spec says" (
+  rows: [(u8, List<Need>)?; 6],
+  times: List<(Need, Times)>,
+) {
+  var case = Case { options: [], times: Map() }
+  for number, row in rows {
+    (cost, needs) = row else continue
+    case.options.push(Option { name: "o{number}", cost, meets: needs.map(need => "{need}") })
+  }
+
+  for (need, count) in times { case.times["{need}"] = count }
+  case.check()
+}
