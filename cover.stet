@@ -4,7 +4,11 @@ pub module
 
 import ./solver/numbering { Numbered }
 import ./solver/problem
+import ./solver/budget { Budget }
 import ./solver/greedy
+import ./solver/partial { Partial }
+import ./solver/reduce { Step }
+import ./solver/rest { Rest }
 import ./solver/selection { Selection }
 
 // A whole number that isn't negative, in any unit, such as cents or milliseconds.
@@ -20,6 +24,8 @@ pub data Cover {
   // In the order that the options were given.
   chosen: List<Choice>,
   cost: Cost,
+  // What was settled before the search, in order. Each holds given those before it.
+  reductions: List<Reduction>,
 }
 
 // A chosen option, and why it stays.
@@ -32,6 +38,17 @@ pub data Choice {
   needed_for: List<Text>,
 }
 
+pub data Reduction { option: Text, reason: Reason }
+
+pub type Reason =
+  // The option was taken, since this need requires all of its options that are left.
+  | forced_by(Text)
+  // It was set aside, since the options that were taken already meet each of its needs enough.
+  | not_needed
+  // It was set aside, since each of these costs no more and meets all of its needs that are still
+  // short, and there are enough of them to fill those needs.
+  | outclassed_by(List<Text>)
+
 pub type Refusal =
   | uncoverable(List<Shortage>)
   // Reasons name options, so two with one name would make them ambiguous.
@@ -39,17 +56,31 @@ pub type Refusal =
   // All the options together cost more than an Int holds.
   | costs_too_large
 
+// The steps of work that `solve` may take unless it's told otherwise.
+pub const default_effort = 200_000_000
+
 // Returns a low-cost cover that has no option to spare. A need is required once if an option meets
 // it, unless `times` gives another number. That may be 0, or be for a need that no option meets.
-pub fn solve(options: [Option], times: Map<Text, Size> = Map()) -> Cover fails Refusal {
+pub fn solve(
+  options: [Option],
+  times: Map<Text, Size> = Map(),
+  effort: Size = default_effort,
+) -> Cover fails Refusal {
   check_options(options)
   numbered = numbering.number_needs(options, times)
   short = shortages_in(numbered)
   if not short.is_empty() { fail :uncoverable(short) }
 
-  best = Selection.trimmed(numbered.problem, greedy.pick(numbered.problem))
+  var partial = Partial.all_open(numbered.problem), budget = Budget.new(effort)
+  steps = reduce.reduce(numbered.problem, edit partial, edit budget)
+  rest = Rest.new(numbered.problem, partial)
+  best = Selection.trimmed(numbered.problem, rest.whole_picks(partial, greedy.pick(rest.problem)))
     else panic("greedy finds a cover if there is one")
-  Cover { chosen: choices(options, numbered, best.picks), cost: best.cost }
+  Cover {
+    chosen: choices(options, numbered, best.picks),
+    cost: best.cost,
+    reductions: steps.map(step => reduction(options, numbered, step)),
+  }
 }
 
 // Returns every need that can't be met as often as required, so an empty list means that there's a
@@ -90,4 +121,14 @@ fn choices(options: [Option], numbered: Numbered, picks: [Bool]) -> List<Choice>
   }
 
   chosen
+}
+
+fn reduction(options: [Option], numbered: Numbered, step: Step) -> Reduction {
+  reason: Reason = match step.reason {
+    :forced_by(need) => :forced_by(numbered.need_names[need])
+    :not_needed => :not_needed
+    :outclassed_by(rivals) => :outclassed_by(rivals.map(rival => options[rival].name))
+  }
+
+  Reduction { option: options[step.option].name, reason }
 }

@@ -41,3 +41,30 @@ test "input that has no clear answer is refused" {
   expect solve([option("a", Int.max_value(), "x"), option("b", 1, "y")]) fails :costs_too_large
   expect solve([option("a", Int.max_value() - 1, "x"), option("b", 1, "y")]).cost == Int.max_value()
 }
+
+test "one reduction leads to the next" {
+  options = [option("a", 4, "x y"), option("b", 5, "y z"), option("c", 3, "z"), option("d", 1, "y")]
+  expect solve(options).reductions == [
+    Reduction { option: "a", reason: :forced_by("x") },
+    Reduction { option: "d", reason: :not_needed },
+    Reduction { option: "b", reason: :outclassed_by(["c"]) },
+    Reduction { option: "c", reason: :forced_by("z") },
+  ]
+}
+
+test "it takes two rivals to outclass an option whose need is required twice" {
+  options = [option("a", 1, "x"), option("b", 2, "x"), option("c", 3, "x")]
+  expect solve(options, Map.of_pairs([("x", 2)])).reductions == [
+    Reduction { option: "c", reason: :outclassed_by(["a", "b"]) },
+    Reduction { option: "b", reason: :forced_by("x") },
+    Reduction { option: "a", reason: :forced_by("x") },
+  ]
+}
+
+expect names(solve([option("first", 1, "x"), option("second", 1, "x")])) == "first"
+
+test "with no effort, forced options are still taken but none is outclassed" {
+  cover = solve([option("a", 1, "x"), option("b", 2, "x"), option("c", 1, "y")], effort: 0)
+  expect names(cover) == "a c"
+  expect cover.reductions == [Reduction { option: "c", reason: :forced_by("y") }]
+}

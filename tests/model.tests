@@ -43,6 +43,39 @@ fn Case.check_choice(self, answer: Cover) {
   }
 }
 
+fn Case.named(self, name: Str) -> Option {
+  @options.first_where(option => option.name == name) else panic("no option is named {name}")
+}
+
+// Replays the reductions, and checks each reason against what was decided before it.
+fn Case.check_reductions(self, answer: Cover) {
+  var taken = List<Option>(), open = copy @options
+  for reduction in answer.reductions {
+    option = @named(reduction.option)
+    expect open.has(option)
+    open = without(open, option.name)
+    short = @left_short(taken).filter(need => option.meets.has(need))
+    match reduction.reason {
+      :forced_by(need) => {
+        expect @left_short(taken + open).has(need)
+        taken.push(option)
+      }
+      :not_needed => expect short.is_empty()
+      :outclassed_by(names) => {
+        rivals = open.filter(rival => names.has(rival.name))
+        expect rivals.size == names.size
+        expect rivals.all(rival => rival.cost <= option.cost)
+        expect rivals.all(rival => short.all(need => rival.meets.has(need)))
+        expect short.all(need => not @left_short(taken + rivals).has(need))
+      }
+    }
+
+    expect answer.chosen.any(choice => choice.name == option.name) == taken.has(option)
+  }
+
+  expect @cheapest(taken, open) == @cheapest([], @options)
+}
+
 fn Case.check(self) {
   short = @left_short(@options).map(need => {
     Shortage { need, required: @required(need), available: times_met(@options, need) }
@@ -56,6 +89,7 @@ fn Case.check(self) {
 
   answer = cover.solve(@options, @times)
   @check_choice(answer)
+  @check_reductions(answer)
   expect cheapest <= answer.cost
 }
 

@@ -1,0 +1,46 @@
+// A cover that's partly decided, with counts for each need that are kept up to date.
+
+import ./problem { Problem, add_to_each }
+
+pub type Decision = open | taken | dropped
+
+pub type Partial {
+  pub readonly decisions: List<Decision>,
+  // For each need, how many of its options are taken, and how many haven't been dropped.
+  pub readonly taken: List<Int>,
+  pub readonly available: List<Int>,
+}
+
+pub fn Partial.new(problem: Problem, take decisions: List<Decision>) -> Partial {
+  taken = problem.tally(decisions.map(decision => decision == :taken))
+  available = problem.tally(decisions.map(decision => decision != :dropped))
+  Partial { decisions, taken, available }
+}
+
+pub fn Partial.all_open(problem: Problem) -> Partial {
+  Partial.new(problem, List.filled(problem.costs.size, Decision.open))
+}
+
+pub fn Partial.take_option(edit self, problem: Problem, option: Size) {
+  require @decisions[option] == :open
+
+  @decisions[option] = :taken
+  add_to_each(edit @taken, problem.meets[option], 1)
+}
+
+pub fn Partial.drop_option(edit self, problem: Problem, option: Size) {
+  require @decisions[option] == :open
+
+  @decisions[option] = :dropped
+  add_to_each(edit @available, problem.meets[option], -1)
+}
+
+// Whether the taken options don't yet meet a need often enough.
+pub fn Partial.is_short(self, problem: Problem, need: Size) -> Bool {
+  @taken[need] < problem.demands[need]
+}
+
+// Whether a need requires every one of its options that hasn't been dropped.
+pub fn Partial.is_tight(self, problem: Problem, need: Size) -> Bool {
+  @available[need] <= problem.demands[need]
+}

@@ -1,0 +1,134 @@
+// Takes the options that are forced and drops those that can't help, without raising the cost of
+// the cheapest cover.
+
+import ./budget { Budget }
+import ./partial { Partial }
+import ./problem { Problem, cheapest_first }
+
+pub type Reason = forced_by(Size) | not_needed | outclassed_by(List<Size>)
+pub data Step { option: Size, reason: Reason }
+
+// The steps that one lookup in an option's needs is counted as.
+const lookup_steps = 4
+
+// An option that outclasses another is named in the answer. Charging for that limits the answer's
+// size, which could otherwise be the square of the input's.
+const naming_steps = 40
+
+// Decides options until no rule applies, and returns what it did, in order. Once the budget is
+// spent it stops looking for outclassed options. The other two rules take linear time.
+pub fn reduce(problem: Problem, edit partial: Partial, edit budget: Budget) -> List<Step> {
+  var steps = List<Step>(), queue = Queue.of_all(problem)
+  while queue.pop() is some(option) {
+    if partial.decisions[option] != :open { continue }
+    reason = decide(problem, edit partial, option, edit budget) else continue
+    queue.push_affected(problem, partial, option, edit budget)
+    steps.push(Step { option, reason })
+  }
+
+  steps
+}
+
+// Takes or drops an open option, if a rule says to.
+fn decide(problem: Problem, edit partial: Partial, option: Size, edit budget: Budget) -> Reason? {
+  if problem.meets[option].first_where(need => partial.is_tight(problem, need)) is some(need) {
+    partial.take_option(problem, option)
+    return :forced_by(need)
+  }
+
+  short = problem.meets[option].filter(need => partial.is_short(problem, need))
+  if short.is_empty() {
+    partial.drop_option(problem, option)
+    return :not_needed
+  }
+
+  rivals = try find_rivals(problem, partial, option, short, edit budget)
+  partial.drop_option(problem, option)
+  :outclassed_by(rivals)
+}
+
+// Finds open options that cost no more than this one and meet all of its short needs. It takes as
+// many as any of those needs is missing. Then a cover either has a rival left to swap this option
+// for, or has them all and can do without it.
+fn find_rivals(
+  problem: Problem,
+  partial: Partial,
+  option: Size,
+  short: [Size],
+  edit budget: Budget,
+) -> List<Size>? {
+  var wanted = 0
+  for need in short {
+    wanted = max(wanted, problem.demands[need] - partial.taken[need])
+  }
+
+  rarest = try short.min_by(need => partial.available[need])
+
+  var rivals = List<Size>()
+  for rival in problem.providers[rarest] {
+    if budget.is_spent() or problem.costs[rival] > problem.costs[option] { return none }
+    budget.spend(1)
+    if rival == option or partial.decisions[rival] != :open { continue }
+    if not has_all(problem.meets[rival], short, edit budget) { continue }
+
+    budget.spend(naming_steps)
+    rivals.push(rival)
+    if rivals.size == wanted { return rivals }
+  }
+
+  none
+}
+
+fn has_all(sorted: [Size], needs: [Size], edit budget: Budget) -> Bool {
+  if sorted.size < needs.size { return false }
+  for need in needs {
+    budget.spend(lookup_steps)
+    if sorted.get(sorted.partition_point(other => other < need)) != need { return false }
+  }
+
+  true
+}
+
+// The options that a rule may apply to. Each is in it at most once.
+type Queue { waiting: Deque<Size>, is_waiting: List<Bool> }
+
+// The dearest and latest go first, so that of two equal options it's the earlier that's kept.
+fn Queue.of_all(problem: Problem) -> Queue {
+  var queue = Queue { waiting: Deque(), is_waiting: List.filled(problem.costs.size, false) }
+  for option in reverse cheapest_first(problem.costs) { queue.push(option) }
+  queue
+}
+
+fn Queue.push(edit self, option: Size) {
+  if not replace(edit @is_waiting[option], true) { @waiting.push_back(option) }
+}
+
+fn Queue.pop(edit self) -> Size? {
+  option = try @waiting.pop_front()
+  @is_waiting[option] = false
+  option
+}
+
+// Adds the options that a rule may newly apply to, now that this one is decided.
+fn Queue.push_affected(
+  edit self,
+  problem: Problem,
+  partial: Partial,
+  option: Size,
+  edit budget: Budget,
+) {
+  for need in problem.meets[option] {
+    demand = problem.demands[need]
+    has_changed = if partial.decisions[option] == :dropped {
+      partial.available[need] == demand
+    } else {
+      // While a need is still short, missing one fewer only makes its options easier to outclass.
+      partial.taken[need] == demand or (partial.taken[need] < demand and not budget.is_spent())
+    }
+
+    if has_changed {
+      budget.spend(problem.providers[need].size)
+      for other in problem.providers[need] { @push(other) }
+    }
+  }
+}
