@@ -5,7 +5,9 @@ pub module
 import ./solver/numbering { Numbered }
 import ./solver/problem
 import ./solver/budget { Budget }
+import ./solver/bound { Bound, Price }
 import ./solver/greedy
+import ./solver/pricing
 import ./solver/partial { Partial }
 import ./solver/reduce { Step }
 import ./solver/rest { Rest }
@@ -24,6 +26,8 @@ pub data Cover {
   // In the order that the options were given.
   chosen: List<Choice>,
   cost: Cost,
+  // No cover costs less than this. If it equals `cost`, this cover is a cheapest one.
+  lower_bound: Cost,
   // What was settled before the search, in order. Each holds given those before it.
   reductions: List<Reduction>,
 }
@@ -76,9 +80,15 @@ pub fn solve(
   rest = Rest.new(numbered.problem, partial)
   best = Selection.trimmed(numbered.problem, rest.whole_picks(partial, greedy.pick(rest.problem)))
     else panic("greedy finds a cover if there is one")
+
+  var prices = pricing.first_prices(rest.problem)
+  pricing.ascend(rest.problem, edit prices, F64(best.cost - rest.taken_cost), 1000, edit budget)
+  var exact = List.filled(numbered.problem.demands.size, Price(0))
+  for at, need in rest.needs { exact[need] = bound.to_price(prices[at]) }
   Cover {
     chosen: choices(options, numbered, best.picks),
     cost: best.cost,
+    lower_bound: Bound.new(numbered.problem, partial.decisions, exact).cost(best.cost),
     reductions: steps.map(step => reduction(options, numbered, step)),
   }
 }

@@ -68,3 +68,8 @@ test "with no effort, forced options are still taken but none is outclassed" {
   expect names(cover) == "a c"
   expect cover.reductions == [Reduction { option: "c", reason: :forced_by("y") }]
 }
+
+test "the lower bound counts both what's forced and what's left" {
+  ring = [option("a", 3, "x y"), option("b", 3, "y z"), option("c", 3, "z x"), option("d", 10, "w")]
+  expect 15 <= solve(ring).lower_bound <= 16
+}

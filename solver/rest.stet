@@ -9,6 +9,8 @@ pub type Rest {
   // The numbers that its options and needs have in the whole problem.
   pub readonly options: List<Size>,
   pub readonly needs: List<Size>,
+  // What the options that were already taken cost.
+  pub readonly taken_cost: Cost,
 }
 
 pub fn Rest.new(whole: Problem, partial: Partial) -> Rest {
@@ -31,7 +33,8 @@ pub fn Rest.new(whole: Problem, partial: Partial) -> Rest {
     meets.push(whole.meets[option].filter_map(need => renumbered[need]))
   }
 
-  Rest { problem: Problem.new(costs, meets, demands), options, needs }
+  taken_cost = whole.total_cost(partial.decisions.map(decision => decision == :taken))
+  Rest { problem: Problem.new(costs, meets, demands), options, needs, taken_cost }
 }
 
 // Joins picks of the rest's options to the options that were already taken.

@@ -90,7 +90,7 @@ fn Case.check(self) {
   answer = cover.solve(@options, @times)
   @check_choice(answer)
   @check_reductions(answer)
-  expect cheapest <= answer.cost
+  expect answer.lower_bound <= cheapest <= answer.cost
 }
 
 // Ties, free options, and costs that a float can't tell apart are all common.

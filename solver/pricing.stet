@@ -1,0 +1,94 @@
+// Looks for prices that give a high lower bound, by the volume algorithm: a subgradient ascent
+// whose direction is a running average. It works in floats, and nothing relies on its answer.
+
+import ./budget { Budget }
+import ./problem { Problem }
+
+// The weight of the newest round in the running averages.
+const smoothing = 0.1
+
+// The stride shrinks after this many rounds without a gain, and the ascent ends when it's tiny.
+const patience = 5
+const first_stride = 0.2
+const least_stride = 0.0005
+
+// Prices each need at the least that any of its options costs for one need.
+pub fn first_prices(problem: Problem) -> List<F64> {
+  shares = List.filled_by(problem.costs.size, option => {
+    F64(problem.costs[option]) / F64(max(problem.meets[option].size, 1))
+  })
+
+  problem.providers.map(options => options.map(option => shares[option]).min() else 0.0)
+}
+
+// Improves the prices for at most `rounds` rounds. `target` is the cost of the best known cover.
+pub fn ascend(
+  problem: Problem,
+  edit prices: List<F64>,
+  target: F64,
+  rounds: Size,
+  edit budget: Budget,
+) {
+  var best = Trial.new(problem), trial = Trial.new(problem)
+  best.run(problem, prices)
+  var direction = copy best.shortfalls, next = copy prices, stride = first_stride, misses = 0
+  for _ in 0..rounds {
+    // Costs are whole numbers, so a bound that's within 1 of the target is as good as the target.
+    if budget.is_spent() or stride < least_stride or best.bound > target - 0.99 { break }
+    budget.spend(problem.pass_steps)
+
+    if not step_along(prices, direction, stride * (target - best.bound), edit next) { break }
+    trial.run(problem, next)
+    for need, shortfall in trial.shortfalls {
+      direction[need] += smoothing * (shortfall - direction[need])
+    }
+
+    if trial.bound > best.bound {
+      swap(edit best, edit trial)
+      swap(edit prices, edit next)
+      stride = min(stride * 1.1, 2.0)
+      misses = 0
+    } else {
+      misses += 1
+      if misses % patience == 0 { stride *= 0.66 }
+    }
+  }
+}
+
+// Moves the prices far enough to gain `gain`, if the bound kept rising at this slope. Returns false
+// if there's nowhere to go.
+fn step_along(prices: [F64], direction: [F64], gain: F64, edit next: [F64]) -> Bool {
+  var norm = 0.0
+  for need, slope in direction {
+    if slope > 0.0 or prices[need] > 0.0 { norm += slope * slope }
+  }
+
+  if norm < 1e-9 { return false }
+  length = gain / norm
+  for need, slope in direction { next[need] = max(prices[need] + length * slope, 0.0) }
+  true
+}
+
+// What comes of buying every option that costs less than the prices of its needs.
+type Trial { bound: F64, shortfalls: List<F64> }
+
+fn Trial.new(problem: Problem) -> Trial {
+  Trial { bound: 0.0, shortfalls: List.filled(problem.demands.size, 0.0) }
+}
+
+fn Trial.run(edit self, problem: Problem, prices: [F64]) {
+  @bound = 0.0
+  for need, demand in problem.demands {
+    @shortfalls[need] = F64(demand)
+    @bound += prices[need] * F64(demand)
+  }
+
+  for option, needs in problem.meets {
+    var margin = F64(problem.costs[option])
+    for need in needs { margin -= prices[need] }
+    if margin < 0.0 {
+      @bound += margin
+      for need in needs { @shortfalls[need] -= 1.0 }
+    }
+  }
+}
