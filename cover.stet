@@ -5,12 +5,10 @@ pub module
 import ./solver/numbering { Numbered }
 import ./solver/problem
 import ./solver/budget { Budget }
-import ./solver/bound { Bound, Price }
-import ./solver/greedy
-import ./solver/pricing
 import ./solver/partial { Partial }
 import ./solver/reduce { Step }
 import ./solver/rest { Rest }
+import ./solver/search
 import ./solver/selection { Selection }
 
 // A whole number that isn't negative, in any unit, such as cents or milliseconds.
@@ -61,7 +59,7 @@ pub type Refusal =
   | costs_too_large
 
 // The steps of work that `solve` may take unless it's told otherwise.
-pub const default_effort = 200_000_000
+pub const default_effort = 500_000_000
 
 // Returns a low-cost cover that has no option to spare. A need is required once if an option meets
 // it, unless `times` gives another number. That may be 0, or be for a need that no option meets.
@@ -76,19 +74,18 @@ pub fn solve(
   if not short.is_empty() { fail :uncoverable(short) }
 
   var partial = Partial.all_open(numbered.problem), budget = Budget.new(effort)
-  steps = reduce.reduce(numbered.problem, edit partial, edit budget)
-  rest = Rest.new(numbered.problem, partial)
-  best = Selection.trimmed(numbered.problem, rest.whole_picks(partial, greedy.pick(rest.problem)))
-    else panic("greedy finds a cover if there is one")
+  var share = budget.split_off(effort / 2)
+  steps = reduce.reduce(numbered.problem, edit partial, edit share)
+  budget.take_back(share)
 
-  var prices = pricing.first_prices(rest.problem)
-  pricing.ascend(rest.problem, edit prices, F64(best.cost - rest.taken_cost), 1000, edit budget)
-  var exact = List.filled(numbered.problem.demands.size, Price(0))
-  for at, need in rest.needs { exact[need] = bound.to_price(prices[at]) }
+  rest = Rest.new(numbered.problem, partial)
+  found = search.solve(rest.problem, edit budget)
+  best = Selection.trimmed(numbered.problem, rest.whole_picks(partial, found.best.picks))
+    else panic("a cover of the rest completes the options that were taken")
   Cover {
     chosen: choices(options, numbered, best.picks),
     cost: best.cost,
-    lower_bound: Bound.new(numbered.problem, partial.decisions, exact).cost(best.cost),
+    lower_bound: rest.taken_cost + found.lower_bound,
     reductions: steps.map(step => reduction(options, numbered, step)),
   }
 }

@@ -71,5 +71,6 @@ test "with no effort, forced options are still taken but none is outclassed" {
 
 test "the lower bound counts both what's forced and what's left" {
   ring = [option("a", 3, "x y"), option("b", 3, "y z"), option("c", 3, "z x"), option("d", 10, "w")]
-  expect 15 <= solve(ring).lower_bound <= 16
+  expect solve(ring, effort: 0).lower_bound == 15
+  expect solve(ring).lower_bound == 16
 }

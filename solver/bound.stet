@@ -41,6 +41,22 @@ pub fn Bound.cost(self, ceiling: Cost) -> Cost {
   Int(min((@total + scale - 1) / scale, ceiling))
 }
 
+// Decides each open option for which the other choice would lift the bound to `ceiling`.
+pub fn Bound.narrow(self, decisions: [Decision], ceiling: Cost) -> List<Decision> {
+  room = i128(ceiling - 1) * scale - @total
+  var narrowed = copy decisions
+  for option, margin in @margins {
+    if decisions[option] != :open { continue }
+    if margin > room {
+      narrowed[option] = :dropped
+    } else if -margin > room {
+      narrowed[option] = :taken
+    }
+  }
+
+  narrowed
+}
+
 fn margin_of(cost: Cost, needs: [Size], prices: [Price]) -> i128 {
   var margin = i128(cost) * scale
   for need in needs { margin -= prices[need] }

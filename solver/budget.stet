@@ -9,3 +9,12 @@ pub fn Budget.is_spent(self) -> Bool { @left == 0 }
 
 // Work that has begun is finished, so this may be asked for more than is left.
 pub fn Budget.spend(edit self, steps: Size) { @left = max(@left - steps, 0) }
+
+// Sets some steps aside for one stage of the work, so that it can't starve the later ones.
+pub fn Budget.split_off(edit self, steps: Size) -> Budget {
+  share = Budget { left: min(steps, @left) }
+  @left -= share.left
+  share
+}
+
+pub fn Budget.take_back(edit self, share: Budget) { @left += share.left }

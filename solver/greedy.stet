@@ -2,28 +2,36 @@
 
 import ./problem { Problem }
 
+// How many short needs an option meets, and its cost less those needs' prices.
+data Worth { gain: Int, margin: F64 }
+
 data Candidate { score: F64, option: Size }
 
-// Keeps picking the option that costs least for each short need that it meets, until none helps.
-pub fn pick(problem: Problem) -> List<Bool> {
+// Keeps picking the option with the lowest score, until none helps. With prices of 0, that's the
+// one that costs least for each short need that it meets. Good prices usually give a better cover.
+pub fn pick(problem: Problem, prices: [F64]) -> List<Bool> {
   var picks = List.filled(problem.costs.size, false)
-  var missing: List<Int> = problem.demands.map(n => n)
-  var gains = problem.meets.map(needs => needs.count(need => missing[need] > 0))
+  var missing: List<Int> = problem.demands.map(demand => demand)
+  var worths = problem.costs.map(cost => Worth { gain: 0, margin: F64(cost) })
   var queue = Heap<Candidate>()
-  for option, gain in gains {
-    if gain > 0 {
-      queue.push(Candidate { score: score(problem.costs[option], gain), option }, is_better)
+  for option, edit worth in worths {
+    for need in problem.meets[option] {
+      if missing[need] > 0 { worth.count_need(1, prices[need]) }
+    }
+
+    if worth.gain > 0 {
+      queue.push(Candidate { score: worth.score(), option }, is_better)
     }
   }
 
   while queue.pop(is_better) is some(first) {
     option = first.option
-    if gains[option] == 0 { continue }
+    if worths[option].gain == 0 { continue }
 
     // Scores only get worse, so a stale one needn't be mended until it reaches the front.
-    current = score(problem.costs[option], gains[option])
-    if current > first.score {
-      queue.push(Candidate { score: current, option }, is_better)
+    score = worths[option].score()
+    if score > first.score {
+      queue.push(Candidate { score, option }, is_better)
       continue
     }
 
@@ -31,7 +39,7 @@ pub fn pick(problem: Problem) -> List<Bool> {
     for need in problem.meets[option] {
       missing[need] -= 1
       if missing[need] == 0 {
-        for other in problem.providers[need] { gains[other] -= 1 }
+        for other in problem.providers[need] { worths[other].count_need(-1, prices[need]) }
       }
     }
   }
@@ -39,7 +47,15 @@ pub fn pick(problem: Problem) -> List<Bool> {
   picks
 }
 
-fn score(cost: Int, gain: Int) -> F64 { F64(cost) / F64(gain) }
+fn Worth.count_need(edit self, change: Int, price: F64) {
+  @gain += change
+  @margin -= F64(change) * price
+}
+
+// Meeting more needs lowers the score, whichever sign the margin has.
+fn Worth.score(self) -> F64 {
+  if @margin > 0.0 { @margin / F64(@gain) } else { @margin * F64(@gain) }
+}
 
 fn is_better(a: Candidate, b: Candidate) -> Bool {
   a.score < b.score or (a.score == b.score and a.option < b.option)

@@ -44,3 +44,12 @@ pub fn Partial.is_short(self, problem: Problem, need: Size) -> Bool {
 pub fn Partial.is_tight(self, problem: Problem, need: Size) -> Bool {
   @available[need] <= problem.demands[need]
 }
+
+// Whether the options that haven't been dropped are enough for every need.
+pub fn Partial.can_cover(self, problem: Problem) -> Bool {
+  for need, demand in problem.demands {
+    if @available[need] < demand { return false }
+  }
+
+  true
+}

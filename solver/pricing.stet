@@ -22,16 +22,18 @@ pub fn first_prices(problem: Problem) -> List<F64> {
 }
 
 // Improves the prices for at most `rounds` rounds. `target` is the cost of the best known cover.
+// Returns how much of each option, from 0 to 1, the cheapest fractional cover seems to use.
 pub fn ascend(
   problem: Problem,
   edit prices: List<F64>,
   target: F64,
   rounds: Size,
   edit budget: Budget,
-) {
+) -> List<F64> {
   var best = Trial.new(problem), trial = Trial.new(problem)
   best.run(problem, prices)
   var direction = copy best.shortfalls, next = copy prices, stride = first_stride, misses = 0
+  var usage = copy best.bought
   for _ in 0..rounds {
     // Costs are whole numbers, so a bound that's within 1 of the target is as good as the target.
     if budget.is_spent() or stride < least_stride or best.bound > target - 0.99 { break }
@@ -39,9 +41,8 @@ pub fn ascend(
 
     if not step_along(prices, direction, stride * (target - best.bound), edit next) { break }
     trial.run(problem, next)
-    for need, shortfall in trial.shortfalls {
-      direction[need] += smoothing * (shortfall - direction[need])
-    }
+    blend(edit direction, trial.shortfalls)
+    blend(edit usage, trial.bought)
 
     if trial.bound > best.bound {
       swap(edit best, edit trial)
@@ -53,6 +54,12 @@ pub fn ascend(
       if misses % patience == 0 { stride *= 0.66 }
     }
   }
+
+  usage
+}
+
+fn blend(edit averages: [F64], newest: [F64]) {
+  for at, value in newest { averages[at] += smoothing * (value - averages[at]) }
 }
 
 // Moves the prices far enough to gain `gain`, if the bound kept rising at this slope. Returns false
@@ -70,10 +77,14 @@ fn step_along(prices: [F64], direction: [F64], gain: F64, edit next: [F64]) -> B
 }
 
 // What comes of buying every option that costs less than the prices of its needs.
-type Trial { bound: F64, shortfalls: List<F64> }
+type Trial { bound: F64, bought: List<F64>, shortfalls: List<F64> }
 
 fn Trial.new(problem: Problem) -> Trial {
-  Trial { bound: 0.0, shortfalls: List.filled(problem.demands.size, 0.0) }
+  Trial {
+    bound: 0.0,
+    bought: List.filled(problem.costs.size, 0.0),
+    shortfalls: List.filled(problem.demands.size, 0.0),
+  }
 }
 
 fn Trial.run(edit self, problem: Problem, prices: [F64]) {
@@ -86,6 +97,7 @@ fn Trial.run(edit self, problem: Problem, prices: [F64]) {
   for option, needs in problem.meets {
     var margin = F64(problem.costs[option])
     for need in needs { margin -= prices[need] }
+    @bought[option] = if margin < 0.0 { 1.0 } else { 0.0 }
     if margin < 0.0 {
       @bound += margin
       for need in needs { @shortfalls[need] -= 1.0 }

@@ -22,3 +22,8 @@ pub fn Selection.trimmed(problem: Problem, take picks: List<Bool>) -> Selection?
 
   Selection { cost: problem.total_cost(picks), picks }
 }
+
+// Changes to the proposed picks, trimmed, if they're a cheaper cover.
+pub fn Selection.improve(edit self, problem: Problem, proposed: [Bool]) {
+  if Selection.trimmed(problem, proposed) is some(other) and other.cost < @cost { self = other }
+}

@@ -87,10 +87,15 @@ fn Case.check(self) {
     return
   }
 
-  answer = cover.solve(@options, @times)
-  @check_choice(answer)
-  @check_reductions(answer)
-  expect answer.lower_bound <= cheapest <= answer.cost
+  for effort in [0, 300, 5000, cover.default_effort] {
+    answer = cover.solve(@options, @times, effort)
+    @check_choice(answer)
+    @check_reductions(answer)
+    expect answer.lower_bound <= cheapest <= answer.cost
+
+    // The default effort is enough to finish the search on a problem of this size.
+    if effort == cover.default_effort { expect answer.lower_bound == answer.cost }
+  }
 }
 
 // Ties, free options, and costs that a float can't tell apart are all common.
