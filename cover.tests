@@ -74,3 +74,11 @@ test "the lower bound counts both what's forced and what's left" {
   expect solve(ring, effort: 0).lower_bound == 15
   expect solve(ring).lower_bound == 16
 }
+
+test "an option isn't outclassed by one that only has the same signature" {
+  // Needs 1 and 65 share a bit.
+  all = Option { name: "all", cost: 9, meets: List.filled_by(66, need => "{need}") }
+  var times = Map<Text, Size>()
+  for need in all.meets[2..] { times[need] = 0 }
+  expect names(solve([all, option("low", 2, "0 1"), option("alike", 1, "0 65")], times)) == "low"
+}

@@ -11,6 +11,8 @@ pub type Problem {
   pub readonly demands: List<Size>,
   // The options that meet each need, cheapest first.
   pub readonly providers: List<List<Size>>,
+  // The `signature` of each option's needs.
+  pub readonly signatures: List<u64>,
   // About how many steps one pass over the problem takes.
   pub readonly pass_steps: Size,
 }
@@ -28,7 +30,15 @@ pub fn Problem.new(
   }
 
   pass_steps = costs.size + demands.size + meets.sum(needs => needs.size)
-  Problem { costs, meets, demands, providers, pass_steps }
+  signatures = meets.map(needs => signature(needs))
+  Problem { costs, meets, demands, providers, signatures, pass_steps }
+}
+
+// Folds some needs into 64 bits. A set of needs has every bit that any subset of it has.
+pub fn signature(needs: [Size]) -> u64 {
+  var bits: u64 = 0
+  for need in needs { bits |= u64(1) << (need % 64) }
+  bits
 }
 
 // Returns the options' numbers in order of cost. Of two that cost the same, the earlier is first.

@@ -3,13 +3,13 @@
 
 import ./budget { Budget }
 import ./partial { Partial }
-import ./problem { Problem, cheapest_first }
+import ./problem { Problem, cheapest_first, signature }
 
 pub type Reason = forced_by(Size) | not_needed | outclassed_by(List<Size>)
 pub data Step { option: Size, reason: Reason }
 
 // The steps that one lookup in an option's needs is counted as.
-const lookup_steps = 4
+const lookup_steps = 16
 
 // An option that outclasses another is named in the answer. Charging for that limits the answer's
 // size, which could otherwise be the square of the input's.
@@ -63,11 +63,15 @@ fn find_rivals(
   }
 
   rarest = try short.min_by(need => partial.available[need])
+  bits = signature(short)
 
   var rivals = List<Size>()
   for rival in problem.providers[rarest] {
     if budget.is_spent() or problem.costs[rival] > problem.costs[option] { return none }
     budget.spend(1)
+
+    // Most options are ruled out here, without reading their needs.
+    if problem.signatures[rival] & bits != bits { continue }
     if rival == option or partial.decisions[rival] != :open { continue }
     if not has_all(problem.meets[rival], short, edit budget) { continue }
 
