@@ -10,6 +10,7 @@ import ./problem { Cost, Problem }
 import ./reduce
 import ./rest { Rest }
 import ./selection { Selection }
+import ./swapping
 
 // Rounds of pricing. A later branch starts from its parent's prices, so it needs far fewer.
 const first_rounds = 1000
@@ -32,6 +33,18 @@ pub fn solve(problem: Problem, edit budget: Budget) -> Outcome {
 
   // The first branch is explored whatever the budget, so that there's always a useful bound.
   search.explore_next(problem, edit budget)
+
+  // Branching settles most small problems early. On the others, swapping finds better covers, and
+  // those let the last stage rule out more branches.
+  var early = budget.split_off(budget.left / 4)
+  search.run(problem, edit early)
+  budget.take_back(early)
+
+  var swaps = budget.split_off(budget.left * 2 / 3)
+  picks = swapping.improve(problem, search.best.picks, search.lower_bound(), edit swaps)
+  search.best.improve(problem, picks)
+  budget.take_back(swaps)
+
   search.run(problem, edit budget)
   Outcome { lower_bound: search.lower_bound(), best: search.best }
 }
