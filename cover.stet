@@ -2,6 +2,8 @@
 
 pub module
 
+part report
+
 import ./solver/numbering { Numbered }
 import ./solver/problem
 import ./solver/budget { Budget }

@@ -82,3 +82,26 @@ test "an option isn't outclassed by one that only has the same signature" {
   for need in all.meets[2..] { times[need] = 0 }
   expect names(solve([all, option("low", 2, "0 1"), option("alike", 1, "0 65")], times)) == "low"
 }
+
+test "an answer reads as a report" {
+  options = [option("a", 4, "x y"), option("b", 5, "y z"), option("c", 3, "z"), option("d", 1, "y")]
+  expect "{solve(options)}" == """
+    Cost 7, which is the least possible.
+    Chosen:
+      a (cost 4) is needed for x, y
+      c (cost 3) is needed for z
+    Settled before the search:
+      a is forced: too few other options are left for x
+      d is set aside: it meets no need that's still short
+      b is set aside: it's outclassed by c
+      c is forced: too few other options are left for z
+    """
+  expect "{Cover { chosen: [], cost: 9, lower_bound: 8, reductions: [] }}"
+    == "Cost 9. No cover costs less than 8."
+}
+
+test "a refusal names each need that falls short" {
+  short = shortages([option("a", 1, "x")], Map.of_pairs([("x", 2), ("y", 1)]))
+  expect "{Refusal.uncoverable(short)}"
+    == "there's no cover: x requires 2 options and has 1; y requires 1 option and has 0"
+}
