@@ -11,28 +11,54 @@ pub type Partial {
   pub readonly available: List<Int>,
 }
 
+pub spec fn taken_in(decisions: [Decision]) -> [Bool] {
+  decisions.map(decision => decision == :taken)
+}
+
+pub spec fn kept_in(decisions: [Decision]) -> [Bool] {
+  decisions.map(decision => decision != :dropped)
+}
+
+pub spec fn Partial.is_for(self, problem: Problem) -> Bool {
+  @decisions.size == problem.costs.size
+    and problem.is_tally(taken_in(@decisions), @taken)
+    and problem.is_tally(kept_in(@decisions), @available)
+}
+
 pub fn Partial.new(problem: Problem, take decisions: List<Decision>) -> Partial {
+  claim result.is_for(problem) and result.decisions == old decisions
+
   taken = problem.tally(decisions.map(decision => decision == :taken))
   available = problem.tally(decisions.map(decision => decision != :dropped))
   Partial { decisions, taken, available }
 }
 
 pub fn Partial.all_open(problem: Problem) -> Partial {
+  claim result.is_for(problem) and every decision in result.decisions { decision == :open }
+
   Partial.new(problem, List.filled(problem.costs.size, Decision.open))
 }
 
 pub fn Partial.take_option(edit self, problem: Problem, option: Size) {
   require @decisions[option] == :open
+  proved require @is_for(problem)
+  claim @is_for(problem) and @decisions == (old @decisions).with_item_at(option, :taken)
 
   @decisions[option] = :taken
   add_to_each(edit @taken, problem.meets[option], 1)
+  prove kept_in(@decisions) == kept_in(old @decisions)
+  proof problem.changing_one(taken_in(old @decisions), taken_in(@decisions), option)
 }
 
 pub fn Partial.drop_option(edit self, problem: Problem, option: Size) {
   require @decisions[option] == :open
+  proved require @is_for(problem)
+  claim @is_for(problem) and @decisions == (old @decisions).with_item_at(option, :dropped)
 
   @decisions[option] = :dropped
   add_to_each(edit @available, problem.meets[option], -1)
+  prove taken_in(@decisions) == taken_in(old @decisions)
+  proof problem.changing_one(kept_in(old @decisions), kept_in(@decisions), option)
 }
 
 // Whether the taken options don't yet meet a need often enough.
@@ -47,6 +73,9 @@ pub fn Partial.is_tight(self, problem: Problem, need: Size) -> Bool {
 
 // Whether the options that haven't been dropped are enough for every need.
 pub fn Partial.can_cover(self, problem: Problem) -> Bool {
+  proved require @is_for(problem)
+  claim result == problem.is_cover(kept_in(@decisions))
+
   for need, demand in problem.demands {
     if @available[need] < demand { return false }
   }

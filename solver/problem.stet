@@ -16,6 +16,39 @@ pub type Problem {
   // About how many steps one pass over the problem takes.
   pub readonly pass_steps: Size,
 }
+  claim @meets.size == @costs.size
+  claim every needs in @meets { is_set_below(needs, @demands.size) }
+
+pub spec fn is_set_below(numbers: [Size], limit: Int) -> Bool {
+  every j in 0..numbers.size {
+    numbers[j] < limit and every i in 0..j { numbers[i] < numbers[j] }
+  }
+}
+
+pub spec fn is_picked(picks: [Bool], option: Int) -> Bool {
+  0 <= option < picks.size and picks[option]
+}
+
+pub spec fn Problem.does_meet(self, option: Int, need: Int) -> Bool {
+  0 <= option < @meets.size and any met in @meets[option] { met == need }
+}
+
+pub spec fn Problem.times_met(self, picks: [Bool], need: Int) -> Int {
+  range_list(0, @costs.size).count(option => is_picked(picks, option) and @does_meet(option, need))
+}
+
+pub spec fn Problem.is_cover(self, picks: [Bool]) -> Bool {
+  picks.size == @costs.size
+    and every need in 0..@demands.size { @times_met(picks, need) >= @demands[need] }
+}
+
+pub spec fn Problem.paid_for(self, picks: [Bool], option: Int) -> Int {
+  if is_picked(picks, option) and option < @costs.size { @costs[option] } else { 0 }
+}
+
+pub spec fn Problem.cost_of(self, picks: [Bool]) -> Int {
+  range_list(0, @costs.size).sum(option => @paid_for(picks, option))
+}
 
 pub fn Problem.new(
   take costs: List<Cost>,
@@ -23,6 +56,8 @@ pub fn Problem.new(
   take demands: List<Size>,
 ) -> Problem {
   require meets.size == costs.size
+  require every needs in meets { rises_below(needs, demands.size) }
+  claim result.costs == old costs and result.meets == old meets and result.demands == old demands
 
   var providers = List.filled(demands.size, List<Size>())
   for option in cheapest_first(costs) {
@@ -34,6 +69,18 @@ pub fn Problem.new(
   Problem { costs, meets, demands, providers, signatures, pass_steps }
 }
 
+fn rises_below(numbers: [Size], limit: Size) -> Bool {
+  claim if result { is_set_below(numbers, limit) }
+
+  for at, number in numbers {
+    invariant is_set_below(numbers[..at], limit)
+
+    if number >= limit or (at > 0 and numbers[at - 1] >= number) { return false }
+  }
+
+  true
+}
+
 // Folds some needs into 64 bits. A set of needs has every bit that any subset of it has.
 pub fn signature(needs: [Size]) -> u64 {
   var bits: u64 = 0
@@ -43,6 +90,10 @@ pub fn signature(needs: [Size]) -> u64 {
 
 // Returns the options' numbers in order of cost. Of two that cost the same, the earlier is first.
 pub fn cheapest_first(costs: [Cost]) -> List<Size> {
+  claim every option in 0..costs.size {
+    any listed in result { listed == option }
+  }
+
   var order: List<Size> = List.filled_by(costs.size, option => option)
   order.sort_by_int(option => costs[option])
   order
@@ -51,26 +102,86 @@ pub fn cheapest_first(costs: [Cost]) -> List<Size> {
 // Counts the picked options that meet each need.
 pub fn Problem.tally(self, picks: [Bool]) -> List<Int> {
   require picks.size == @costs.size
+  claim @is_tally(picks, result)
 
   var counts = List.filled(@demands.size, 0)
-  for option, is_picked in picks {
-    if is_picked { add_to_each(edit counts, @meets[option], 1) }
+  for at, is_chosen in picks {
+    invariant counts.size == @demands.size
+    invariant every need in 0..counts.size {
+      counts[need]
+        == range_list(0, at).count(option => is_picked(picks, option) and @does_meet(option, need))
+    }
+
+    if is_chosen { add_to_each(edit counts, @meets[at], 1) }
   }
 
   counts
 }
 
+pub spec fn Problem.is_tally(self, picks: [Bool], counts: [Int]) -> Bool {
+  counts.size == @demands.size
+    and every need in 0..counts.size { counts[need] == @times_met(picks, need) }
+}
+
 pub fn add_to_each(edit counts: List<Int>, needs: [Size], amount: Int) {
-  for need in needs { counts[need] += amount }
+  proved require is_set_below(needs, counts.size)
+  claim counts.size == (old counts).size
+  claim every need in 0..counts.size {
+    counts[need] == (old counts)[need] + if any met in needs { met == need } { amount } else { 0 }
+  }
+
+  for at, each in needs {
+    invariant counts.size == (old counts).size
+    invariant every need in 0..counts.size {
+      counts[need]
+        == (old counts)[need] + if any i in 0..at { needs[i] == need } { amount } else { 0 }
+    }
+
+    counts[each] += amount
+  }
 }
 
 pub fn Problem.total_cost(self, picks: [Bool]) -> Cost {
   require picks.size == @costs.size
+  claim result == @cost_of(picks)
 
   var total: Cost = 0
-  for option, is_picked in picks {
-    if is_picked { total += @costs[option] }
+  for at, is_chosen in picks {
+    invariant total == range_list(0, at).sum(option => @paid_for(picks, option))
+
+    if is_chosen { total += @costs[at] }
   }
 
   total
+}
+
+// How the totals change when one option is added or removed.
+pub proof fn Problem.changing_one(self, before: [Bool], after: [Bool], changed: Int) {
+  require before.size == after.size == @costs.size, 0 <= changed < before.size
+  require every option in 0..before.size { option == changed or before[option] == after[option] }
+  claim @cost_of(after) == @cost_of(before) - @paid_for(before, changed) + @paid_for(after, changed)
+  claim every need in 0..@demands.size {
+    @times_met(after, need)
+      == @times_met(before, need)
+        + if @does_meet(changed, need) { Int(after[changed]) - Int(before[changed]) } else { 0 }
+  }
+
+  sum_differs_at(
+    range_list(0, @costs.size),
+    changed,
+    option => @paid_for(before, option),
+    option => @paid_for(after, option),
+  )
+  prove every need in 0..@demands.size {
+    @times_met(after, need)
+      == @times_met(before, need)
+        + if @does_meet(changed, need) { Int(after[changed]) - Int(before[changed]) } else { 0 }
+  } by {
+    count_differs_at(
+      range_list(0, @costs.size),
+      changed,
+      option => is_picked(before, option) and @does_meet(option, need),
+      option => is_picked(after, option) and @does_meet(option, need),
+    )
+  }
 }

@@ -18,8 +18,13 @@ const naming_steps = 40
 // Decides options until no rule applies, and returns what it did, in order. Once the budget is
 // spent it stops looking for outclassed options. The other two rules take linear time.
 pub fn reduce(problem: Problem, edit partial: Partial, edit budget: Budget) -> List<Step> {
+  proved require partial.is_for(problem)
+  claim partial.is_for(problem)
+
   var steps = List<Step>(), queue = Queue.of_all(problem)
   while queue.pop() is some(option) {
+    invariant partial.is_for(problem)
+
     if partial.decisions[option] != :open { continue }
     reason = decide(problem, edit partial, option, edit budget) else continue
     queue.push_affected(problem, partial, option, edit budget)
@@ -31,6 +36,9 @@ pub fn reduce(problem: Problem, edit partial: Partial, edit budget: Budget) -> L
 
 // Takes or drops an open option, if a rule says to.
 fn decide(problem: Problem, edit partial: Partial, option: Size, edit budget: Budget) -> Reason? {
+  proved require partial.is_for(problem)
+  claim partial.is_for(problem)
+
   if problem.meets[option].first_where(need => partial.is_tight(problem, need)) is some(need) {
     partial.take_option(problem, option)
     return :forced_by(need)

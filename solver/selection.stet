@@ -1,22 +1,48 @@
 // A cover with nothing to spare. Every answer comes through here, so the code that proposes covers
 // doesn't have to be trusted.
 
-import ./problem { Cost, Problem, add_to_each, cheapest_first }
+import ./problem { Cost, Problem, add_to_each, cheapest_first, is_picked }
 
 pub type Selection { pub readonly picks: List<Bool>, pub readonly cost: Cost }
 
+pub spec fn Selection.is_for(self, problem: Problem) -> Bool {
+  problem.is_cover(@picks) and @cost == problem.cost_of(@picks)
+}
+
+// Whether some need would fall short without an option.
+pub spec fn is_essential(problem: Problem, picks: [Bool], option: Int) -> Bool {
+  any need in 0..problem.demands.size {
+    problem.does_meet(option, need) and problem.times_met(picks, need) <= problem.demands[need]
+  }
+}
+
 // Removes the spare options from a cover, dearest first. Returns none if it isn't a cover.
 pub fn Selection.trimmed(problem: Problem, take picks: List<Bool>) -> Selection? {
+  claim (result is not none) == problem.is_cover(old picks)
+  claim if result is some(kept) {
+    kept.is_for(problem) and every option in 0..kept.picks.size {
+      if kept.picks[option] { is_essential(problem, kept.picks, option) }
+    }
+  }
+
   var counts = problem.tally(picks)
   for need, demand in problem.demands {
     if counts[need] < demand { return none }
   }
 
-  for option in reverse cheapest_first(problem.costs) {
+  order = cheapest_first(problem.costs)
+  for at, option in reverse order {
+    invariant problem.is_cover(picks) and problem.is_tally(picks, counts)
+    invariant every i in at..order.size {
+      if is_picked(picks, order[i]) { is_essential(problem, picks, order[i]) }
+    }
+
     needs = problem.meets[option]
     if picks[option] and needs.all(need => counts[need] > problem.demands[need]) {
+      spec before = picks
       picks[option] = false
       add_to_each(edit counts, needs, -1)
+      proof problem.changing_one(before, picks, option)
     }
   }
 
@@ -25,5 +51,7 @@ pub fn Selection.trimmed(problem: Problem, take picks: List<Bool>) -> Selection?
 
 // Changes to the proposed picks, trimmed, if they're a cheaper cover.
 pub fn Selection.improve(edit self, problem: Problem, proposed: [Bool]) {
+  claim @cost <= old @cost
+
   if Selection.trimmed(problem, proposed) is some(other) and other.cost < @cost { self = other }
 }
