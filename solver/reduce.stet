@@ -2,6 +2,7 @@
 // the cheapest cover.
 
 import ./budget { Budget }
+import ./floors { is_outclassed, loses_nothing }
 import ./partial { Partial }
 import ./problem { Problem, cheapest_first, signature }
 
@@ -20,10 +21,12 @@ const naming_steps = 40
 pub fn reduce(problem: Problem, edit partial: Partial, edit budget: Budget) -> List<Step> {
   proved require partial.is_for(problem)
   claim partial.is_for(problem)
+  claim loses_nothing(problem, old partial.decisions, partial.decisions)
 
   var steps = List<Step>(), queue = Queue.of_all(problem)
   while queue.pop() is some(option) {
     invariant partial.is_for(problem)
+    invariant loses_nothing(problem, old partial.decisions, partial.decisions)
 
     if partial.decisions[option] != :open { continue }
     reason = decide(problem, edit partial, option, edit budget) else continue
@@ -36,21 +39,26 @@ pub fn reduce(problem: Problem, edit partial: Partial, edit budget: Budget) -> L
 
 // Takes or drops an open option, if a rule says to.
 fn decide(problem: Problem, edit partial: Partial, option: Size, edit budget: Budget) -> Reason? {
+  require partial.decisions[option] == :open
   proved require partial.is_for(problem)
   claim partial.is_for(problem)
+  claim loses_nothing(problem, old partial.decisions, partial.decisions)
 
   if problem.meets[option].first_where(need => partial.is_tight(problem, need)) is some(need) {
+    proof floors.taking_forced(problem, partial.decisions, option, need)
     partial.take_option(problem, option)
     return :forced_by(need)
   }
 
   short = problem.meets[option].filter(need => partial.is_short(problem, need))
   if short.is_empty() {
+    proof floors.dropping_outclassed(problem, partial.decisions, option, [])
     partial.drop_option(problem, option)
     return :not_needed
   }
 
   rivals = try find_rivals(problem, partial, option, short, edit budget)
+  proof floors.dropping_outclassed(problem, partial.decisions, option, rivals)
   partial.drop_option(problem, option)
   :outclassed_by(rivals)
 }
@@ -65,16 +73,35 @@ fn find_rivals(
   short: [Size],
   edit budget: Budget,
 ) -> List<Size>? {
+  proved require partial.is_for(problem) and option < problem.costs.size
+  proved require every need in 0..problem.demands.size {
+    if problem.does_meet(option, need) and partial.taken[need] < problem.demands[need] {
+      short.has(need)
+    }
+  }
+
+  claim if result is some(found) { is_outclassed(problem, partial.decisions, option, found) }
+
   var wanted = 0
-  for need in short {
+  for at, need in short {
+    invariant every seen in short[..at] { problem.demands[seen] - partial.taken[seen] <= wanted }
+
     wanted = max(wanted, problem.demands[need] - partial.taken[need])
   }
 
   rarest = try short.min_by(need => partial.available[need])
   bits = signature(short)
 
-  var rivals = List<Size>()
+  var rivals = Set<Size>()
   for rival in problem.providers[rarest] {
+    invariant every found in rivals {
+      found < problem.costs.size
+        and found != option
+        and partial.decisions[found] == :open
+        and problem.costs[found] <= problem.costs[option]
+        and every need in short { problem.does_meet(found, need) }
+    }
+
     if budget.is_spent() or problem.costs[rival] > problem.costs[option] { return none }
     budget.spend(1)
 
@@ -84,14 +111,18 @@ fn find_rivals(
     if not has_all(problem.meets[rival], short, edit budget) { continue }
 
     budget.spend(naming_steps)
-    rivals.push(rival)
-    if rivals.size == wanted { return rivals }
+    rivals.add(rival)
+    if rivals.size == wanted { return rivals.keys() }
   }
 
   none
 }
 
 fn has_all(sorted: [Size], needs: [Size], edit budget: Budget) -> Bool {
+  claim if result {
+    every need in needs { sorted.has(need) }
+  }
+
   if sorted.size < needs.size { return false }
   for need in needs {
     budget.spend(lookup_steps)
