@@ -5,8 +5,11 @@
 // those prices, plus the margins of the taken options, plus every negative margin that's open. That
 // holds for any prices, and is worked out in whole numbers, so bad prices only make it weaker.
 
+part duality
+
+import ./floors { agrees, is_floor }
 import ./partial { Decision }
-import ./problem { Cost, Problem }
+import ./problem { Cost, Problem, is_picked, is_set_below }
 
 // Prices and margins are counted in this many parts of a unit of cost.
 const scale = 1 << 24
@@ -21,45 +24,101 @@ pub fn to_price(amount: F64) -> Price {
 
 pub type Bound { margins: List<i128>, total: i128 }
 
+// A cover costs at least the total, and more if it goes against the sign of an open option's
+// margin.
+pub spec fn Bound.holds_for(self, decisions: [Decision], picks: [Bool], cost: Int) -> Bool {
+  @margins.size == decisions.size == picks.size
+    and @total <= cost * scale
+    and every option in 0..decisions.size {
+      if decisions[option] == :open {
+        @total + (if picks[option] { @margins[option] } else { -@margins[option] }) <= cost * scale
+      }
+    }
+}
+
+pub spec fn Bound.is_for(self, problem: Problem, decisions: [Decision]) -> Bool {
+  every picks: List<Bool> {
+    if problem.is_cover(picks) and agrees(decisions, picks) {
+      @holds_for(decisions, picks, problem.cost_of(picks))
+    }
+  }
+}
+
 pub fn Bound.new(problem: Problem, decisions: [Decision], prices: [Price]) -> Bound {
   require decisions.size == problem.costs.size, prices.size == problem.demands.size
+  claim result.is_for(problem, decisions)
 
   var total: i128 = 0, margins = List<i128>()
-  for need, price in prices { total += price * problem.demands[need] }
-  for option, decision in decisions {
-    margin = margin_of(problem.costs[option], problem.meets[option], prices)
+  for need, price in prices {
+    invariant total == price_of_demands(problem, prices, need)
+
+    total += price * problem.demands[need]
+  }
+
+  for at, decision in decisions {
+    invariant margins.size == at
+    invariant every option in 0..at { margins[option] == exact_margin(problem, prices, option) }
+    invariant total
+      == price_of_demands(problem, prices, prices.size)
+        + range_list(0, at).sum(option => least_margin(problem, decisions, prices, option))
+
+    margin = margin_of(problem, at, prices)
     margins.push(margin)
     total += least_paid(decision, margin)
   }
 
-  Bound { margins, total }
+  found = Bound { margins, total }
+  prove every picks: List<Bool> {
+    if problem.is_cover(picks) and agrees(decisions, picks) {
+      found.holds_for(decisions, picks, problem.cost_of(picks))
+    }
+  } by {
+    weak_duality(problem, picks, prices)
+    margins_paid(problem, decisions, picks, prices, picks.size)
+  }
+
+  found
 }
 
 // The bound in units of cost. A cover is known at `ceiling`, so there's no use in going above it.
 pub fn Bound.cost(self, ceiling: Cost) -> Cost {
+  claim result == 0 or (result - 1) * scale < @total
+
   if @total <= 0 { return 0 }
   Int(min((@total + scale - 1) / scale, ceiling))
 }
 
 // Decides each open option for which the other choice would lift the bound to `ceiling`.
 pub fn Bound.narrow(self, decisions: [Decision], ceiling: Cost) -> List<Decision> {
-  room = i128(ceiling - 1) * scale - @total
-  var narrowed = copy decisions
-  for option, margin in @margins {
-    if decisions[option] != :open { continue }
-    if margin > room {
-      narrowed[option] = :dropped
-    } else if -margin > room {
-      narrowed[option] = :taken
+  claim result.size == decisions.size
+  claim every picks: List<Bool>, cost: Int {
+    if cost < ceiling and agrees(decisions, picks) and @holds_for(decisions, picks, cost) {
+      agrees(result, picks)
     }
   }
 
-  narrowed
+  room = i128(ceiling - 1) * scale - @total
+  List.filled_by(decisions.size, option => {
+    if decisions[option] != :open { return decisions[option] }
+    margin = @margins[option]
+    if margin > room { :dropped } else if -margin > room { :taken } else { :open }
+  })
 }
 
-fn margin_of(cost: Cost, needs: [Size], prices: [Price]) -> i128 {
-  var margin = i128(cost) * scale
-  for need in needs { margin -= prices[need] }
+fn margin_of(problem: Problem, option: Size, prices: [Price]) -> i128 {
+  proved require prices.size == problem.demands.size
+  claim result == exact_margin(problem, prices, option)
+
+  needs = problem.meets[option]
+  var margin = i128(problem.costs[option]) * scale
+  for at, need in needs {
+    invariant margin
+      == problem.costs[option] * scale - needs[..at].sum(each => price_of(prices, each))
+
+    margin -= prices[need]
+  }
+
+  proof listed_prices(prices, needs)
   margin
 }
 
