@@ -82,7 +82,9 @@ pub fn Bound.new(problem: Problem, decisions: [Decision], prices: [Price]) -> Bo
 
 // The bound in units of cost. A cover is known at `ceiling`, so there's no use in going above it.
 pub fn Bound.cost(self, ceiling: Cost) -> Cost {
-  claim result == 0 or (result - 1) * scale < @total
+  claim every problem: Problem, decisions: List<Decision> {
+    if @is_for(problem, decisions) { is_floor(problem, decisions, result) }
+  }
 
   if @total <= 0 { return 0 }
   Int(min((@total + scale - 1) / scale, ceiling))

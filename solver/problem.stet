@@ -50,6 +50,12 @@ pub spec fn Problem.cost_of(self, picks: [Bool]) -> Int {
   range_list(0, @costs.size).sum(option => @paid_for(picks, option))
 }
 
+pub spec fn Problem.is_lower_bound(self, bound: Int) -> Bool {
+  every picks: List<Bool> {
+    if @is_cover(picks) { bound <= @cost_of(picks) }
+  }
+}
+
 pub fn Problem.new(
   take costs: List<Cost>,
   take meets: List<List<Size>>,

@@ -3,6 +3,7 @@
 
 import ./bound { Bound, Price }
 import ./budget { Budget }
+import ./floors { agrees, is_floor }
 import ./greedy
 import ./partial { Decision, Partial }
 import ./pricing
@@ -21,14 +22,30 @@ const branch_passes = 30
 
 pub data Outcome { best: Selection, lower_bound: Cost }
 
-// The covers that agree with some decisions. None of them costs less than `floor`.
+// The covers that agree with some decisions, and a lower bound on their cost.
 data Branch { decisions: List<Decision>, floor: Cost, prices: List<F64>, rounds: Size }
 
-// Every cover that's cheaper than `best` is matched by one in some branch.
 type Search { best: Selection, branches: Heap<Branch> }
+
+// The branch holds nothing cheaper than `limit`, going by its floor or in fact.
+spec fn Branch.is_above(self, problem: Problem, limit: Int) -> Bool {
+  limit <= @floor or is_floor(problem, @decisions, limit)
+}
+
+// A cover that's cheaper than the best so far is never lost: some branch has one as cheap.
+spec fn Search.is_for(self, problem: Problem) -> Bool {
+  every limit: Int {
+    if limit <= @best.cost
+        and every branch in @branches.items() { branch.is_above(problem, limit) } {
+      problem.is_lower_bound(limit)
+    }
+  }
+}
 
 // The problem has to have a cover.
 pub fn solve(problem: Problem, edit budget: Budget) -> Outcome {
+  claim problem.is_lower_bound(result.lower_bound)
+
   var search = Search.new(problem)
 
   // The first branch is explored whatever the budget, so that there's always a useful bound.
@@ -50,6 +67,8 @@ pub fn solve(problem: Problem, edit budget: Budget) -> Outcome {
 }
 
 fn Search.new(problem: Problem) -> Search {
+  claim result.is_for(problem)
+
   best = Selection.trimmed(problem, greedy.pick(problem, List.filled(problem.demands.size, 0.0)))
     else panic("greedy finds a cover if there is one")
   whole = Branch {
@@ -65,15 +84,39 @@ fn Search.new(problem: Problem) -> Search {
 }
 
 fn Search.run(edit self, problem: Problem, edit budget: Budget) {
-  while not budget.is_spent() and not @branches.is_empty() { @explore_next(problem, edit budget) }
+  proved require @is_for(problem)
+  claim @is_for(problem)
+
+  while not budget.is_spent() and not @branches.is_empty() {
+    invariant @is_for(problem)
+
+    @explore_next(problem, edit budget)
+  }
 }
 
 fn Search.explore_next(edit self, problem: Problem, edit budget: Budget) {
+  proved require @is_for(problem)
+  claim @is_for(problem)
+
   branch = @branches.pop(is_lower) else return
-  for part in explore(problem, branch, edit @best, edit budget) { @branches.push(part, is_lower) }
+  parts = explore(problem, branch, edit @best, edit budget)
+  spec others = @branches.items()
+  for at, part in parts {
+    invariant every other in others {
+      any kept in @branches.items() { identical(kept, other) }
+    }
+
+    invariant every i in 0..at {
+      any kept in @branches.items() { identical(kept, parts[i]) }
+    }
+
+    @branches.push(part, is_lower)
+  }
 }
 
 fn Search.lower_bound(self) -> Cost {
+  claim result <= @best.cost and every branch in @branches.items() { result <= branch.floor }
+
   var lowest = @best.cost
   for branch in @branches.unordered() { lowest = min(lowest, branch.floor) }
   lowest
@@ -88,10 +131,20 @@ fn explore(
   edit best: Selection,
   edit budget: Budget,
 ) -> List<Branch> {
+  claim best.cost <= old best.cost
+  claim every limit: Int {
+    if limit <= best.cost and every part in result { part.is_above(problem, limit) } {
+      branch.is_above(problem, limit)
+    }
+  }
+
   if branch.floor >= best.cost { return [] }
   var partial = Partial.new(problem, branch.decisions)
   budget.spend(branch_passes * problem.pass_steps)
-  if not partial.can_cover(problem) { return [] }
+  if not partial.can_cover(problem) {
+    proof floors.dead_end(problem, branch.decisions, best.cost)
+    return []
+  }
 
   // Looking for outclassed options in every branch was timed, and cost more than it saved.
   var nothing = Budget.new(0)
@@ -105,17 +158,39 @@ fn explore(
   if floor >= best.cost { return [] }
 
   decisions = priced.narrow(partial.decisions, best.cost)
-  split(decisions, guess.doubts).map(part => {
-    Branch { decisions: part, floor, prices: guess.prices, rounds: later_rounds }
-  })
+  prove every limit: Int {
+    if limit <= best.cost and is_floor(problem, decisions, limit) {
+      is_floor(problem, partial.decisions, limit)
+    }
+  }
+
+  split(
+    problem,
+    Branch { decisions, floor, prices: guess.prices, rounds: later_rounds },
+    guess.doubts,
+  )
 }
 
 // Takes the most doubtful open option in one part, and drops it in the other.
-fn split(decisions: [Decision], doubts: [F64]) -> List<List<Decision>> {
-  var taking = copy decisions, dropping = copy decisions
-  option = most_doubtful(decisions, doubts) else return [taking]
-  taking[option] = :taken
-  dropping[option] = :dropped
+fn split(problem: Problem, take branch: Branch, doubts: [F64]) -> List<Branch> {
+  claim every limit: Int {
+    if every part in result { part.is_above(problem, limit) } {
+      (old branch).is_above(problem, limit)
+    }
+  }
+
+  option = most_doubtful(branch.decisions, doubts) else return [branch]
+  var taking = copy branch, dropping = copy branch
+  taking.decisions[option] = :taken
+  dropping.decisions[option] = :dropped
+  prove every limit: Int {
+    if is_floor(problem, taking.decisions, limit) and is_floor(problem, dropping.decisions, limit) {
+      is_floor(problem, branch.decisions, limit)
+    }
+  } by {
+    floors.either_way(problem, branch.decisions, option, limit)
+  }
+
   [taking, dropping]
 }
 
