@@ -1,8 +1,11 @@
 // What's left of a problem once some options are decided: the open options and the short needs,
 // numbered afresh. It lets the code that proposes covers work on a plain, smaller Problem.
 
-import ./partial { Partial }
-import ./problem { Cost, Problem }
+part rest_proof
+
+import ./floors { agrees, is_floor }
+import ./partial { Decision, Partial, taken_in }
+import ./problem { Cost, Problem, is_picked, is_set_below }
 
 pub type Rest {
   pub readonly problem: Problem,
@@ -14,27 +17,57 @@ pub type Rest {
 }
 
 pub fn Rest.new(whole: Problem, partial: Partial) -> Rest {
-  var needs = List<Size>(), demands = List<Size>(), renumbered = List<Size?>()
-  for need, demand in whole.demands {
-    if partial.is_short(whole, need) {
-      renumbered.push(needs.size)
-      needs.push(need)
-      demands.push(demand - partial.taken[need])
-    } else {
-      renumbered.push(none)
+  proved require partial.is_for(whole)
+  claim every bound: Int {
+    if result.problem.is_lower_bound(bound) {
+      is_floor(whole, partial.decisions, result.taken_cost + bound)
     }
   }
 
-  var options = List<Size>(), costs = List<Cost>(), meets = List<List<Size>>()
-  for option, decision in partial.decisions {
-    if decision != :open { continue }
-    options.push(option)
-    costs.push(whole.costs[option])
-    meets.push(whole.meets[option].filter_map(need => renumbered[need]))
-  }
+  options = numbers_where(whole.costs.size, option => partial.decisions[option] == :open)
+  needs = numbers_where(whole.demands.size, need => partial.is_short(whole, need))
+  renumbered = positions_in(needs, whole.demands.size)
+  problem = Problem.new(
+    options.map(option => whole.costs[option]),
+    options.map(option => whole.meets[option].filter_map(need => renumbered[need])),
+    needs.map(need => whole.demands[need] - partial.taken[need]),
+  )
 
   taken_cost = whole.total_cost(partial.decisions.map(decision => decision == :taken))
-  Rest { problem: Problem.new(costs, meets, demands), options, needs, taken_cost }
+  rest = Rest { problem, options, needs, taken_cost }
+  prove rest.is_for(whole, partial.decisions)
+  proof rest.bounds_the_whole(whole, partial.decisions)
+  rest
+}
+
+fn numbers_where(limit: Size, is_wanted: pure fn(Size) -> Bool) -> List<Size> {
+  claim is_set_below(result, limit)
+  claim every number in 0..limit { result.has(number) == is_wanted(number) }
+
+  var numbers = List<Size>()
+  for next in 0..limit {
+    invariant is_set_below(numbers, next)
+    invariant every number in 0..next { numbers.has(number) == is_wanted(number) }
+
+    if is_wanted(next) { numbers.push(next) }
+  }
+
+  numbers
+}
+
+// Returns where each number below `limit` is in a list, if it's there.
+fn positions_in(numbers: [Size], limit: Size) -> List<Size?> {
+  proved require is_set_below(numbers, limit)
+  claim result.size == limit and every at, number in numbers { result[number] == at }
+
+  var positions: List<Size?> = List.filled(limit, none)
+  for at, number in numbers {
+    invariant positions.size == limit and every i in 0..at { positions[numbers[i]] == i }
+
+    positions[number] = at
+  }
+
+  positions
 }
 
 // Joins picks of the rest's options to the options that were already taken.

@@ -215,6 +215,8 @@ fn guess_at(
   ceiling: Cost,
   edit budget: Budget,
 ) -> Guess {
+  proved require partial.is_for(problem)
+
   rest = Rest.new(problem, partial)
   var prices = rest.needs.map(need => branch.prices[need])
   target = F64(ceiling - rest.taken_cost)

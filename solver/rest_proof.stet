@@ -1,0 +1,80 @@
+// Why a lower bound for the rest of a problem is one for the whole: any cover of the whole, less
+// the options that were taken, is a cover of the rest.
+
+part of rest
+
+spec fn Rest.is_for(self, whole: Problem, decisions: [Decision]) -> Bool {
+  decisions.size == whole.costs.size
+    and @problem.costs.size == @options.size
+    and @problem.demands.size == @needs.size
+    and is_set_below(@options, decisions.size)
+    and is_set_below(@needs, whole.demands.size)
+    and @taken_cost == whole.cost_of(taken_in(decisions))
+    and (every option in 0..decisions.size {
+      (decisions[option] == :open) == any open in @options { open == option }
+    })
+    and (every at, option in @options { @problem.costs[at] == whole.costs[option] })
+    and (every place, need in @needs {
+      @problem.demands[place] == whole.demands[need] - whole.times_met(taken_in(decisions), need)
+    })
+    and every at, option in @options {
+      every place, need in @needs {
+        if whole.does_meet(option, need) { @problem.does_meet(at, place) }
+      }
+    }
+}
+
+spec fn Rest.own_picks(self, picks: [Bool]) -> [Bool] {
+  @options.map(option => is_picked(picks, option))
+}
+
+proof fn Rest.bounds_the_whole(self, whole: Problem, decisions: [Decision]) {
+  require @is_for(whole, decisions)
+  claim every bound: Int {
+    if @problem.is_lower_bound(bound) { is_floor(whole, decisions, @taken_cost + bound) }
+  }
+
+  prove every picks: List<Bool> {
+    if whole.is_cover(picks) and agrees(decisions, picks) {
+      @problem.is_cover(@own_picks(picks))
+        and whole.cost_of(picks) == @taken_cost + @problem.cost_of(@own_picks(picks))
+    }
+  } by {
+    @splitting(whole, decisions, picks, decisions.size, @options.size)
+  }
+}
+
+// The first `count` options of the whole are the taken ones, the dropped ones, and the first
+// `own_count` of the rest's.
+proof fn Rest.splitting(
+  self,
+  whole: Problem,
+  decisions: [Decision],
+  picks: [Bool],
+  count: Int,
+  own_count: Int,
+) {
+  require @is_for(whole, decisions), agrees(decisions, picks)
+  require 0 <= count <= decisions.size, 0 <= own_count <= @options.size
+  require every at, option in @options { (at < own_count) == (option < count) }
+  decreases count
+  claim range_list(0, count).sum(option => whole.paid_for(picks, option))
+    == range_list(0, count).sum(option => whole.paid_for(taken_in(decisions), option))
+      + range_list(0, own_count).sum(at => @problem.paid_for(@own_picks(picks), at))
+  claim every place, need in @needs {
+    range_list(0, count).count(option => is_picked(picks, option) and whole.does_meet(option, need))
+      <= range_list(0, count)
+          .count(option => is_picked(taken_in(decisions), option) and whole.does_meet(option, need))
+        + range_list(0, own_count)
+          .count(at => is_picked(@own_picks(picks), at) and @problem.does_meet(at, place))
+  }
+
+  if count == 0 {
+    prove if own_count > 0 { @options[0] < count }
+  } else if decisions[count - 1] == :open {
+    prove own_count > 0 and @options[own_count - 1] == count - 1
+    @splitting(whole, decisions, picks, count - 1, own_count - 1)
+  } else {
+    @splitting(whole, decisions, picks, count - 1, own_count)
+  }
+}
