@@ -2,16 +2,17 @@
 
 pub module
 
-part report
+part report, rules
 
 import ./solver/numbering { Numbered }
 import ./solver/problem
 import ./solver/budget { Budget }
+import ./solver/floors { agrees, is_floor }
 import ./solver/partial { Partial }
 import ./solver/reduce { Step }
 import ./solver/rest { Rest }
 import ./solver/search
-import ./solver/selection { Selection }
+import ./solver/selection { Selection, is_essential }
 
 // A whole number that isn't negative, in any unit, such as cents or milliseconds.
 pub type Cost = problem.Cost
@@ -70,12 +71,44 @@ pub fn solve(
   times: Map<Text, Size> = Map(),
   effort: Size = default_effort,
 ) -> Cover fails Refusal {
+  // The answer is a cover, at the cost that it gives, and none of its options can be removed.
+  claim if succeeds { is_cover(options, times, picks_of(options, result.chosen)) }
+  claim if succeeds {
+    result.cost == cost_of(options, picks_of(options, result.chosen))
+  }
+
+  claim if succeeds {
+    every choice in result.chosen {
+      is_justified(options, times, picks_of(options, result.chosen), choice)
+    }
+  }
+
+  claim if succeeds {
+    every i in 1..result.chosen.size { result.chosen[i - 1].position < result.chosen[i].position }
+  }
+
+  // No cover costs less than the lower bound.
+  claim if succeeds {
+    every picks: List<Bool> {
+      if is_cover(options, times, picks) { result.lower_bound <= cost_of(options, picks) }
+    }
+  }
+
+  // It refuses only what it has to, and names the needs that can't be covered.
+  spec is_clear =
+    has_distinct_names(options) and options.sum(option => option.cost) <= Int.max_value()
+  claim succeeds == (is_clear and is_cover(options, times, all_of(options)))
+  claim if is_clear and fails {
+    fails :uncoverable(named) and names_the_shortages(options, times, named)
+  }
+
   check_options(options)
   numbered = numbering.number_needs(options, times)
-  short = shortages_in(numbered)
+  short = shortages_in(options, times, numbered)
   if not short.is_empty() { fail :uncoverable(short) }
 
   var partial = Partial.all_open(numbered.problem), budget = Budget.new(effort)
+  spec start = partial.decisions
   var share = budget.split_off(effort / 2)
   steps = reduce.reduce(numbered.problem, edit partial, edit share)
   budget.take_back(share)
@@ -84,10 +117,21 @@ pub fn solve(
   found = search.solve(rest.problem, edit budget)
   best = Selection.trimmed(numbered.problem, rest.whole_picks(partial, found.best.picks))
     else panic("a cover of the rest completes the options that were taken")
+  lower_bound = rest.taken_cost + found.lower_bound
+
+  proof numbered.agrees_on(options, times, best.picks)
+  prove is_floor(numbered.problem, start, lower_bound)
+  prove every picks: List<Bool> {
+    if is_cover(options, times, picks) { lower_bound <= cost_of(options, picks) }
+  } by {
+    numbered.agrees_on(options, times, picks)
+    prove agrees(start, picks)
+  }
+
   Cover {
-    chosen: choices(options, numbered, best.picks),
+    chosen: choices(options, times, numbered, best.picks),
     cost: best.cost,
-    lower_bound: rest.taken_cost + found.lower_bound,
+    lower_bound,
     reductions: steps.map(step => reduction(options, numbered, step)),
   }
 }
@@ -95,13 +139,31 @@ pub fn solve(
 // Returns every need that can't be met as often as required, so an empty list means that there's a
 // cover. Its arguments are the same as `solve`'s.
 pub fn shortages(options: [Option], times: Map<Text, Size> = Map()) -> List<Shortage> {
-  shortages_in(numbering.number_needs(options, times))
+  claim names_the_shortages(options, times, result)
+
+  shortages_in(options, times, numbering.number_needs(options, times))
 }
 
-fn shortages_in(numbered: Numbered) -> List<Shortage> {
-  available = numbered.problem.tally(List.filled(numbered.problem.costs.size, true))
+fn shortages_in(options: [Option], times: Map<Text, Size>, numbered: Numbered) -> List<Shortage> {
+  proved require numbered.is_for(options, times)
+  claim names_the_shortages(options, times, result)
+
+  available = numbered.problem.tally(options.map(_ => true))
+  proof numbered.agrees_on(options, times, all_of(options))
   var found = List<Shortage>()
   for need, required in numbered.problem.demands {
+    invariant every shortage in found {
+      shortage.required == times_required(options, times, shortage.need)
+        and shortage.available == times_met(options, all_of(options), shortage.need)
+        and shortage.available < shortage.required
+    }
+
+    invariant every seen in 0..need {
+      if available[seen] < numbered.problem.demands[seen] {
+        any shortage in found { shortage.need == numbered.need_names[seen] }
+      }
+    }
+
     if available[need] < required {
       found.push(Shortage { need: numbered.need_names[need], required, available: available[need] })
     }
@@ -111,21 +173,58 @@ fn shortages_in(numbered: Numbered) -> List<Shortage> {
 }
 
 fn check_options(options: [Option]) fails Refusal {
+  claim succeeds
+    == (has_distinct_names(options) and options.sum(option => option.cost) <= Int.max_value())
+
   var names = Set<Text>(), total = 0
-  for option in options {
+  for at, option in options {
+    invariant has_distinct_names(options[..at])
+    invariant every name: Text {
+      names.has(name) == any i in 0..at { options[i].name == name }
+    }
+
+    invariant total == options[..at].sum(each => each.cost)
+
     if not names.add(option.name) { fail :duplicate_name(option.name) }
     total = total.checked_add(option.cost) else fail :costs_too_large
   }
 }
 
-fn choices(options: [Option], numbered: Numbered, picks: [Bool]) -> List<Choice> {
+fn choices(
+  options: [Option],
+  times: Map<Text, Size>,
+  numbered: Numbered,
+  picks: [Bool],
+) -> List<Choice> {
+  proved require numbered.is_for(options, times) and picks.size == options.size
+  proved require every at in 0..picks.size {
+    if picks[at] { is_essential(numbered.problem, picks, at) }
+  }
+
+  claim picks_of(options, result) == picks
+  claim every choice in result { is_justified(options, times, picks, choice) }
+  claim every i in 1..result.size { result[i - 1].position < result[i].position }
+
   counts = numbered.problem.tally(picks)
   var chosen = List<Choice>()
   for position, option in options {
+    invariant every choice in chosen {
+      choice.position < position and is_justified(options, times, picks, choice)
+    }
+
+    invariant every at in 0..position {
+      picks[at] == any choice in chosen { choice.position == at }
+    }
+
+    invariant every i in 1..chosen.size { chosen[i - 1].position < chosen[i].position }
+
     if not picks[position] { continue }
     needed_for = numbered.problem.meets[position]
-      .filter(need => counts[need] == numbered.problem.demands[need])
+      .filter(need => counts[need] <= numbered.problem.demands[need])
       .map(need => numbered.need_names[need])
+    spec without = picks.with_item_at(position, false)
+    proof numbered.problem.changing_one(picks, without, position)
+    proof numbered.agrees_on(options, times, without)
     chosen.push(Choice { position, name: option.name, cost: option.cost, needed_for })
   }
 

@@ -1,12 +1,30 @@
 // Turns a caller's named needs into a numbered Problem. Options keep their positions.
 
-import ../cover { Option }
+import ../cover { Option, cost_of, is_cover, times_met, times_required }
 import ./problem { Problem }
 
 pub data Numbered { problem: Problem, need_names: List<Text> }
 
+// The numbered problem says just what the caller's does.
+pub spec fn Numbered.is_for(self, options: [Option], times: Map<Text, Size>) -> Bool {
+  @problem.costs.size == options.size
+    and @problem.demands.size == @need_names.size
+    and (every at, option in options { @problem.costs[at] == option.cost })
+    and (every need, name in @need_names {
+      @problem.demands[need] == times_required(options, times, name)
+    })
+    and (every name: Text {
+      if times_required(options, times, name) > 0 { @need_names.has(name) }
+    })
+    and every at, option in options {
+      every need, name in @need_names { @problem.does_meet(at, need) == option.meets.has(name) }
+    }
+}
+
 // Needs are numbered as they first appear in the options, and then in `times`.
 pub fn number_needs(options: [Option], times: Map<Text, Size>) -> Numbered {
+  claim result.is_for(options, times)
+
   var names = Set<Text>()
   for option in options {
     for name in option.meets { names.add(name) }
@@ -26,6 +44,8 @@ pub fn number_needs(options: [Option], times: Map<Text, Size>) -> Numbered {
 
 // Returns the numbers of these needs in rising order, with no repeats.
 fn numbers_of(needs: [Text], names: Set<Text>) -> List<Size> {
+  claim every number in 0..names.size { result.has(number) == needs.has(names.keys()[number]) }
+
   var numbers = List<Size>()
   for name in needs {
     numbers.push(names.position(name) else panic("every need has a number"))
@@ -34,4 +54,14 @@ fn numbers_of(needs: [Text], names: Set<Text>) -> List<Size> {
   numbers.sort()
   numbers.dedup()
   numbers
+}
+
+pub proof fn Numbered.agrees_on(self, options: [Option], times: Map<Text, Size>, picks: [Bool]) {
+  require @is_for(options, times)
+  claim every need, name in @need_names {
+    @problem.times_met(picks, need) == times_met(options, picks, name)
+  }
+
+  claim @problem.is_cover(picks) == is_cover(options, times, picks)
+  claim @problem.cost_of(picks) == cost_of(options, picks)
 }
