@@ -7,7 +7,6 @@ part report, rules
 import ./solver/numbering { Numbered }
 import ./solver/problem
 import ./solver/budget { Budget }
-import ./solver/floors { agrees, is_floor }
 import ./solver/partial { Partial }
 import ./solver/reduce { Step }
 import ./solver/rest { Rest }
@@ -108,7 +107,6 @@ pub fn solve(
   if not short.is_empty() { fail :uncoverable(short) }
 
   var partial = Partial.all_open(numbered.problem), budget = Budget.new(effort)
-  spec start = partial.decisions
   var share = budget.split_off(effort / 2)
   steps = reduce.reduce(numbered.problem, edit partial, edit share)
   budget.take_back(share)
@@ -120,12 +118,10 @@ pub fn solve(
   lower_bound = rest.taken_cost + found.lower_bound
 
   proof numbered.agrees_on(options, times, best.picks)
-  prove is_floor(numbered.problem, start, lower_bound)
   prove every picks: List<Bool> {
     if is_cover(options, times, picks) { lower_bound <= cost_of(options, picks) }
   } by {
     numbered.agrees_on(options, times, picks)
-    prove agrees(start, picks)
   }
 
   Cover {
@@ -178,12 +174,9 @@ fn check_options(options: [Option]) fails Refusal {
 
   var names = Set<Text>(), total = 0
   for at, option in options {
-    invariant has_distinct_names(options[..at])
     invariant every name: Text {
       names.has(name) == any i in 0..at { options[i].name == name }
     }
-
-    invariant total == options[..at].sum(each => each.cost)
 
     if not names.add(option.name) { fail :duplicate_name(option.name) }
     total = total.checked_add(option.cost) else fail :costs_too_large

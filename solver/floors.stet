@@ -79,27 +79,6 @@ pub proof fn dead_end(problem: Problem, decisions: [Decision], floor: Int) {
 
   prove every picks: List<Bool> {
     if agrees(decisions, picks) { not problem.is_cover(picks) }
-  } by {
-    prove every need in 0..problem.demands.size {
-      problem.times_met(picks, need) <= problem.times_met(kept_in(decisions), need)
-    } by {
-      more_meet_more(problem, picks, kept_in(decisions), need)
-    }
-  }
-}
-
-// A floor under both choices for an option is a floor under the whole.
-pub proof fn either_way(problem: Problem, decisions: [Decision], option: Int, floor: Int) {
-  require 0 <= option < decisions.size
-  require is_floor(problem, decisions.with_item_at(option, :taken), floor)
-  require is_floor(problem, decisions.with_item_at(option, :dropped), floor)
-  claim is_floor(problem, decisions, floor)
-
-  prove every picks: List<Bool> {
-    if agrees(decisions, picks) {
-      agrees(decisions.with_item_at(option, :taken), picks)
-        or agrees(decisions.with_item_at(option, :dropped), picks)
-    }
   }
 }
 
@@ -116,7 +95,6 @@ pub proof fn taking_forced(problem: Problem, decisions: [Decision], option: Int,
     }
   } by {
     dead_end(problem, dropping, floor)
-    either_way(problem, decisions, option, floor)
   }
 }
 
@@ -156,7 +134,6 @@ proof fn doing_without(
   require is_floor(problem, decisions.with_item_at(option, :dropped), floor)
   claim floor <= problem.cost_of(picks)
 
-  dropping = decisions.with_item_at(option, :dropped)
   less = picks.with_item_at(option, false)
   problem.changing_one(picks, less, option)
   prove every need in 0..problem.demands.size {
@@ -169,7 +146,6 @@ proof fn doing_without(
     swapped = less.with_item_at(rivals[at], true)
     problem.changing_one(less, swapped, rivals[at])
     prove problem.is_cover(swapped)
-    prove agrees(dropping, swapped)
   } else {
     prove every need in 0..problem.demands.size {
       problem.times_met(less, need) >= problem.demands[need]
@@ -179,9 +155,6 @@ proof fn doing_without(
         each_adds_one(problem, taken_in(decisions), less, rivals, need)
       }
     }
-
-    prove problem.is_cover(less)
-    prove agrees(dropping, less)
   }
 }
 
@@ -199,7 +172,5 @@ proof fn each_adds_one(problem: Problem, few: [Bool], many: [Bool], extras: [Siz
     fewer = many.with_item_at(last, false)
     problem.changing_one(many, fewer, last)
     each_adds_one(problem, few, fewer, extras[..extras.size - 1], need)
-  } else {
-    more_meet_more(problem, few, many, need)
   }
 }

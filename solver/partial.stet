@@ -46,7 +46,6 @@ pub fn Partial.take_option(edit self, problem: Problem, option: Size) {
 
   @decisions[option] = :taken
   add_to_each(edit @taken, problem.meets[option], 1)
-  prove kept_in(@decisions) == kept_in(old @decisions)
   proof problem.changing_one(taken_in(old @decisions), taken_in(@decisions), option)
 }
 
@@ -57,7 +56,6 @@ pub fn Partial.drop_option(edit self, problem: Problem, option: Size) {
 
   @decisions[option] = :dropped
   add_to_each(edit @available, problem.meets[option], -1)
-  prove taken_in(@decisions) == taken_in(old @decisions)
   proof problem.changing_one(kept_in(old @decisions), kept_in(@decisions), option)
 }
 

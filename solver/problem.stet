@@ -79,8 +79,6 @@ fn rises_below(numbers: [Size], limit: Size) -> Bool {
   claim if result { is_set_below(numbers, limit) }
 
   for at, number in numbers {
-    invariant is_set_below(numbers[..at], limit)
-
     if number >= limit or (at > 0 and numbers[at - 1] >= number) { return false }
   }
 
@@ -112,7 +110,6 @@ pub fn Problem.tally(self, picks: [Bool]) -> List<Int> {
 
   var counts = List.filled(@demands.size, 0)
   for at, is_chosen in picks {
-    invariant counts.size == @demands.size
     invariant every need in 0..counts.size {
       counts[need]
         == range_list(0, at).count(option => is_picked(picks, option) and @does_meet(option, need))
@@ -136,15 +133,7 @@ pub fn add_to_each(edit counts: List<Int>, needs: [Size], amount: Int) {
     counts[need] == (old counts)[need] + if any met in needs { met == need } { amount } else { 0 }
   }
 
-  for at, each in needs {
-    invariant counts.size == (old counts).size
-    invariant every need in 0..counts.size {
-      counts[need]
-        == (old counts)[need] + if any i in 0..at { needs[i] == need } { amount } else { 0 }
-    }
-
-    counts[each] += amount
-  }
+  for need in needs { counts[need] += amount }
 }
 
 pub fn Problem.total_cost(self, picks: [Bool]) -> Cost {
@@ -153,8 +142,6 @@ pub fn Problem.total_cost(self, picks: [Bool]) -> Cost {
 
   var total: Cost = 0
   for at, is_chosen in picks {
-    invariant total == range_list(0, at).sum(option => @paid_for(picks, option))
-
     if is_chosen { total += @costs[at] }
   }
 

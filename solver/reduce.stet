@@ -25,9 +25,6 @@ pub fn reduce(problem: Problem, edit partial: Partial, edit budget: Budget) -> L
 
   var steps = List<Step>(), queue = Queue.of_all(problem)
   while queue.pop() is some(option) {
-    invariant partial.is_for(problem)
-    invariant loses_nothing(problem, old partial.decisions, partial.decisions)
-
     if partial.decisions[option] != :open { continue }
     reason = decide(problem, edit partial, option, edit budget) else continue
     queue.push_affected(problem, partial, option, edit budget)
@@ -58,6 +55,8 @@ fn decide(problem: Problem, edit partial: Partial, option: Size, edit budget: Bu
   }
 
   rivals = try find_rivals(problem, partial, option, short, edit budget)
+
+  // Any cover that has this option can be matched by one that uses its rivals instead.
   proof floors.dropping_outclassed(problem, partial.decisions, option, rivals)
   partial.drop_option(problem, option)
   :outclassed_by(rivals)

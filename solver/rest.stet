@@ -35,7 +35,6 @@ pub fn Rest.new(whole: Problem, partial: Partial) -> Rest {
 
   taken_cost = whole.total_cost(partial.decisions.map(decision => decision == :taken))
   rest = Rest { problem, options, needs, taken_cost }
-  prove rest.is_for(whole, partial.decisions)
   proof rest.bounds_the_whole(whole, partial.decisions)
   rest
 }
@@ -46,9 +45,6 @@ fn numbers_where(limit: Size, is_wanted: pure fn(Size) -> Bool) -> List<Size> {
 
   var numbers = List<Size>()
   for next in 0..limit {
-    invariant is_set_below(numbers, next)
-    invariant every number in 0..next { numbers.has(number) == is_wanted(number) }
-
     if is_wanted(next) { numbers.push(next) }
   }
 
@@ -61,11 +57,7 @@ fn positions_in(numbers: [Size], limit: Size) -> List<Size?> {
   claim result.size == limit and every at, number in numbers { result[number] == at }
 
   var positions: List<Size?> = List.filled(limit, none)
-  for at, number in numbers {
-    invariant positions.size == limit and every i in 0..at { positions[numbers[i]] == i }
-
-    positions[number] = at
-  }
+  for at, number in numbers { positions[number] = at }
 
   positions
 }

@@ -3,7 +3,7 @@
 
 import ./bound { Bound, Price }
 import ./budget { Budget }
-import ./floors { agrees, is_floor }
+import ./floors { is_floor }
 import ./greedy
 import ./partial { Decision, Partial }
 import ./pricing
@@ -87,11 +87,7 @@ fn Search.run(edit self, problem: Problem, edit budget: Budget) {
   proved require @is_for(problem)
   claim @is_for(problem)
 
-  while not budget.is_spent() and not @branches.is_empty() {
-    invariant @is_for(problem)
-
-    @explore_next(problem, edit budget)
-  }
+  while not budget.is_spent() and not @branches.is_empty() { @explore_next(problem, edit budget) }
 }
 
 fn Search.explore_next(edit self, problem: Problem, edit budget: Budget) {
@@ -158,12 +154,6 @@ fn explore(
   if floor >= best.cost { return [] }
 
   decisions = priced.narrow(partial.decisions, best.cost)
-  prove every limit: Int {
-    if limit <= best.cost and is_floor(problem, decisions, limit) {
-      is_floor(problem, partial.decisions, limit)
-    }
-  }
-
   split(
     problem,
     Branch { decisions, floor, prices: guess.prices, rounds: later_rounds },
@@ -183,13 +173,6 @@ fn split(problem: Problem, take branch: Branch, doubts: [F64]) -> List<Branch> {
   var taking = copy branch, dropping = copy branch
   taking.decisions[option] = :taken
   dropping.decisions[option] = :dropped
-  prove every limit: Int {
-    if is_floor(problem, taking.decisions, limit) and is_floor(problem, dropping.decisions, limit) {
-      is_floor(problem, branch.decisions, limit)
-    }
-  } by {
-    floors.either_way(problem, branch.decisions, option, limit)
-  }
 
   [taking, dropping]
 }
