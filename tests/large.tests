@@ -1,0 +1,24 @@
+// Shapes that would take quadratic time or memory if a limit on the work were lost.
+
+import cover { Option }
+import random
+
+const count = 50_000
+
+test "the reductions unravel a long chain, whatever order it comes in" {
+  set_time_limit(120s)
+  var rng = random.new(1)
+  var links = List.filled_by(count, i => Option { name: "{i}", cost: 1, meets: ["{i}", "{i + 1}"] })
+  rng.shuffle(edit links)
+  answer = cover.solve(links)
+  expect answer.reductions.size == count
+  expect answer.lower_bound == count / 2 + 1 == answer.cost
+}
+
+test "many equal options are no trouble, however many are required" {
+  set_time_limit(120s)
+  options = List.filled_by(count, i => Option { name: "{i}", cost: 7, meets: ["x"] })
+  required: Size = each(1, count / 2, count)
+  answer = cover.solve(options, Map.of_pairs([("x", required)]), effort: 20_000_000)
+  expect answer.lower_bound == 7 * required == answer.cost
+}
