@@ -12,4 +12,12 @@
 4. No valid cover costs less than the lower bound.
 5. The cost that I'm told is the sum of the chosen options' costs.
 6. Every reason that I'm given, for an option that stays or one that was set aside, is true.
-7. The search stops within the effort that I allow, and the same input gives the same answer.
+7. The search stops once the effort that I allow is spent, and the same input gives the same answer.
+
+## Other rules
+- A need that an option lists twice counts once. Names are compared exactly.
+- Of two options with the same cost and needs, the reductions keep the earlier.
+- An option is outclassed only by as many others as its short needs are still missing.
+- Looking for outclassed options gets at most half of the effort. Past that, they're left to the search and aren't listed in `reductions`.
+- A few dozen passes over the input are made whatever the effort, and work that has begun is finished, so the effort can be exceeded by about that much.
+- `chosen` is in the order that the options were given.

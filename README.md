@@ -1,2 +1,85 @@
 # cover
-Picks a low-cost set of overlapping options that meets every need as often as required.
+Picks a low-cost set of overlapping options that meets every need as often as required, such as which tests to run or which suppliers to keep. It says why each option stays, and gives a lower bound, so you know how far from the cheapest the answer can be.
+
+## Using it
+Add it to your Stet program with `stet add PATH/TO/cover local/cover`. It uses no ports.
+
+```stet
+import local/cover { Option }
+
+fn main() {
+  suppliers = [
+    Option { name: "Acme", cost: 40, meets: ["bolts", "nuts"] },
+    Option { name: "Birch", cost: 35, meets: ["bolts", "paint"] },
+    Option { name: "Cole", cost: 30, meets: ["nuts", "paint"] },
+    Option { name: "Dunn", cost: 20, meets: ["glass"] },
+    Option { name: "Eads", cost: 45, meets: ["glass"] },
+    Option { name: "Fox", cost: 25, meets: ["bolts", "wire"] },
+  ]
+
+  answer = cover.solve(suppliers, times: Map.of_pairs([("bolts", 2)]))
+  Console.print("{answer}")
+}
+```
+```text
+Cost 110, which is the least possible.
+Chosen:
+  Birch (cost 35) is needed for bolts
+  Cole (cost 30) is needed for nuts
+  Dunn (cost 20) is needed for glass
+  Fox (cost 25) is needed for bolts, wire
+Settled before the search:
+  Eads is set aside: it's outclassed by Dunn
+  Fox is forced: too few other options are left for wire
+  Dunn is forced: too few other options are left for glass
+```
+demo/main.stet is the same program.
+
+`solve(options, times, effort)` takes:
+- **options.** Each has its own name, a whole-number cost of 0 or more, and the needs that it meets. Each can be chosen once.
+- **times** (optional), a `Map<Text, Size>`. Every need that an option meets is required once, unless this gives another number. Use 0 to waive a need. List a need here to be told if no option meets it.
+- **effort** (optional), the steps of work that it may take. The default is 500 million, or about a second, and it stops sooner if it proves its answer cheapest. With 0 it takes the forced options and builds a greedy cover. Effort isn't measured by the clock, so the same input always gives the same answer.
+
+It returns a `Cover`:
+
+| Field | What it is |
+|-|-|
+| `chosen` | Each chosen option's `position`, `name` and `cost`, and `needed_for`, the needs that would fall short without it |
+| `cost` | Their total cost |
+| `lower_bound` | No cover costs less. If it equals `cost`, the answer is a cheapest one |
+| `reductions` | The options that were settled before the search, in order, each `:forced_by(need)`, `:outclassed_by(options)` or `:not_needed`. Each reason holds given those before it |
+
+Or it fails with `:uncoverable(shortages)`, `:duplicate_name(name)`, or `:costs_too_large` if all the costs together overflow an Int. Each shortage has the `need`, the times `required` and the options `available`. To cover as much as can be covered, lower those needs first:
+
+```stet
+var times: Map<Text, Size> = Map.of_pairs([("bolts", 4), ("rope", 1)])
+for short in cover.shortages(suppliers, times) { times[short.need] = short.available }
+answer = cover.solve(suppliers, times)
+```
+
+## How it works, and how well
+It takes forced options and drops outclassed ones until neither is left, and builds a greedy cover of the rest. Then it improves that by branch and bound, with a price for each need as the bound, and by swapping options in and out. These are from bench/main.stet, on random problems with the default effort:
+
+| Options | Needs | Cost with no effort | Cost | Lower bound | Time |
+|-:|-:|-:|-:|-:|-:|
+| 1,000 | 200, three times each | 2,433 | 2,330 | 2,330 | 4 ms |
+| 3,000 | 300 | 85 | 82 | 79 | 0.4 s |
+| 1,000, of equal cost | 200 | 43 | 39 | 34 | 0.8 s |
+| 10,000 | 100,000 | 5,052,376 | 4,918,547 | 4,117,563 | 1.5 s |
+| 200,000 | 20,000 | 74,906 | 72,833 | 69,070 | 1.8 s |
+
+A gap between the cost and the bound may be the bound's fault. It's widest when costs are equal, or when a problem is many separate hard pieces, which are better solved one at a time. Very large problems need more than the default effort to get a close bound.
+
+## What's proved
+These hold for every call of `solve` that returns or fails, with any effort. The claims are on `solve`, and their terms are in rules.stet.
+- The chosen options meet every need as often as required, and `cost` is the sum of their costs.
+- No chosen option can be removed. Each has at least one need in `needed_for`, and each of those falls short without it.
+- No valid cover costs less than `lower_bound`.
+- It fails only if two options share a name, the costs overflow, or all the options together aren't a cover. If it's only the last, it names exactly the needs that fall short, with the right counts. So does `shortages`.
+
+The search's own steps aren't proved to find a cover. That's checked on every call, by proved code, and a bug there would panic and not give a wrong answer. Indexes and arithmetic that aren't proved are checked at run time too.
+
+## What's only tested
+- The reasons in `reductions`, that `needed_for` leaves no need out, and the printed report.
+- That the cost is low and the bound is close. Small problems are compared with trying every choice, and larger ones with dynamic programming and known optima.
+- That it stops when its effort is spent, and gives the same answer each time.
