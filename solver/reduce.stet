@@ -26,6 +26,9 @@ pub fn reduce(problem: Problem, edit partial: Partial, edit budget: Budget) -> L
   var steps = List<Step>(), queue = Queue.of_all(problem)
   while queue.pop() is some(option) {
     if partial.decisions[option] != :open { continue }
+
+    // A wide option can be looked at again after every step, so each look is paid for.
+    budget.spend(problem.meets[option].size)
     reason = decide(problem, edit partial, option, edit budget) else continue
     queue.push_affected(problem, partial, option, edit budget)
     steps.push(Step { option, reason })

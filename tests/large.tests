@@ -3,6 +3,8 @@
 import cover { Option }
 import random
 
+import ./shapes
+
 const count = 50_000
 
 test "the reductions unravel a long chain, whatever order it comes in" {
@@ -17,8 +19,14 @@ test "the reductions unravel a long chain, whatever order it comes in" {
 
 test "many equal options are no trouble, however many are required" {
   set_time_limit(120s)
-  options = List.filled_by(count, i => Option { name: "{i}", cost: 7, meets: ["x"] })
+  options = shapes.equal_options(count)
   required: Size = each(1, count / 2, count)
   answer = cover.solve(options, Map.of_pairs([("x", required)]), effort: 20_000_000)
   expect answer.lower_bound == 7 * required == answer.cost
+}
+
+test "a wide option that every step affects doesn't hold up the answer" {
+  set_time_limit(120s)
+  answer = cover.solve(shapes.chain_with_wide_option(count / 2), effort: 2_000_000)
+  expect answer.lower_bound <= count / 2 + 1 <= answer.cost
 }

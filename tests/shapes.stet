@@ -1,0 +1,40 @@
+// Large problems that could take far more work than the effort allows. test/effort.sh measures
+// them.
+
+import cover { Option }
+import random
+
+// A chain that the reductions unravel from its ends, and one wide option that every second step
+// affects.
+pub fn chain_with_wide_option(half: Size) -> List<Option> {
+  var options = List.filled_by(2 * half + 1, i => {
+    var meets: List<Text> = ["{i}", "{i + 1}"]
+    if i % 2 == 0 { meets.push("side {i}") }
+    Option { name: "{i}", cost: 1, meets }
+  })
+
+  sides = List.filled_by(half, i => "side {2 * i}")
+  options.push(Option { name: "wide", cost: 1_000_000, meets: sides })
+  var rng = random.new(1)
+  rng.shuffle(edit options)
+  options
+}
+
+pub fn scattered(count: Size, needs: Size, width: Size, max_cost: Size) -> List<Option> {
+  var rng = random.new(1)
+  List.filled_by(count, number => {
+    meets = List.filled_by(width, _ => "{rng.below(needs)}")
+    Option { name: "{number}", cost: 1 + rng.below(max_cost), meets }
+  })
+}
+
+pub fn equal_options(count: Size) -> List<Option> {
+  List.filled_by(count, i => Option { name: "{i}", cost: 7, meets: ["x"] })
+}
+
+// Many separate pieces, each of which takes a branch to settle.
+pub fn triangles(count: Size) -> List<Option> {
+  List.filled_by(3 * count, i => {
+    Option { name: "{i}", cost: 2, meets: ["{i}", "{i - i % 3 + (i + 1) % 3}"] }
+  })
+}
