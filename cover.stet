@@ -101,6 +101,12 @@ pub fn solve(
     fails :uncoverable(named) and names_the_shortages(options, times, named)
   }
 
+  // The effort is handed out once. The reductions get at most half, and the search gets the rest.
+  claim Budget.new.calls.size <= 1
+  claim before Budget.new(steps) { steps == effort }
+  claim before reduce.reduce(_, _, given) { given.left <= effort / 2 }
+  claim before search.solve(_, given) { effort / 2 <= given.left <= effort }
+
   check_options(options)
   numbered = numbering.number_needs(options, times)
   short = shortages_in(options, times, numbered)

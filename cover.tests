@@ -105,3 +105,16 @@ test "a refusal names each need that falls short" {
   expect "{Refusal.uncoverable(short)}"
     == "there's no cover: x requires 2 options and has 1; y requires 1 option and has 0"
 }
+
+test "looking for outclassed options gets half of the effort" {
+  options = List.filled_by(100, number => option("{number}", 7, "x"))
+  numbered = numbering.number_needs(options, Map())
+  var partial = Partial.all_open(numbered.problem), budget = Budget.new(default_effort)
+  expect reduce.reduce(numbered.problem, edit partial, edit budget).size == 100
+  needed = default_effort - budget.left
+
+  expect solve(options, effort: 2 * needed).reductions.size == 100
+
+  // It's a little over 50, since the last step is the dearest, and one that has begun is finished.
+  expect solve(options, effort: needed).reductions.size is 50..=53
+}

@@ -22,6 +22,7 @@ pub fn reduce(problem: Problem, edit partial: Partial, edit budget: Budget) -> L
   proved require partial.is_for(problem)
   claim partial.is_for(problem)
   claim loses_nothing(problem, old partial.decisions, partial.decisions)
+  claim budget.left <= old budget.left
 
   var steps = List<Step>(), queue = Queue.of_all(problem)
   while queue.pop() is some(option) {
@@ -43,6 +44,7 @@ fn decide(problem: Problem, edit partial: Partial, option: Size, edit budget: Bu
   proved require partial.is_for(problem)
   claim partial.is_for(problem)
   claim loses_nothing(problem, old partial.decisions, partial.decisions)
+  claim budget.left <= old budget.left
 
   if problem.meets[option].first_where(need => partial.is_tight(problem, need)) is some(need) {
     proof floors.taking_forced(problem, partial.decisions, option, need)
@@ -83,6 +85,7 @@ fn find_rivals(
   }
 
   claim if result is some(found) { is_outclassed(problem, partial.decisions, option, found) }
+  claim budget.left <= old budget.left
 
   var wanted = 0
   for at, need in short {
@@ -125,6 +128,8 @@ fn has_all(sorted: [Size], needs: [Size], edit budget: Budget) -> Bool {
     every need in needs { sorted.has(need) }
   }
 
+  claim budget.left <= old budget.left
+
   if sorted.size < needs.size { return false }
   for need in needs {
     budget.spend(lookup_steps)
@@ -162,6 +167,8 @@ fn Queue.push_affected(
   option: Size,
   edit budget: Budget,
 ) {
+  claim budget.left <= old budget.left
+
   for need in problem.meets[option] {
     demand = problem.demands[need]
     has_changed = if partial.decisions[option] == :dropped {

@@ -143,7 +143,7 @@ fn explore(
   }
 
   // Looking for outclassed options in every branch was timed, and cost more than it saved.
-  var nothing = Budget.new(0)
+  var nothing = Budget.empty()
   _ = reduce.reduce(problem, edit partial, edit nothing)
 
   guess = guess_at(problem, partial, branch, best.cost, edit budget)
