@@ -61,6 +61,15 @@ test "it takes two rivals to outclass an option whose need is required twice" {
   ]
 }
 
+test "an option can be outclassed once a forced one has partly met its need" {
+  options = [option("a", 3, "x z"), option("b", 2, "x z"), option("c", 1, "x y")]
+  expect solve(options, Map.of_pairs([("x", 2)])).reductions == [
+    Reduction { option: "c", reason: :forced_by("y") },
+    Reduction { option: "a", reason: :outclassed_by(["b"]) },
+    Reduction { option: "b", reason: :forced_by("x") },
+  ]
+}
+
 expect names(solve([option("first", 1, "x"), option("second", 1, "x")])) == "first"
 
 test "with no effort, forced options are still taken but none is outclassed" {

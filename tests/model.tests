@@ -47,8 +47,11 @@ fn Case.named(self, name: Str) -> Option {
   @options.first_where(option => option.name == name) else panic("no option is named {name}")
 }
 
+// The options that the reductions took, and those that they left to the search.
+data Reduced { taken: List<Option>, open: List<Option> }
+
 // Replays the reductions, and checks each reason against what was decided before it.
-fn Case.check_reductions(self, answer: Cover) {
+fn Case.replay(self, answer: Cover) -> Reduced {
   var taken = List<Option>(), open = copy @options
   for reduction in answer.reductions {
     option = @named(reduction.option)
@@ -73,7 +76,25 @@ fn Case.check_reductions(self, answer: Cover) {
     expect answer.chosen.any(choice => choice.name == option.name) == taken.has(option)
   }
 
-  expect @cheapest(taken, open) == @cheapest([], @options)
+  Reduced { taken, open }
+}
+
+// No option that's left is forced or unneeded, and with effort to spare, none is outclassed.
+fn Case.check_none_is_left(self, reduced: Reduced, effort: Size) {
+  still_short = @left_short(reduced.taken)
+  for option in reduced.open {
+    others = without(reduced.open, option.name)
+    short = still_short.filter(need => option.meets.has(need))
+    expect @left_short(reduced.taken + others).is_empty()
+    expect not short.is_empty()
+    if effort == cover.default_effort {
+      rivals = others.filter(rival => {
+        rival.cost <= option.cost and short.all(need => rival.meets.has(need))
+      })
+
+      expect @left_short(reduced.taken + rivals).any(need => short.has(need))
+    }
+  }
 }
 
 fn Case.check(self) {
@@ -90,7 +111,9 @@ fn Case.check(self) {
   for effort in [0, 300, 5000, cover.default_effort] {
     answer = cover.solve(@options, @times, effort)
     @check_choice(answer)
-    @check_reductions(answer)
+    reduced = @replay(answer)
+    expect @cheapest(reduced.taken, reduced.open) == cheapest
+    @check_none_is_left(reduced, effort)
     expect answer.lower_bound <= cheapest <= answer.cost
 
     // The default effort is enough to finish the search on a problem of this size.
@@ -116,6 +139,32 @@ fn random_case(seed: Int) -> Case {
 test "random problems are answered as the spec says" {
   set_time_limit(120s)
   for seed in 0..400 { random_case(seed).check() }
+}
+
+// Few needs, each required up to three times, so that one reduction often leads to another.
+fn crowded_case(seed: Int) -> Case {
+  var rng = random.new(seed), options = List<Option>(), times = Map<Text, Size>()
+  need_count = rng.between(2, 6)
+  for number in 0..rng.between(4, 12) {
+    meets = List.filled_by(rng.between(1, 3), _ => "n{rng.below(need_count)}")
+    options.push(Option { name: "o{number}", cost: rng.below(4), meets })
+  }
+
+  for need in Set.of(options.flat_map(option => option.meets)) {
+    times[need] = min(rng.between(1, 3), times_met(options, need))
+  }
+
+  Case { options, times }
+}
+
+test "the reductions go on until none is left" {
+  set_time_limit(120s)
+  for seed in 0..2000 {
+    case = crowded_case(seed)
+    for effort in [0, cover.default_effort] {
+      case.check_none_is_left(case.replay(cover.solve(case.options, case.times, effort)), effort)
+    }
+  }
 }
 
 type Need = w | x | y | z
