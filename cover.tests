@@ -72,6 +72,11 @@ test "an option can be outclassed once a forced one has partly met its need" {
 
 expect names(solve([option("first", 1, "x"), option("second", 1, "x")])) == "first"
 
+test "the earlier of two equal options is kept, even when a forced one settles it" {
+  options = [option("a", 2, "x z"), option("b", 2, "x z"), option("c", 1, "x y")]
+  expect names(solve(options, Map.of_pairs([("x", 2)]))) == "a c"
+}
+
 test "with no effort, forced options are still taken but none is outclassed" {
   cover = solve([option("a", 1, "x"), option("b", 2, "x"), option("c", 1, "y")], effort: 0)
   expect names(cover) == "a c"

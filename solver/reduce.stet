@@ -5,6 +5,7 @@ import ./budget { Budget }
 import ./floors { is_outclassed, loses_nothing }
 import ./partial { Partial }
 import ./problem { Problem, cheapest_first, signature }
+import ./twins { Twins }
 
 pub type Reason = forced_by(Size) | not_needed | outclassed_by(List<Size>)
 pub data Step { option: Size, reason: Reason }
@@ -24,14 +25,16 @@ pub fn reduce(problem: Problem, edit partial: Partial, edit budget: Budget) -> L
   claim loses_nothing(problem, old partial.decisions, partial.decisions)
   claim budget.left <= old budget.left
 
+  twins = if budget.is_spent() { Twins {} } else { Twins.of(problem) }
   var steps = List<Step>(), queue = Queue.of_all(problem)
   while queue.pop() is some(option) {
     if partial.decisions[option] != :open { continue }
 
     // A wide option can be looked at again after every step, so each look is paid for.
     budget.spend(problem.meets[option].size)
-    reason = decide(problem, edit partial, option, edit budget) else continue
+    reason = decide(problem, edit partial, twins, option, edit budget) else continue
     queue.push_affected(problem, partial, option, edit budget)
+    if twins.earlier.get(option) is some(twin) { queue.push(twin) }
     steps.push(Step { option, reason })
   }
 
@@ -39,7 +42,13 @@ pub fn reduce(problem: Problem, edit partial: Partial, edit budget: Budget) -> L
 }
 
 // Takes or drops an open option, if a rule says to.
-fn decide(problem: Problem, edit partial: Partial, option: Size, edit budget: Budget) -> Reason? {
+fn decide(
+  problem: Problem,
+  edit partial: Partial,
+  twins: Twins,
+  option: Size,
+  edit budget: Budget,
+) -> Reason? {
   require partial.decisions[option] == :open
   proved require partial.is_for(problem)
   claim partial.is_for(problem)
@@ -59,6 +68,8 @@ fn decide(problem: Problem, edit partial: Partial, option: Size, edit budget: Bu
     return :not_needed
   }
 
+  // Whatever outclasses this option outclasses its twins, and the latest has to go first.
+  if twins.later.get(option) is some(twin) and partial.decisions[twin] == :open { return none }
   rivals = try find_rivals(problem, partial, option, short, edit budget)
 
   // Any cover that has this option can be matched by one that uses its rivals instead.
@@ -142,7 +153,7 @@ fn has_all(sorted: [Size], needs: [Size], edit budget: Budget) -> Bool {
 // The options that a rule may apply to. Each is in it at most once.
 type Queue { waiting: Deque<Size>, is_waiting: List<Bool> }
 
-// The dearest and latest go first, so that of two equal options it's the earlier that's kept.
+// The dearest and latest go first, since they're the ones to drop if two outclass each other.
 fn Queue.of_all(problem: Problem) -> Queue {
   var queue = Queue { waiting: Deque(), is_waiting: List.filled(problem.costs.size, false) }
   for option in reverse cheapest_first(problem.costs) { queue.push(option) }

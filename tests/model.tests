@@ -76,6 +76,16 @@ fn Case.replay(self, answer: Cover) -> Reduced {
     expect answer.chosen.any(choice => choice.name == option.name) == taken.has(option)
   }
 
+  // Of two options with the same cost and needs, it's never just the later that's kept.
+  kept = Set.of((taken + open).map(option => option.name))
+  for at, later in @options {
+    for earlier in @options[..at] {
+      if kept.has(later.name) and not kept.has(earlier.name) {
+        expect earlier.cost != later.cost or Set.of(earlier.meets) != Set.of(later.meets)
+      }
+    }
+  }
+
   Reduced { taken, open }
 }
 
