@@ -26,6 +26,7 @@ pub data Outcome { best: Selection, lower_bound: Cost }
 data Branch { decisions: List<Decision>, floor: Cost, prices: List<F64>, rounds: Size }
 
 type Search { best: Selection, branches: Heap<Branch> }
+  claim is_heap(@branches.items(), is_lower)
 
 // The branch holds nothing cheaper than `limit`, going by its floor or in fact.
 spec fn Branch.is_above(self, problem: Problem, limit: Int) -> Bool {
@@ -94,6 +95,11 @@ fn Search.explore_next(edit self, problem: Problem, edit budget: Budget) {
   proved require @is_for(problem)
   claim @is_for(problem)
 
+  // Only splitting the lowest branch can raise the lower bound.
+  claim before explore(_, lowest, _, _) {
+    every other in (old @branches).items() { lowest.floor <= other.floor }
+  }
+
   branch = @branches.pop(is_lower) else return
   parts = explore(problem, branch, edit @best, edit budget)
   spec others = @branches.items()
@@ -128,6 +134,7 @@ fn explore(
   edit budget: Budget,
 ) -> List<Branch> {
   claim best.cost <= old best.cost
+  claim every part in result { part.floor >= branch.floor }
   claim every limit: Int {
     if limit <= best.cost and every part in result { part.is_above(problem, limit) } {
       branch.is_above(problem, limit)

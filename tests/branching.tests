@@ -3,6 +3,8 @@
 import cover { Option }
 import random
 
+import ./shapes
+
 const need_count = 9
 
 // The cost of the cheapest cover, by dynamic programming. Digit n of a state, in base 3, is how
@@ -82,4 +84,14 @@ test "a search that could go on for years stops, and gives the same answer each 
   answer = cover.solve(options, effort: 1_000_000)
   expect answer.lower_bound < answer.cost
   expect cover.solve(options, effort: 1_000_000) == answer
+}
+
+// Prices alone show that each triangle costs 3, and it takes a branch to show that it costs 4.
+test "the bound rises with the effort, long before the search can finish" {
+  set_time_limit(120s)
+  options = shapes.triangles(12)
+  bounds =
+    [0, 1_000_000, 16_000_000].map(effort => cover.solve(options, effort: effort).lower_bound)
+  expect 3 * 12 == bounds[0] < bounds[1] < bounds[2] < 4 * 12
+  expect bounds[1] >= 39 and bounds[2] >= 42
 }
