@@ -101,6 +101,11 @@ pub fn solve(
     fails :uncoverable(named) and names_the_shortages(options, times, named)
   }
 
+  // Whatever it refuses for is so.
+  claim if fails :uncoverable(_) { is_clear }
+  claim if fails :duplicate_name(name) { is_repeated(options, name) }
+  claim if fails :costs_too_large { options.sum(option => option.cost) > Int.max_value() }
+
   // The effort is handed out once. The reductions get at most half, and the search gets the rest.
   claim Budget.new.calls.size <= 1
   claim before Budget.new(steps) { steps == effort }
@@ -160,6 +165,11 @@ fn shortages_in(options: [Option], times: Map<Text, Size>, numbered: Numbered) -
         and shortage.available < shortage.required
     }
 
+    invariant found.all_distinct(shortage => shortage.need)
+    invariant every shortage in found {
+      any seen in 0..need { shortage.need == numbered.need_names[seen] }
+    }
+
     invariant every seen in 0..need {
       if available[seen] < numbered.problem.demands[seen] {
         any shortage in found { shortage.need == numbered.need_names[seen] }
@@ -177,6 +187,9 @@ fn shortages_in(options: [Option], times: Map<Text, Size>, numbered: Numbered) -
 fn check_options(options: [Option]) fails Refusal {
   claim succeeds
     == (has_distinct_names(options) and options.sum(option => option.cost) <= Int.max_value())
+  claim never fails :uncoverable(_)
+  claim if fails :duplicate_name(name) { is_repeated(options, name) }
+  claim if fails :costs_too_large { options.sum(option => option.cost) > Int.max_value() }
 
   var names = Set<Text>(), total = 0
   for at, option in options {

@@ -132,3 +132,10 @@ test "looking for outclassed options gets half of the effort" {
   // It's a little over 50, since the last step is the dearest, and one that has begun is finished.
   expect solve(options, effort: needed).reductions.size is 50..=53
 }
+
+test "a refusal gives the name that's repeated, or says that the costs overflow" {
+  options = [option("a", 1, "x"), option("b", 1, "x"), option("c", 1, "x"), option("b", 1, "x")]
+  expect solve(options, Map.of_pairs([("y", 1)])) fails :duplicate_name("b")
+  expect "{Refusal.duplicate_name("b")}" == "more than one option is named b"
+  expect "{Refusal.costs_too_large}" == "the options' costs add up to more than 9223372036854775807"
+}

@@ -27,17 +27,18 @@ pub spec fn picks_of(options: [Option], chosen: [Choice]) -> [Bool] {
   range_list(0, options.size).map(at => any choice in chosen { choice.position == at })
 }
 
-// The list has every need that all the options together leave short, and no other.
+// The list has every need that all the options together leave short, once, and no other.
 pub spec fn names_the_shortages(
   options: [Option],
   times: Map<Text, Size>,
   short: [Shortage],
 ) -> Bool {
-  (every shortage in short {
-    shortage.required == times_required(options, times, shortage.need)
-      and shortage.available == times_met(options, all_of(options), shortage.need)
-      and shortage.available < shortage.required
-  })
+  short.all_distinct(shortage => shortage.need)
+    and (every shortage in short {
+      shortage.required == times_required(options, times, shortage.need)
+        and shortage.available == times_met(options, all_of(options), shortage.need)
+        and shortage.available < shortage.required
+    })
     and every need: Text {
       if times_met(options, all_of(options), need) < times_required(options, times, need) {
         any shortage in short { shortage.need == need }
@@ -65,5 +66,11 @@ pub spec fn is_justified(
 pub spec fn has_distinct_names(options: [Option]) -> Bool {
   every j in 0..options.size {
     every i in 0..j { options[i].name != options[j].name }
+  }
+}
+
+pub spec fn is_repeated(options: [Option], name: Text) -> Bool {
+  any j in 0..options.size {
+    options[j].name == name and any i in 0..j { options[i].name == name }
   }
 }
