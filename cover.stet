@@ -208,7 +208,7 @@ fn choices(
   numbered: Numbered,
   picks: [Bool],
 ) -> List<Choice> {
-  proved require numbered.is_for(options, times) and picks.size == options.size
+  proved require numbered.is_for(options, times) and numbered.problem.is_cover(picks)
   proved require every at in 0..picks.size {
     if picks[at] { is_essential(numbered.problem, picks, at) }
   }
@@ -231,16 +231,37 @@ fn choices(
     invariant every i in 1..chosen.size { chosen[i - 1].position < chosen[i].position }
 
     if not picks[position] { continue }
-    needed_for = numbered.problem.meets[position]
-      .filter(need => counts[need] <= numbered.problem.demands[need])
-      .map(need => numbered.need_names[need])
-    spec without = picks.with_item_at(position, false)
-    proof numbered.problem.changing_one(picks, without, position)
-    proof numbered.agrees_on(options, times, without)
+    needed_for = needs_at_stake(options, times, numbered, picks, counts, position)
     chosen.push(Choice { position, name: option.name, cost: option.cost, needed_for })
   }
 
   chosen
+}
+
+// Names the needs that would fall short without one option of a cover.
+fn needs_at_stake(
+  options: [Option],
+  times: Map<Text, Size>,
+  numbered: Numbered,
+  picks: [Bool],
+  counts: [Int],
+  position: Size,
+) -> List<Text> {
+  proved require numbered.is_for(options, times) and numbered.problem.is_cover(picks)
+  proved require numbered.problem.is_tally(picks, counts)
+    and position < picks.size
+    and picks[position]
+
+  spec without = picks.with_item_at(position, false)
+  claim every need: Text { result.has(need) == is_short(options, times, without, need) }
+  claim result.all_distinct(need => need)
+  claim if is_essential(numbered.problem, picks, position) { result.size > 0 }
+
+  proof numbered.problem.changing_one(picks, without, position)
+  proof numbered.agrees_on(options, times, without)
+  numbered.problem.meets[position]
+    .filter(need => counts[need] <= numbered.problem.demands[need])
+    .map(need => numbered.need_names[need])
 }
 
 fn reduction(options: [Option], numbered: Numbered, step: Step) -> Reduction {

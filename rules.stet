@@ -11,6 +11,10 @@ pub spec fn times_met(options: [Option], picks: [Bool], need: Text) -> Int {
   range_list(0, options.size).count(at => picks.get(at) == true and options[at].meets.has(need))
 }
 
+pub spec fn is_short(options: [Option], times: Map<Text, Size>, picks: [Bool], need: Text) -> Bool {
+  times_met(options, picks, need) < times_required(options, times, need)
+}
+
 pub spec fn is_cover(options: [Option], times: Map<Text, Size>, picks: [Bool]) -> Bool {
   picks.size == options.size and every need: Text {
     times_met(options, picks, need) >= times_required(options, times, need)
@@ -46,7 +50,8 @@ pub spec fn names_the_shortages(
     }
 }
 
-// A choice describes its option, and names at least one need that would fall short without it.
+// A choice describes its option, and names the needs that would fall short without it: all of them,
+// once each, and at least one.
 pub spec fn is_justified(
   options: [Option],
   times: Map<Text, Size>,
@@ -57,9 +62,10 @@ pub spec fn is_justified(
     and choice.name == options[choice.position].name
     and choice.cost == options[choice.position].cost
     and choice.needed_for.size > 0
-    and every need in choice.needed_for {
-      times_met(options, picks.with_item_at(choice.position, false), need)
-        < times_required(options, times, need)
+    and choice.needed_for.all_distinct(need => need)
+    and every need: Text {
+      choice.needed_for.has(need)
+        == is_short(options, times, picks.with_item_at(choice.position, false), need)
     }
 }
 
