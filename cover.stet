@@ -8,7 +8,8 @@ import ./solver/numbering { Numbered }
 import ./solver/problem
 import ./solver/budget { Budget }
 import ./solver/partial { Partial }
-import ./solver/reduce { Step }
+import ./solver/reasons { Step }
+import ./solver/reduce
 import ./solver/rest { Rest }
 import ./solver/search
 import ./solver/selection { Selection, is_essential }

@@ -61,13 +61,13 @@ spec fn is_distinct(numbers: [Size]) -> Bool {
   }
 }
 
-spec fn is_within(few: [Bool], many: [Bool]) -> Bool {
+pub spec fn is_within(few: [Bool], many: [Bool]) -> Bool {
   few.size == many.size and every option in 0..few.size {
     if few[option] { many[option] }
   }
 }
 
-proof fn more_meet_more(problem: Problem, few: [Bool], many: [Bool], need: Int) {
+pub proof fn more_meet_more(problem: Problem, few: [Bool], many: [Bool], need: Int) {
   require is_within(few, many)
   claim problem.times_met(few, need) <= problem.times_met(many, need)
 }

@@ -5,10 +5,8 @@ import ./budget { Budget }
 import ./floors { is_outclassed, loses_nothing }
 import ./partial { Partial }
 import ./problem { Problem, cheapest_first, signature }
+import ./reasons { Reason, Step, after, are_sound }
 import ./twins { Twins }
-
-pub type Reason = forced_by(Size) | not_needed | outclassed_by(List<Size>)
-pub data Step { option: Size, reason: Reason }
 
 // The steps that one lookup in an option's needs is counted as.
 const lookup_steps = 16
@@ -23,11 +21,16 @@ pub fn reduce(problem: Problem, edit partial: Partial, edit budget: Budget) -> L
   proved require partial.is_for(problem)
   claim partial.is_for(problem)
   claim loses_nothing(problem, old partial.decisions, partial.decisions)
+  claim are_sound(problem, old partial.decisions, result)
+  claim partial.decisions == after(old partial.decisions, result, result.size)
   claim budget.left <= old budget.left
 
   twins = if budget.is_spent() { Twins {} } else { Twins.of(problem) }
   var steps = List<Step>(), queue = Queue.of_all(problem)
   while queue.pop() is some(option) {
+    invariant are_sound(problem, old partial.decisions, steps)
+    invariant partial.decisions == after(old partial.decisions, steps, steps.size)
+
     if partial.decisions[option] != :open { continue }
 
     // A wide option can be looked at again after every step, so each look is paid for.
@@ -35,6 +38,7 @@ pub fn reduce(problem: Problem, edit partial: Partial, edit budget: Budget) -> L
     reason = decide(problem, edit partial, twins, option, edit budget) else continue
     queue.push_affected(problem, partial, option, edit budget)
     if twins.earlier.get(option) is some(twin) { queue.push(twin) }
+    proof reasons.adding_step(problem, old partial.decisions, steps, Step { option, reason })
     steps.push(Step { option, reason })
   }
 
@@ -53,6 +57,13 @@ fn decide(
   proved require partial.is_for(problem)
   claim partial.is_for(problem)
   claim loses_nothing(problem, old partial.decisions, partial.decisions)
+  claim if result is some(reason) {
+    reason.holds(problem, old partial.decisions, option)
+      and partial.decisions == (old partial.decisions).with_item_at(option, reason.decision())
+  } else {
+    partial.decisions == old partial.decisions
+  }
+
   claim budget.left <= old budget.left
 
   if problem.meets[option].first_where(need => partial.is_tight(problem, need)) is some(need) {

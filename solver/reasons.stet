@@ -1,0 +1,92 @@
+// The steps that the reductions report, and what it means for them to be true.
+
+import ./floors { is_forced, is_outclassed, is_within }
+import ./partial { Decision, kept_in }
+import ./problem { Problem }
+
+pub type Reason = forced_by(Size) | not_needed | outclassed_by(List<Size>)
+pub data Step { option: Size, reason: Reason }
+
+pub spec fn Reason.decision(self) -> Decision {
+  if self is :forced_by(_) { :taken } else { :dropped }
+}
+
+pub spec fn Reason.holds(self, problem: Problem, decisions: [Decision], option: Int) -> Bool {
+  0 <= option < decisions.size == problem.costs.size and decisions[option] == :open and match self {
+    :forced_by(need) => is_forced(problem, decisions, option, need)
+    :not_needed => is_outclassed(problem, decisions, option, [])
+    :outclassed_by(rivals) => is_outclassed(problem, decisions, option, rivals)
+  }
+}
+
+// The decisions once the first `count` steps have been taken.
+pub spec fn after(start: [Decision], steps: [Step], count: Int) -> [Decision] {
+  decreases max(count, 0)
+  claim result.size == start.size
+
+  step = steps.get(count - 1) else return start
+  before = after(start, steps, count - 1)
+  if step.option < before.size {
+    before.with_item_at(step.option, step.reason.decision())
+  } else {
+    before
+  }
+}
+
+// Each step's reason holds, given the steps before it.
+pub spec fn are_sound(problem: Problem, start: [Decision], steps: [Step]) -> Bool {
+  every at, step in steps {
+    step.reason.holds(problem, after(start, steps, at), step.option)
+  }
+}
+
+pub proof fn adding_step(problem: Problem, start: [Decision], steps: [Step], step: Step) {
+  spec before = after(start, steps, steps.size)
+
+  require are_sound(problem, start, steps), step.reason.holds(problem, before, step.option)
+
+  claim are_sound(problem, start, steps + [step])
+  claim after(start, steps + [step], steps.size + 1)
+    == before.with_item_at(step.option, step.reason.decision())
+
+  prove every count in 0..=steps.size {
+    after(start, steps + [step], count) == after(start, steps, count)
+  } by {
+    ignoring_later(start, steps, step, count)
+  }
+}
+
+proof fn ignoring_later(start: [Decision], steps: [Step], step: Step, count: Int) {
+  require 0 <= count <= steps.size
+  decreases count
+  claim after(start, steps + [step], count) == after(start, steps, count)
+
+  if count > 0 { ignoring_later(start, steps, step, count - 1) }
+}
+
+// Sound steps never go back on a decision.
+proof fn staying_decided(problem: Problem, start: [Decision], steps: [Step], from: Int, to: Int) {
+  require are_sound(problem, start, steps), 0 <= from <= to <= steps.size
+  decreases to
+  claim every option, decision in after(start, steps, from) {
+    decision == :open or after(start, steps, to)[option] == decision
+  }
+
+  if from < to { staying_decided(problem, start, steps, from, to - 1) }
+}
+
+// A cover that uses no dropped option has every forced one, however it was trimmed.
+pub proof fn obeying(problem: Problem, start: [Decision], steps: [Step], picks: [Bool], at: Int) {
+  require are_sound(problem, start, steps), 0 <= at < steps.size
+  require problem.is_cover(picks), is_within(picks, kept_in(after(start, steps, steps.size)))
+  claim picks[steps[at].option] == (steps[at].reason is :forced_by(_))
+
+  staying_decided(problem, start, steps, at, steps.size)
+  staying_decided(problem, start, steps, at + 1, steps.size)
+  if steps[at].reason is :forced_by(need) and not picks[steps[at].option] {
+    kept = kept_in(after(start, steps, at))
+    without = kept.with_item_at(steps[at].option, false)
+    problem.changing_one(kept, without, steps[at].option)
+    floors.more_meet_more(problem, picks, without, need)
+  }
+}
