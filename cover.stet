@@ -2,13 +2,14 @@
 
 pub module
 
-part report, rules
+part report, rules, rules_proof
 
 import ./solver/numbering { Numbered }
 import ./solver/problem
 import ./solver/budget { Budget }
-import ./solver/partial { Partial }
-import ./solver/reasons { Step }
+import ./solver/floors { is_within }
+import ./solver/partial { Decision, Partial, kept_in, taken_in }
+import ./solver/reasons { Step, after, are_sound }
 import ./solver/reduce
 import ./solver/rest { Rest }
 import ./solver/search
@@ -87,6 +88,11 @@ pub fn solve(
     every i in 1..result.chosen.size { result.chosen[i - 1].position < result.chosen[i].position }
   }
 
+  // Every reason for a reduction is true, and the answer keeps to it.
+  claim if succeeds {
+    are_true_reductions(options, times, picks_of(options, result.chosen), result.reductions)
+  }
+
   // No cover costs less than the lower bound.
   claim if succeeds {
     every picks: List<Bool> {
@@ -119,6 +125,7 @@ pub fn solve(
   if not short.is_empty() { fail :uncoverable(short) }
 
   var partial = Partial.all_open(numbered.problem), budget = Budget.new(effort)
+  spec start = partial.decisions
   var share = budget.split_off(effort / 2)
   steps = reduce.reduce(numbered.problem, edit partial, edit share)
   budget.take_back(share)
@@ -136,12 +143,10 @@ pub fn solve(
     numbered.agrees_on(options, times, picks)
   }
 
-  Cover {
-    chosen: choices(options, times, numbered, best.picks),
-    cost: best.cost,
-    lower_bound,
-    reductions: steps.map(step => reduction(options, numbered, step)),
-  }
+  chosen = choices(options, times, numbered, best.picks)
+  reductions = steps.map(step => reduction(options, numbered, step))
+  proof explaining(options, times, numbered, start, steps, reductions, best.picks)
+  Cover { chosen, cost: best.cost, lower_bound, reductions }
 }
 
 // Returns every need that can't be met as often as required, so an empty list means that there's a
@@ -266,6 +271,8 @@ fn needs_at_stake(
 }
 
 fn reduction(options: [Option], numbered: Numbered, step: Step) -> Reduction {
+  claim describes(options, numbered, result, step)
+
   reason: Reason = match step.reason {
     :forced_by(need) => :forced_by(numbered.need_names[need])
     :not_needed => :not_needed

@@ -69,6 +69,89 @@ pub spec fn is_justified(
     }
 }
 
+pub spec fn is_forced(reductions: [Reduction], name: Text) -> Bool {
+  any reduction in reductions {
+    reduction.option == name and reduction.reason is :forced_by(_)
+  }
+}
+
+pub spec fn is_set_aside(reductions: [Reduction], name: Text) -> Bool {
+  any reduction in reductions {
+    reduction.option == name and reduction.reason is not :forced_by(_)
+  }
+}
+
+pub spec fn is_undecided(reductions: [Reduction], name: Text) -> Bool {
+  not is_forced(reductions, name) and not is_set_aside(reductions, name)
+}
+
+pub spec fn forced_in(options: [Option], reductions: [Reduction]) -> [Bool] {
+  options.map(option => is_forced(reductions, option.name))
+}
+
+pub spec fn left_in(options: [Option], reductions: [Reduction]) -> [Bool] {
+  options.map(option => not is_set_aside(reductions, option.name))
+}
+
+// The earlier reductions haven't settled the option at this position, and leave this reason true.
+pub spec fn is_true_reason(
+  options: [Option],
+  times: Map<Text, Size>,
+  earlier: [Reduction],
+  position: Int,
+  reason: Reason,
+) -> Bool {
+  option = options.get(position) else return false
+  taken = forced_in(options, earlier)
+  is_undecided(earlier, option.name) and match reason {
+    :forced_by(need) => option.meets.has(need)
+      and is_short(options, times, left_in(options, earlier).with_item_at(position, false), need)
+    :not_needed => every need in option.meets { not is_short(options, times, taken, need) }
+    :outclassed_by(names) => names.all_distinct(name => name)
+      and (every name in names {
+        any rival in options {
+          rival.name == name and is_rival(options, times, earlier, rival, option)
+        }
+      })
+      and every need in option.meets {
+        times_met(options, taken, need) + names.size >= times_required(options, times, need)
+      }
+  }
+}
+
+// Another option that's still undecided, costs no more, and meets all of this one's short needs.
+pub spec fn is_rival(
+  options: [Option],
+  times: Map<Text, Size>,
+  earlier: [Reduction],
+  rival: Option,
+  option: Option,
+) -> Bool {
+  rival.name != option.name
+    and is_undecided(earlier, rival.name)
+    and rival.cost <= option.cost
+    and every need in option.meets {
+      if is_short(options, times, forced_in(options, earlier), need) { rival.meets.has(need) }
+    }
+}
+
+// Each reduction names an option, and its reason is true given those before it. The option is
+// picked if it's forced, and isn't if it's set aside.
+pub spec fn are_true_reductions(
+  options: [Option],
+  times: Map<Text, Size>,
+  picks: [Bool],
+  reductions: [Reduction],
+) -> Bool {
+  every at, reduction in reductions {
+    any position in 0..options.size {
+      options[position].name == reduction.option
+        and is_true_reason(options, times, reductions[..at], position, reduction.reason)
+        and picks.get(position) == (reduction.reason is :forced_by(_))
+    }
+  }
+}
+
 pub spec fn has_distinct_names(options: [Option]) -> Bool {
   every j in 0..options.size {
     every i in 0..j { options[i].name != options[j].name }

@@ -18,6 +18,7 @@ pub type Rest {
 
 pub fn Rest.new(whole: Problem, partial: Partial) -> Rest {
   proved require partial.is_for(whole)
+  claim result.is_for(whole, partial.decisions)
   claim every bound: Int {
     if result.problem.is_lower_bound(bound) {
       is_floor(whole, partial.decisions, result.taken_cost + bound)
@@ -64,6 +65,9 @@ fn positions_in(numbers: [Size], limit: Size) -> List<Size?> {
 
 // Joins picks of the rest's options to the options that were already taken.
 pub fn Rest.whole_picks(self, partial: Partial, picks: [Bool]) -> List<Bool> {
+  proved require @has_open_options(partial.decisions)
+  claim agrees(partial.decisions, result)
+
   var whole = partial.decisions.map(decision => decision == :taken)
   for at, option in @options { whole[option] = picks[at] }
   whole

@@ -3,16 +3,19 @@
 
 part of rest
 
-spec fn Rest.is_for(self, whole: Problem, decisions: [Decision]) -> Bool {
+pub spec fn Rest.has_open_options(self, decisions: [Decision]) -> Bool {
+  is_set_below(@options, decisions.size) and every option in 0..decisions.size {
+    (decisions[option] == :open) == any open in @options { open == option }
+  }
+}
+
+pub spec fn Rest.is_for(self, whole: Problem, decisions: [Decision]) -> Bool {
   decisions.size == whole.costs.size
     and @problem.costs.size == @options.size
     and @problem.demands.size == @needs.size
-    and is_set_below(@options, decisions.size)
+    and @has_open_options(decisions)
     and is_set_below(@needs, whole.demands.size)
     and @taken_cost == whole.cost_of(taken_in(decisions))
-    and (every option in 0..decisions.size {
-      (decisions[option] == :open) == any open in @options { open == option }
-    })
     and (every at, option in @options { @problem.costs[at] == whole.costs[option] })
     and (every place, need in @needs {
       @problem.demands[place] == whole.demands[need] - whole.times_met(taken_in(decisions), need)

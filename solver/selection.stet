@@ -1,6 +1,7 @@
 // A cover with nothing to spare. Every answer comes through here, so the code that proposes covers
 // doesn't have to be trusted.
 
+import ./floors { is_within }
 import ./problem { Cost, Problem, add_to_each, cheapest_first, is_picked }
 
 pub type Selection { pub readonly picks: List<Bool>, pub readonly cost: Cost }
@@ -24,6 +25,8 @@ pub fn Selection.trimmed(problem: Problem, take picks: List<Bool>) -> Selection?
       if kept.picks[option] { is_essential(problem, kept.picks, option) }
     }
   }
+
+  claim if result is some(kept) { is_within(kept.picks, old picks) }
 
   var counts = problem.tally(picks)
   for need, demand in problem.demands {

@@ -1,0 +1,114 @@
+// Why a step that's sound in the numbered problem is a true reduction in the caller's names.
+
+part of cover
+
+spec fn describes(options: [Option], numbered: Numbered, reduction: Reduction, step: Step) -> Bool {
+  step.option < options.size
+    and reduction.option == options[step.option].name
+    and match step.reason {
+      :forced_by(need) => need < numbered.need_names.size
+        and reduction.reason is :forced_by(name)
+        and name == numbered.need_names[need]
+      :not_needed => reduction.reason is :not_needed
+      :outclassed_by(rivals) => reduction.reason is :outclassed_by(names)
+        and names.size == rivals.size
+        and every at, rival in rivals { rival < options.size and names[at] == options[rival].name }
+    }
+}
+
+// The decisions are just what the earlier reductions say.
+spec fn are_told(options: [Option], earlier: [Reduction], decisions: [Decision]) -> Bool {
+  decisions.size == options.size and every at, option in options {
+    is_forced(earlier, option.name) == (decisions[at] == :taken)
+      and is_set_aside(earlier, option.name) == (decisions[at] == :dropped)
+  }
+}
+
+spec fn all_describe(
+  options: [Option],
+  numbered: Numbered,
+  reductions: [Reduction],
+  steps: [Step],
+) -> Bool {
+  reductions.size == steps.size
+    and every at, step in steps { describes(options, numbered, reductions[at], step) }
+}
+
+proof fn telling(
+  options: [Option],
+  numbered: Numbered,
+  start: [Decision],
+  steps: [Step],
+  reductions: [Reduction],
+  count: Int,
+) {
+  require has_distinct_names(options), are_told(options, [], start), 0 <= count <= steps.size
+  require are_sound(numbered.problem, start, steps),
+    all_describe(options, numbered, reductions, steps)
+  decreases count
+  claim are_told(options, reductions[..count], after(start, steps, count))
+
+  if count > 0 {
+    telling(options, numbered, start, steps, reductions, count - 1)
+    prove reductions[..count] == reductions[..count - 1] + [reductions[count - 1]]
+  }
+}
+
+proof fn naming(
+  options: [Option],
+  times: Map<Text, Size>,
+  numbered: Numbered,
+  decisions: [Decision],
+  earlier: [Reduction],
+  step: Step,
+  reduction: Reduction,
+) {
+  require has_distinct_names(options),
+    numbered.is_for(options, times),
+    are_told(options, earlier, decisions)
+  require step.reason.holds(numbered.problem, decisions, step.option),
+    describes(options, numbered, reduction, step)
+  claim is_true_reason(options, times, earlier, step.option, reduction.reason)
+
+  prove forced_in(options, earlier) == taken_in(decisions)
+  prove left_in(options, earlier) == kept_in(decisions)
+
+  without = kept_in(decisions).with_item_at(step.option, false)
+  numbered.problem.changing_one(kept_in(decisions), without, step.option)
+  numbered.agrees_on(options, times, without)
+  numbered.agrees_on(options, times, taken_in(decisions))
+}
+
+proof fn explaining(
+  options: [Option],
+  times: Map<Text, Size>,
+  numbered: Numbered,
+  start: [Decision],
+  steps: [Step],
+  reductions: [Reduction],
+  picks: [Bool],
+) {
+  require has_distinct_names(options), numbered.is_for(options, times), are_told(options, [], start)
+  require are_sound(numbered.problem, start, steps),
+    all_describe(options, numbered, reductions, steps)
+  require numbered.problem.is_cover(picks),
+    is_within(picks, kept_in(after(start, steps, steps.size)))
+  claim are_true_reductions(options, times, picks, reductions)
+
+  prove every at, step in steps {
+    is_true_reason(options, times, reductions[..at], step.option, reductions[at].reason)
+      and picks[step.option] == (step.reason is :forced_by(_))
+  } by {
+    telling(options, numbered, start, steps, reductions, at)
+    naming(
+      options,
+      times,
+      numbered,
+      after(start, steps, at),
+      reductions[..at],
+      step,
+      reductions[at],
+    )
+    reasons.obeying(numbered.problem, start, steps, picks, at)
+  }
+}
