@@ -153,6 +153,8 @@ pub fn solve(
 // cover. Its arguments are the same as `solve`'s.
 pub fn shortages(options: [Option], times: Map<Text, Size> = Map()) -> List<Shortage> {
   claim names_the_shortages(options, times, result)
+  claim never panics
+  claim terminates
 
   shortages_in(options, times, numbering.number_needs(options, times))
 }

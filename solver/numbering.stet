@@ -1,7 +1,7 @@
 // Turns a caller's named needs into a numbered Problem. Options keep their positions.
 
 import ../cover { Option, cost_of, is_cover, times_met, times_required }
-import ./problem { Problem }
+import ./problem { Problem, is_set_below }
 
 pub data Numbered { problem: Problem, need_names: List<Text> }
 
@@ -25,26 +25,45 @@ pub spec fn Numbered.is_for(self, options: [Option], times: Map<Text, Size>) -> 
 // Needs are numbered as they first appear in the options, and then in `times`.
 pub fn number_needs(options: [Option], times: Map<Text, Size>) -> Numbered {
   claim result.is_for(options, times)
+  claim never panics
+
+  names = all_needs(options, times)
+  need_names = names.keys()
+  meets = options.map(option => numbers_of(option.meets, names))
+  demands: List<Size> = need_names.map(name => times.get(name) else 1)
+  prove every need, name in need_names {
+    names.has(name) and demands[need] == times_required(options, times, name)
+  }
+
+  prove every needs in meets { is_set_below(needs, demands.size) }
+  problem = Problem.new(options.map(option => option.cost), meets, demands)
+  Numbered { problem, need_names }
+}
+
+fn all_needs(options: [Option], times: Map<Text, Size>) -> Set<Text> {
+  claim every name: Text {
+    result.has(name) == (times.has(name) or any option in options { option.meets.has(name) })
+  }
 
   var names = Set<Text>()
-  for option in options {
-    for name in option.meets { names.add(name) }
+  for at, option in options {
+    invariant every name: Text {
+      names.has(name) == any i in 0..at { options[i].meets.has(name) }
+    }
+
+    names.extend(option.meets)
   }
 
   for name, _ in times { names.add(name) }
 
-  need_names = names.keys()
-  problem = Problem.new(
-    options.map(option => option.cost),
-    options.map(option => numbers_of(option.meets, names)),
-    need_names.map(name => times.get(name) else 1),
-  )
-
-  Numbered { problem, need_names }
+  names
 }
 
 // Returns the numbers of these needs in rising order, with no repeats.
 fn numbers_of(needs: [Text], names: Set<Text>) -> List<Size> {
+  proved require every name in needs { names.has(name) }
+  claim is_set_below(result, names.size)
+  claim never panics
   claim every number in 0..names.size { result.has(number) == needs.has(names.keys()[number]) }
 
   var numbers = List<Size>()

@@ -3,6 +3,11 @@
 
 pub type Cost = Int where it >= 0
 
+// No problem that fits in memory comes near this. It leaves room to charge for many passes at once.
+const max_pass_steps = 1 << 50
+
+pub type PassSteps = Int where 0 <= it <= max_pass_steps
+
 pub type Problem {
   pub readonly costs: List<Cost>,
   // The needs that each option meets, in rising order.
@@ -14,10 +19,23 @@ pub type Problem {
   // The `signature` of each option's needs.
   pub readonly signatures: List<u64>,
   // About how many steps one pass over the problem takes.
-  pub readonly pass_steps: Size,
+  pub readonly pass_steps: PassSteps,
 }
-  claim @meets.size == @costs.size
+  claim @meets.size == @costs.size == @signatures.size and @providers.size == @demands.size
   claim every needs in @meets { is_set_below(needs, @demands.size) }
+  claim every need, options in @providers { are_providers(@meets, need, options) }
+  claim @costs.size == 0 or @pass_steps > 0
+
+// The list has each option that meets the need, once.
+pub spec fn are_providers(meets: [List<Size>], need: Int, options: [Size]) -> Bool {
+  options.all_distinct(option => option)
+    and (every option in options {
+      option < meets.size and any met in meets[option] { met == need }
+    })
+    and every option, needs in meets {
+      if any met in needs { met == need } { options.has(option) }
+    }
+}
 
 pub spec fn is_set_below(numbers: [Size], limit: Int) -> Bool {
   every j in 0..numbers.size {
@@ -64,19 +82,57 @@ pub fn Problem.new(
   require meets.size == costs.size
   require every needs in meets { rises_below(needs, demands.size) }
   claim result.costs == old costs and result.meets == old meets and result.demands == old demands
+  claim never panics
 
-  var providers = List.filled(demands.size, List<Size>())
-  for option in cheapest_first(costs) {
-    for need in meets[option] { providers[need].push(option) }
-  }
-
-  pass_steps = costs.size + demands.size + meets.sum(needs => needs.size)
+  providers = providers_of(meets, cheapest_first(costs), demands.size)
+  var pass_steps: PassSteps = costs.size + demands.size
+  for needs in meets { pass_steps = min(pass_steps + needs.size, max_pass_steps) }
   signatures = meets.map(needs => signature(needs))
   Problem { costs, meets, demands, providers, signatures, pass_steps }
 }
 
+// Lists the options that meet each need, in the order given.
+fn providers_of(meets: [List<Size>], order: [Size], need_count: Size) -> List<List<Size>> {
+  proved require is_order(order, meets.size)
+  proved require every needs in meets { is_set_below(needs, need_count) }
+  claim result.size == need_count
+  claim every need, options in result { are_providers(meets, need, options) }
+  claim never panics
+
+  var providers = List.filled(need_count, List<Size>())
+  for at, option in order {
+    invariant providers.size == need_count
+    invariant every need, options in providers {
+      options == order[..at].filter(each => meets.get(each) is some(needs) and needs.has(need))
+    }
+
+    push_to_each(edit providers, meets[option], option)
+  }
+
+  providers
+}
+
+fn push_to_each(edit lists: List<List<Size>>, needs: [Size], option: Size) {
+  proved require is_set_below(needs, lists.size)
+  claim lists.size == (old lists).size
+  claim every need in 0..lists.size {
+    lists[need] == if needs.has(need) { (old lists)[need] + [option] } else { (old lists)[need] }
+  }
+
+  for need in needs { lists[need].push(option) }
+}
+
+// The list has each number below `count`, once.
+pub spec fn is_order(order: [Size], count: Int) -> Bool {
+  order.all_distinct(option => option)
+    and (every option in order { option < count })
+    and every option in 0..count {
+      any listed in order { listed == option }
+    }
+}
+
 fn rises_below(numbers: [Size], limit: Size) -> Bool {
-  claim if result { is_set_below(numbers, limit) }
+  claim result == is_set_below(numbers, limit)
 
   for at, number in numbers {
     if number >= limit or (at > 0 and numbers[at - 1] >= number) { return false }
@@ -94,9 +150,8 @@ pub fn signature(needs: [Size]) -> u64 {
 
 // Returns the options' numbers in order of cost. Of two that cost the same, the earlier is first.
 pub fn cheapest_first(costs: [Cost]) -> List<Size> {
-  claim every option in 0..costs.size {
-    any listed in result { listed == option }
-  }
+  claim is_order(result, costs.size)
+  claim never panics
 
   var order: List<Size> = List.filled_by(costs.size, option => option)
   order.sort_by_int(option => costs[option])
@@ -107,6 +162,7 @@ pub fn cheapest_first(costs: [Cost]) -> List<Size> {
 pub fn Problem.tally(self, picks: [Bool]) -> List<Int> {
   require picks.size == @costs.size
   claim @is_tally(picks, result)
+  claim never panics
 
   var counts = List.filled(@demands.size, 0)
   for at, is_chosen in picks {
@@ -128,6 +184,8 @@ pub spec fn Problem.is_tally(self, picks: [Bool], counts: [Int]) -> Bool {
 
 pub fn add_to_each(edit counts: List<Int>, needs: [Size], amount: Int) {
   proved require is_set_below(needs, counts.size)
+  proved require -1 <= amount <= 1 and every count in counts { 0 <= count <= 1 << 56 }
+  claim never panics
   claim counts.size == (old counts).size
   claim every need in 0..counts.size {
     counts[need] == (old counts)[need] + if any met in needs { met == need } { amount } else { 0 }
