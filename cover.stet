@@ -124,8 +124,12 @@ pub fn solve(
   short = shortages_in(options, times, numbered)
   if not short.is_empty() { fail :uncoverable(short) }
 
+  proof numbered.agrees_on(options, times, all_of(options))
+  proof all_cost(options, options.size)
+  prove numbered.problem.all() == all_of(options)
   var partial = Partial.all_open(numbered.problem), budget = Budget.new(effort)
   spec start = partial.decisions
+  prove kept_in(start) == numbered.problem.all()
   var share = budget.split_off(effort / 2)
   steps = reduce.reduce(numbered.problem, edit partial, edit share)
   budget.take_back(share)
@@ -195,12 +199,14 @@ fn shortages_in(options: [Option], times: Map<Text, Size>, numbered: Numbered) -
 fn check_options(options: [Option]) fails Refusal {
   claim succeeds
     == (has_distinct_names(options) and options.sum(option => option.cost) <= Int.max_value())
+  claim if succeeds { options.size < 1 << 32 }
   claim never fails :uncoverable(_)
   claim if fails :duplicate_name(name) { is_repeated(options, name) }
   claim if fails :costs_too_large { options.sum(option => option.cost) > Int.max_value() }
 
   var names = Set<Text>(), total = 0
   for at, option in options {
+    invariant names.size == at
     invariant every name: Text {
       names.has(name) == any i in 0..at { options[i].name == name }
     }

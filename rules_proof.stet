@@ -112,3 +112,13 @@ proof fn explaining(
     reasons.obeying(numbered.problem, start, steps, picks, at)
   }
 }
+
+proof fn all_cost(options: [Option], count: Int) {
+  require 0 <= count <= options.size
+  decreases count
+  claim range_list(0, count)
+      .sum(at => if all_of(options).get(at) == true { options[at].cost } else { 0 })
+    == options[..count].sum(option => option.cost)
+
+  if count > 0 { all_cost(options, count - 1) }
+}

@@ -174,3 +174,22 @@ proof fn each_adds_one(problem: Problem, few: [Bool], many: [Bool], extras: [Siz
     each_adds_one(problem, few, fewer, extras[..extras.size - 1], need)
   }
 }
+
+// The options that are left are still a cover once an outclassed one is dropped.
+pub proof fn still_covering(problem: Problem, decisions: [Decision], option: Int, rivals: [Size]) {
+  require is_outclassed(problem, decisions, option, rivals), decisions[option] == :open
+  claim if problem.is_cover(kept_in(decisions)) {
+    problem.is_cover(kept_in(decisions.with_item_at(option, :dropped)))
+  }
+
+  less = kept_in(decisions.with_item_at(option, :dropped))
+  problem.changing_one(kept_in(decisions), less, option)
+  prove every need in 0..problem.demands.size {
+    if problem.does_meet(option, need) { problem.times_met(less, need) >= problem.demands[need] }
+  } by {
+    more_meet_more(problem, taken_in(decisions), less, need)
+    if problem.times_met(taken_in(decisions), need) < problem.demands[need] {
+      each_adds_one(problem, taken_in(decisions), less, rivals, need)
+    }
+  }
+}

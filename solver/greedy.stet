@@ -10,6 +10,8 @@ data Candidate { score: F64, option: Size }
 // Keeps picking the option with the lowest score, until none helps. With prices of 0, that's the
 // one that costs least for each short need that it meets. Good prices usually give a better cover.
 pub fn pick(problem: Problem, prices: [F64]) -> List<Bool> {
+  claim result.size == problem.costs.size
+
   var picks = List.filled(problem.costs.size, false)
   var missing: List<Int> = problem.demands.map(demand => demand)
   var worths = problem.costs.map(cost => Worth { gain: 0, margin: F64(cost) })

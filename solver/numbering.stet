@@ -8,7 +8,7 @@ pub data Numbered { problem: Problem, need_names: List<Text> }
 // The numbered problem says just what the caller's does.
 pub spec fn Numbered.is_for(self, options: [Option], times: Map<Text, Size>) -> Bool {
   @problem.costs.size == options.size
-    and @problem.demands.size == @need_names.size
+    and @problem.demands.size == @need_names.size < 1 << 32
     and @need_names.all_distinct(name => name)
     and (every at, option in options { @problem.costs[at] == option.cost })
     and (every need, name in @need_names {

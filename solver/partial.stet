@@ -26,7 +26,9 @@ pub spec fn Partial.is_for(self, problem: Problem) -> Bool {
 }
 
 pub fn Partial.new(problem: Problem, take decisions: List<Decision>) -> Partial {
+  proved require decisions.size == problem.costs.size
   claim result.is_for(problem) and result.decisions == old decisions
+  claim never panics
 
   taken = problem.tally(decisions.map(decision => decision == :taken))
   available = problem.tally(decisions.map(decision => decision != :dropped))
@@ -43,6 +45,7 @@ pub fn Partial.take_option(edit self, problem: Problem, option: Size) {
   require @decisions[option] == :open
   proved require @is_for(problem)
   claim @is_for(problem) and @decisions == (old @decisions).with_item_at(option, :taken)
+  claim never panics
 
   @decisions[option] = :taken
   add_to_each(edit @taken, problem.meets[option], 1)
@@ -53,6 +56,7 @@ pub fn Partial.drop_option(edit self, problem: Problem, option: Size) {
   require @decisions[option] == :open
   proved require @is_for(problem)
   claim @is_for(problem) and @decisions == (old @decisions).with_item_at(option, :dropped)
+  claim never panics
 
   @decisions[option] = :dropped
   add_to_each(edit @available, problem.meets[option], -1)

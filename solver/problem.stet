@@ -68,6 +68,19 @@ pub spec fn Problem.cost_of(self, picks: [Bool]) -> Int {
   range_list(0, @costs.size).sum(option => @paid_for(picks, option))
 }
 
+pub spec fn Problem.all(self) -> [Bool] { @costs.map(_ => true) }
+
+pub spec fn Problem.has_cover(self) -> Bool { @is_cover(@all()) }
+
+// No cover's cost overflows, and there are no more options or needs than a Set can hold.
+pub spec fn Problem.fits(self) -> Bool {
+  @cost_of(@all()) <= Int.max_value() and @costs.size <= 1 << 32 and @demands.size <= 1 << 32
+}
+
+pub proof fn Problem.all_cost_most(self, picks: [Bool]) {
+  claim 0 <= @cost_of(picks) <= @cost_of(@all())
+}
+
 pub spec fn Problem.is_lower_bound(self, bound: Int) -> Bool {
   every picks: List<Bool> {
     if @is_cover(picks) { bound <= @cost_of(picks) }
@@ -196,10 +209,15 @@ pub fn add_to_each(edit counts: List<Int>, needs: [Size], amount: Int) {
 
 pub fn Problem.total_cost(self, picks: [Bool]) -> Cost {
   require picks.size == @costs.size
+  proved require @fits()
   claim result == @cost_of(picks)
+  claim never panics
 
+  proof @all_cost_most(picks)
   var total: Cost = 0
   for at, is_chosen in picks {
+    invariant total == range_list(0, at).sum(option => @paid_for(picks, option))
+
     if is_chosen { total += @costs[at] }
   }
 

@@ -3,7 +3,7 @@
 
 import ./budget { Budget }
 import ./floors { is_outclassed, loses_nothing }
-import ./partial { Partial }
+import ./partial { Partial, kept_in }
 import ./problem { Problem, cheapest_first, signature }
 import ./reasons { Reason, Step, after, are_sound }
 import ./twins { Twins }
@@ -23,13 +23,21 @@ pub fn reduce(problem: Problem, edit partial: Partial, edit budget: Budget) -> L
   claim loses_nothing(problem, old partial.decisions, partial.decisions)
   claim are_sound(problem, old partial.decisions, result)
   claim partial.decisions == after(old partial.decisions, result, result.size)
+  claim if problem.is_cover(kept_in(old partial.decisions)) {
+    problem.is_cover(kept_in(partial.decisions))
+  }
+
   claim budget.left <= old budget.left
+  claim never panics
+  claim terminates
 
   twins = if budget.is_spent() { Twins {} } else { Twins.of(problem) }
   var steps = List<Step>(), queue = Queue.of_all(problem)
   while queue.pop() is some(option) {
     invariant are_sound(problem, old partial.decisions, steps)
     invariant partial.decisions == after(old partial.decisions, steps, steps.size)
+    invariant queue.is_waiting.size == problem.costs.size
+    decreases (partial.decisions.count(decision => decision == :open), queue.waiting.size)
 
     if partial.decisions[option] != :open { continue }
 
@@ -54,7 +62,7 @@ fn decide(
   edit budget: Budget,
 ) -> Reason? {
   require partial.decisions[option] == :open
-  proved require partial.is_for(problem)
+  proved require partial.is_for(problem) and twins.are_below(problem.costs.size)
   claim partial.is_for(problem)
   claim loses_nothing(problem, old partial.decisions, partial.decisions)
   claim if result is some(reason) {
@@ -64,7 +72,12 @@ fn decide(
     partial.decisions == old partial.decisions
   }
 
+  claim if problem.is_cover(kept_in(old partial.decisions)) {
+    problem.is_cover(kept_in(partial.decisions))
+  }
+
   claim budget.left <= old budget.left
+  claim never panics
 
   if problem.meets[option].first_where(need => partial.is_tight(problem, need)) is some(need) {
     proof floors.taking_forced(problem, partial.decisions, option, need)
@@ -75,6 +88,7 @@ fn decide(
   short = problem.meets[option].filter(need => partial.is_short(problem, need))
   if short.is_empty() {
     proof floors.dropping_outclassed(problem, partial.decisions, option, [])
+    proof floors.still_covering(problem, partial.decisions, option, [])
     partial.drop_option(problem, option)
     return :not_needed
   }
@@ -85,6 +99,7 @@ fn decide(
 
   // Any cover that has this option can be matched by one that uses its rivals instead.
   proof floors.dropping_outclassed(problem, partial.decisions, option, rivals)
+  proof floors.still_covering(problem, partial.decisions, option, rivals)
   partial.drop_option(problem, option)
   :outclassed_by(rivals)
 }
@@ -100,6 +115,7 @@ fn find_rivals(
   edit budget: Budget,
 ) -> List<Size>? {
   proved require partial.is_for(problem) and option < problem.costs.size
+  proved require every need in short { need < problem.demands.size }
   proved require every need in 0..problem.demands.size {
     if problem.does_meet(option, need) and partial.taken[need] < problem.demands[need] {
       short.has(need)
@@ -108,6 +124,7 @@ fn find_rivals(
 
   claim if result is some(found) { is_outclassed(problem, partial.decisions, option, found) }
   claim budget.left <= old budget.left
+  claim never panics
 
   var wanted = 0
   for at, need in short {
@@ -163,19 +180,31 @@ fn has_all(sorted: [Size], needs: [Size], edit budget: Budget) -> Bool {
 
 // The options that a rule may apply to. Each is in it at most once.
 type Queue { waiting: Deque<Size>, is_waiting: List<Bool> }
+  claim every option in @waiting.items() { option < @is_waiting.size }
 
 // The dearest and latest go first, since they're the ones to drop if two outclass each other.
 fn Queue.of_all(problem: Problem) -> Queue {
+  claim result.is_waiting.size == problem.costs.size
+  claim never panics
+
   var queue = Queue { waiting: Deque(), is_waiting: List.filled(problem.costs.size, false) }
   for option in reverse cheapest_first(problem.costs) { queue.push(option) }
   queue
 }
 
 fn Queue.push(edit self, option: Size) {
+  proved require option < @is_waiting.size
+  claim @is_waiting.size == old @is_waiting.size
+
   if not replace(edit @is_waiting[option], true) { @waiting.push_back(option) }
 }
 
 fn Queue.pop(edit self) -> Size? {
+  claim @is_waiting.size == old @is_waiting.size
+  claim if result is some(option) {
+    option < @is_waiting.size and @waiting.size < old @waiting.size
+  }
+
   option = try @waiting.pop_front()
   @is_waiting[option] = false
   option
@@ -189,7 +218,10 @@ fn Queue.push_affected(
   option: Size,
   edit budget: Budget,
 ) {
+  proved require partial.is_for(problem) and option < problem.costs.size == @is_waiting.size
+  claim @is_waiting.size == old @is_waiting.size
   claim budget.left <= old budget.left
+  claim never panics
 
   for need in problem.meets[option] {
     demand = problem.demands[need]

@@ -1,5 +1,5 @@
-// Why a lower bound for the rest of a problem is one for the whole: any cover of the whole, less
-// the options that were taken, is a cover of the rest.
+// Why the rest of a problem can stand for the whole: its covers are just the covers of the whole,
+// less the options that were taken.
 
 part of rest
 
@@ -20,14 +20,17 @@ pub spec fn Rest.is_for(self, whole: Problem, decisions: [Decision]) -> Bool {
     and (every place, need in @needs {
       @problem.demands[place] == whole.demands[need] - whole.times_met(taken_in(decisions), need)
     })
+    and (every need, demand in whole.demands {
+      whole.times_met(taken_in(decisions), need) >= demand or any short in @needs { short == need }
+    })
     and every at, option in @options {
       every place, need in @needs {
-        if whole.does_meet(option, need) { @problem.does_meet(at, place) }
+        whole.does_meet(option, need) == @problem.does_meet(at, place)
       }
     }
 }
 
-spec fn Rest.own_picks(self, picks: [Bool]) -> [Bool] {
+pub spec fn Rest.own_picks(self, picks: [Bool]) -> [Bool] {
   @options.map(option => is_picked(picks, option))
 }
 
@@ -43,7 +46,20 @@ proof fn Rest.bounds_the_whole(self, whole: Problem, decisions: [Decision]) {
         and whole.cost_of(picks) == @taken_cost + @problem.cost_of(@own_picks(picks))
     }
   } by {
-    @splitting(whole, decisions, picks, decisions.size, @options.size)
+    @matching(whole, decisions, picks)
+  }
+}
+
+pub proof fn Rest.matching(self, whole: Problem, decisions: [Decision], picks: [Bool]) {
+  require @is_for(whole, decisions), agrees(decisions, picks)
+  claim whole.is_cover(picks) == @problem.is_cover(@own_picks(picks))
+  claim whole.cost_of(picks) == @taken_cost + @problem.cost_of(@own_picks(picks))
+
+  @splitting(whole, decisions, picks, decisions.size, @options.size)
+  prove every need in 0..whole.demands.size {
+    whole.times_met(taken_in(decisions), need) <= whole.times_met(picks, need)
+  } by {
+    floors.more_meet_more(whole, taken_in(decisions), picks, need)
   }
 }
 
@@ -66,7 +82,7 @@ proof fn Rest.splitting(
       + range_list(0, own_count).sum(at => @problem.paid_for(@own_picks(picks), at))
   claim every place, need in @needs {
     range_list(0, count).count(option => is_picked(picks, option) and whole.does_meet(option, need))
-      <= range_list(0, count)
+      == range_list(0, count)
           .count(option => is_picked(taken_in(decisions), option) and whole.does_meet(option, need))
         + range_list(0, own_count)
           .count(at => is_picked(@own_picks(picks), at) and @problem.does_meet(at, place))

@@ -33,8 +33,19 @@ spec fn Branch.is_above(self, problem: Problem, limit: Int) -> Bool {
   limit <= @floor or is_floor(problem, @decisions, limit)
 }
 
-// A cover that's cheaper than the best so far is never lost: some branch has one as cheap.
+spec fn Branch.is_for(self, problem: Problem) -> Bool {
+  @decisions.size == problem.costs.size and @prices.size == problem.demands.size
+}
+
 spec fn Search.is_for(self, problem: Problem) -> Bool {
+  problem.fits()
+    and @best.is_for(problem)
+    and (every branch in @branches.items() { branch.is_for(problem) })
+    and @has_lost_nothing(problem)
+}
+
+// A cover that's cheaper than the best so far is never lost: some branch has one as cheap.
+spec fn Search.has_lost_nothing(self, problem: Problem) -> Bool {
   every limit: Int {
     if limit <= @best.cost
         and every branch in @branches.items() { branch.is_above(problem, limit) } {
@@ -43,9 +54,9 @@ spec fn Search.is_for(self, problem: Problem) -> Bool {
   }
 }
 
-// The problem has to have a cover.
 pub fn solve(problem: Problem, edit budget: Budget) -> Outcome {
-  claim problem.is_lower_bound(result.lower_bound)
+  proved require problem.fits() and problem.has_cover()
+  claim result.best.is_for(problem) and problem.is_lower_bound(result.lower_bound)
 
   var search = Search.new(problem)
 
@@ -68,6 +79,7 @@ pub fn solve(problem: Problem, edit budget: Budget) -> Outcome {
 }
 
 fn Search.new(problem: Problem) -> Search {
+  proved require problem.fits() and problem.has_cover()
   claim result.is_for(problem)
 
   best = Selection.trimmed(problem, greedy.pick(problem, List.filled(problem.demands.size, 0.0)))
@@ -104,6 +116,7 @@ fn Search.explore_next(edit self, problem: Problem, edit budget: Budget) {
   parts = explore(problem, branch, edit @best, edit budget)
   spec others = @branches.items()
   for at, part in parts {
+    invariant every kept in @branches.items() { kept.is_for(problem) }
     invariant every other in others {
       any kept in @branches.items() { identical(kept, other) }
     }
@@ -133,8 +146,9 @@ fn explore(
   edit best: Selection,
   edit budget: Budget,
 ) -> List<Branch> {
-  claim best.cost <= old best.cost
-  claim every part in result { part.floor >= branch.floor }
+  proved require problem.fits() and branch.is_for(problem) and best.is_for(problem)
+  claim best.is_for(problem) and best.cost <= old best.cost
+  claim every part in result { part.is_for(problem) and part.floor >= branch.floor }
   claim every limit: Int {
     if limit <= best.cost and every part in result { part.is_above(problem, limit) } {
       branch.is_above(problem, limit)
@@ -205,7 +219,9 @@ fn guess_at(
   ceiling: Cost,
   edit budget: Budget,
 ) -> Guess {
-  proved require partial.is_for(problem)
+  proved require problem.fits() and partial.is_for(problem) and branch.is_for(problem)
+  claim result.picks.size == result.doubts.size == problem.costs.size
+  claim result.prices.size == problem.demands.size
 
   rest = Rest.new(problem, partial)
   var prices = rest.needs.map(need => branch.prices[need])

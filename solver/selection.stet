@@ -19,6 +19,7 @@ pub spec fn is_essential(problem: Problem, picks: [Bool], option: Int) -> Bool {
 
 // Removes the spare options from a cover, dearest first. Returns none if it isn't a cover.
 pub fn Selection.trimmed(problem: Problem, take picks: List<Bool>) -> Selection? {
+  proved require problem.fits() and picks.size == problem.costs.size
   claim (result is not none) == problem.is_cover(old picks)
   claim if result is some(kept) {
     kept.is_for(problem) and every option in 0..kept.picks.size {
@@ -27,6 +28,7 @@ pub fn Selection.trimmed(problem: Problem, take picks: List<Bool>) -> Selection?
   }
 
   claim if result is some(kept) { is_within(kept.picks, old picks) }
+  claim never panics
 
   var counts = problem.tally(picks)
   for need, demand in problem.demands {
@@ -54,7 +56,9 @@ pub fn Selection.trimmed(problem: Problem, take picks: List<Bool>) -> Selection?
 
 // Changes to the proposed picks, trimmed, if they're a cheaper cover.
 pub fn Selection.improve(edit self, problem: Problem, proposed: [Bool]) {
+  proved require problem.fits() and proposed.size == problem.costs.size
   claim @cost <= old @cost
+  claim if (old self).is_for(problem) { @is_for(problem) }
 
   if Selection.trimmed(problem, proposed) is some(other) and other.cost < @cost { self = other }
 }

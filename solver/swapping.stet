@@ -15,6 +15,9 @@ const scattered_steps = 3
 // Returns the cheapest cover that it finds from `start`, which has to be a cover. It stops early
 // if it gets down to `floor`.
 pub fn improve(problem: Problem, start: [Bool], floor: Int, edit budget: Budget) -> List<Bool> {
+  proved require problem.fits() and problem.is_cover(start)
+  claim result.size == start.size
+
   var walk = Walk.new(problem, start), best = copy start, best_cost = walk.cost
   while best_cost > floor and not budget.is_spent() {
     walk.step(problem, best_cost, edit budget)
@@ -44,6 +47,8 @@ type Walk {
 }
 
 fn Walk.new(problem: Problem, start: [Bool]) -> Walk {
+  proved require problem.fits() and problem.is_cover(start)
+
   counts = problem.tally(start)
   var picked = Set<Size>(), scores = List<Int>()
   for option, needs in problem.meets {
