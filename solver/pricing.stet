@@ -14,6 +14,9 @@ const least_stride = 0.0005
 
 // Prices each need at the least that any of its options costs for one need.
 pub fn first_prices(problem: Problem) -> List<F64> {
+  claim result.size == problem.demands.size
+  claim never panics
+
   shares = List.filled_by(problem.costs.size, option => {
     F64(problem.costs[option]) / F64(max(problem.meets[option].size, 1))
   })
@@ -30,6 +33,8 @@ pub fn ascend(
   rounds: Size,
   edit budget: Budget,
 ) -> List<F64> {
+  claim prices.size == (old prices).size
+
   var best = Trial.new(problem), trial = Trial.new(problem)
   best.run(problem, prices)
   var direction = copy best.shortfalls, next = copy prices, stride = first_stride, misses = 0
