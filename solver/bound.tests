@@ -14,3 +14,9 @@ test "the bound is rounded up, and prices that are too high only weaken it" {
 
 expect bound_at(0.0, [:taken, :taken, :dropped]).cost(9) == 6
 expect [to_price(-1.0), to_price(0.0 / 0.0), to_price(2.5)] == [0, 0, 5 * scale / 2]
+
+test "prices that have gone astray are cut off before their sums could overflow" {
+  prices = to_prices(List.filled(100, 1e30))
+  expect prices[0] == to_price(1e30) and prices[99] == 0 and prices.sum() == max_total_price
+  expect to_prices([2.5, 1.0]) == [to_price(2.5), to_price(1.0)]
+}

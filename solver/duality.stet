@@ -53,6 +53,17 @@ proof fn listed_prices(prices: [Price], needs: [Size]) {
   }
 }
 
+// The prices of some needs come to no more than all the prices do.
+proof fn within_total(prices: [Price], needs: [Size], count: Int) {
+  require 0 <= count <= prices.size
+  decreases count
+  claim range_list(0, count)
+      .sum(need => if any met in needs { met == need } { price_of(prices, need) } else { 0 })
+    <= prices[..count].sum()
+
+  if count > 0 { within_total(prices, needs, count - 1) }
+}
+
 // What one option pays toward one need.
 spec fn payment(problem: Problem, picks: [Bool], prices: [Price], option: Int, need: Int) -> Int {
   if is_picked(picks, option) and problem.does_meet(option, need) {

@@ -33,13 +33,17 @@ pub fn ascend(
   rounds: Size,
   edit budget: Budget,
 ) -> List<F64> {
-  claim prices.size == (old prices).size
+  proved require prices.size == problem.demands.size
+  claim prices.size == problem.demands.size and result.size == problem.costs.size
+  claim never panics
 
   var best = Trial.new(problem), trial = Trial.new(problem)
   best.run(problem, prices)
   var direction = copy best.shortfalls, next = copy prices, stride = first_stride, misses = 0
   var usage = copy best.bought
-  for _ in 0..rounds {
+  for round in 0..rounds {
+    invariant best.is_for(problem) and trial.is_for(problem) and 0 <= misses <= round
+
     // Costs are whole numbers, so a bound that's within 1 of the target is as good as the target.
     if budget.is_spent() or stride < least_stride or best.bound > target - 0.99 { break }
     budget.spend(problem.pass_steps)
@@ -84,6 +88,10 @@ fn step_along(prices: [F64], direction: [F64], gain: F64, edit next: [F64]) -> B
 // What comes of buying every option that costs less than the prices of its needs.
 type Trial { bound: F64, bought: List<F64>, shortfalls: List<F64> }
 
+spec fn Trial.is_for(self, problem: Problem) -> Bool {
+  @bought.size == problem.costs.size and @shortfalls.size == problem.demands.size
+}
+
 fn Trial.new(problem: Problem) -> Trial {
   Trial {
     bound: 0.0,
@@ -93,6 +101,10 @@ fn Trial.new(problem: Problem) -> Trial {
 }
 
 fn Trial.run(edit self, problem: Problem, prices: [F64]) {
+  proved require @is_for(problem) and prices.size == problem.demands.size
+  claim @is_for(problem)
+  claim never panics
+
   @bound = 0.0
   for need, demand in problem.demands {
     @shortfalls[need] = F64(demand)

@@ -1,7 +1,7 @@
 // Improves a greedy cover by branch and bound. It always splits the branch with the lowest bound,
 // so the lower bound keeps rising even if the search is cut short.
 
-import ./bound { Bound, Price }
+import ./bound { Bound }
 import ./budget { Budget }
 import ./floors { is_floor }
 import ./greedy
@@ -39,6 +39,7 @@ spec fn Branch.is_for(self, problem: Problem) -> Bool {
 
 spec fn Search.is_for(self, problem: Problem) -> Bool {
   problem.fits()
+    and problem.has_cover()
     and @best.is_for(problem)
     and (every branch in @branches.items() { branch.is_for(problem) })
     and @has_lost_nothing(problem)
@@ -146,7 +147,10 @@ fn explore(
   edit best: Selection,
   edit budget: Budget,
 ) -> List<Branch> {
-  proved require problem.fits() and branch.is_for(problem) and best.is_for(problem)
+  proved require problem.fits()
+    and problem.has_cover()
+    and branch.is_for(problem)
+    and best.is_for(problem)
   claim best.is_for(problem) and best.cost <= old best.cost
   claim every part in result { part.is_for(problem) and part.floor >= branch.floor }
   claim every limit: Int {
@@ -170,7 +174,7 @@ fn explore(
   guess = guess_at(problem, partial, branch, best.cost, edit budget)
   best.improve(problem, guess.picks)
 
-  priced = Bound.new(problem, partial.decisions, guess.prices.map(price => bound.to_price(price)))
+  priced = Bound.new(problem, partial.decisions, bound.to_prices(guess.prices))
   floor = max(branch.floor, priced.cost(best.cost))
   if floor >= best.cost { return [] }
 
