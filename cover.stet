@@ -71,7 +71,11 @@ pub fn solve(
   options: [Option],
   times: Map<Text, Size> = Map(),
   effort: Size = default_effort,
-) -> Cover fails Refusal {
+) -> Cover fails Refusal uses nothing {
+  // Every call returns a cover or a refusal.
+  claim never panics
+  claim terminates
+
   // The answer is a cover, at the cost that it gives, and none of its options can be removed.
   claim if succeeds { is_cover(options, times, picks_of(options, result.chosen)) }
   claim if succeeds {
@@ -136,7 +140,10 @@ pub fn solve(
 
   rest = Rest.new(numbered.problem, partial)
   found = search.solve(rest.problem, edit budget)
-  best = Selection.trimmed(numbered.problem, rest.whole_picks(partial, found.best.picks))
+  whole_picks = rest.whole_picks(partial, found.best.picks)
+  proof rest.matching(numbered.problem, partial.decisions, whole_picks)
+  proof numbered.problem.all_cost_most(whole_picks)
+  best = Selection.trimmed(numbered.problem, whole_picks)
     else panic("a cover of the rest completes the options that were taken")
   lower_bound = rest.taken_cost + found.lower_bound
 
@@ -279,7 +286,9 @@ fn needs_at_stake(
 }
 
 fn reduction(options: [Option], numbered: Numbered, step: Step) -> Reduction {
+  proved require step.is_within(options.size, numbered.need_names.size)
   claim describes(options, numbered, result, step)
+  claim never panics
 
   reason: Reason = match step.reason {
     :forced_by(need) => :forced_by(numbered.need_names[need])

@@ -35,6 +35,7 @@ pub fn ascend(
 ) -> List<F64> {
   proved require prices.size == problem.demands.size
   claim prices.size == problem.demands.size and result.size == problem.costs.size
+  claim budget.left <= old budget.left
   claim never panics
 
   var best = Trial.new(problem), trial = Trial.new(problem)

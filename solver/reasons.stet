@@ -7,6 +7,15 @@ import ./problem { Problem }
 pub type Reason = forced_by(Size) | not_needed | outclassed_by(List<Size>)
 pub data Step { option: Size, reason: Reason }
 
+// The step names only options and needs that exist.
+pub spec fn Step.is_within(self, options: Int, needs: Int) -> Bool {
+  @option < options and match @reason {
+    :forced_by(need) => need < needs
+    :not_needed => true
+    :outclassed_by(rivals) => every rival in rivals { rival < options }
+  }
+}
+
 pub spec fn Reason.decision(self) -> Decision {
   if self is :forced_by(_) { :taken } else { :dropped }
 }

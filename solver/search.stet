@@ -58,6 +58,8 @@ spec fn Search.has_lost_nothing(self, problem: Problem) -> Bool {
 pub fn solve(problem: Problem, edit budget: Budget) -> Outcome {
   proved require problem.fits() and problem.has_cover()
   claim result.best.is_for(problem) and problem.is_lower_bound(result.lower_bound)
+  claim never panics
+  claim terminates
 
   var search = Search.new(problem)
 
@@ -82,6 +84,7 @@ pub fn solve(problem: Problem, edit budget: Budget) -> Outcome {
 fn Search.new(problem: Problem) -> Search {
   proved require problem.fits() and problem.has_cover()
   claim result.is_for(problem)
+  claim never panics
 
   best = Selection.trimmed(problem, greedy.pick(problem, List.filled(problem.demands.size, 0.0)))
     else panic("greedy finds a cover if there is one")
@@ -99,14 +102,25 @@ fn Search.new(problem: Problem) -> Search {
 
 fn Search.run(edit self, problem: Problem, edit budget: Budget) {
   proved require @is_for(problem)
-  claim @is_for(problem)
+  claim @is_for(problem) and budget.left <= old budget.left
+  claim never panics
+  claim terminates
 
-  while not budget.is_spent() and not @branches.is_empty() { @explore_next(problem, edit budget) }
+  while not budget.is_spent() and not @branches.is_empty() {
+    decreases (budget.left, @branches.size)
+
+    @explore_next(problem, edit budget)
+  }
 }
 
 fn Search.explore_next(edit self, problem: Problem, edit budget: Budget) {
   proved require @is_for(problem)
-  claim @is_for(problem)
+  claim @is_for(problem) and budget.left <= old budget.left
+  claim never panics
+
+  // It pays for a branch, unless it just throws one away.
+  claim budget.left <= max(old budget.left - 1, 0)
+    or @branches.size <= max(old @branches.size - 1, 0)
 
   // Only splitting the lowest branch can raise the lower bound.
   claim before explore(_, lowest, _, _) {
@@ -117,6 +131,7 @@ fn Search.explore_next(edit self, problem: Problem, edit budget: Budget) {
   parts = explore(problem, branch, edit @best, edit budget)
   spec others = @branches.items()
   for at, part in parts {
+    invariant @branches.size == others.size + at
     invariant every kept in @branches.items() { kept.is_for(problem) }
     invariant every other in others {
       any kept in @branches.items() { identical(kept, other) }
@@ -159,6 +174,10 @@ fn explore(
     }
   }
 
+  claim budget.left <= old budget.left
+  claim result.is_empty() or budget.left <= max(old budget.left - 1, 0)
+  claim never panics
+
   if branch.floor >= best.cost { return [] }
   var partial = Partial.new(problem, branch.decisions)
   budget.spend(branch_passes * problem.pass_steps)
@@ -188,6 +207,8 @@ fn explore(
 
 // Takes the most doubtful open option in one part, and drops it in the other.
 fn split(problem: Problem, take branch: Branch, doubts: [F64]) -> List<Branch> {
+  proved require doubts.size == branch.decisions.size
+  claim never panics
   claim every limit: Int {
     if every part in result { part.is_above(problem, limit) } {
       (old branch).is_above(problem, limit)
@@ -226,6 +247,8 @@ fn guess_at(
   proved require problem.fits() and partial.is_for(problem) and branch.is_for(problem)
   claim result.picks.size == result.doubts.size == problem.costs.size
   claim result.prices.size == problem.demands.size
+  claim budget.left <= old budget.left
+  claim never panics
 
   rest = Rest.new(problem, partial)
   var prices = rest.needs.map(need => branch.prices[need])
