@@ -4,30 +4,40 @@
 set -eu
 
 # The most work that one step of effort may take, beyond what no effort takes. These shapes take
-# from 2 to 17.
+# from 1 to 17.
 work_per_step=20
 
 status=0
-check() {
-  stet eval tests/shapes.stet --cost "cover.solve($1, effort: each(0, 1_000_000, 8_000_000)).cost" |
-    awk -v shape="$1" -v limit="$work_per_step" '
-      $1 == "cost" && $2 == "for" {
-        gsub(/[_:]/, "", $3)
-        if (cases++ == 0) base = $4
-        else if ($4 - base > limit * $3) {
-          printf "%s: an effort of %d took %.1f units of work a step\n", shape, $3, ($4 - base) / $3
-          failed = 1
-        }
-      }
-      END {
-        if (cases != 3) print shape ": the work was not measured"
-        exit failed || cases != 3
-      }' || status=1
+
+# Prints the work that `solve` takes with these arguments.
+work() {
+  stet eval tests/shapes.stet --cost "cover.solve($1).cost" |
+    sed -n 's/.*: \([0-9][0-9]*\) units of work.*/\1/p' | grep .
 }
 
-check 'chain_with_wide_option(4000)'
-check 'scattered(1000, needs: 200, width: 6, max_cost: 1)'
-check 'scattered(3000, needs: 300, width: 15, max_cost: 100)'
-check 'triangles(300)'
-check 'equal_options(4000), Map.of_pairs([("x", 2000)])'
+expect_at_most() {
+  taken=$(work "$1")
+  if [ "$taken" -gt "$2" ]; then
+    echo "solve($1) took $taken units of work, and may take $2"
+    status=1
+  fi
+}
+
+# Takes a problem, and one of the same shape that's four times as large.
+check() {
+  base=$(work "$1, effort: 0")
+  for effort in 1000000 8000000; do
+    expect_at_most "$1, effort: $effort" $((base + work_per_step * effort))
+  done
+
+  # The work that's done whatever the effort grows about as the input does.
+  expect_at_most "$2, effort: 0" $((5 * base))
+}
+
+check 'chain_with_wide_option(4000)' 'chain_with_wide_option(16_000)'
+check 'scattered(1000, 200, width: 6, max_cost: 1)' 'scattered(4000, 800, width: 6, max_cost: 1)'
+check 'scattered(3000, 300, width: 15, max_cost: 100)' 'scattered(12_000, 1200, width: 15, max_cost: 100)'
+check 'triangles(300)' 'triangles(1200)'
+check 'equal_options(4000), Map.of_pairs([("x", 2000)])' 'equal_options(16_000), Map.of_pairs([("x", 8000)])'
+check 'equal_options(4000), Map.of_pairs([("x", 4000)])' 'equal_options(16_000), Map.of_pairs([("x", 16_000)])'
 exit $status
