@@ -97,6 +97,9 @@ pub fn solve(
     are_true_reductions(options, times, picks_of(options, result.chosen), result.reductions)
   }
 
+  // Whatever the effort, the reductions go on until no option is forced or unneeded.
+  claim if succeeds { leave_only_choices(options, times, result.reductions) }
+
   // No cover costs less than the lower bound.
   claim if succeeds {
     every picks: List<Bool> {
@@ -157,6 +160,8 @@ pub fn solve(
   chosen = choices(options, times, numbered, best.picks)
   reductions = steps.map(step => reduction(options, numbered, step))
   proof explaining(options, times, numbered, start, steps, reductions, best.picks)
+  proof telling(options, numbered, start, steps, reductions, steps.size)
+  proof leaving(options, times, numbered, partial, reductions)
   Cover { chosen, cost: best.cost, lower_bound, reductions }
 }
 

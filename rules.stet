@@ -163,3 +163,21 @@ pub spec fn is_repeated(options: [Option], name: Text) -> Bool {
     options[j].name == name and any i in 0..j { options[i].name == name }
   }
 }
+
+// No option that the reductions leave undecided is forced, and each meets a need that's still
+// short.
+pub spec fn leave_only_choices(
+  options: [Option],
+  times: Map<Text, Size>,
+  reductions: [Reduction],
+) -> Bool {
+  every position, option in options {
+    without = left_in(options, reductions).with_item_at(position, false)
+    if is_undecided(reductions, option.name) {
+      (every need in option.meets { not is_short(options, times, without, need) })
+        and any need in option.meets {
+          is_short(options, times, forced_in(options, reductions), need)
+        }
+    }
+  }
+}

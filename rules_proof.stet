@@ -113,6 +113,37 @@ proof fn explaining(
   }
 }
 
+proof fn leaving(
+  options: [Option],
+  times: Map<Text, Size>,
+  numbered: Numbered,
+  partial: Partial,
+  reductions: [Reduction],
+) {
+  require numbered.is_for(options, times), partial.is_for(numbered.problem)
+  require are_told(options, reductions, partial.decisions)
+  require every option, decision in partial.decisions {
+    decision != :open or partial.is_in_doubt(numbered.problem, option)
+  }
+
+  claim leave_only_choices(options, times, reductions)
+
+  kept = kept_in(partial.decisions)
+  prove forced_in(options, reductions) == taken_in(partial.decisions)
+  prove left_in(options, reductions) == kept
+  numbered.agrees_on(options, times, taken_in(partial.decisions))
+  prove every position, option in options {
+    if partial.decisions[position] == :open {
+      every need in option.meets {
+        not is_short(options, times, kept.with_item_at(position, false), need)
+      }
+    }
+  } by {
+    numbered.problem.changing_one(kept, kept.with_item_at(position, false), position)
+    numbered.agrees_on(options, times, kept.with_item_at(position, false))
+  }
+}
+
 proof fn all_cost(options: [Option], count: Int) {
   require 0 <= count <= options.size
   decreases count

@@ -73,6 +73,42 @@ pub fn Partial.is_tight(self, problem: Problem, need: Size) -> Bool {
   @available[need] <= problem.demands[need]
 }
 
+// No need forces the option, and one that's still short could use it.
+pub spec fn Partial.is_in_doubt(self, problem: Problem, option: Int) -> Bool {
+  @taken.size == @available.size == problem.demands.size
+    and (every need, demand in problem.demands {
+      if problem.does_meet(option, need) { @available[need] > demand }
+    })
+    and any need in 0..problem.demands.size {
+      problem.does_meet(option, need) and @taken[need] < problem.demands[need]
+    }
+}
+
+// Whether deciding an option has just made a need tight, or just met it.
+pub spec fn Partial.has_settled(self, problem: Problem, option: Int, need: Int) -> Bool {
+  counts = if @decisions.get(option) == :dropped { @available } else { @taken }
+  problem.does_meet(option, need) and counts.get(need) == problem.demands.get(need)
+}
+
+// Deciding one option leaves another in doubt, unless it settles a need that they share.
+pub proof fn Partial.staying_in_doubt(
+  self,
+  problem: Problem,
+  before: Partial,
+  option: Int,
+  other: Int,
+) {
+  require @is_for(problem), before.is_for(problem), before.is_in_doubt(problem, other)
+  require 0 <= option < @decisions.size, before.decisions[option] == :open
+  require @decisions == before.decisions.with_item_at(option, @decisions[option])
+  claim @is_in_doubt(problem, other) or any need in 0..problem.demands.size {
+    @has_settled(problem, option, need) and problem.does_meet(other, need)
+  }
+
+  problem.changing_one(taken_in(before.decisions), taken_in(@decisions), option)
+  problem.changing_one(kept_in(before.decisions), kept_in(@decisions), option)
+}
+
 // Whether the options that haven't been dropped are enough for every need.
 pub fn Partial.can_cover(self, problem: Problem) -> Bool {
   proved require @is_for(problem)

@@ -23,6 +23,10 @@ pub fn reduce(problem: Problem, edit partial: Partial, edit budget: Budget) -> L
   claim loses_nothing(problem, old partial.decisions, partial.decisions)
   claim are_sound(problem, old partial.decisions, result)
   claim partial.decisions == after(old partial.decisions, result, result.size)
+  claim every option, decision in partial.decisions {
+    decision != :open or partial.is_in_doubt(problem, option)
+  }
+
   claim if problem.is_cover(kept_in(old partial.decisions)) {
     problem.is_cover(kept_in(partial.decisions))
   }
@@ -37,14 +41,27 @@ pub fn reduce(problem: Problem, edit partial: Partial, edit budget: Budget) -> L
     invariant are_sound(problem, old partial.decisions, steps)
     invariant partial.decisions == after(old partial.decisions, steps, steps.size)
     invariant queue.is_waiting.size == problem.costs.size
+    invariant every other, decision in partial.decisions {
+      decision != :open or queue.is_waiting[other] or partial.is_in_doubt(problem, other)
+    }
+
     decreases (partial.decisions.count(decision => decision == :open), queue.waiting.size)
 
     if partial.decisions[option] != :open { continue }
 
     // A wide option can be looked at again after every step, so each look is paid for.
     budget.spend(problem.meets[option].size)
+    spec before = partial
     reason = decide(problem, edit partial, twins, option, edit budget) else continue
     queue.push_affected(problem, partial, option, edit budget)
+    prove every other in 0..problem.costs.size {
+      if before.is_in_doubt(problem, other) {
+        queue.is_waiting[other] or partial.is_in_doubt(problem, other)
+      }
+    } by {
+      partial.staying_in_doubt(problem, before, option, other)
+    }
+
     if twins.earlier.get(option) is some(twin) { queue.push(twin) }
     proof reasons.adding_step(problem, old partial.decisions, steps, Step { option, reason })
     steps.push(Step { option, reason })
@@ -69,7 +86,7 @@ fn decide(
     reason.holds(problem, old partial.decisions, option)
       and partial.decisions == (old partial.decisions).with_item_at(option, reason.decision())
   } else {
-    partial.decisions == old partial.decisions
+    identical(partial, old partial) and partial.is_in_doubt(problem, option)
   }
 
   claim if problem.is_cover(kept_in(old partial.decisions)) {
@@ -181,10 +198,12 @@ fn has_all(sorted: [Size], needs: [Size], edit budget: Budget) -> Bool {
 // The options that a rule may apply to. Each is in it at most once.
 type Queue { waiting: Deque<Size>, is_waiting: List<Bool> }
   claim every option in @waiting.items() { option < @is_waiting.size }
+  claim every option, is_listed in @is_waiting { not is_listed or @waiting.items().has(option) }
 
 // The dearest and latest go first, since they're the ones to drop if two outclass each other.
 fn Queue.of_all(problem: Problem) -> Queue {
   claim result.is_waiting.size == problem.costs.size
+  claim every is_listed in result.is_waiting { is_listed }
   claim never panics
 
   var queue = Queue { waiting: Deque(), is_waiting: List.filled(problem.costs.size, false) }
@@ -194,15 +213,29 @@ fn Queue.of_all(problem: Problem) -> Queue {
 
 fn Queue.push(edit self, option: Size) {
   proved require option < @is_waiting.size
-  claim @is_waiting.size == old @is_waiting.size
+  claim @is_waiting == (old @is_waiting).with_item_at(option, true)
 
   if not replace(edit @is_waiting[option], true) { @waiting.push_back(option) }
+}
+
+fn Queue.push_all(edit self, options: [Size]) {
+  proved require every option in options { option < @is_waiting.size }
+  claim @is_waiting.size == old @is_waiting.size
+  claim every option, was_listed in old @is_waiting {
+    @is_waiting[option] == (was_listed or options.has(option))
+  }
+
+  for option in options { @push(option) }
 }
 
 fn Queue.pop(edit self) -> Size? {
   claim @is_waiting.size == old @is_waiting.size
   claim if result is some(option) {
-    option < @is_waiting.size and @waiting.size < old @waiting.size
+    option < @is_waiting.size
+      and @waiting.size < old @waiting.size
+      and @is_waiting == (old @is_waiting).with_item_at(option, false)
+  } else {
+    every is_listed in old @is_waiting { not is_listed }
   }
 
   option = try @waiting.pop_front()
@@ -220,10 +253,25 @@ fn Queue.push_affected(
 ) {
   proved require partial.is_for(problem) and option < problem.costs.size == @is_waiting.size
   claim @is_waiting.size == old @is_waiting.size
+  claim every other, was_listed in old @is_waiting { not was_listed or @is_waiting[other] }
+  claim every need, others in problem.providers {
+    if partial.has_settled(problem, option, need) {
+      every other in others { @is_waiting[other] }
+    }
+  }
+
   claim budget.left <= old budget.left
   claim never panics
 
-  for need in problem.meets[option] {
+  needs = problem.meets[option]
+  for at, need in needs {
+    invariant every other, was_listed in old @is_waiting { not was_listed or @is_waiting[other] }
+    invariant every i in 0..at {
+      if partial.has_settled(problem, option, needs[i]) {
+        every other in problem.providers[needs[i]] { @is_waiting[other] }
+      }
+    }
+
     demand = problem.demands[need]
     has_changed = if partial.decisions[option] == :dropped {
       partial.available[need] == demand
@@ -234,7 +282,7 @@ fn Queue.push_affected(
 
     if has_changed {
       budget.spend(problem.providers[need].size)
-      for other in problem.providers[need] { @push(other) }
+      @push_all(problem.providers[need])
     }
   }
 }
