@@ -254,8 +254,6 @@ fn choices(
       picks[at] == any choice in chosen { choice.position == at }
     }
 
-    invariant every i in 1..chosen.size { chosen[i - 1].position < chosen[i].position }
-
     if not picks[position] { continue }
     needed_for = needs_at_stake(options, times, numbered, picks, counts, position)
     chosen.push(Choice { position, name: option.name, cost: option.cost, needed_for })

@@ -50,7 +50,6 @@ proof fn telling(
 
   if count > 0 {
     telling(options, numbered, start, steps, reductions, count - 1)
-    prove reductions[..count] == reductions[..count - 1] + [reductions[count - 1]]
   }
 }
 

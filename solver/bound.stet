@@ -82,13 +82,11 @@ pub fn Bound.new(problem: Problem, decisions: [Decision], prices: [Price]) -> Bo
     invariant 0 <= total <= prices[..need].sum() * (1 << 32)
 
     prove problem.demands[need] <= 1 << 32
-    prove prices[..=need].sum() <= prices.sum()
     total += price * problem.demands[need]
   }
 
   for at, decision in decisions {
     invariant margins.size == at
-    invariant every margin in margins { -max_total_price <= margin <= max_total_price }
     invariant -at * max_total_price <= total <= (at + (1 << 32)) * max_total_price
     invariant every option in 0..at { margins[option] == exact_margin(problem, prices, option) }
     invariant total

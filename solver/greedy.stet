@@ -64,7 +64,6 @@ fn first_queue(worths: [Worth]) -> Heap<Candidate> {
 
   var queue = Heap<Candidate>()
   for option, worth in worths {
-    invariant every candidate in queue.items() { candidate.option < option }
     invariant every other in 0..worths.size {
       times_listed(queue.items(), other) == Int(other < option and worths[other].gain > 0)
     }
@@ -102,8 +101,6 @@ fn meet_needs(
     invariant every each in 0..missing.size {
       missing[each] == (old missing)[each] - Int(any i in 0..at { needs[i] == each })
     }
-
-    invariant every other in 0..worths.size { worths[other].gain <= (old worths)[other].gain }
 
     spec before = missing
     missing[need] -= 1

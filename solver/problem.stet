@@ -114,7 +114,6 @@ fn providers_of(meets: [List<Size>], order: [Size], need_count: Size) -> List<Li
 
   var providers = List.filled(need_count, List<Size>())
   for at, option in order {
-    invariant providers.size == need_count
     invariant every need, options in providers {
       options == order[..at].filter(each => meets.get(each) is some(needs) and needs.has(need))
     }

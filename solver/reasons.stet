@@ -57,20 +57,6 @@ pub proof fn adding_step(problem: Problem, start: [Decision], steps: [Step], ste
   claim are_sound(problem, start, steps + [step])
   claim after(start, steps + [step], steps.size + 1)
     == before.with_item_at(step.option, step.reason.decision())
-
-  prove every count in 0..=steps.size {
-    after(start, steps + [step], count) == after(start, steps, count)
-  } by {
-    ignoring_later(start, steps, step, count)
-  }
-}
-
-proof fn ignoring_later(start: [Decision], steps: [Step], step: Step, count: Int) {
-  require 0 <= count <= steps.size
-  decreases count
-  claim after(start, steps + [step], count) == after(start, steps, count)
-
-  if count > 0 { ignoring_later(start, steps, step, count - 1) }
 }
 
 // Sound steps never go back on a decision.
@@ -90,6 +76,7 @@ pub proof fn obeying(problem: Problem, start: [Decision], steps: [Step], picks: 
   require problem.is_cover(picks), is_within(picks, kept_in(after(start, steps, steps.size)))
   claim picks[steps[at].option] == (steps[at].reason is :forced_by(_))
 
+  // What was dropped by this step, or before it, is never picked.
   staying_decided(problem, start, steps, at, steps.size)
   staying_decided(problem, start, steps, at + 1, steps.size)
   if steps[at].reason is :forced_by(need) and not picks[steps[at].option] {

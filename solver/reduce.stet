@@ -38,9 +38,9 @@ pub fn reduce(problem: Problem, edit partial: Partial, edit budget: Budget) -> L
   twins = if budget.is_spent() { Twins {} } else { Twins.of(problem) }
   var steps = List<Step>(), queue = Queue.of_all(problem)
   while queue.pop() is some(option) {
-    invariant are_sound(problem, old partial.decisions, steps)
+    // The steps so far account for every decision.
     invariant partial.decisions == after(old partial.decisions, steps, steps.size)
-    invariant queue.is_waiting.size == problem.costs.size
+    invariant are_sound(problem, old partial.decisions, steps)
     invariant every other, decision in partial.decisions {
       decision != :open or queue.is_waiting[other] or partial.is_in_doubt(problem, other)
     }
@@ -116,6 +116,8 @@ fn decide(
 
   // Any cover that has this option can be matched by one that uses its rivals instead.
   proof floors.dropping_outclassed(problem, partial.decisions, option, rivals)
+
+  // And the rivals are enough for its needs, so there's still a cover.
   proof floors.still_covering(problem, partial.decisions, option, rivals)
   partial.drop_option(problem, option)
   :outclassed_by(rivals)
@@ -263,15 +265,7 @@ fn Queue.push_affected(
   claim budget.left <= old budget.left
   claim never panics
 
-  needs = problem.meets[option]
-  for at, need in needs {
-    invariant every other, was_listed in old @is_waiting { not was_listed or @is_waiting[other] }
-    invariant every i in 0..at {
-      if partial.has_settled(problem, option, needs[i]) {
-        every other in problem.providers[needs[i]] { @is_waiting[other] }
-      }
-    }
-
+  for need in problem.meets[option] {
     demand = problem.demands[need]
     has_changed = if partial.decisions[option] == :dropped {
       partial.available[need] == demand

@@ -131,7 +131,6 @@ fn Search.explore_next(edit self, problem: Problem, edit budget: Budget) {
   parts = explore(problem, branch, edit @best, edit budget)
   spec others = @branches.items()
   for at, part in parts {
-    invariant @branches.size == others.size + at
     invariant every kept in @branches.items() { kept.is_for(problem) }
     invariant every other in others {
       any kept in @branches.items() { identical(kept, other) }

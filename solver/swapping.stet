@@ -130,7 +130,6 @@ fn Walk.step(edit self, problem: Problem, ceiling: Int, edit budget: Budget) {
   }
 
   while @cost >= ceiling {
-    invariant @is_for(problem) and @turn == old @turn + 1
     decreases @picked.size
 
     budget.spend(scattered_steps * sample_size)
