@@ -11,10 +11,12 @@
 3. I can't remove any chosen option, even a free one, without leaving a need short.
 4. No valid cover costs less than the lower bound.
 5. The cost that I'm told is the sum of the chosen options' costs.
-6. Every reason that I'm given, for an option that stays or one that was set aside, is true.
-7. The search stops once the effort that I allow is spent, and the same input gives the same answer.
+6. Every reason that I'm given, for an option that stays, one that was set aside or a refusal, is true.
+7. Every call ends, with a cover or a refusal, and never panics.
+8. The search stops once the effort that I allow is spent, and the same input gives the same answer.
 
 ## Other rules
+- If names repeat and the costs overflow too, the refusal is for whichever comes first in the options. Either comes before `:uncoverable`.
 - A need that an option lists twice counts once. Names are compared exactly.
 - Of two options with the same cost and needs, the reductions keep the earlier.
 - An option is outclassed only by as many others as its short needs are still missing.

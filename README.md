@@ -58,7 +58,7 @@ answer = cover.solve(suppliers, times)
 ```
 
 ## How it works, and how well
-It takes forced options and drops outclassed ones until neither is left, and builds a greedy cover of the rest. Then it improves that by branch and bound, with a price for each need as the bound, and by swapping options in and out. These are from bench/main.stet, on random problems with the default effort:
+It takes forced options and drops outclassed ones until neither is left, though it stops looking for outclassed ones once half of the effort is spent. It builds a greedy cover of the rest. Then it improves that by branch and bound, with a price for each need as the bound, and by swapping options in and out. These are from bench/main.stet, on random problems with the default effort:
 
 | Options | Needs | Cost with no effort | Cost | Lower bound | Time |
 |-:|-:|-:|-:|-:|-:|
@@ -71,15 +71,22 @@ It takes forced options and drops outclassed ones until neither is left, and bui
 A gap between the cost and the bound may be the bound's fault. It's widest when costs are equal, or when a problem is many separate hard pieces, which are better solved one at a time. Very large problems need more than the default effort to get a close bound.
 
 ## What's proved
-These hold for every call of `solve` that returns or fails, with any effort. The claims are on `solve`, and their terms are in rules.stet.
+These hold for every call of `solve`, with any effort. The claims are on `solve`, and their terms are in rules.stet.
+- It never panics and always ends, so a problem that has a cover gets one, unless two options share a name or the costs overflow.
 - The chosen options meet every need as often as required, and `cost` is the sum of their costs.
-- No chosen option can be removed. Each has at least one need in `needed_for`, and each of those falls short without it.
+- No chosen option can be removed. Its `needed_for` isn't empty, and has exactly the needs that would fall short without it, once each.
 - No valid cover costs less than `lower_bound`.
-- It fails only if two options share a name, the costs overflow, or all the options together aren't a cover. If it's only the last, it names exactly the needs that fall short, with the right counts. So does `shortages`.
+- Every reason in `reductions` is true, given those before it, and no option is listed twice. A forced option is in `chosen`, and one that's set aside isn't. No option that's left off the list is forced or unneeded.
+- Every refusal is true. `:duplicate_name` gives a name that two options share, and `:costs_too_large` means that the costs overflow. `:uncoverable` comes only if neither is so, and names exactly the needs that fall short, once each, with the right counts. `shortages` names them in the same way, and also never panics and always ends.
+- The effort is handed out once. The reductions are given at most half of it, and the search at least half and at most all.
 
-The search's own steps aren't proved to find a cover. That's checked on every call, by proved code, and a bug there would panic and not give a wrong answer. Indexes and arithmetic that aren't proved are checked at run time too.
+Inside the search, it's proved that the branch that it explores next is one with the lowest bound.
+
+The proofs don't cover running out of memory, which includes having 2^32 options or needs, and they don't say how long a call takes. They rely on what Stet's own libraries claim, such as sorting and maps.
 
 ## What's only tested
-- The reasons in `reductions`, that `needed_for` leaves no need out, and the printed report.
-- That the cost is low and the bound is close. Small problems are compared with trying every choice, and larger ones with dynamic programming and known optima.
-- That it stops when its effort is spent, and gives the same answer each time.
+- That the work keeps to the effort. test/effort.sh counts the work that's really done on six shapes of problem, against the effort and against the size of the input.
+- That, given enough effort, no outclassed option is left, and that the earlier of two equal options is the one that's kept.
+- That the cost is low and the bound is close, and that more effort raises the bound of a search that can't finish. Small problems are compared with trying every choice, and larger ones with dynamic programming and known optima.
+- That it gives the same answer each time. The compiler checks that it uses no clock or other port.
+- The printed report, and the order of the needs in `needed_for` and in a refusal.

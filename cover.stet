@@ -120,7 +120,7 @@ pub fn solve(
   claim if fails :duplicate_name(name) { is_repeated(options, name) }
   claim if fails :costs_too_large { options.sum(option => option.cost) > Int.max_value() }
 
-  // The effort is handed out once. The reductions get at most half, and the search gets the rest.
+  // The effort is handed out once. The reductions get at most half, and the search at least half.
   claim Budget.new.calls.size <= 1
   claim before Budget.new(steps) { steps == effort }
   claim before reduce.reduce(_, _, given) { given.left <= effort / 2 }
