@@ -139,3 +139,14 @@ test "a refusal gives the name that's repeated, or says that the costs overflow"
   expect "{Refusal.duplicate_name("b")}" == "more than one option is named b"
   expect "{Refusal.costs_too_large}" == "the options' costs add up to more than 9223372036854775807"
 }
+
+test "long names in the reasons are paid for out of the effort" {
+  options = List.filled_by(200, number => option("{number}".pad_end(1000, '.'), number, "x"))
+  cover = solve(options, Map.of_pairs([("x", 100)]), effort: 1_000_000)
+  named = cover.reductions.flat_map(reduction => {
+    if reduction.reason is :outclassed_by(rivals) { rivals } else { [] }
+  })
+
+  // Half of the effort pays for 500 of these names, or four reasons and the start of a fifth.
+  expect named.size == 400
+}
