@@ -14,12 +14,13 @@
 6. Every reason that I'm given, for an option that stays, one that was set aside or a refusal, is true.
 7. Every call ends, with a cover or a refusal, and never panics.
 8. The search stops once the effort that I allow is spent, and the same input gives the same answer.
+9. An answer is no larger than my problem and the effort account for, however long the names are.
 
 ## Other rules
 - If names repeat and the costs overflow too, the refusal is for whichever comes first in the options. Either comes before `:uncoverable`.
 - A need that an option lists twice counts once. Names are compared exactly.
 - Of two options with the same cost and needs, the reductions keep the earlier.
 - An option is outclassed only by as many others as its short needs are still missing.
-- Looking for outclassed options gets at most half of the effort. Past that, they're left to the search and aren't listed in `reductions`.
+- Looking for outclassed options gets at most half of the effort. Past that, they're left to the search and aren't listed in `reductions`. Each byte of a rival's name in a reason takes a step, so long names use that half up sooner.
 - A few dozen passes over the input are made whatever the effort, and work that has begun is finished, so the effort can be exceeded by about that much.
 - `chosen` is in the order that the options were given.

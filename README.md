@@ -86,6 +86,7 @@ The proofs don't cover running out of memory, which includes having 2^32 options
 
 ## What's only tested
 - That the work keeps to the effort. test/effort.sh counts the work that's really done on six shapes of problem, against the effort and against the size of the input.
+- That the names in an answer take about a byte for every two steps of effort at most, beyond the size of the input.
 - That, given enough effort, no outclassed option is left, and that the earlier of two equal options is the one that's kept.
 - That the cost is low and the bound is close, and that more effort raises the bound of a search that can't finish. Small problems are compared with trying every choice, and larger ones with dynamic programming and known optima.
 - That it gives the same answer each time. The compiler checks that it uses no clock or other port.

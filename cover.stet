@@ -123,7 +123,7 @@ pub fn solve(
   // The effort is handed out once. The reductions get at most half, and the search at least half.
   claim Budget.new.calls.size <= 1
   claim before Budget.new(steps) { steps == effort }
-  claim before reduce.reduce(_, _, given) { given.left <= effort / 2 }
+  claim before reduce.reduce(_, _, _, given) { given.left <= effort / 2 }
   claim before search.solve(_, given) { effort / 2 <= given.left <= effort }
 
   check_options(options)
@@ -138,7 +138,8 @@ pub fn solve(
   spec start = partial.decisions
   prove kept_in(start) == numbered.problem.all()
   var share = budget.split_off(effort / 2)
-  steps = reduce.reduce(numbered.problem, edit partial, edit share)
+  name_sizes: List<Size> = options.map(option => option.name.size)
+  steps = reduce.reduce(numbered.problem, name_sizes, edit partial, edit share)
   budget.take_back(share)
 
   rest = Rest.new(numbered.problem, partial)

@@ -11,14 +11,21 @@ import ./twins { Twins }
 // The steps that one lookup in an option's needs is counted as.
 const lookup_steps = 16
 
-// An option that outclasses another is named in the answer. Charging for that limits the answer's
-// size, which could otherwise be the square of the input's.
+// An option that outclasses another is named in the answer. That costs this many steps, and one for
+// each byte of the name. It limits the answer's size, which could be the square of the input's.
 const naming_steps = 40
 
 // Decides options until no rule applies, and returns what it did, in order. Once the budget is
 // spent it stops looking for outclassed options. The other two rules take linear time.
-pub fn reduce(problem: Problem, edit partial: Partial, edit budget: Budget) -> List<Step> {
+// `name_sizes` has the bytes in each option's name, and isn't read if there's no budget.
+pub fn reduce(
+  problem: Problem,
+  name_sizes: [Size],
+  edit partial: Partial,
+  edit budget: Budget,
+) -> List<Step> {
   proved require partial.is_for(problem)
+  proved require budget.left == 0 or name_sizes.size == problem.costs.size
   claim partial.is_for(problem)
   claim loses_nothing(problem, old partial.decisions, partial.decisions)
   claim are_sound(problem, old partial.decisions, result)
@@ -52,7 +59,7 @@ pub fn reduce(problem: Problem, edit partial: Partial, edit budget: Budget) -> L
     // A wide option can be looked at again after every step, so each look is paid for.
     budget.spend(problem.meets[option].size)
     spec before = partial
-    reason = decide(problem, edit partial, twins, option, edit budget) else continue
+    reason = decide(problem, name_sizes, edit partial, twins, option, edit budget) else continue
     queue.push_affected(problem, partial, option, edit budget)
     prove every other in 0..problem.costs.size {
       if before.is_in_doubt(problem, other) {
@@ -73,6 +80,7 @@ pub fn reduce(problem: Problem, edit partial: Partial, edit budget: Budget) -> L
 // Takes or drops an open option, if a rule says to.
 fn decide(
   problem: Problem,
+  name_sizes: [Size],
   edit partial: Partial,
   twins: Twins,
   option: Size,
@@ -80,6 +88,7 @@ fn decide(
 ) -> Reason? {
   require partial.decisions[option] == :open
   proved require partial.is_for(problem) and twins.are_below(problem.costs.size)
+  proved require budget.left == 0 or name_sizes.size == problem.costs.size
   claim partial.is_for(problem)
   claim loses_nothing(problem, old partial.decisions, partial.decisions)
   claim if result is some(reason) {
@@ -112,7 +121,7 @@ fn decide(
 
   // Whatever outclasses this option outclasses its twins, and the latest has to go first.
   if twins.later.get(option) is some(twin) and partial.decisions[twin] == :open { return none }
-  rivals = try find_rivals(problem, partial, option, short, edit budget)
+  rivals = try find_rivals(problem, name_sizes, partial, option, short, edit budget)
 
   // Any cover that has this option can be matched by one that uses its rivals instead.
   proof floors.dropping_outclassed(problem, partial.decisions, option, rivals)
@@ -128,12 +137,14 @@ fn decide(
 // for, or has them all and can do without it.
 fn find_rivals(
   problem: Problem,
+  name_sizes: [Size],
   partial: Partial,
   option: Size,
   short: [Size],
   edit budget: Budget,
 ) -> List<Size>? {
   proved require partial.is_for(problem) and option < problem.costs.size
+  proved require budget.left == 0 or name_sizes.size == problem.costs.size
   proved require every need in short { need < problem.demands.size }
   proved require every need in 0..problem.demands.size {
     if problem.does_meet(option, need) and partial.taken[need] < problem.demands[need] {
@@ -174,6 +185,7 @@ fn find_rivals(
     if not has_all(problem.meets[rival], short, edit budget) { continue }
 
     budget.spend(naming_steps)
+    budget.spend(name_sizes[rival])
     rivals.add(rival)
     if rivals.size == wanted { return rivals.keys() }
   }

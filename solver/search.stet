@@ -187,7 +187,7 @@ fn explore(
 
   // Looking for outclassed options in every branch was timed, and cost more than it saved.
   var nothing = Budget.empty()
-  _ = reduce.reduce(problem, edit partial, edit nothing)
+  _ = reduce.reduce(problem, [], edit partial, edit nothing)
 
   guess = guess_at(problem, partial, branch, best.cost, edit budget)
   best.improve(problem, guess.picks)
