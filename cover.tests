@@ -151,3 +151,16 @@ test "long names in the reasons are paid for out of the effort" {
   // Half of the effort pays for 500 of these names, or four reasons and the start of a fifth.
   expect named.size == 400
 }
+
+test "the earlier of equal options are chosen, even when it's the search that chooses" {
+  options = [
+    option("a", 6, "x y"),
+    option("b", 6, "x y"),
+    option("c", 3, "z"),
+    option("d", 3, "z"),
+    option("e", 6, "x y"),
+    option("f", 6, "y z"),
+  ]
+
+  expect names(solve(options, Map.of_pairs([("x", 2), ("y", 3)]))) == "a b f"
+}
