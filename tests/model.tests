@@ -30,6 +30,18 @@ fn Case.cheapest(self, taken: [Option], rest: [Option]) -> Int? {
   [@cheapest(taken + [next], rest[1..]), @cheapest(taken, rest[1..])].filter_map(cost => cost).min()
 }
 
+// Of two options with the same cost and needs, it's never just the later that's kept.
+fn Case.check_ties(self, kept: [Option]) {
+  names = Set.of(kept.map(option => option.name))
+  for at, later in @options {
+    for earlier in @options[..at] {
+      if names.has(later.name) and not names.has(earlier.name) {
+        expect earlier.cost != later.cost or Set.of(earlier.meets) != Set.of(later.meets)
+      }
+    }
+  }
+}
+
 fn Case.check_choice(self, answer: Cover) {
   chosen = answer.chosen.map(choice => @options[choice.position])
   expect answer.chosen.map(choice => (choice.name, choice.cost))
@@ -37,6 +49,7 @@ fn Case.check_choice(self, answer: Cover) {
   expect Set.of(chosen.map(option => option.name)).size == chosen.size
   expect @left_short(chosen).is_empty()
   expect answer.cost == chosen.sum(option => option.cost)
+  @check_ties(chosen)
   for choice in answer.chosen {
     expect not choice.needed_for.is_empty()
     expect choice.needed_for == @left_short(without(chosen, choice.name))
@@ -76,16 +89,7 @@ fn Case.replay(self, answer: Cover) -> Reduced {
     expect answer.chosen.any(choice => choice.name == option.name) == taken.has(option)
   }
 
-  // Of two options with the same cost and needs, it's never just the later that's kept.
-  kept = Set.of((taken + open).map(option => option.name))
-  for at, later in @options {
-    for earlier in @options[..at] {
-      if kept.has(later.name) and not kept.has(earlier.name) {
-        expect earlier.cost != later.cost or Set.of(earlier.meets) != Set.of(later.meets)
-      }
-    }
-  }
-
+  @check_ties(taken + open)
   Reduced { taken, open }
 }
 
@@ -173,6 +177,33 @@ test "the reductions go on until none is left" {
     case = crowded_case(seed)
     for effort in [0, cover.default_effort] {
       case.check_none_is_left(case.replay(cover.solve(case.options, case.times, effort)), effort)
+    }
+  }
+}
+
+// Each option comes several times, and needs are required often enough that the reductions leave
+// the search to choose among equal options.
+fn tied_case(seed: Int) -> Case {
+  var rng = random.new(seed), times = Map<Text, Size>()
+  kinds = List.filled_by(8, _ => {
+    meets = List.filled_by(3, _ => "n{rng.below(6)}")
+    Option { name: "", cost: 10 + rng.below(5), meets }
+  })
+
+  options = List.filled_by(24, number => Option { ..kinds[rng.below(8)], name: "o{number}" })
+  for need in Set.of(options.flat_map(option => option.meets)) {
+    times[need] = min(rng.between(2, 4), times_met(options, need))
+  }
+
+  Case { options, times }
+}
+
+test "ties go to the earlier option, wherever the search stops" {
+  set_time_limit(120s)
+  for seed in 0..200 {
+    case = tied_case(seed)
+    for effort in [0, 5000, 50_000, cover.default_effort] {
+      case.check_choice(cover.solve(case.options, case.times, effort))
     }
   }
 }
