@@ -19,7 +19,7 @@
 ## Other rules
 - If names repeat and the costs overflow too, the refusal is for whichever comes first in the options. Either comes before `:uncoverable`.
 - A need that an option lists twice counts once. Names are compared exactly.
-- Of two options with the same cost and needs, the reductions keep the earlier.
+- Of two options with the same cost and needs, the later is never chosen without the earlier, and the reductions set it aside first.
 - An option is outclassed only by as many others as its short needs are still missing.
 - Looking for outclassed options gets at most half of the effort. Past that, they're left to the search and aren't listed in `reductions`. Each byte of a rival's name in a reason takes a step, so long names use that half up sooner.
 - A few dozen passes over the input are made whatever the effort, and work that has begun is finished, so the effort can be exceeded by about that much.

@@ -87,7 +87,8 @@ The proofs don't cover running out of memory, which includes having 2^32 options
 ## What's only tested
 - That the work keeps to the effort. test/effort.sh counts the work that's really done on six shapes of problem, against the effort and against the size of the input.
 - That the names in an answer take about a byte for every two steps of effort at most, beyond the size of the input.
-- That, given enough effort, no outclassed option is left, and that the earlier of two equal options is the one that's kept.
+- That, given enough effort, no outclassed option is left.
+- That of two options with the same cost and needs, the later is never chosen without the earlier.
 - That the cost is low and the bound is close, and that more effort raises the bound of a search that can't finish. Small problems are compared with trying every choice, and larger ones with dynamic programming and known optima.
 - That it gives the same answer each time. The compiler checks that it uses no clock or other port.
 - The printed report, and the order of the needs in `needed_for` and in a refusal.

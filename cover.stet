@@ -14,6 +14,7 @@ import ./solver/reduce
 import ./solver/rest { Rest }
 import ./solver/search
 import ./solver/selection { Selection, is_essential }
+import ./solver/twins
 
 // A whole number that isn't negative, in any unit, such as cents or milliseconds.
 pub type Cost = problem.Cost
@@ -144,7 +145,9 @@ pub fn solve(
 
   rest = Rest.new(numbered.problem, partial)
   found = search.solve(rest.problem, edit budget)
-  whole_picks = rest.whole_picks(partial, found.best.picks)
+  var rest_picks = copy found.best.picks
+  twins.prefer_earlier(rest.problem, edit rest_picks)
+  whole_picks = rest.whole_picks(partial, rest_picks)
   proof rest.matching(numbered.problem, partial.decisions, whole_picks)
   proof numbered.problem.all_cost_most(whole_picks)
   best = Selection.trimmed(numbered.problem, whole_picks)

@@ -1,4 +1,4 @@
-// Links the options that have the same cost and needs, so that the reductions can keep the earlier.
+// Links the options that have the same cost and needs, so that the earlier can be kept.
 
 import ./problem { Cost, Problem }
 
@@ -26,4 +26,45 @@ pub fn Twins.of(problem: Problem) -> Twins {
   }
 
   twins
+}
+
+// Moves a cover's picks to the earliest options of each set of twins.
+pub fn prefer_earlier(problem: Problem, edit picks: List<Bool>) {
+  proved require problem.is_cover(picks)
+  claim problem.is_cover(picks) and problem.cost_of(picks) == problem.cost_of(old picks)
+  claim never panics
+
+  options: List<Size> = List.filled_by(picks.size, option => option)
+  for _, twins in options.group_by(option => (problem.costs[option], problem.meets[option][..])) {
+    invariant problem.is_cover(picks) and problem.cost_of(picks) == problem.cost_of(old picks)
+
+    pick_first(problem, twins, edit picks)
+  }
+}
+
+// Picks as many of some twins as before, from the start of their list.
+fn pick_first(problem: Problem, twins: [Size], edit picks: List<Bool>) {
+  proved require problem.is_cover(picks)
+  proved require every a in twins {
+    a < picks.size and every b in twins {
+      problem.costs[a] == problem.costs[b] and problem.meets[a] == problem.meets[b]
+    }
+  }
+
+  claim problem.is_cover(picks) and problem.cost_of(picks) == problem.cost_of(old picks)
+  claim never panics
+
+  var filled = 0
+  for at, option in twins {
+    invariant 0 <= filled <= at
+    invariant problem.is_cover(picks) and problem.cost_of(picks) == problem.cost_of(old picks)
+
+    if not picks[option] { continue }
+    spec before = picks
+    spec halfway = picks.with_item_at(option, picks[twins[filled]])
+    picks.swap(option, twins[filled])
+    proof problem.changing_one(before, halfway, option)
+    proof problem.changing_one(halfway, picks, twins[filled])
+    filled += 1
+  }
 }
