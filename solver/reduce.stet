@@ -45,7 +45,7 @@ pub fn reduce(
   twins = if budget.is_spent() { Twins {} } else { Twins.of(problem) }
   var steps = List<Step>(), queue = Queue.of_all(problem)
   while queue.pop() is some(option) {
-    // The steps so far account for every decision.
+    // The steps so far account for every decision, and each had a true reason.
     invariant partial.decisions == after(old partial.decisions, steps, steps.size)
     invariant are_sound(problem, old partial.decisions, steps)
     invariant every other, decision in partial.decisions {
@@ -70,6 +70,8 @@ pub fn reduce(
     }
 
     if twins.earlier.get(option) is some(twin) { queue.push(twin) }
+
+    // The new step's reason holds given the earlier ones.
     proof reasons.adding_step(problem, old partial.decisions, steps, Step { option, reason })
     steps.push(Step { option, reason })
   }

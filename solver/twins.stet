@@ -55,8 +55,7 @@ fn pick_first(problem: Problem, twins: [Size], edit picks: List<Bool>) {
   claim never panics
 
   var filled = 0
-  for at, option in twins {
-    invariant 0 <= filled <= at
+  for option in twins {
     invariant problem.is_cover(picks) and problem.cost_of(picks) == problem.cost_of(old picks)
 
     if not picks[option] { continue }
