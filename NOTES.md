@@ -4,6 +4,9 @@
 - **Which needs must be met?** The spec has the user name only those that must be met more than once. So every need that any option meets is required once, unless the caller gives another number. Zero waives a need.
 - **What comes back when a need can't be covered?** `solve` fails and names every such need. It returns no partial cover, which a caller could mistake for a whole one.
 - **Can an option be chosen twice?** No. A need that's required twice takes two different options.
+- **May more effort give a dearer cover?** It can, a little, since each effort leaves the search a different problem. One of 400 options cost 25 with no effort, 26 with a million steps, and 25 again with ten million. The alternative is to keep the no-effort cover when it's cheaper, but it may hold an option that `reductions` sets aside.
+- **Must a reason name every rival?** It does, so choosing 2,500 of 5,000 options with 90-byte names takes about 220 MB, and lists only 695 of the 2,500 that are outclassed. The alternative is a count or positions, which changes `Reason`.
+- **Should one option's huge cost refuse the whole problem?** It does if the costs overflow together, as when the largest Int stands for "last resort". The alternative is to refuse only if the chosen cover's cost overflows.
 
 ## Rules that must always hold
 1. The cover that I get meets every need as often as I required.

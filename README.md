@@ -38,7 +38,7 @@ demo/main.stet is the same program.
 `solve(options, times, effort)` takes:
 - **options.** Each has its own name, a whole-number cost of 0 or more, and the needs that it meets. Each can be chosen once.
 - **times** (optional), a `Map<Text, Size>`. Every need that an option meets is required once, unless this gives another number. Use 0 to waive a need. List a need here to be told if no option meets it.
-- **effort** (optional), the steps of work that it may take. The default is 500 million, or about a second, and it stops sooner if it proves its answer cheapest. With 0 it takes the forced options and builds a greedy cover. Effort isn't measured by the clock, so the same input always gives the same answer.
+- **effort** (optional), the steps of work that it may take. The default is 500 million, which takes one to four seconds and up to a few hundred megabytes beyond what the input needs. Both grow with the effort. It stops sooner if it proves its answer cheapest. With 0 it takes the forced options and builds a greedy cover. Effort isn't measured by the clock, so the same input always gives the same answer.
 
 It returns a `Cover`:
 
@@ -48,6 +48,8 @@ It returns a `Cover`:
 | `cost` | Their total cost |
 | `lower_bound` | No cover costs less. If it equals `cost`, the answer is a cheapest one |
 | `reductions` | The options that were settled before the search, in order, each `:forced_by(need)`, `:outclassed_by(options)` or `:not_needed`. Each reason holds given those before it |
+
+An option is *forced* if a need would fall short without it, even with every other option that's left. It's *outclassed* if enough others cost no more and meet all of its needs that are still short.
 
 Or it fails with `:uncoverable(shortages)`, `:duplicate_name(name)`, or `:costs_too_large` if all the costs together overflow an Int. Each shortage has the `need`, the times `required` and the options `available`. To cover as much as can be covered, lower those needs first:
 
@@ -68,7 +70,7 @@ It takes forced options and drops outclassed ones until neither is left, though 
 | 10,000 | 100,000 | 5,052,376 | 4,918,547 | 4,117,563 | 1.5 s |
 | 200,000 | 20,000 | 74,906 | 72,833 | 69,070 | 1.8 s |
 
-A gap between the cost and the bound may be the bound's fault. It's widest when costs are equal, or when a problem is many separate hard pieces, which are better solved one at a time. Very large problems need more than the default effort to get a close bound.
+A gap between the cost and the bound may be the bound's fault. It's widest when costs are equal, or when a problem is many separate hard pieces, which are better solved one at a time. Very large problems need more than the default effort to get a close bound, or to improve on the greedy cover at all. More effort usually gives a cheaper cover, but can give a slightly dearer one.
 
 ## What's proved
 These hold for every call of `solve`, with any effort. The claims are on `solve`, and their terms are in rules.stet.
@@ -78,7 +80,7 @@ These hold for every call of `solve`, with any effort. The claims are on `solve`
 - No valid cover costs less than `lower_bound`.
 - Every reason in `reductions` is true, given those before it, and no option is listed twice. A forced option is in `chosen`, and one that's set aside isn't. No option that's left off the list is forced or unneeded.
 - Every refusal is true. `:duplicate_name` gives a name that two options share, and `:costs_too_large` means that the costs overflow. `:uncoverable` comes only if neither is so, and names exactly the needs that fall short, once each, with the right counts. `shortages` names them in the same way, and also never panics and always ends.
-- The effort is handed out once. The reductions are given at most half of it, and the search at least half and at most all.
+- The reductions are allowed at most half of the effort, and the search at least half and at most all. That they keep to it is only tested.
 
 Inside the search, it's proved that the branch that it explores next is one with the lowest bound.
 
@@ -86,7 +88,7 @@ The proofs don't cover running out of memory, which includes having 2^32 options
 
 ## What's only tested
 - That the work keeps to the effort. test/effort.sh counts the work that's really done on six shapes of problem, against the effort and against the size of the input.
-- That the names in an answer take about a byte for every two steps of effort at most, beyond the size of the input.
+- That long names can't make an answer huge. The names that its reasons repeat take at most about one byte for every two steps of effort.
 - That, given enough effort, no outclassed option is left.
 - That of two options with the same cost and needs, the later is never chosen without the earlier.
 - That the cost is low and the bound is close, and that more effort raises the bound of a search that can't finish. Small problems are compared with trying every choice, and larger ones with dynamic programming and known optima.
