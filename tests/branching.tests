@@ -89,7 +89,7 @@ test "a search that could go on for years stops, and gives the same answer each 
 // Prices alone show that each triangle costs 3, and it takes a branch to show that it costs 4.
 test "the bound rises with the effort, long before the search can finish" {
   set_time_limit(120s)
-  options = shapes.triangles(12)
+  options = shapes.joined_triangles(12)
   bounds =
     [0, 1_000_000, 16_000_000].map(effort => cover.solve(options, effort: effort).lower_bound)
   expect 3 * 12 == bounds[0] < bounds[1] < bounds[2] < 4 * 12

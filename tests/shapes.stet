@@ -38,3 +38,9 @@ pub fn triangles(count: Size) -> List<Option> {
     Option { name: "{i}", cost: 2, meets: ["{i}", "{i - i % 3 + (i + 1) % 3}"] }
   })
 }
+
+// The same triangles, joined into one piece by an option that's too dear to be chosen.
+pub fn joined_triangles(count: Size) -> List<Option> {
+  corners = List.filled_by(count, i => "{3 * i}")
+  triangles(count) + [Option { name: "joint", cost: 1_000_000, meets: corners }]
+}
