@@ -20,12 +20,16 @@ const later_rounds = 30
 // What a branch costs apart from its pricing, in passes over the problem.
 const branch_passes = 30
 
+// What it costs to take a search up again, in passes. Each of a turn's two runs of branching may
+// finish a branch that the budget doesn't cover, and over many turns that would add up.
+const resuming_passes = 2 * branch_passes
+
 pub data Outcome { best: Selection, lower_bound: Cost }
 
 // The covers that agree with some decisions, and a lower bound on their cost.
 data Branch { decisions: List<Decision>, floor: Cost, prices: List<F64>, rounds: Size }
 
-type Search { best: Selection, branches: Heap<Branch> }
+pub type Search { pub readonly best: Selection, branches: Heap<Branch>, has_begun: Bool = false }
   claim is_heap(@branches.items(), is_lower)
 
 // The branch holds nothing cheaper than `limit`, going by its floor or in fact.
@@ -37,7 +41,7 @@ spec fn Branch.is_for(self, problem: Problem) -> Bool {
   @decisions.size == problem.costs.size and @prices.size == problem.demands.size
 }
 
-spec fn Search.is_for(self, problem: Problem) -> Bool {
+pub spec fn Search.is_for(self, problem: Problem) -> Bool {
   problem.fits()
     and problem.has_cover()
     and @best.is_for(problem)
@@ -62,26 +66,11 @@ pub fn solve(problem: Problem, edit budget: Budget) -> Outcome {
   claim terminates
 
   var search = Search.new(problem)
-
-  // The first branch is explored whatever the budget, so that there's always a useful bound.
-  search.explore_next(problem, edit budget)
-
-  // Branching settles most small problems early. On the others, swapping finds better covers, and
-  // those let the last stage rule out more branches.
-  var early = budget.split_off(budget.left / 4)
-  search.run(problem, edit early)
-  budget.take_back(early)
-
-  var swaps = budget.split_off(budget.left * 2 / 3)
-  picks = swapping.improve(problem, search.best.picks, search.lower_bound(), edit swaps)
-  search.best.improve(problem, picks)
-  budget.take_back(swaps)
-
-  search.run(problem, edit budget)
+  search.take_turn(problem, edit budget)
   Outcome { lower_bound: search.lower_bound(), best: search.best }
 }
 
-fn Search.new(problem: Problem) -> Search {
+pub fn Search.new(problem: Problem) -> Search {
   proved require problem.fits() and problem.has_cover()
   claim result.is_for(problem)
   claim never panics
@@ -99,6 +88,39 @@ fn Search.new(problem: Problem) -> Search {
   branches.push(whole, is_lower)
   Search { best, branches }
 }
+
+// Searches until it's settled or the budget is spent. A later turn goes on with the same branches.
+pub fn Search.take_turn(edit self, problem: Problem, edit budget: Budget) {
+  proved require @is_for(problem)
+  claim @is_for(problem) and budget.left <= old budget.left
+  claim never panics
+  claim terminates
+
+  if @has_begun {
+    budget.spend(resuming_passes * problem.pass_steps)
+    if budget.is_spent() { return }
+  } else {
+    // The first branch is explored whatever the budget, so that there's always a useful bound.
+    @has_begun = true
+    @explore_next(problem, edit budget)
+  }
+
+  // Branching settles most small problems early. On the others, swapping finds better covers, and
+  // those let the last stage rule out more branches.
+  var early = budget.split_off(budget.left / 4)
+  @run(problem, edit early)
+  budget.take_back(early)
+
+  var swaps = budget.split_off(budget.left * 2 / 3)
+  picks = swapping.improve(problem, @best.picks, @lower_bound(), edit swaps)
+  @best.improve(problem, picks)
+  budget.take_back(swaps)
+
+  @run(problem, edit budget)
+}
+
+// Whether its best cover is known to be a cheapest one.
+pub fn Search.is_settled(self) -> Bool { @lower_bound() == @best.cost }
 
 fn Search.run(edit self, problem: Problem, edit budget: Budget) {
   proved require @is_for(problem)
@@ -144,7 +166,7 @@ fn Search.explore_next(edit self, problem: Problem, edit budget: Budget) {
   }
 }
 
-fn Search.lower_bound(self) -> Cost {
+pub fn Search.lower_bound(self) -> Cost {
   claim result <= @best.cost and every branch in @branches.items() { result <= branch.floor }
 
   var lowest = @best.cost
