@@ -12,8 +12,8 @@ import ./solver/partial { Decision, Partial, kept_in, taken_in }
 import ./solver/reasons { Step, after, are_sound }
 import ./solver/reduce
 import ./solver/rest { Rest }
-import ./solver/search
 import ./solver/selection { Selection, is_essential }
+import ./solver/sharing
 import ./solver/twins
 
 // A whole number that isn't negative, in any unit, such as cents or milliseconds.
@@ -125,7 +125,7 @@ pub fn solve(
   claim Budget.new.calls.size <= 1
   claim before Budget.new(steps) { steps == effort }
   claim before reduce.reduce(_, _, _, given) { given.left <= effort / 2 }
-  claim before search.solve(_, given) { effort / 2 <= given.left <= effort }
+  claim before sharing.solve(_, given) { effort / 2 <= given.left <= effort }
 
   check_options(options)
   numbered = numbering.number_needs(options, times)
@@ -144,8 +144,8 @@ pub fn solve(
   budget.take_back(share)
 
   rest = Rest.new(numbered.problem, partial)
-  found = search.solve(rest.problem, edit budget)
-  var rest_picks = copy found.best.picks
+  found = sharing.solve(rest.problem, edit budget)
+  var rest_picks = copy found.picks
   twins.prefer_earlier(rest.problem, edit rest_picks)
   whole_picks = rest.whole_picks(partial, rest_picks)
   proof rest.matching(numbered.problem, partial.decisions, whole_picks)

@@ -24,8 +24,6 @@ const branch_passes = 30
 // finish a branch that the budget doesn't cover, and over many turns that would add up.
 const resuming_passes = 2 * branch_passes
 
-pub data Outcome { best: Selection, lower_bound: Cost }
-
 // The covers that agree with some decisions, and a lower bound on their cost.
 data Branch { decisions: List<Decision>, floor: Cost, prices: List<F64>, rounds: Size }
 
@@ -57,17 +55,6 @@ spec fn Search.has_lost_nothing(self, problem: Problem) -> Bool {
       problem.is_lower_bound(limit)
     }
   }
-}
-
-pub fn solve(problem: Problem, edit budget: Budget) -> Outcome {
-  proved require problem.fits() and problem.has_cover()
-  claim result.best.is_for(problem) and problem.is_lower_bound(result.lower_bound)
-  claim never panics
-  claim terminates
-
-  var search = Search.new(problem)
-  search.take_turn(problem, edit budget)
-  Outcome { lower_bound: search.lower_bound(), best: search.best }
 }
 
 pub fn Search.new(problem: Problem) -> Search {

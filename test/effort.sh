@@ -39,6 +39,8 @@ check 'scattered(1000, 200, width: 6, max_cost: 1)' 'scattered(4000, 800, width:
 check 'scattered(3000, 300, width: 15, max_cost: 100)' 'scattered(12_000, 1200, width: 15, max_cost: 100)'
 check 'triangles(300)' 'triangles(1200)'
 check 'joined_triangles(300)' 'joined_triangles(1200)'
+check 'trades(100)' 'trades(400)'
+check 'copies(100, joined_triangles(8))' 'copies(400, joined_triangles(8))'
 check 'equal_options(4000), Map.of_pairs([("x", 2000)])' 'equal_options(16_000), Map.of_pairs([("x", 8000)])'
 check 'equal_options(4000), Map.of_pairs([("x", 4000)])' 'equal_options(16_000), Map.of_pairs([("x", 16_000)])'
 exit $status

@@ -44,3 +44,23 @@ pub fn joined_triangles(count: Size) -> List<Option> {
   corners = List.filled_by(count, i => "{3 * i}")
   triangles(count) + [Option { name: "joint", cost: 1_000_000, meets: corners }]
 }
+
+// Separate trades, each of 30 suppliers and 30 parts. One trade's cheapest cover costs 753.
+pub fn trades(count: Size) -> List<Option> {
+  List.filled_by(30 * count, number => {
+    trade = number / 30
+    i = number % 30
+    parts = [i, i + 1, 3 * i + 2, 7 * i + 5, 11 * i + 9]
+    meets = parts.map(part => "trade {trade} part {part % 30}")
+    Option { name: "trade {trade} supplier {i}", cost: 80 + 17 * i % 41, meets }
+  })
+}
+
+// Copies of a problem that share no need or name with it, or with each other.
+pub fn copies(count: Size, options: [Option]) -> List<Option> {
+  List.filled_by(count * options.size, number => {
+    option = options[number % options.size]
+    prefix = "copy {number / options.size} "
+    Option { ..option, name: prefix + option.name, meets: option.meets.map(need => prefix + need) }
+  })
+}
