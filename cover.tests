@@ -164,3 +164,27 @@ test "the earlier of equal options are chosen, even when it's the search that ch
 
   expect names(solve(options, Map.of_pairs([("x", 2), ("y", 3)]))) == "a b f"
 }
+
+test "the example in README.md prints what it shows" {
+  suppliers = [
+    option("Acme", 40, "bolts nuts"),
+    option("Birch", 35, "bolts paint"),
+    option("Cole", 30, "nuts paint"),
+    option("Dunn", 20, "glass"),
+    option("Eads", 45, "glass"),
+    option("Fox", 25, "bolts wire"),
+  ]
+
+  expect "{solve(suppliers, times: Map.of_pairs([("bolts", 2)]))}" == """
+    Cost 110, which is the least possible.
+    Chosen:
+      Birch (cost 35) is needed for bolts
+      Cole (cost 30) is needed for nuts
+      Dunn (cost 20) is needed for glass
+      Fox (cost 25) is needed for bolts, wire
+    Settled before the search:
+      Eads is set aside: it's outclassed by Dunn
+      Fox is forced: too few other options are left for wire
+      Dunn is forced: too few other options are left for glass
+    """
+}

@@ -208,6 +208,70 @@ test "ties go to the earlier option, wherever the search stops" {
   }
 }
 
+// Problems that share no name or need, with their options dealt out in turn.
+fn side_by_side(cases: [Case]) -> Case {
+  var whole = Case { options: [], times: Map() }
+  for at in 0..(cases.map(case => case.options.size).max() else 0) {
+    for number, case in cases {
+      option = case.options.get(at) else continue
+      meets = option.meets.map(need => "{number} {need}")
+      whole.options.push(Option { name: "{number} {option.name}", cost: option.cost, meets })
+    }
+  }
+
+  for number, case in cases {
+    for need, count in case.times { whole.times["{number} {need}"] = count }
+  }
+
+  whole
+}
+
+// Each option meets its own need and the next, so the reductions often leave them all.
+fn ring_case(edit rng: random.Rng) -> Case {
+  size = rng.between(3, 4)
+  base = [0, 20, 1 << 58][rng.below(3)]
+  options = List.filled_by(size, i => {
+    Option { name: "o{i}", cost: base + rng.below(4), meets: ["n{i}", "n{(i + 1) % size}"] }
+  })
+
+  Case { options, times: Map.of_pairs([("n0", rng.below(3))]) }
+}
+
+// Whether the hub joins the rings depends on how often it's required, and on what's forced.
+test "problems that may fall into pieces are answered as the spec says" {
+  set_time_limit(120s)
+  for seed in 0..150 {
+    var rng = random.new(seed)
+    var case = side_by_side(List.filled_by(3, _ => ring_case(edit rng)))
+    for edit option in case.options {
+      if rng.below(3) == 0 { option.meets.push("hub") }
+    }
+
+    if rng.below(2) == 0 {
+      case.options.push(Option { name: "key", cost: 1, meets: ["hub", "lock"] })
+    }
+
+    case.times["hub"] = rng.below(3)
+    case.check()
+  }
+}
+
+// With no effort there's nothing to share, and with the default there's enough for every piece.
+test "separate problems cost the same together as apart, and have the same bound" {
+  set_time_limit(120s)
+  for seed in 0..100 {
+    cases = [crowded_case(2 * seed), tied_case(seed), crowded_case(2 * seed + 1)]
+    whole = side_by_side(cases)
+    for effort in [0, cover.default_effort] {
+      apart = cases.map(case => cover.solve(case.options, case.times, effort))
+      together = cover.solve(whole.options, whole.times, effort)
+      whole.check_choice(together)
+      expect together.cost == apart.sum(answer => answer.cost)
+      expect together.lower_bound == apart.sum(answer => answer.lower_bound)
+    }
+  }
+}
+
 type Need = w | x | y | z
 type Times = Int where 0 <= it <= 3
 
