@@ -1,28 +1,75 @@
 // Splits a problem into pieces that share no option and no need. Two options are in the same piece
 // if they meet the same need, or if a chain of such options joins them.
 
+part pieces_proof
+
 import graph { UnionFind }
 
 import ./grouping { Grouping }
-import ./problem { Problem }
+import ./problem { Cost, Problem, is_picked, is_set_below }
 
 // The piece that each option and each need is in. Pieces are numbered by their first options.
 pub type Pieces { options: Grouping, needs: Grouping }
 
 pub fn Pieces.of(whole: Problem) -> Pieces {
-  var joined = UnionFind.new()
-  for options in whole.providers {
-    for option in options { _ = joined.union(options[0], option) }
+  proved require whole.fits() and whole.has_cover()
+  proved require every demand in whole.demands { demand > 0 }
+  claim result.is_for(whole)
+  claim never panics
+  claim terminates
+
+  prove every need, options in whole.providers { options.size > 0 } by {
+    prove whole.times_met(whole.all(), need) > 0
+    prove any option in 0..whole.costs.size { whole.does_meet(option, need) }
   }
 
-  roots = joined.labels(whole.costs.size)
+  roots = first_in_piece(whole)
   distinct = Set.of(roots)
   of_options: List<Size> =
     roots.map(root => distinct.position(root) else panic("every root is in the set"))
   of_needs: List<Size> = whole.providers.map(options => of_options[options[0]])
+  prove every piece in 0..distinct.size {
+    any option in 0..roots.size { of_options[option] == piece }
+  } by {
+    prove distinct.has(distinct.keys()[piece])
+    prove roots.has(distinct.keys()[piece])
+  }
+
   Pieces {
     options: Grouping.new(of_options, distinct.size),
     needs: Grouping.new(of_needs, distinct.size),
+  }
+}
+
+// For each option, the first one that's in the same piece.
+fn first_in_piece(whole: Problem) -> List<Size> {
+  proved require whole.fits()
+  claim result.size == whole.costs.size
+  claim every options in whole.providers {
+    every option in options { result[option] == result[options[0]] }
+  }
+
+  claim never panics
+  claim terminates
+
+  var joined = UnionFind.new()
+  for need, options in whole.providers {
+    invariant every done in 0..need { are_joined(joined, whole.providers[done]) }
+
+    for at, option in options {
+      invariant every done in 0..need { are_joined(joined, whole.providers[done]) }
+      invariant are_joined(joined, options[..at])
+
+      _ = joined.union(options[0], option)
+    }
+  }
+
+  joined.labels(whole.costs.size)
+}
+
+spec fn are_joined(joined: UnionFind, options: [Size]) -> Bool {
+  every option in options {
+    joined.smallest_in_set(option) == joined.smallest_in_set(options[0])
   }
 }
 
@@ -30,16 +77,44 @@ pub fn Pieces.count(self) -> Size { @options.members.size }
 
 // One piece as a problem of its own. Its options and needs keep their order.
 pub fn Pieces.problem(self, whole: Problem, piece: Size) -> Problem {
+  proved require @is_for(whole) and piece < @count() and whole.fits() and whole.has_cover()
+  claim @is_piece(whole, piece, result) and result.fits() and result.has_cover()
+  claim result.costs.size > 0
+  claim never panics
+
   options = @options.members[piece]
-  Problem.new(
+  problem = Problem.new(
     options.map(option => whole.costs[option]),
-    options.map(option => whole.meets[option].map(need => @needs.places[need])),
+    options.map(option => @renumber(whole.meets[option], piece)),
     @needs.members[piece].map(need => whole.demands[need]),
   )
+
+  proof no_more_than(options, whole.costs.size)
+  proof no_more_than(@needs.members[piece], whole.demands.size)
+  proof @matching(whole, piece, problem, whole.all())
+  prove @own_picks(piece, whole.all()) == problem.all()
+  problem
+}
+
+// Returns where some of a piece's needs are among all of its needs.
+fn Pieces.renumber(self, needs: [Size], piece: Size) -> List<Size> {
+  proved require is_set_below(needs, @needs.groups.size) and piece < @needs.members.size
+  proved require every need in needs { @needs.groups[need] == piece }
+  claim is_set_below(result, @needs.members[piece].size)
+  claim every place, need in @needs.members[piece] { result.has(place) == needs.has(need) }
+  claim never panics
+
+  needs.map(need => @needs.places[need])
 }
 
 // Joins picks of each piece's options into picks of the whole's.
 pub fn Pieces.whole_picks(self, picks: [List<Bool>]) -> List<Bool> {
+  proved require picks.size == @count()
+  proved require every piece, own in picks { own.size == @options.members[piece].size }
+  claim result.size == @options.groups.size
+  claim every piece, own in picks { @own_picks(piece, result) == own }
+  claim never panics
+
   List.filled_by(@options.groups.size, option => {
     picks[@options.groups[option]][@options.places[option]]
   })

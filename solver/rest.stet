@@ -19,6 +19,7 @@ pub type Rest {
 pub fn Rest.new(whole: Problem, partial: Partial) -> Rest {
   proved require partial.is_for(whole) and whole.fits()
   claim result.is_for(whole, partial.decisions) and result.problem.fits()
+  claim every demand in result.problem.demands { demand > 0 }
   claim result.problem.has_cover() == whole.is_cover(kept_in(partial.decisions))
   claim every bound: Int {
     if result.problem.is_lower_bound(bound) {

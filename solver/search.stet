@@ -24,10 +24,16 @@ const branch_passes = 30
 // finish a branch that the budget doesn't cover, and over many turns that would add up.
 const resuming_passes = 2 * branch_passes
 
+pub data Outcome { picks: List<Bool>, lower_bound: Cost }
+
+pub spec fn Outcome.is_for(self, problem: Problem) -> Bool {
+  problem.is_cover(@picks) and problem.is_lower_bound(@lower_bound)
+}
+
 // The covers that agree with some decisions, and a lower bound on their cost.
 data Branch { decisions: List<Decision>, floor: Cost, prices: List<F64>, rounds: Size }
 
-pub type Search { pub readonly best: Selection, branches: Heap<Branch>, has_begun: Bool = false }
+pub type Search { best: Selection, branches: Heap<Branch>, has_begun: Bool = false }
   claim is_heap(@branches.items(), is_lower)
 
 // The branch holds nothing cheaper than `limit`, going by its floor or in fact.
@@ -83,6 +89,9 @@ pub fn Search.take_turn(edit self, problem: Problem, edit budget: Budget) {
   claim never panics
   claim terminates
 
+  // The reductions within a branch get no steps, so they add nothing to their half of the effort.
+  claim before reduce.reduce(_, _, _, given) { given.left == 0 }
+
   if @has_begun {
     budget.spend(resuming_passes * problem.pass_steps)
     if budget.is_spent() { return }
@@ -104,6 +113,17 @@ pub fn Search.take_turn(edit self, problem: Problem, edit budget: Budget) {
   budget.take_back(swaps)
 
   @run(problem, edit budget)
+}
+
+// What it has found so far, which is true however few turns it has had.
+pub fn Search.outcome(self) -> Outcome {
+  claim every problem: Problem {
+    if @is_for(problem) { result.is_for(problem) }
+  }
+
+  claim never panics
+
+  Outcome { picks: @best.picks, lower_bound: @lower_bound() }
 }
 
 // Whether its best cover is known to be a cheapest one.
@@ -153,7 +173,7 @@ fn Search.explore_next(edit self, problem: Problem, edit budget: Budget) {
   }
 }
 
-pub fn Search.lower_bound(self) -> Cost {
+fn Search.lower_bound(self) -> Cost {
   claim result <= @best.cost and every branch in @branches.items() { result <= branch.floor }
 
   var lowest = @best.cost

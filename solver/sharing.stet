@@ -7,29 +7,59 @@
 import ./budget { Budget }
 import ./pieces { Pieces }
 import ./problem { Cost, PassSteps, Problem }
-import ./search { Search }
-
-pub data Outcome { picks: List<Bool>, lower_bound: Cost }
+import ./search { Outcome, Search }
 
 pub fn solve(whole: Problem, edit budget: Budget) -> Outcome {
+  proved require whole.fits() and whole.has_cover()
+  proved require every demand in whole.demands { demand > 0 }
+  claim result.is_for(whole)
+  claim never panics
+  claim terminates
+
   pieces = Pieces.of(whole)
 
   // One piece needs no copy of the problem, and no sharing.
   if pieces.count() == 1 {
     var only = Search.new(whole)
     only.take_turn(whole, edit budget)
-    return Outcome { picks: only.best.picks, lower_bound: only.lower_bound() }
+    return only.outcome()
   }
 
   problems = List.filled_by(pieces.count(), piece => pieces.problem(whole, piece))
-  searches = search_all(problems, edit budget)
-  Outcome {
-    picks: pieces.whole_picks(searches.map(each => each.best.picks)),
-    lower_bound: searches.sum(each => each.lower_bound()),
-  }
+  outcomes = search_all(problems, edit budget)
+  picks = pieces.whole_picks(outcomes.map(outcome => outcome.picks))
+  bounds: List<Cost> = outcomes.map(outcome => outcome.lower_bound)
+  proof pieces.covering(whole, problems, picks)
+  proof pieces.bounding(whole, problems, bounds)
+  proof whole.all_cost_most(picks)
+  Outcome { picks, lower_bound: total_of(bounds) }
 }
 
-fn search_all(problems: [Problem], edit budget: Budget) -> List<Search> {
+fn total_of(costs: [Cost]) -> Cost {
+  proved require costs.sum() <= Int.max_value()
+  claim result == costs.sum()
+  claim never panics
+
+  var total: Cost = 0
+  for at, cost in costs {
+    invariant total == costs[..at].sum()
+
+    total += cost
+  }
+
+  total
+}
+
+fn search_all(problems: [Problem], edit budget: Budget) -> List<Outcome> {
+  proved require every problem in problems {
+    problem.fits() and problem.has_cover() and problem.pass_steps > 0
+  }
+
+  claim result.size == problems.size
+  claim every piece, outcome in result { outcome.is_for(problems[piece]) }
+  claim never panics
+  claim terminates
+
   var searches = problems.map(problem => Search.new(problem))
 
   // Small pieces go first. They're the likeliest to leave steps over, and a large piece does better
@@ -37,12 +67,19 @@ fn search_all(problems: [Problem], edit budget: Budget) -> List<Search> {
   var waiting: List<Size> = List.filled_by(problems.size, piece => piece)
   waiting.sort_by_int(piece => problems[piece].pass_steps)
   loop {
+    invariant are_for(searches, problems) and every piece in waiting { piece < problems.size }
+    decreases budget.left
+
     waiting = take_turns(problems, waiting, edit searches, edit budget)
 
     // A round is paid for, even if too few steps were left for any piece to get one.
     budget.spend(waiting.size)
-    if waiting.is_empty() or budget.is_spent() { return searches }
+    if waiting.is_empty() or budget.is_spent() { return searches.map(each => each.outcome()) }
   }
+}
+
+spec fn are_for(searches: [Search], problems: [Problem]) -> Bool {
+  searches.size == problems.size and every piece, each in searches { each.is_for(problems[piece]) }
 }
 
 // Gives each waiting piece one turn, and returns those that still aren't settled.
@@ -52,15 +89,24 @@ fn take_turns(
   edit searches: List<Search>,
   edit budget: Budget,
 ) -> List<Size> {
-  steps = budget.left
-  all = Sharers {
-    count: waiting.size,
-    size: waiting.sum(piece => i128(problems[piece].pass_steps)),
-  }
+  proved require every problem in problems { problem.pass_steps > 0 }
+  proved require are_for(searches, problems) and every piece in waiting { piece < problems.size }
+  claim are_for(searches, problems) and every piece in result { piece < problems.size }
+  claim budget.left <= old budget.left
+  claim never panics
+  claim terminates
 
+  steps = budget.left
+  all = Sharers.of(problems, waiting)
   var unsettled = all, unused = Budget.empty(), still_waiting = List<Size>()
-  for piece in waiting {
+  for at, piece in waiting {
+    invariant are_for(searches, problems) and every other in still_waiting { other < problems.size }
+    invariant budget.left + unused.left <= steps
+    invariant waiting.size - at <= unsettled.count <= all.count
+    invariant all.size - size_of(problems, waiting[..at]) <= unsettled.size <= all.size
+
     size = problems[piece].pass_steps
+    prove size_of(problems, waiting[..at]) + size == size_of(problems, waiting[..=at]) <= all.size
     var share = budget.split_off(all.part_of(steps, size))
     share.take_back(unused.split_off(unsettled.part_of(unused.left, size)))
     searches[piece].take_turn(problems[piece], edit share)
@@ -79,8 +125,35 @@ fn take_turns(
 // The pieces that some steps are shared among: how many they are, and their sizes added up.
 data Sharers { count: Int, size: i128 }
 
+spec fn size_of(problems: [Problem], pieces: [Size]) -> Int {
+  pieces.sum(piece => if piece < problems.size { problems[piece].pass_steps } else { 0 })
+}
+
+fn Sharers.of(problems: [Problem], pieces: [Size]) -> Sharers {
+  proved require every piece in pieces { piece < problems.size }
+  claim result.count == pieces.size and result.size == size_of(problems, pieces)
+  claim never panics
+
+  var size: i128 = 0
+  for at, piece in pieces {
+    invariant size == size_of(problems, pieces[..at]) and 0 <= size <= at * (1 << 50)
+
+    size += problems[piece].pass_steps
+  }
+
+  Sharers { count: pieces.size, size }
+}
+
 // One piece's part of some steps. Half of them are shared equally, so that a large piece can't
 // starve small ones, and half by size, so that many small pieces can't starve a large one.
 fn Sharers.part_of(self, steps: Size, size: PassSteps) -> Size {
-  Size((steps / @count + i128(steps) * size / @size) / 2)
+  proved require @count > 0 and 0 < size <= @size
+  claim result <= steps
+  claim never panics
+
+  weighted = i128(steps) * i128(size)
+  prove 0 <= weighted <= steps * @size
+  by_size = weighted / @size
+  prove 0 <= by_size <= steps
+  (steps / @count + Int(by_size)) / 2
 }
