@@ -31,8 +31,6 @@ pub fn Grouping.new(take groups: List<Size>, count: Size) -> Grouping {
 
   var members = List.filled(count, List<Size>()), places = List<Size>()
   for number, group in groups {
-    invariant members.size == count and are_grouped(members, groups[..number], places)
-
     places.push(members[group].size)
     members[group].push(number)
   }

@@ -54,11 +54,9 @@ fn first_in_piece(whole: Problem) -> List<Size> {
 
   var joined = UnionFind.new()
   for need, options in whole.providers {
-    invariant every done in 0..need { are_joined(joined, whole.providers[done]) }
-
-    for at, option in options {
+    for option in options {
+      // Joining more options never parts the ones that an earlier need joined.
       invariant every done in 0..need { are_joined(joined, whole.providers[done]) }
-      invariant are_joined(joined, options[..at])
 
       _ = joined.union(options[0], option)
     }

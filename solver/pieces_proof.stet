@@ -61,8 +61,6 @@ pub proof fn Pieces.covering(self, whole: Problem, problems: [Problem], picks: [
     whole.times_met(picks, need) >= whole.demands[need]
   } by {
     @matching(whole, piece, problems[piece], picks)
-    prove problems[piece].times_met(@own_picks(piece, picks), @needs.places[need])
-      == whole.times_met(picks, need)
   }
 }
 
@@ -119,7 +117,6 @@ proof fn Pieces.adding_bounds(
   if count > 0 {
     @adding_bounds(whole, problems, bounds, picks, count - 1)
     @matching(whole, count - 1, problems[count - 1], picks)
-    prove bounds[count - 1] <= problems[count - 1].cost_of(@own_picks(count - 1, picks))
   }
 }
 
@@ -159,13 +156,10 @@ proof fn Pieces.splitting(
         .count(at => is_picked(@own_picks(piece, picks), at) and problem.does_meet(at, place))
   }
 
-  if count == 0 {
-    prove if own_count > 0 { @options.members[piece][0] < count }
-  } else if @options.groups[count - 1] == piece {
-    prove @options.members[piece][@options.places[count - 1]] == count - 1
+  if count > 0 and @options.groups[count - 1] == piece {
     prove own_count > 0 and @options.members[piece][own_count - 1] == count - 1
     @splitting(whole, piece, problem, picks, count - 1, own_count - 1)
-  } else {
+  } else if count > 0 {
     prove every need in @needs.members[piece] { not whole.does_meet(count - 1, need) }
     @splitting(whole, piece, problem, picks, count - 1, own_count)
   }

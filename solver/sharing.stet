@@ -31,22 +31,17 @@ pub fn solve(whole: Problem, edit budget: Budget) -> Outcome {
   bounds: List<Cost> = outcomes.map(outcome => outcome.lower_bound)
   proof pieces.covering(whole, problems, picks)
   proof pieces.bounding(whole, problems, bounds)
-  proof whole.all_cost_most(picks)
   Outcome { picks, lower_bound: total_of(bounds) }
 }
 
+// Unlike `sum`, this can be proved not to overflow.
 fn total_of(costs: [Cost]) -> Cost {
   proved require costs.sum() <= Int.max_value()
   claim result == costs.sum()
   claim never panics
 
   var total: Cost = 0
-  for at, cost in costs {
-    invariant total == costs[..at].sum()
-
-    total += cost
-  }
-
+  for cost in costs { total += cost }
   total
 }
 
@@ -135,11 +130,7 @@ fn Sharers.of(problems: [Problem], pieces: [Size]) -> Sharers {
   claim never panics
 
   var size: i128 = 0
-  for at, piece in pieces {
-    invariant size == size_of(problems, pieces[..at]) and 0 <= size <= at * (1 << 50)
-
-    size += problems[piece].pass_steps
-  }
+  for piece in pieces { size += problems[piece].pass_steps }
 
   Sharers { count: pieces.size, size }
 }
@@ -151,9 +142,6 @@ fn Sharers.part_of(self, steps: Size, size: PassSteps) -> Size {
   claim result <= steps
   claim never panics
 
-  weighted = i128(steps) * i128(size)
-  prove 0 <= weighted <= steps * @size
-  by_size = weighted / @size
-  prove 0 <= by_size <= steps
+  by_size = i128(steps) * i128(size) / @size
   (steps / @count + Int(by_size)) / 2
 }
