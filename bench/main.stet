@@ -3,7 +3,16 @@
 import cover { Option }
 import random
 
-data Shape { name: Str, options: Size, needs: Size, width: Size, max_cost: Size, times: Size = 1 }
+// The options are dealt out among `pieces`, each of which has its own part of the needs.
+data Shape {
+  name: Str,
+  options: Size,
+  needs: Size,
+  width: Size,
+  max_cost: Size,
+  times: Size = 1,
+  pieces: Size = 1,
+}
 
 const shapes = [
   Shape { name: "small", options: 60, needs: 40, width: 5, max_cost: 100 },
@@ -38,13 +47,17 @@ const shapes = [
     max_cost: 1000,
     times: 50_000,
   },
+  Shape { name: "easy pieces", options: 4000, needs: 3000, width: 5, max_cost: 100, pieces: 100 },
+  Shape { name: "hard pieces", options: 20_000, needs: 4000, width: 6, max_cost: 1, pieces: 20 },
 ]
 
 fn main() {
   for shape in shapes {
     var rng = random.new(1)
     options = List.filled_by(shape.options, number => {
-      meets = List.filled_by(shape.width, _ => "need {rng.below(shape.needs)}")
+      own_needs = shape.needs / shape.pieces
+      first = number % shape.pieces * own_needs
+      meets = List.filled_by(shape.width, _ => "need {first + rng.below(own_needs)}")
       Option { name: "option {number}", cost: 1 + rng.below(shape.max_cost), meets }
     })
 
