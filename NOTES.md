@@ -25,6 +25,5 @@
 - Looking for outclassed options gets at most half of the effort. Past that, they're left to the search and aren't listed in `reductions`. Each byte of a rival's name in a reason takes a step, so long names use that half up sooner.
 - A few dozen passes over the input are made whatever the effort, and work that has begun is finished, so the effort can be exceeded by about that much.
 - `chosen` is in the order that the options were given.
-- After the reductions, two options that are left are in the same piece if both meet a need that's still short, or if a chain of such options joins them. Each piece gets its own cover and bound, and the answer adds them to the forced options' cost.
-- A piece that's too hard to finish can't starve the others, wherever it stands in the list. What one piece doesn't use goes to those that aren't settled yet.
+- A piece's share of the effort is at least about half of an equal one. Each turn that it gets after its first costs it a few dozen passes, so a very small amount of unused effort may buy nothing.
 - However many pieces there are, the work that's done whatever the effort grows only as the input does.

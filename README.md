@@ -38,7 +38,7 @@ demo/main.stet is the same program.
 `solve(options, times, effort)` takes:
 - **options.** Each has its own name, a whole-number cost of 0 or more, and the needs that it meets. Each can be chosen once.
 - **times** (optional), a `Map<Text, Size>`. Every need that an option meets is required once, unless this gives another number. Use 0 to waive a need. List a need here to be told if no option meets it.
-- **effort** (optional), the steps of work that it may take. The default is 500 million, which takes one to four seconds and up to a few hundred megabytes beyond what the input needs. Both grow with the effort. It stops sooner if it proves its answer cheapest. With 0 it takes the forced options and builds a greedy cover. Effort isn't measured by the clock, so the same input always gives the same answer.
+- **effort** (optional), the steps of work that the whole call may take. The default is 500 million, which takes one to four seconds and up to a few hundred megabytes beyond what the input needs. Both grow with the effort. It stops sooner if it proves its answer cheapest. With 0 it takes the forced options and builds a greedy cover. Effort isn't measured by the clock, so the same input always gives the same answer.
 
 It returns a `Cover`:
 
@@ -60,34 +60,43 @@ answer = cover.solve(suppliers, times)
 ```
 
 ## How it works, and how well
-It takes forced options and drops outclassed ones until neither is left, though it stops looking for outclassed ones once half of the effort is spent. It builds a greedy cover of the rest. Then it improves that by branch and bound, with a price for each need as the bound, and by swapping options in and out. These are from bench/main.stet, on random problems with the default effort:
+It takes forced options and drops outclassed ones until neither is left, though it stops looking for outclassed ones once half of the effort is spent. Then it splits the rest into *pieces*. Two options that are left are in the same piece if both meet a need that's still short, or if a chain of such options joins them. A need that's waived, or that the forced options already meet often enough, joins nothing.
+
+Each piece gets its own cover and its own lower bound, and the answer adds those to the forced options' cost. A piece starts with a greedy cover. That's improved by branch and bound, with a price for each need as the bound, and by swapping options in and out.
+
+The pieces share the effort that the reductions leave, half of it equally and half by their size. So one that's too hard to finish can't starve the others, wherever it stands in the list. What a piece doesn't use goes to those that aren't yet proved cheapest.
+
+These are from bench/main.stet, on random problems with the default effort:
 
 | Options | Needs | Cost with no effort | Cost | Lower bound | Time |
 |-:|-:|-:|-:|-:|-:|
-| 1,000 | 200, three times each | 2,433 | 2,330 | 2,330 | 4 ms |
-| 3,000 | 300 | 85 | 82 | 79 | 0.4 s |
-| 1,000, of equal cost | 200 | 43 | 39 | 34 | 0.8 s |
-| 10,000 | 100,000 | 5,052,376 | 4,918,547 | 4,117,563 | 1.5 s |
-| 200,000 | 20,000 | 74,906 | 72,833 | 69,070 | 1.8 s |
+| 1,000 | 200, three times each | 2,433 | 2,330 | 2,330 | 8 ms |
+| 3,000 | 300 | 85 | 82 | 79 | 0.8 s |
+| 1,000, of equal cost | 200 | 43 | 39 | 34 | 1.4 s |
+| 10,000 | 100,000 | 5,052,376 | 4,918,547 | 4,117,563 | 3.6 s |
+| 200,000 | 20,000 | 74,906 | 72,833 | 69,070 | 3.5 s |
+| 4,000, in 100 separate groups | 3,000 | 22,869 | 22,242 | 22,242 | 27 ms |
+| 20,000, of equal cost, in 20 separate groups | 4,000 | 856 | 796 | 680 | 1.5 s |
 
-A gap between the cost and the bound may be the bound's fault. It's widest when costs are equal, or when a problem is many separate hard pieces, which are better solved one at a time. Very large problems need more than the default effort to get a close bound, or to improve on the greedy cover at all. More effort usually gives a cheaper cover, but can give a slightly dearer one.
+A gap between the cost and the bound may be the bound's fault. It's widest when costs are equal. Very large problems, and those with many hard pieces, need more than the default effort to get a close bound, or to improve on the greedy cover at all. More effort usually gives a cheaper cover, but can give a slightly dearer one.
 
 ## What's proved
 These hold for every call of `solve`, with any effort. The claims are on `solve`, and their terms are in rules.stet.
 - It never panics and always ends, so a problem that has a cover gets one, unless two options share a name or the costs overflow.
 - The chosen options meet every need as often as required, and `cost` is the sum of their costs.
 - No chosen option can be removed. Its `needed_for` isn't empty, and has exactly the needs that would fall short without it, once each.
-- No valid cover costs less than `lower_bound`.
+- No valid cover of the whole problem costs less than `lower_bound`, however it falls into pieces.
 - Every reason in `reductions` is true, given those before it, and no option is listed twice. A forced option is in `chosen`, and one that's set aside isn't. No option that's left off the list is forced or unneeded.
 - Every refusal is true. `:duplicate_name` gives a name that two options share, and `:costs_too_large` means that the costs overflow. `:uncoverable` comes only if neither is so, and names exactly the needs that fall short, once each, with the right counts. `shortages` names them in the same way, and also never panics and always ends.
-- The reductions are allowed at most half of the effort, and the search at least half and at most all. That they keep to it is only tested.
+- The reductions are allowed at most half of the effort, and the search of all the pieces together at least half and at most all. That they keep to it is only tested.
 
-Inside the search, it's proved that the branch that it explores next is one with the lowest bound.
+Inside a piece's search, it's proved that the branch that it explores next is one with the lowest bound.
 
-The proofs don't cover running out of memory, which includes having 2^32 options or needs, and they don't say how long a call takes. They rely on what Stet's own libraries claim, such as sorting and maps.
+The proofs don't cover running out of memory, which includes having 2^32 options or needs, and they don't say how long a call takes. They rely on what Stet's own libraries claim, such as sorting, maps and union-find.
 
 ## What's only tested
-- That the work keeps to the effort. test/effort.sh counts the work that's really done on six shapes of problem, against the effort and against the size of the input.
+- That the work keeps to the effort. test/effort.sh counts the work that's really done on nine shapes of problem, against the effort and against the size of the input.
+- That the pieces are as small as the rule above makes them, that a hard piece starves no other, and that unused effort is passed on.
 - That long names can't make an answer huge. The names that its reasons repeat take at most about one byte for every two steps of effort.
 - That, given enough effort, no outclassed option is left.
 - That of two options with the same cost and needs, the later is never chosen without the earlier.
