@@ -1,5 +1,8 @@
 # Notes
 
+## Open questions
+- With nothing in use, nothing barred and no fee, a revision should make `solve`'s choice, and should never cost more than the plain patch. But with little effort, `solve` can cost more than the plain patch in a group. Which rule gives way? For now the promise about money wins: just that group gets a cheaper choice than `solve`'s. The bound and the reductions are still `solve`'s.
+
 ## Rules that must always hold
 1. The cover that I get meets every need as often as I required.
 2. If that can't be done, I'm told exactly which needs fall short. If it can, I'm never told that it can't.
@@ -10,6 +13,12 @@
 7. Every call ends, with a cover or a refusal, and never panics.
 8. All the pieces together keep to the one effort that I allow, and the same input gives the same answer.
 9. An answer is no larger than my problem and the effort account for, however long the names are.
+
+Those hold for a revision too, going by charges and leaving out barred options. And:
+
+10. A revision never chooses a barred option, and no cover without barred options totals less than its lower bound.
+11. Whatever the effort, I never pay more than the plain patch, in any group, and a group that's still covered gets nothing new unless that saves money there.
+12. The names in use, less those dropped, plus those added, are exactly those chosen.
 
 ## Other rules
 - A need that an option meets is required once unless `times` gives another number, and 0 waives it. A need that nothing mentions isn't known, so it isn't required.
@@ -27,3 +36,8 @@
 - `chosen` is in the order that the options were given.
 - A piece's share of the effort is at least about half of an equal one. Each turn that it gets after its first costs it a few dozen passes, so a very small amount of unused effort may buy nothing.
 - However many pieces there are, the work that's done whatever the effort grows only as the input does.
+- In a revision, of two unbarred options with the same charge and needs, one that's in use counts as the earlier.
+- An option in use isn't outclassed by a new one of the same charge, even one that meets more needs, since that would be a change for nothing.
+- A group that has an unbarred option in use keeps its patch unless the search finds a strictly lower total there. The patch first loses its spare and outclassed options, so dropping those doesn't count as a saving that excuses something new.
+- A barred option that's in use has no fee in the sum that's tested for overflow.
+- A revision's refusal for an unknown barred name comes after those for repeated names and overflow, and before `:uncoverable`.
