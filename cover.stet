@@ -22,7 +22,7 @@ pub type Cost = problem.Cost
 // Something that can be chosen once. It meets each of its needs once, even one that's listed twice.
 pub data Option { name: Text, cost: Cost, meets: List<Text> }
 
-// A need that's required more often than all the options together can meet it.
+// A need that's required more often than all the unbarred options together can meet it.
 pub data Shortage { need: Text, required: Size, available: Size }
 
 pub data Cover {
@@ -113,7 +113,7 @@ pub fn solve(
     has_distinct_names(options) and options.sum(option => option.cost) <= Int.max_value()
   claim succeeds == (is_clear and is_cover(options, times, all_of(options)))
   claim if is_clear and fails {
-    fails :uncoverable(named) and names_the_shortages(options, times, named)
+    fails :uncoverable(named) and names_the_shortages(options, times, all_of(options), named)
   }
 
   // Whatever it refuses for is so.
@@ -129,7 +129,7 @@ pub fn solve(
 
   check_options(options)
   numbered = numbering.number_needs(options, times)
-  short = shortages_in(options, times, numbered)
+  short = shortages_in(options, times, numbered, options.map(_ => true))
   if not short.is_empty() { fail :uncoverable(short) }
 
   proof numbered.agrees_on(options, times, all_of(options))
@@ -170,26 +170,42 @@ pub fn solve(
 }
 
 // Returns every need that can't be met as often as required, so an empty list means that there's a
-// cover. Its arguments are the same as `solve`'s.
-pub fn shortages(options: [Option], times: Map<Text, Size> = Map()) -> List<Shortage> {
-  claim names_the_shortages(options, times, result)
+// cover. Barred options don't count as available, and a barred name that no option has is ignored.
+pub fn shortages(
+  options: [Option],
+  times: Map<Text, Size> = Map(),
+  barred: [Text] = [],
+) -> List<Shortage> {
+  claim names_the_shortages(options, times, unbarred(options, barred), result)
   claim never panics
   claim terminates
 
-  shortages_in(options, times, numbering.number_needs(options, times))
+  shortages_in(options, times, numbering.number_needs(options, times), all_but(options, barred))
 }
 
-fn shortages_in(options: [Option], times: Map<Text, Size>, numbered: Numbered) -> List<Shortage> {
-  proved require numbered.is_for(options, times)
-  claim names_the_shortages(options, times, result)
+fn all_but(options: [Option], barred: [Text]) -> List<Bool> {
+  claim result == unbarred(options, barred)
 
-  available = numbered.problem.tally(options.map(_ => true))
-  proof numbered.agrees_on(options, times, all_of(options))
+  names = Set.of(barred)
+  options.map(option => not names.has(option.name))
+}
+
+fn shortages_in(
+  options: [Option],
+  times: Map<Text, Size>,
+  numbered: Numbered,
+  allowed: [Bool],
+) -> List<Shortage> {
+  proved require numbered.is_for(options, times) and allowed.size == options.size
+  claim names_the_shortages(options, times, allowed, result)
+
+  available = numbered.problem.tally(allowed)
+  proof numbered.agrees_on(options, times, allowed)
   var found = List<Shortage>()
   for need, required in numbered.problem.demands {
     invariant every shortage in found {
       shortage.required == times_required(options, times, shortage.need)
-        and shortage.available == times_met(options, all_of(options), shortage.need)
+        and shortage.available == times_met(options, allowed, shortage.need)
         and shortage.available < shortage.required
     }
 

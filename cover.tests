@@ -12,6 +12,15 @@ test "every need that can't be covered is named" {
   ]
 }
 
+test "a need that only barred options meet is still required" {
+  options = [option("a", 1, "x y"), option("b", 1, "x")]
+  expect shortages(options, barred: ["b", "unknown"]).is_empty()
+  expect shortages(options, Map.of_pairs([("x", 2)]), barred: ["a", "a"]) == [
+    Shortage { need: "x", required: 2, available: 1 },
+    Shortage { need: "y", required: 1, available: 0 },
+  ]
+}
+
 fn names(cover: Cover) -> Text { cover.chosen.map(choice => choice.name).join(" ") }
 
 test "each chosen option comes with the needs that depend on it" {

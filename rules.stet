@@ -31,20 +31,25 @@ pub spec fn picks_of(options: [Option], chosen: [Choice]) -> [Bool] {
   range_list(0, options.size).map(at => any choice in chosen { choice.position == at })
 }
 
-// The list has every need that all the options together leave short, once, and no other.
+pub spec fn unbarred(options: [Option], barred: [Text]) -> [Bool] {
+  options.map(option => not barred.has(option.name))
+}
+
+// The list has every need that all the allowed options together leave short, once, and no other.
 pub spec fn names_the_shortages(
   options: [Option],
   times: Map<Text, Size>,
+  allowed: [Bool],
   short: [Shortage],
 ) -> Bool {
   short.all_distinct(shortage => shortage.need)
     and (every shortage in short {
       shortage.required == times_required(options, times, shortage.need)
-        and shortage.available == times_met(options, all_of(options), shortage.need)
+        and shortage.available == times_met(options, allowed, shortage.need)
         and shortage.available < shortage.required
     })
     and every need: Text {
-      if times_met(options, all_of(options), need) < times_required(options, times, need) {
+      if times_met(options, allowed, need) < times_required(options, times, need) {
         any shortage in short { shortage.need == need }
       }
     }
