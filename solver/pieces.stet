@@ -85,6 +85,7 @@ pub fn Pieces.problem(self, whole: Problem, piece: Size) -> Problem {
     options.map(option => whole.costs[option]),
     options.map(option => @renumber(whole.meets[option], piece)),
     @needs.members[piece].map(need => whole.demands[need]),
+    whole.in_use_among(options),
   )
 
   proof no_more_than(options, whole.costs.size)

@@ -14,6 +14,8 @@ pub type Problem {
   pub readonly meets: List<List<Size>>,
   // How many options each need requires.
   pub readonly demands: List<Size>,
+  // The options that are in use today. They win ties, and the costs already include any fee.
+  pub readonly in_use: Set<Size>,
   // The options that meet each need, cheapest first.
   pub readonly providers: List<List<Size>>,
   // The `signature` of each option's needs.
@@ -91,17 +93,19 @@ pub fn Problem.new(
   take costs: List<Cost>,
   take meets: List<List<Size>>,
   take demands: List<Size>,
+  take in_use: Set<Size> = Set(),
 ) -> Problem {
   require meets.size == costs.size
   require every needs in meets { rises_below(needs, demands.size) }
   claim result.costs == old costs and result.meets == old meets and result.demands == old demands
+  claim identical(result.in_use, old in_use)
   claim never panics
 
-  providers = providers_of(meets, cheapest_first(costs), demands.size)
+  providers = providers_of(meets, cheapest_first(costs, in_use), demands.size)
   var pass_steps: PassSteps = costs.size + demands.size
   for needs in meets { pass_steps = min(pass_steps + needs.size, max_pass_steps) }
   signatures = meets.map(needs => signature(needs))
-  Problem { costs, meets, demands, providers, signatures, pass_steps }
+  Problem { costs, meets, demands, in_use, providers, signatures, pass_steps }
 }
 
 // Lists the options that meet each need, in the order given.
@@ -160,14 +164,41 @@ pub fn signature(needs: [Size]) -> u64 {
   bits
 }
 
-// Returns the options' numbers in order of cost. Of two that cost the same, the earlier is first.
-pub fn cheapest_first(costs: [Cost]) -> List<Size> {
+// Returns the options' numbers in the order that they win ties: those in use, and then the others.
+pub fn preferred_first(count: Size, in_use: Set<Size>) -> List<Size> {
+  claim is_order(result, count)
+  claim never panics
+
+  var order: List<Size> = List.filled_by(count, option => option)
+  if not in_use.is_empty() { order.sort_by_int(option => Int(not in_use.has(option))) }
+  order
+}
+
+// Returns the options' numbers in order of cost. Of two that cost the same, the preferred is first.
+pub fn cheapest_first(costs: [Cost], in_use: Set<Size>) -> List<Size> {
   claim is_order(result, costs.size)
   claim never panics
 
-  var order: List<Size> = List.filled_by(costs.size, option => option)
+  var order = preferred_first(costs.size, in_use)
   order.sort_by_int(option => costs[option])
   order
+}
+
+// Returns the places in a list of options that hold one that's in use.
+pub fn Problem.in_use_among(self, options: [Size]) -> Set<Size> {
+  claim never panics
+
+  var places = Set<Size>()
+  for place, option in options {
+    if @in_use.has(option) { places.add(place) }
+  }
+
+  places
+}
+
+// Whether swapping an option for a rival would bring in something new and save nothing.
+pub fn Problem.is_change_for_nothing(self, option: Size, rival: Size) -> Bool {
+  @in_use.has(option) and not @in_use.has(rival) and @costs[rival] >= @costs[option]
 }
 
 // Counts the picked options that meet each need.

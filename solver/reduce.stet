@@ -184,6 +184,7 @@ fn find_rivals(
     // Most options are ruled out here, without reading their needs.
     if problem.signatures[rival] & bits != bits { continue }
     if rival == option or partial.decisions[rival] != :open { continue }
+    if problem.is_change_for_nothing(option, rival) { continue }
     if not has_all(problem.meets[rival], short, edit budget) { continue }
 
     budget.spend(naming_steps)
@@ -223,7 +224,7 @@ fn Queue.of_all(problem: Problem) -> Queue {
   claim never panics
 
   var queue = Queue { waiting: Deque(), is_waiting: List.filled(problem.costs.size, false) }
-  for option in reverse cheapest_first(problem.costs) { queue.push(option) }
+  for option in reverse cheapest_first(problem.costs, problem.in_use) { queue.push(option) }
   queue
 }
 

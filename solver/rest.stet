@@ -37,6 +37,7 @@ pub fn Rest.new(whole: Problem, partial: Partial) -> Rest {
     options.map(option => whole.costs[option]),
     options.map(option => renumber(whole.meets[option], needs, renumbered)),
     needs.map(need => whole.demands[need] - partial.taken[need]),
+    whole.in_use_among(options),
   )
 
   taken_cost = whole.total_cost(partial.decisions.map(decision => decision == :taken))

@@ -35,7 +35,7 @@ pub fn Selection.trimmed(problem: Problem, take picks: List<Bool>) -> Selection?
     if counts[need] < demand { return none }
   }
 
-  order = cheapest_first(problem.costs)
+  order = cheapest_first(problem.costs, problem.in_use)
   for at, option in reverse order {
     invariant problem.is_cover(picks) and problem.is_tally(picks, counts)
     invariant every i in at..order.size {

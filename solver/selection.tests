@@ -11,3 +11,8 @@ test "a spare option goes even if it's free" {
 }
 
 expect Selection.trimmed(sample(), [false, false, true, true]) is none
+
+test "of two spare options that cost the same, the one in use stays" {
+  problem = Problem.new([5, 5], [[0], [0]], [1], in_use: Set.of([1]))
+  expect Selection.trimmed(problem, [true, true])?.picks == [false, true]
+}

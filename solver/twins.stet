@@ -1,6 +1,7 @@
-// Links the options that have the same cost and needs, so that the earlier can be kept.
+// Links the options that have the same cost and needs, so that the earlier can be kept. Here an
+// option that's in use counts as earlier than any that isn't.
 
-import ./problem { Cost, Problem }
+import ./problem { Cost, Problem, preferred_first }
 
 // For an option that has twins, the nearest one on each side.
 pub data Twins { earlier: Map<Size, Size> = Map(), later: Map<Size, Size> = Map() }
@@ -14,10 +15,11 @@ pub fn Twins.of(problem: Problem) -> Twins {
   claim never panics
 
   var twins = Twins {}, latest = Map<(Cost, [Size]), Size>()
-  for option, needs in problem.meets {
-    invariant twins.are_below(option) and every _, last in latest { last < option }
+  for option in preferred_first(problem.costs.size, problem.in_use) {
+    invariant twins.are_below(problem.costs.size)
+    invariant every _, last in latest { last < problem.costs.size }
 
-    edit before = latest.get_or_insert((problem.costs[option], needs[..]), option)
+    edit before = latest.get_or_insert((problem.costs[option], problem.meets[option][..]), option)
     if before != option {
       twins.earlier[option] = before
       twins.later[before] = option
@@ -34,7 +36,7 @@ pub fn prefer_earlier(problem: Problem, edit picks: List<Bool>) {
   claim problem.is_cover(picks) and problem.cost_of(picks) == problem.cost_of(old picks)
   claim never panics
 
-  options: List<Size> = List.filled_by(picks.size, option => option)
+  options = preferred_first(picks.size, problem.in_use)
   for _, twins in options.group_by(option => (problem.costs[option], problem.meets[option][..])) {
     invariant problem.is_cover(picks) and problem.cost_of(picks) == problem.cost_of(old picks)
 
