@@ -11,10 +11,9 @@ import ./solver/floors { is_within }
 import ./solver/partial { Decision, Partial, kept_in, taken_in }
 import ./solver/reasons { Step, after, are_sound }
 import ./solver/reduce
-import ./solver/rest { Rest }
-import ./solver/selection { Selection, is_essential }
+import ./solver/selection { is_essential }
 import ./solver/sharing
-import ./solver/twins
+import ./solver/solution { Solution }
 
 // A whole number that isn't negative, in any unit, such as cents or milliseconds.
 pub type Cost = problem.Cost
@@ -135,24 +134,12 @@ pub fn solve(
   proof numbered.agrees_on(options, times, all_of(options))
   proof all_cost(options, options.size)
   prove numbered.problem.all() == all_of(options)
-  var partial = Partial.all_open(numbered.problem), budget = Budget.new(effort)
+  var partial = Partial.all_open(numbered.problem)
   spec start = partial.decisions
   prove kept_in(start) == numbered.problem.all()
-  var share = budget.split_off(effort / 2)
   name_sizes: List<Size> = options.map(option => option.name.size)
-  steps = reduce.reduce(numbered.problem, name_sizes, edit partial, edit share)
-  budget.take_back(share)
-
-  rest = Rest.new(numbered.problem, partial)
-  found = sharing.solve(rest.problem, edit budget)
-  var rest_picks = copy found.picks
-  twins.prefer_earlier(rest.problem, edit rest_picks)
-  whole_picks = rest.whole_picks(partial, rest_picks)
-  proof rest.matching(numbered.problem, partial.decisions, whole_picks)
-  proof numbered.problem.all_cost_most(whole_picks)
-  best = Selection.trimmed(numbered.problem, whole_picks)
-    else panic("a cover of the rest completes the options that were taken")
-  lower_bound = rest.taken_cost + found.lower_bound
+  Solution { steps, best, lower_bound } =
+    Solution.find(numbered.problem, name_sizes, edit partial, effort)
 
   proof numbered.agrees_on(options, times, best.picks)
   prove every picks: List<Bool> {

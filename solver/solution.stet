@@ -1,0 +1,55 @@
+// Takes a numbered problem through each stage: the reductions, the search and the last trim.
+
+import ./budget { Budget }
+import ./floors { is_floor, is_within }
+import ./partial { Partial, kept_in }
+import ./problem { Cost, Problem }
+import ./reasons { Step, after, are_sound }
+import ./reduce
+import ./rest { Rest }
+import ./selection { Selection, is_essential }
+import ./sharing
+import ./twins
+
+pub data Solution { steps: List<Step>, best: Selection, lower_bound: Cost }
+
+// Finds a low-cost cover that agrees with `partial`, and adds the reductions' decisions to that.
+pub fn Solution.find(
+  problem: Problem,
+  name_sizes: [Size],
+  edit partial: Partial,
+  effort: Size,
+) -> Solution {
+  proved require problem.fits() and name_sizes.size == problem.costs.size
+  proved require partial.is_for(problem) and problem.is_cover(kept_in(partial.decisions))
+  claim partial.is_for(problem) and are_sound(problem, old partial.decisions, result.steps)
+  claim partial.decisions == after(old partial.decisions, result.steps, result.steps.size)
+  claim every option, decision in partial.decisions {
+    decision != :open or partial.is_in_doubt(problem, option)
+  }
+
+  claim result.best.is_for(problem) and is_within(result.best.picks, kept_in(partial.decisions))
+  claim every option in 0..result.best.picks.size {
+    if result.best.picks[option] { is_essential(problem, result.best.picks, option) }
+  }
+
+  claim is_floor(problem, old partial.decisions, result.lower_bound)
+  claim never panics
+  claim terminates
+
+  var budget = Budget.new(effort)
+  var share = budget.split_off(effort / 2)
+  steps = reduce.reduce(problem, name_sizes, edit partial, edit share)
+  budget.take_back(share)
+
+  rest = Rest.new(problem, partial)
+  found = sharing.solve(rest.problem, edit budget)
+  var rest_picks = copy found.picks
+  twins.prefer_earlier(rest.problem, edit rest_picks)
+  whole_picks = rest.whole_picks(partial, rest_picks)
+  proof rest.matching(problem, partial.decisions, whole_picks)
+  proof problem.all_cost_most(whole_picks)
+  best = Selection.trimmed(problem, whole_picks)
+    else panic("a cover of the rest completes the options that were taken")
+  Solution { steps, best, lower_bound: rest.taken_cost + found.lower_bound }
+}
