@@ -2,7 +2,7 @@
 
 pub module
 
-part report, rules, rules_proof
+part report, revise, rules, rules_proof
 
 import ./solver/numbering { Numbered }
 import ./solver/problem
@@ -59,8 +59,11 @@ pub type Refusal =
   | uncoverable(List<Shortage>)
   // Reasons name options, so two with one name would make them ambiguous.
   | duplicate_name(Text)
-  // All the options together cost more than an Int holds.
+  // All the options together, with any fees, cost more than an Int holds.
   | costs_too_large
+  // No option has this barred name, and a misspelling would let the real one through. Only `revise`
+  // refuses for this.
+  | unknown_barred(Text)
 
 // The steps of work that `solve` may take unless it's told otherwise.
 pub const default_effort = 500_000_000
@@ -215,7 +218,7 @@ fn shortages_in(
   found
 }
 
-fn check_options(options: [Option]) fails Refusal {
+fn check_options(options: [Option], in_use: Set<Text> = Set(), fee: Cost = 0) fails Refusal {
   claim succeeds
     == (has_distinct_names(options) and options.sum(option => option.cost) <= Int.max_value())
   claim if succeeds { options.size < 1 << 32 }
@@ -232,6 +235,7 @@ fn check_options(options: [Option]) fails Refusal {
 
     if not names.add(option.name) { fail :duplicate_name(option.name) }
     total = total.checked_add(option.cost) else fail :costs_too_large
+    total = total.checked_add(numbering.fee_for(option, in_use, fee)) else fail :costs_too_large
   }
 }
 

@@ -18,6 +18,26 @@ pub Cover is Shown {
   }
 }
 
+pub Revision is Shown {
+  fn text(self) -> Text {
+    sum = "Cost {@cost} and fees {@fees} make {@total}"
+    var lines: List<Text> = [
+      if @total == @lower_bound {
+        "{sum}, which is the least possible."
+      } else {
+        "{sum}. No cover totals less than {@lower_bound}."
+      },
+    ]
+
+    if @added.is_empty() and @dropped.is_empty() { lines.push("No change.") }
+    add_section(edit lines, "Added", @added)
+    add_section(edit lines, "Dropped", @dropped)
+    add_section(edit lines, "Chosen", @chosen)
+    add_section(edit lines, "Settled before the search", @reductions)
+    lines.join("\n")
+  }
+}
+
 fn add_section<T: Shown>(edit lines: List<Text>, title: Str, items: [T]) {
   if not items.is_empty() { lines.push("{title}:") }
   for item in items { lines.push("  {item}") }
@@ -39,6 +59,17 @@ pub Reduction is Shown {
   }
 }
 
+pub Dropped is Shown {
+  fn text(self) -> Text {
+    match @reason {
+      :gone => "{@name} is no longer offered"
+      :barred => "{@name} is barred"
+      :replaced(needs) => "{@name} is replaced for {needs.join(", ")}"
+      :spare => "{@name} is spare"
+    }
+  }
+}
+
 pub Shortage is Shown {
   fn text(self) -> Text {
     "{@need} requires {@required.with_noun("option", "options")} and has {@available}"
@@ -51,6 +82,7 @@ pub Refusal is Shown {
       :uncoverable(short) => "there's no cover: {short.map(shortage => "{shortage}").join("; ")}"
       :duplicate_name(name) => "more than one option is named {name}"
       :costs_too_large => "the options' costs add up to more than {Int.max_value()}"
+      :unknown_barred(name) => "{name} is barred, but no option has that name"
     }
   }
 }

@@ -1,7 +1,7 @@
 // Turns a caller's named needs into a numbered Problem. Options keep their positions.
 
 import ../cover { Option, cost_of, is_cover, times_met, times_required }
-import ./problem { Problem, is_set_below }
+import ./problem { Cost, Problem, is_set_below }
 
 pub data Numbered { problem: Problem, need_names: List<Text> }
 
@@ -22,8 +22,14 @@ pub spec fn Numbered.is_for(self, options: [Option], times: Map<Text, Size>) -> 
     }
 }
 
-// Needs are numbered as they first appear in the options, and then in `times`.
-pub fn number_needs(options: [Option], times: Map<Text, Size>) -> Numbered {
+// Needs are numbered as they first appear in the options, and then in `times`. The problem's costs
+// are the options' charges.
+pub fn number_needs(
+  options: [Option],
+  times: Map<Text, Size>,
+  in_use: Set<Text> = Set(),
+  fee: Cost = 0,
+) -> Numbered {
   claim result.is_for(options, times)
   claim never panics
 
@@ -36,8 +42,22 @@ pub fn number_needs(options: [Option], times: Map<Text, Size>) -> Numbered {
   }
 
   prove every needs in meets { is_set_below(needs, demands.size) }
-  problem = Problem.new(options.map(option => option.cost), meets, demands)
+  charges: List<Cost> = options.map(option => option.cost + fee_for(option, in_use, fee))
+  problem = Problem.new(charges, meets, demands, positions_of(options, in_use))
   Numbered { problem, need_names }
+}
+
+pub fn fee_for(option: Option, in_use: Set<Text>, fee: Cost) -> Cost {
+  if in_use.has(option.name) { 0 } else { fee }
+}
+
+fn positions_of(options: [Option], names: Set<Text>) -> Set<Size> {
+  var positions = Set<Size>()
+  for at, option in options {
+    if names.has(option.name) { positions.add(at) }
+  }
+
+  positions
 }
 
 fn all_needs(options: [Option], times: Map<Text, Size>) -> Set<Text> {

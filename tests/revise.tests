@@ -1,0 +1,118 @@
+// Revisions of a choice that's in use.
+
+import cover { Dropped, Option, Refusal, Revision, Shortage }
+
+fn option(name: Str, cost: cover.Cost, needs: Str) -> Option {
+  Option { name, cost, meets: names(needs) }
+}
+
+fn names(words: Str) -> List<Text> { words.words().map(word => "{word}") }
+
+fn chosen_names(answer: Revision) -> List<Text> { answer.chosen.map(choice => choice.name) }
+
+fn suppliers() -> List<Option> {
+  [
+    option("Acme", 40, "bolts nuts"),
+    option("Birch", 35, "bolts paint"),
+    option("Cole", 30, "nuts paint"),
+    option("Dunn", 20, "glass"),
+    option("Eads", 45, "glass"),
+    option("Fox", 25, "bolts wire"),
+  ]
+}
+
+const bolts_twice: Map<Text, Size> = Map.of_pairs([("bolts", 2)])
+
+fn revised(in_use: Str, barred: Str = "", fee: cover.Cost = 0) -> Revision {
+  cover.revise(suppliers(), names(in_use), names(barred), fee, bolts_twice)
+}
+
+test "the higher the fee, the less changes" {
+  acme = Dropped { name: "Acme", reason: :replaced(["nuts"]) }
+  eads = Dropped { name: "Eads", reason: :replaced(["glass"]) }
+  answers = [0, 9, 25].map(fee => revised("Acme Birch Eads Fox", fee: fee))
+  expect answers.map(answer => answer.added.join(" ")) == ["Cole Dunn", "Cole Dunn", ""]
+  expect answers.map(answer => answer.dropped) == [[acme, eads], [acme, eads], []]
+  expect answers.map(answer => (answer.cost, answer.fees, answer.total))
+    == [(110, 0, 110), (110, 18, 128), (145, 0, 145)]
+  expect answers.all(answer => answer.lower_bound == answer.total)
+  expect answers.map(answer => "{answer}".lines()[1] == "No change.") == [false, false, true]
+}
+
+test "a revision reads as a report, with a reason for each name that's dropped" {
+  answer = revised("Gray Birch Cole Dunn Eads Fox Gray", barred: "Birch", fee: 5)
+  expect answer.chosen.map(choice => choice.position) == [0, 2, 3, 5]
+  expect "{answer}" == """
+    Cost 115 and fees 5 make 120, which is the least possible.
+    Added:
+      Acme
+    Dropped:
+      Gray is no longer offered
+      Birch is barred
+      Eads is spare
+    Chosen:
+      Acme (cost 40) is needed for bolts
+      Cole (cost 30) is needed for paint
+      Dunn (cost 20) is needed for glass
+      Fox (cost 25) is needed for bolts, wire
+    Settled before the search:
+      Acme is forced: too few other options are left for bolts
+      Eads is set aside: it's outclassed by Dunn
+      Cole is forced: too few other options are left for paint
+      Fox is forced: too few other options are left for bolts
+      Dunn is forced: too few other options are left for glass
+    """
+  expect "{Revision { ..answer, lower_bound: 100 }}".lines()[0]
+    == "Cost 115 and fees 5 make 120. No cover totals less than 100."
+  expect "{cover.revise([], [])}"
+    == "Cost 0 and fees 0 make 0, which is the least possible.\nNo change."
+}
+
+test "a replaced option's needs come once each, in its own order" {
+  options = [option("new", 1, "x y"), option("old", 9, "y z x y"), option("kept", 1, "z w")]
+  expect "{cover.revise(options, names("old kept")).dropped[0]}" == "old is replaced for y, x"
+}
+
+test "barred options don't count as available" {
+  expect revised("", barred: "Fox") fails :uncoverable([
+    Shortage { need: "wire", required: 1, available: 0 },
+  ])
+  no_wire = cover.revise(suppliers(), [], ["Fox"], times: Map.of_pairs([("bolts", 2), ("wire", 0)]))
+  expect no_wire.total == 95 and chosen_names(no_wire) == names("Acme Birch Dunn")
+
+  short = cover.shortages(suppliers(), bolts_twice, barred: ["Acme", "Birch"])
+  expect short == [Shortage { need: "bolts", required: 2, available: 1 }]
+  expect revised("", barred: "Acme Birch") fails :uncoverable(named) and named == short
+}
+
+test "a barred name that no option has is refused, after bad options and before shortages" {
+  expect revised("", barred: "Fox Fax Fix") fails :unknown_barred("Fax")
+  expect "{Refusal.unknown_barred("Fax")}" == "Fax is barred, but no option has that name"
+  expect revised("", barred: "Fax", fee: 1 << 62) fails :costs_too_large
+  expect cover.revise(suppliers() + suppliers(), [], ["Fax"]) fails :duplicate_name("Acme")
+}
+
+test "it's the charges of all the options that mustn't overflow" {
+  expect revised("", fee: 1 << 62) fails :costs_too_large
+  expect revised("Birch Cole Dunn Fox", barred: "Acme Eads", fee: 1 << 62) fails :costs_too_large
+  expect cover.revise([option("a", 1, "x")], [], fee: Int.max_value()) fails :costs_too_large
+  expect cover.revise([option("a", 0, "x")], [], fee: Int.max_value()).total == Int.max_value()
+
+  answer = revised("Acme Birch Cole Dunn Eads Fox", fee: 1 << 62)
+  expect answer.total == 110
+  expect answer.dropped == names("Acme Eads").map(name => Dropped { name, reason: :spare })
+}
+
+test "of two equal options, the one in use is chosen" {
+  effort: Size = each(0, cover.default_effort)
+  options = [option("A", 5, "x"), option("B", 5, "x")]
+  expect chosen_names(cover.revise(options, ["B"], effort: effort)) == ["B"]
+}
+
+test "with nothing in use, nothing barred and no fee, the answer is solve's" {
+  answer = revised("")
+  solved = cover.solve(suppliers(), bolts_twice)
+  expect answer.chosen == solved.chosen and answer.reductions == solved.reductions
+  expect answer.cost == 110 == answer.lower_bound
+  expect answer.added == names("Birch Cole Dunn Fox") and answer.dropped.is_empty()
+}
