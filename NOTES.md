@@ -38,6 +38,6 @@ Those hold for a revision too, going by charges and leaving out barred options. 
 - However many pieces there are, the work that's done whatever the effort grows only as the input does.
 - In a revision, of two unbarred options with the same charge and needs, one that's in use counts as the earlier.
 - An option in use isn't outclassed by a new one of the same charge, even one that meets more needs, since that would be a change for nothing.
-- A group that has an unbarred option in use keeps its patch unless the search finds a strictly lower total there. The patch first loses its spare and outclassed options, so dropping those doesn't count as a saving that excuses something new.
+- If any option is in use, each group keeps its patch unless the search finds a strictly lower total there. The patch first loses its spare and outclassed options, so dropping those doesn't count as a saving that excuses something new.
 - A barred option that's in use has no fee in the sum that's tested for overflow.
 - A revision's refusal for an unknown barred name comes after those for repeated names and overflow, and before `:uncoverable`.

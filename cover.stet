@@ -9,6 +9,7 @@ import ./solver/problem
 import ./solver/budget { Budget }
 import ./solver/floors { is_within }
 import ./solver/partial { Decision, Partial, kept_in, taken_in }
+import ./solver/patch
 import ./solver/reasons { Step, after, are_sound }
 import ./solver/reduce
 import ./solver/selection { is_essential }

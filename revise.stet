@@ -60,8 +60,9 @@ pub fn revise(
   }))
 
   name_sizes: List<Size> = options.map(option => option.name.size)
-  Solution { steps, best, lower_bound } =
+  Solution { steps, best: found, lower_bound } =
     Solution.find(numbered.problem, name_sizes, edit partial, effort)
+  best = patch.weigh(numbered.problem, allowed, steps, found.picks)
 
   chosen = choices(options, times, numbered, best.picks)
   added = chosen.map(choice => choice.name).filter(name => not used.has(name))

@@ -2,6 +2,8 @@
 
 import cover { Dropped, Option, Refusal, Revision, Shortage }
 
+import ./shapes
+
 fn option(name: Str, cost: cover.Cost, needs: Str) -> Option {
   Option { name, cost, meets: names(needs) }
 }
@@ -30,13 +32,13 @@ fn revised(in_use: Str, barred: Str = "", fee: cover.Cost = 0) -> Revision {
 test "the higher the fee, the less changes" {
   acme = Dropped { name: "Acme", reason: :replaced(["nuts"]) }
   eads = Dropped { name: "Eads", reason: :replaced(["glass"]) }
-  answers = [0, 9, 25].map(fee => revised("Acme Birch Eads Fox", fee: fee))
-  expect answers.map(answer => answer.added.join(" ")) == ["Cole Dunn", "Cole Dunn", ""]
-  expect answers.map(answer => answer.dropped) == [[acme, eads], [acme, eads], []]
+  answers = [0, 9, 10, 25].map(fee => revised("Acme Birch Eads Fox", fee: fee))
+  expect answers.map(answer => answer.added.join(" ")) == ["Cole Dunn", "Cole Dunn", "Dunn", ""]
+  expect answers.map(answer => answer.dropped) == [[acme, eads], [acme, eads], [eads], []]
   expect answers.map(answer => (answer.cost, answer.fees, answer.total))
-    == [(110, 0, 110), (110, 18, 128), (145, 0, 145)]
+    == [(110, 0, 110), (110, 18, 128), (120, 10, 130), (145, 0, 145)]
   expect answers.all(answer => answer.lower_bound == answer.total)
-  expect answers.map(answer => "{answer}".lines()[1] == "No change.") == [false, false, true]
+  expect answers.map(answer => "{answer}".lines()[1] == "No change.") == [false, false, false, true]
 }
 
 test "a revision reads as a report, with a reason for each name that's dropped" {
@@ -115,4 +117,58 @@ test "with nothing in use, nothing barred and no fee, the answer is solve's" {
   expect answer.chosen == solved.chosen and answer.reductions == solved.reductions
   expect answer.cost == 110 == answer.lower_bound
   expect answer.added == names("Birch Cole Dunn Fox") and answer.dropped.is_empty()
+}
+
+test "a choice that's as cheap as any is left alone" {
+  effort: Size = each(0, cover.default_effort)
+  unused = each(0..3)
+  in_use = List.filled_by(300, i => i).filter(i => i % 3 != unused).map(i => "{i}")
+  answer = cover.revise(shapes.triangles(100), in_use, effort: effort)
+  expect answer.total == 400 and answer.added.is_empty() and answer.dropped.is_empty()
+}
+
+test "a new option that meets more for the same charge isn't brought in for nothing" {
+  options = [
+    option("wide", 5, "x y"),
+    option("old", 5, "x"),
+    option("b", 3, "y z"),
+    option("c", 9, "x z"),
+  ]
+  expect chosen_names(cover.revise(options, names("old b"))) == names("old b")
+}
+
+test "trouble in one trade doesn't stir up the others" {
+  set_time_limit(120s)
+  in_use = List.filled_by(800, i => "trade {i / 8} supplier {[3, 5, 8, 14, 18, 20, 23, 29][i % 8]}")
+  barred: List<Text> = ["trade 0 supplier 8"]
+  free = cover.revise(shapes.trades(100), in_use, barred)
+  expect free.total == 75_305 == free.lower_bound
+
+  charged = cover.revise(shapes.trades(100), in_use, barred, fee: 50)
+  expect charged.total == 75_504 == charged.lower_bound
+  expect charged.added == ["trade 0 supplier 0", "trade 0 supplier 7"]
+  expect charged.dropped == [Dropped { name: barred[0], reason: :barred }]
+
+  quick = cover.revise(shapes.trades(100), in_use, barred, fee: 50, effort: 0)
+  expect quick.total <= 75_622
+  for answer in [free, charged, quick] {
+    changed = answer.added + answer.dropped.map(dropped => dropped.name)
+    expect changed.all(name => name.starts_with("trade 0 "))
+  }
+}
+
+test "a good choice for a hard problem isn't lost when the options are reordered" {
+  set_time_limit(240s)
+  options = shapes.scattered(1000, 200, width: 6, max_cost: 1)
+  in_use = cover.solve(options).chosen.map(choice => choice.name)
+  expect in_use.size == 39
+  for effort in [0, cover.default_effort] {
+    answer = cover.revise(options.reversed(), in_use, effort: effort)
+    expect answer.total < 39 or (answer.total == 39 and answer.added.is_empty())
+    expect cover.revise(
+      options.reversed() + [option("more", 1, "new")],
+      in_use,
+      effort: effort,
+    ).total <= 40
+  }
 }
