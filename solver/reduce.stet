@@ -42,7 +42,7 @@ pub fn reduce(
   claim never panics
   claim terminates
 
-  twins = if budget.is_spent() { Twins {} } else { Twins.of(problem) }
+  twins = if budget.is_spent() { Twins {} } else { Twins.of(problem, partial.decisions) }
   var steps = List<Step>(), queue = Queue.of_all(problem)
   while queue.pop() is some(option) {
     // The steps so far account for every decision, and each had a true reason.

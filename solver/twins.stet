@@ -1,6 +1,7 @@
 // Links the options that have the same cost and needs, so that the earlier can be kept. Here an
 // option that's in use counts as earlier than any that isn't.
 
+import ./partial { Decision }
 import ./problem { Cost, Problem, preferred_first }
 
 // For an option that has twins, the nearest one on each side.
@@ -10,7 +11,9 @@ pub spec fn Twins.are_below(self, count: Int) -> Bool {
   (every _, twin in @earlier { twin < count }) and every _, twin in @later { twin < count }
 }
 
-pub fn Twins.of(problem: Problem) -> Twins {
+// Only open options are linked, since a barred one would part the twins on each side of it.
+pub fn Twins.of(problem: Problem, decisions: [Decision]) -> Twins {
+  proved require decisions.size == problem.costs.size
   claim result.are_below(problem.costs.size)
   claim never panics
 
@@ -19,6 +22,7 @@ pub fn Twins.of(problem: Problem) -> Twins {
     invariant twins.are_below(problem.costs.size)
     invariant every _, last in latest { last < problem.costs.size }
 
+    if decisions[option] != :open { continue }
     edit before = latest.get_or_insert((problem.costs[option], problem.meets[option][..]), option)
     if before != option {
       twins.earlier[option] = before

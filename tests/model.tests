@@ -3,19 +3,19 @@
 import cover { Cover, Option, Shortage }
 import random
 
-data Case { options: List<Option>, times: Map<Text, Size> }
+pub data Case { options: List<Option>, times: Map<Text, Size> }
 
-fn Case.needs(self) -> List<Text> {
+pub fn Case.needs(self) -> List<Text> {
   Set.of(@options.flat_map(option => option.meets) + @times.keys()).keys()
 }
 
-fn Case.required(self, need: Str) -> Size { @times.get(need) else 1 }
+pub fn Case.required(self, need: Str) -> Size { @times.get(need) else 1 }
 
-fn times_met(options: [Option], need: Str) -> Size {
+pub fn times_met(options: [Option], need: Str) -> Size {
   options.count(option => option.meets.any(met => met == need))
 }
 
-fn Case.left_short(self, chosen: [Option]) -> List<Text> {
+pub fn Case.left_short(self, chosen: [Option]) -> List<Text> {
   @needs().filter(need => times_met(chosen, need) < @required(need))
 }
 
@@ -24,7 +24,7 @@ fn without(options: [Option], name: Str) -> List<Option> {
 }
 
 // The cost of the cheapest cover that has all of `taken` and any of `rest`.
-fn Case.cheapest(self, taken: [Option], rest: [Option]) -> Int? {
+pub fn Case.cheapest(self, taken: [Option], rest: [Option]) -> Int? {
   if not @left_short(taken + rest).is_empty() { return none }
   next = rest.first() else return taken.sum(option => option.cost)
   [@cheapest(taken + [next], rest[1..]), @cheapest(taken, rest[1..])].filter_map(cost => cost).min()
@@ -42,7 +42,7 @@ fn Case.check_ties(self, kept: [Option]) {
   }
 }
 
-fn Case.check_choice(self, answer: Cover) {
+pub fn Case.check_choice(self, answer: Cover) {
   chosen = answer.chosen.map(choice => @options[choice.position])
   expect answer.chosen.map(choice => (choice.name, choice.cost))
     == chosen.map(option => (option.name, option.cost))
@@ -61,10 +61,10 @@ fn Case.named(self, name: Str) -> Option {
 }
 
 // The options that the reductions took, and those that they left to the search.
-data Reduced { taken: List<Option>, open: List<Option> }
+pub data Reduced { taken: List<Option>, open: List<Option> }
 
 // Replays the reductions, and checks each reason against what was decided before it.
-fn Case.replay(self, answer: Cover) -> Reduced {
+pub fn Case.replay(self, answer: Cover) -> Reduced {
   var taken = List<Option>(), open = copy @options
   for reduction in answer.reductions {
     option = @named(reduction.option)
@@ -94,7 +94,7 @@ fn Case.replay(self, answer: Cover) -> Reduced {
 }
 
 // No option that's left is forced or unneeded, and with effort to spare, none is outclassed.
-fn Case.check_none_is_left(self, reduced: Reduced, effort: Size) {
+pub fn Case.check_none_is_left(self, reduced: Reduced, effort: Size) {
   still_short = @left_short(reduced.taken)
   for option in reduced.open {
     others = without(reduced.open, option.name)
@@ -136,7 +136,7 @@ fn Case.check(self) {
 }
 
 // Ties, free options, and costs that a float can't tell apart are all common.
-fn random_case(seed: Int) -> Case {
+pub fn random_case(seed: Int) -> Case {
   var rng = random.new(seed), options = List<Option>(), times = Map<Text, Size>()
   need_count = rng.between(1, 9)
   base = [0, 1, 20, 1 << 59][rng.below(4)]
@@ -156,7 +156,7 @@ test "random problems are answered as the spec says" {
 }
 
 // Few needs, each required up to three times, so that one reduction often leads to another.
-fn crowded_case(seed: Int) -> Case {
+pub fn crowded_case(seed: Int) -> Case {
   var rng = random.new(seed), options = List<Option>(), times = Map<Text, Size>()
   need_count = rng.between(2, 6)
   for number in 0..rng.between(4, 12) {
@@ -183,7 +183,7 @@ test "the reductions go on until none is left" {
 
 // Each option comes several times, and needs are required often enough that the reductions leave
 // the search to choose among equal options.
-fn tied_case(seed: Int) -> Case {
+pub fn tied_case(seed: Int) -> Case {
   var rng = random.new(seed), times = Map<Text, Size>()
   kinds = List.filled_by(8, _ => {
     meets = List.filled_by(3, _ => "n{rng.below(6)}")
@@ -209,7 +209,7 @@ test "ties go to the earlier option, wherever the search stops" {
 }
 
 // Problems that share no name or need, with their options dealt out in turn.
-fn side_by_side(cases: [Case]) -> Case {
+pub fn side_by_side(cases: [Case]) -> Case {
   var whole = Case { options: [], times: Map() }
   for at in 0..(cases.map(case => case.options.size).max() else 0) {
     for number, case in cases {
@@ -227,7 +227,7 @@ fn side_by_side(cases: [Case]) -> Case {
 }
 
 // Each option meets its own need and the next, so the reductions often leave them all.
-fn ring_case(edit rng: random.Rng) -> Case {
+pub fn ring_case(edit rng: random.Rng) -> Case {
   size = rng.between(3, 4)
   base = [0, 20, 1 << 58][rng.below(3)]
   options = List.filled_by(size, i => {

@@ -172,3 +172,10 @@ test "a good choice for a hard problem isn't lost when the options are reordered
     ).total <= 40
   }
 }
+
+test "a barred option between two equal ones doesn't let the later be chosen" {
+  twins = names("a barred b").map(name => option(name, 2, "x z"))
+  answer =
+    cover.revise(twins + [option("c", 1, "x y")], [], ["barred"], times: Map.of_pairs([("x", 2)]))
+  expect chosen_names(answer) == names("a c")
+}

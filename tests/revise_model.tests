@@ -1,0 +1,184 @@
+// Judges revisions by the ticket's words. Each is turned into a plain problem that the model of
+// `solve` can judge, and the rules that only revisions have are checked here.
+
+import cover { Choice, Cover, DropReason, Dropped, Option, Revision, Shortage }
+import random
+
+import ./model { Case, times_met }
+
+data Request { case: Case, in_use: List<Text>, barred: List<Text>, fee: cover.Cost }
+
+fn Request.revise(self, effort: Size) -> Revision {
+  cover.revise(@case.options, @in_use, @barred, @fee, @case.times, effort)
+}
+
+fn Request.is_new(self, option: Option) -> Bool { not @in_use.has(option.name) }
+
+// The unbarred options at their charges. Those in use come first, since they win ties.
+fn Request.charged(self) -> Case {
+  options = @case.options
+    .filter(option => not @barred.has(option.name))
+    .map(option => Option { ..option, cost: option.cost + if @is_new(option) { @fee } else { 0 } })
+    .sorted_by(option => @is_new(option))
+  Case { options, times: Map.of(@case.needs(), need => (need, @case.required(need))) }
+}
+
+fn Request.plain_patch(self) -> List<Option> {
+  offered = @charged().options
+  staying = offered.filter(option => not @is_new(option))
+  others = offered.filter(option => @is_new(option)).sorted_by(option => option.cost)
+  var patch = copy staying
+  for need in @case.left_short(staying) {
+    missing = @case.required(need) - times_met(staying, need)
+    for option in others.filter(other => other.meets.has(need))[..missing] {
+      patch.push_unique(option)
+    }
+  }
+
+  patch
+}
+
+fn groups_of(case: Case) -> List<List<Option>> {
+  var groups: List<List<Option>> = case.options.map(option => [option])
+  for need in case.left_short([]) {
+    joined = groups.filter(group => times_met(group, need) > 0).flat_map(group => group)
+    groups.retain(group => times_met(group, need) == 0)
+    groups.push(joined)
+  }
+
+  groups
+}
+
+fn total(options: [Option]) -> Int { options.sum(option => option.cost) }
+
+fn Request.changes_nothing_for_nothing(self, chosen: [Choice]) -> Bool {
+  patch = @plain_patch()
+  (groups_of(@charged()) + [@charged().options]).all(group => {
+    patched = group.filter(option => patch.has(option))
+    picked = group.filter(option => chosen.any(choice => choice.name == option.name))
+    must_save = picked.any(option => @is_new(option)) and not patched.any(option => @is_new(option))
+    if must_save { total(picked) < total(patched) } else { total(picked) <= total(patched) }
+  })
+}
+
+fn Request.drop_reason(self, name: Text, staying: [Option]) -> DropReason {
+  option = @case.options.first_where(each => each.name == name) else return :gone
+  if @barred.has(name) { return :barred }
+  var needs = List<Text>()
+  for need in option.meets {
+    if times_met(staying, need) < @case.required(need) { needs.push_unique(need) }
+  }
+
+  if needs.is_empty() { :spare } else { :replaced(needs) }
+}
+
+// The answer as one to the charged problem, whose options and needs are in another order.
+fn as_cover(charged: Case, answer: Revision) -> Cover {
+  chosen = answer.chosen.map(choice => {
+    position = charged.options.find_where(option => option.name == choice.name)
+      else panic("{choice.name} is barred")
+    needed_for = choice.needed_for.sorted_by(
+      need => charged.needs().find(need) else panic("{need} isn't a need")
+    )
+    Choice { position, name: choice.name, cost: charged.options[position].cost, needed_for }
+  })
+
+  Cover {
+    chosen,
+    cost: answer.total,
+    lower_bound: answer.lower_bound,
+    reductions: answer.reductions,
+  }
+}
+
+fn Request.check_answer(self, answer: Revision) {
+  charged = @charged()
+  charged.check_choice(as_cover(charged, answer))
+  charged.check_none_is_left(charged.replay(as_cover(charged, answer)), effort: 0)
+  expect @changes_nothing_for_nothing(answer.chosen)
+
+  chosen = answer.chosen.map(choice => @case.options[choice.position])
+  expect answer.chosen.map(choice => choice.position).is_sorted()
+  expect answer.chosen.map(choice => (choice.name, choice.cost))
+    == chosen.map(option => (option.name, option.cost))
+  expect answer.added == chosen.filter(option => @is_new(option)).map(option => option.name)
+  expect answer.cost == total(chosen) and answer.fees == @fee * answer.added.size
+
+  staying = chosen.filter(option => not @is_new(option))
+  var dropped = List<Dropped>()
+  for name in @in_use {
+    if not chosen.any(option => option.name == name) {
+      dropped.push_unique(Dropped { name, reason: @drop_reason(name, staying) })
+    }
+  }
+
+  expect answer.dropped == dropped
+}
+
+const efforts: List<Size> = [0, 300, 5000, cover.default_effort]
+
+// Names may be repeated or unknown, and what's in use may be far too little or far too much.
+fn random_request(case: Case, seed: Int) -> Request {
+  var rng = random.new(seed + 1_000_000)
+  names = case.options.map(option => option.name)
+  listed = names + ["gone"]
+  Request {
+    case,
+    in_use: List.filled_by(rng.below(2 * names.size), _ => listed[rng.below(listed.size)]),
+    barred: List.filled_by(rng.below(3), _ => names[rng.below(names.size)]),
+    fee: [0, 0, 1, 2, 10][rng.below(5)],
+  }
+}
+
+test "random revisions are answered as the ticket says" {
+  set_time_limit(120s)
+  for seed in 0..600 {
+    case = if seed % 2 == 0 { model.random_case(seed) } else { model.crowded_case(seed) }
+    request = random_request(case, seed)
+    offered = request.charged().options
+    short = case.left_short(offered).map(need => {
+      Shortage { need, required: case.required(need), available: times_met(offered, need) }
+    })
+
+    expect cover.shortages(case.options, case.times, request.barred) == short
+    cheapest = case.cheapest([], offered) else {
+      expect request.revise(0) fails :uncoverable(named) and named == short
+      continue
+    }
+
+    for effort in efforts {
+      answer = request.revise(effort)
+      request.check_answer(answer)
+      expect answer.lower_bound <= cheapest
+      if effort == cover.default_effort { expect answer.lower_bound == answer.total }
+    }
+  }
+}
+
+fn several_groups(seed: Int) -> Case {
+  var rng = random.new(seed)
+  model.side_by_side([model.crowded_case(seed), model.tied_case(seed), model.ring_case(edit rng)])
+}
+
+test "revisions with several groups and many ties keep the rules, wherever the search stops" {
+  set_time_limit(120s)
+  for seed in 0..200 {
+    request = random_request(several_groups(seed), seed)
+    if not request.case.left_short(request.charged().options).is_empty() { continue }
+    for effort in efforts { request.check_answer(request.revise(effort)) }
+  }
+}
+
+test "with nothing in use, the answer is solve's unless that costs more than the plain patch" {
+  set_time_limit(120s)
+  for seed in 0..200 {
+    request = Request { case: several_groups(seed), in_use: [], barred: [], fee: 0 }
+    for effort in efforts {
+      solved = cover.solve(request.case.options, request.case.times, effort)
+      answer = request.revise(effort)
+      expect answer.lower_bound == solved.lower_bound and answer.reductions == solved.reductions
+      expect request.changes_nothing_for_nothing(answer.chosen)
+      expect (answer.chosen == solved.chosen) == request.changes_nothing_for_nothing(solved.chosen)
+    }
+  }
+}
