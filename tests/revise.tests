@@ -179,3 +179,17 @@ test "a barred option between two equal ones doesn't let the later be chosen" {
     cover.revise(twins + [option("c", 1, "x y")], [], ["barred"], times: Map.of_pairs([("x", 2)]))
   expect chosen_names(answer) == names("a c")
 }
+
+test "with nothing in use, a revision still never costs more than the plain patch" {
+  options = [
+    option("a", 8, "z y"),
+    option("b", 6, "x w"),
+    option("c", 7, "x y"),
+    option("d", 6, "z y"),
+    option("e", 8, "y z w"),
+  ]
+
+  expect cover.solve(options, effort: 0).cost == 14
+  answer = cover.revise(options, [], effort: 0)
+  expect answer.total == 12 and answer.added == names("b d")
+}
