@@ -1,5 +1,5 @@
 #!/bin/sh
-# Checks that effort limits the work that `solve` really does, and not only the steps that it counts.
+# Checks that effort limits the work that a call really does, and not only the steps that it counts.
 # `stet eval --cost` counts work without a clock, so the numbers are the same on every run.
 set -eu
 
@@ -9,29 +9,31 @@ work_per_step=20
 
 status=0
 
-# Prints the work that `solve` takes with these arguments.
+# Prints the work that the function in $call takes with these arguments.
 work() {
-  stet eval tests/shapes.stet --cost "cover.solve($1).cost" |
+  stet eval tests/shapes.stet --cost "$call($1).cost" |
     sed -n 's/.*: \([0-9][0-9]*\) units of work.*/\1/p' | grep .
 }
 
 expect_at_most() {
   taken=$(work "$1")
   if [ "$taken" -gt "$2" ]; then
-    echo "solve($1) took $taken units of work, and may take $2"
+    echo "$call($1) took $taken units of work, and may take $2"
     status=1
   fi
 }
 
 # Takes a problem, and one of the same shape that's four times as large.
 check() {
-  base=$(work "$1, effort: 0")
-  for effort in 1000000 8000000; do
-    expect_at_most "$1, effort: $effort" $((base + work_per_step * effort))
-  done
+  for call in cover.solve revise_every_third; do
+    base=$(work "$1, effort: 0")
+    for effort in 1000000 8000000; do
+      expect_at_most "$1, effort: $effort" $((base + work_per_step * effort))
+    done
 
-  # The work that's done whatever the effort grows about as the input does.
-  expect_at_most "$2, effort: 0" $((5 * base))
+    # The work that's done whatever the effort grows about as the input does.
+    expect_at_most "$2, effort: 0" $((5 * base))
+  done
 }
 
 check 'chain_with_wide_option(4000)' 'chain_with_wide_option(16_000)'

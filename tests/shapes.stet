@@ -64,3 +64,14 @@ pub fn copies(count: Size, options: [Option]) -> List<Option> {
     Option { ..option, name: prefix + option.name, meets: option.meets.map(need => prefix + need) }
   })
 }
+
+// Revises a choice of every third option, with a fee, and with one more option that's barred.
+pub fn revise_every_third(
+  options: [Option],
+  times: Map<Text, Size> = Map(),
+  effort: Size = 0,
+) -> cover.Revision {
+  in_use = List.filled_by(options.size / 3, i => options[3 * i].name)
+  barred = Option { ..options[0], name: "barred" }
+  cover.revise(options + [barred], in_use, [barred.name], fee: 1, times: times, effort: effort)
+}

@@ -36,4 +36,9 @@ test "an answer is no larger than its problem and the effort account for" (
   // the last name may be begun with too little effort left to pay for it.
   report = "{cover.solve(options, times, effort)}"
   expect report.size <= wording_size + 2 * problem_size + effort / 2 + max_length
+
+  // A revision also lists each option as added or dropped, at most once.
+  in_use = List.filled_by(options.size / 2, i => options[2 * i].name)
+  revised = "{cover.revise(options, in_use + in_use, fee: 1, times: times, effort: effort)}"
+  expect revised.size <= wording_size + 3 * problem_size + effort / 2 + max_length
 }
