@@ -2,7 +2,7 @@
 
 pub module
 
-part report, revise, rules, rules_proof
+part report, revise, revise_proof, revise_rules, rules, rules_proof
 
 import ./solver/numbering { Numbered }
 import ./solver/problem
@@ -98,7 +98,7 @@ pub fn solve(
 
   // Every reason for a reduction is true, and the answer keeps to it.
   claim if succeeds {
-    are_true_reductions(options, times, picks_of(options, result.chosen), result.reductions)
+    are_true_reductions(options, times, picks_of(options, result.chosen), result.reductions, [])
   }
 
   // Whatever the effort, the reductions go on until no option is forced or unneeded.
@@ -123,6 +123,7 @@ pub fn solve(
   claim if fails :uncoverable(_) { is_clear }
   claim if fails :duplicate_name(name) { is_repeated(options, name) }
   claim if fails :costs_too_large { options.sum(option => option.cost) > Int.max_value() }
+  claim never fails :unknown_barred(_)
 
   // The effort is handed out once. The reductions get at most half, and the search at least half.
   claim Budget.new.calls.size <= 1
@@ -154,8 +155,8 @@ pub fn solve(
 
   chosen = choices(options, times, numbered, best.picks)
   reductions = steps.map(step => reduction(options, numbered, step))
-  proof explaining(options, times, numbered, start, steps, reductions, best.picks)
-  proof telling(options, numbered, start, steps, reductions, steps.size)
+  proof explaining(options, times, numbered, [], start, steps, reductions, best.picks)
+  proof telling(options, numbered, [], start, steps, reductions, steps.size)
   proof leaving(options, times, numbered, partial, reductions)
   Cover { chosen, cost: best.cost, lower_bound, reductions }
 }
@@ -187,7 +188,7 @@ fn shortages_in(
   numbered: Numbered,
   allowed: [Bool],
 ) -> List<Shortage> {
-  proved require numbered.is_for(options, times) and allowed.size == options.size
+  proved require numbered.has_needs_of(options, times) and allowed.size == options.size
   claim names_the_shortages(options, times, allowed, result)
 
   available = numbered.problem.tally(allowed)
@@ -220,12 +221,19 @@ fn shortages_in(
 }
 
 fn check_options(options: [Option], in_use: Set<Text> = Set(), fee: Cost = 0) fails Refusal {
-  claim succeeds
-    == (has_distinct_names(options) and options.sum(option => option.cost) <= Int.max_value())
+  spec charges = options.sum(option => option.cost + numbering.fee_for(option, in_use, fee))
+  claim succeeds == (has_distinct_names(options) and charges <= Int.max_value())
   claim if succeeds { options.size < 1 << 32 }
+  claim if succeeds {
+    every option in options {
+      option.cost + numbering.fee_for(option, in_use, fee) <= Int.max_value()
+    }
+  }
+
   claim never fails :uncoverable(_)
+  claim never fails :unknown_barred(_)
   claim if fails :duplicate_name(name) { is_repeated(options, name) }
-  claim if fails :costs_too_large { options.sum(option => option.cost) > Int.max_value() }
+  claim if fails :costs_too_large { charges > Int.max_value() }
 
   var names = Set<Text>(), total = 0
   for at, option in options {
@@ -246,7 +254,7 @@ fn choices(
   numbered: Numbered,
   picks: [Bool],
 ) -> List<Choice> {
-  proved require numbered.is_for(options, times) and numbered.problem.is_cover(picks)
+  proved require numbered.has_needs_of(options, times) and numbered.problem.is_cover(picks)
   proved require every at in 0..picks.size {
     if picks[at] { is_essential(numbered.problem, picks, at) }
   }
@@ -283,7 +291,7 @@ fn needs_at_stake(
   counts: [Int],
   position: Size,
 ) -> List<Text> {
-  proved require numbered.is_for(options, times) and numbered.problem.is_cover(picks)
+  proved require numbered.has_needs_of(options, times) and numbered.problem.is_cover(picks)
   proved require numbered.problem.is_tally(picks, counts)
     and position < picks.size
     and picks[position]

@@ -41,7 +41,104 @@ pub fn revise(
   times: Map<Text, Size> = Map(),
   effort: Size = default_effort,
 ) -> Revision fails Refusal uses nothing {
+  spec charged = at_charges(options, in_use, fee)
+
+  // Every call returns a revision or a refusal.
+  claim never panics
+  claim terminates
+
+  // The answer is a cover with nothing barred, and none of its options can be removed.
+  claim if succeeds { is_cover(options, times, picks_of(options, result.chosen)) }
+  claim if succeeds {
+    has_none_barred(options, barred, picks_of(options, result.chosen))
+  }
+
+  claim if succeeds {
+    every choice in result.chosen {
+      is_justified(options, times, picks_of(options, result.chosen), choice)
+    }
+  }
+
+  claim if succeeds {
+    every i in 1..result.chosen.size { result.chosen[i - 1].position < result.chosen[i].position }
+  }
+
+  // Its sums are right.
+  claim if succeeds {
+    result.cost == cost_of(options, picks_of(options, result.chosen))
+  }
+
+  claim if succeeds {
+    result.total == cost_of(charged, picks_of(options, result.chosen))
+  }
+
+  claim if succeeds {
+    result.fees == fee * result.added.size and result.total == result.cost + result.fees
+  }
+
+  // No cover without barred options totals less than the lower bound.
+  claim if succeeds {
+    every picks: List<Bool> {
+      if is_cover(options, times, picks) and has_none_barred(options, barred, picks) {
+        result.lower_bound <= cost_of(charged, picks)
+      }
+    }
+  }
+
+  // The names in use, less those dropped, plus those added, are exactly those chosen.
+  claim if succeeds {
+    every name: Text {
+      is_chosen = is_picked_by_name(options, picks_of(options, result.chosen), name)
+      result.added.has(name) == (is_chosen and not in_use.has(name))
+        and (any dropped in result.dropped { dropped.name == name })
+          == (in_use.has(name) and not is_chosen)
+    }
+  }
+
+  // Every reason is true.
+  claim if succeeds {
+    every dropped in result.dropped {
+      is_true_drop(
+        options,
+        times,
+        barred,
+        those_in_use(options, in_use, picks_of(options, result.chosen)),
+        dropped,
+      )
+    }
+  }
+
+  claim if succeeds {
+    are_true_reductions(
+      charged,
+      times,
+      picks_of(options, result.chosen),
+      result.reductions,
+      as_set_aside(barred),
+    )
+  }
+
+  // It refuses only what it has to, in this order, and whatever it refuses for is so.
+  spec overflows = options.sum(option => charge(option, in_use, fee)) > Int.max_value()
+  spec is_clear = has_distinct_names(options) and not overflows
+  spec are_known = every name in barred { is_offered(options, name) }
+  claim succeeds == (is_clear and are_known and is_cover(options, times, unbarred(options, barred)))
+  claim if fails :duplicate_name(name) { is_repeated(options, name) }
+  claim if fails :costs_too_large { overflows }
+  claim if fails :unknown_barred(name) { is_clear and is_first_unknown(options, barred, name) }
+  claim if fails :uncoverable(named) {
+    is_clear and are_known and names_the_shortages(options, times, unbarred(options, barred), named)
+  }
+
+  // The effort is handed out as `solve`'s is.
+  claim Budget.new.calls.size <= 1
+  claim before Budget.new(steps) { steps == effort }
+  claim before reduce.reduce(_, _, _, given) { given.left <= effort / 2 }
+  claim before sharing.solve(_, given) { effort / 2 <= given.left <= effort }
+
   used = Set.of(in_use)
+  prove options.sum(option => charge(option, in_use, fee))
+    == options.sum(option => option.cost + numbering.fee_for(option, used, fee))
   check_options(options, used, fee)
   positions = positions_by_name(options)
   if barred.first_where(name => not positions.has(name)) is some(name) {
@@ -53,50 +150,163 @@ pub fn revise(
   short = shortages_in(options, times, numbered, allowed)
   if not short.is_empty() { fail :uncoverable(short) }
 
-  var partial = Partial.new(numbered.problem, allowed.map(is_allowed => if is_allowed {
-    Decision.open
-  } else {
-    Decision.dropped
-  }))
-
+  proof charging(options, in_use, fee, times, numbered)
+  proof numbered.agrees_on(options, times, allowed)
+  var partial = Partial.allowing(numbered.problem, allowed)
+  spec start = partial.decisions
   name_sizes: List<Size> = options.map(option => option.name.size)
   Solution { steps, best: found, lower_bound } =
     Solution.find(numbered.problem, name_sizes, edit partial, effort)
   best = patch.weigh(numbered.problem, allowed, steps, found.picks)
 
-  chosen = choices(options, times, numbered, best.picks)
-  added = chosen.map(choice => choice.name).filter(name => not used.has(name))
-  fees = fee * added.size
-  staying = List.filled_by(options.size, at => best.picks[at] and used.has(options[at].name))
-  gaps = Set.of(shortages_in(options, times, numbered, staying).map(shortage => shortage.need))
-  dropped = used.keys().filter_map(name => {
-    at = positions.get(name) else return Dropped { name, reason: :gone }
-    if best.picks[at] { return none }
-    Dropped { name, reason: drop_reason(options[at], allowed[at], gaps) }
-  })
-
-  reductions = steps.map(step => reduction(options, numbered, step))
-  Revision {
-    chosen,
-    cost: best.cost - fees,
-    fees,
-    total: best.cost,
-    lower_bound,
-    reductions,
-    added,
-    dropped,
+  proof numbered.agrees_on(options, times, best.picks)
+  proof numbered.agrees_on(charged, times, best.picks)
+  prove every picks: List<Bool> {
+    if is_cover(options, times, picks) and has_none_barred(options, barred, picks) {
+      lower_bound <= cost_of(charged, picks)
+    }
+  } by {
+    numbered.agrees_on(options, times, picks)
+    numbered.agrees_on(charged, times, picks)
   }
+
+  chosen = choices(options, times, numbered, best.picks)
+  added = added_names(options, used, best.picks)
+  dropped = dropped_names(options, times, numbered, positions, in_use, barred, best.picks)
+  reductions = steps.map(step => reduction(options, numbered, step))
+  proof barring(charged, barred, start)
+  proof explaining(
+    charged,
+    times,
+    numbered,
+    as_set_aside(barred),
+    start,
+    steps,
+    reductions,
+    best.picks,
+  )
+  proof adding_fees(options, in_use, fee, best.picks, options.size)
+  prove added.size
+    == range_list(0, options.size).count(at => best.picks[at] and not in_use.has(options[at].name))
+  total = best.cost
+  fees = fee * added.size
+  Revision { chosen, cost: total - fees, fees, total, lower_bound, reductions, added, dropped }
+}
+
+spec fn are_positions(options: [Option], positions: Map<Text, Size>) -> Bool {
+  (every option in options { positions.has(option.name) })
+    and every name, at in positions { at < options.size and options[at].name == name }
 }
 
 fn positions_by_name(options: [Option]) -> Map<Text, Size> {
+  claim are_positions(options, result)
+
   var positions = Map<Text, Size>()
   for at, option in options { positions[option.name] = at }
   positions
 }
 
+fn added_names(options: [Option], in_use: Set<Text>, picks: [Bool]) -> List<Text> {
+  proved require picks.size == options.size
+  claim every name: Text {
+    result.has(name) == (is_picked_by_name(options, picks, name) and not in_use.has(name))
+  }
+
+  claim result.size
+    == range_list(0, options.size).count(at => picks[at] and not in_use.has(options[at].name))
+
+  var added = List<Text>()
+  for at, option in options {
+    invariant added.size
+      == range_list(0, at).count(i => picks[i] and not in_use.has(options[i].name))
+    invariant every name: Text {
+      added.has(name)
+        == (not in_use.has(name) and any i in 0..at { picks[i] and options[i].name == name })
+    }
+
+    if picks[at] and not in_use.has(option.name) { added.push(option.name) }
+  }
+
+  added
+}
+
+fn dropped_names(
+  options: [Option],
+  times: Map<Text, Size>,
+  numbered: Numbered,
+  positions: Map<Text, Size>,
+  in_use: [Text],
+  barred: [Text],
+  picks: [Bool],
+) -> List<Dropped> {
+  proved require numbered.has_needs_of(options, times) and picks.size == options.size
+  proved require has_distinct_names(options) and are_positions(options, positions)
+  claim every name: Text {
+    (any each in result { each.name == name })
+      == (in_use.has(name) and not is_picked_by_name(options, picks, name))
+  }
+
+  claim every each in result {
+    is_true_drop(options, times, barred, those_in_use(options, in_use, picks), each)
+  }
+
+  claim never panics
+
+  used = Set.of(in_use)
+  barred_names = Set.of(barred)
+  staying = List.filled_by(options.size, at => picks[at] and used.has(options[at].name))
+  gaps = needs_left_short(options, times, numbered, staying)
+  prove staying == those_in_use(options, in_use, picks)
+
+  names = used.keys()
+  var dropped = List<Dropped>()
+  for done, name in names {
+    invariant every each in dropped {
+      in_use.has(each.name)
+        and not is_picked_by_name(options, picks, each.name)
+        and is_true_drop(options, times, barred, staying, each)
+    }
+
+    invariant every i in 0..done {
+      is_picked_by_name(options, picks, names[i]) or any each in dropped { each.name == names[i] }
+    }
+
+    reason: DropReason = match positions.get(name) {
+      none => :gone
+      some(at) if picks[at] => continue
+      some(_) if barred_names.has(name) => :barred
+      some(at) => replaced_or_spare(options[at], gaps)
+    }
+
+    prove is_true_drop(options, times, barred, staying, Dropped { name, reason })
+    dropped.push(Dropped { name, reason })
+  }
+
+  dropped
+}
+
+fn needs_left_short(
+  options: [Option],
+  times: Map<Text, Size>,
+  numbered: Numbered,
+  picks: [Bool],
+) -> Set<Text> {
+  proved require numbered.has_needs_of(options, times) and picks.size == options.size
+  claim every need: Text { result.has(need) == is_short(options, times, picks, need) }
+
+  Set.of(shortages_in(options, times, numbered, picks).map(shortage => shortage.need))
+}
+
 // `gaps` has the needs that the chosen options in use would alone leave short.
-fn drop_reason(option: Option, is_allowed: Bool, gaps: Set<Text>) -> DropReason {
-  if not is_allowed { return :barred }
+fn replaced_or_spare(option: Option, gaps: Set<Text>) -> DropReason {
+  claim if result is :replaced(needs) {
+    needs.size > 0 and needs.all_distinct(need => need) and every need: Text {
+      needs.has(need) == (option.meets.has(need) and gaps.has(need))
+    }
+  } else {
+    result is :spare and every need in option.meets { not gaps.has(need) }
+  }
+
   needs = Set.of(option.meets.filter(need => gaps.has(need))).keys()
   if needs.is_empty() { :spare } else { :replaced(needs) }
 }

@@ -141,17 +141,18 @@ pub spec fn is_rival(
 }
 
 // Each reduction names an option, and its reason is true given those before it. The option is
-// picked if it's forced, and isn't if it's set aside.
+// picked if it's forced, and isn't if it's set aside. `given` is what was settled before them all.
 pub spec fn are_true_reductions(
   options: [Option],
   times: Map<Text, Size>,
   picks: [Bool],
   reductions: [Reduction],
+  given: [Reduction],
 ) -> Bool {
   every at, reduction in reductions {
     any position in 0..options.size {
       options[position].name == reduction.option
-        and is_true_reason(options, times, reductions[..at], position, reduction.reason)
+        and is_true_reason(options, times, given + reductions[..at], position, reduction.reason)
         and picks.get(position) == (reduction.reason is :forced_by(_))
     }
   }

@@ -37,19 +37,20 @@ spec fn all_describe(
 proof fn telling(
   options: [Option],
   numbered: Numbered,
+  given: [Reduction],
   start: [Decision],
   steps: [Step],
   reductions: [Reduction],
   count: Int,
 ) {
-  require has_distinct_names(options), are_told(options, [], start), 0 <= count <= steps.size
+  require has_distinct_names(options), are_told(options, given, start), 0 <= count <= steps.size
   require are_sound(numbered.problem, start, steps),
     all_describe(options, numbered, reductions, steps)
   decreases count
-  claim are_told(options, reductions[..count], after(start, steps, count))
+  claim are_told(options, given + reductions[..count], after(start, steps, count))
 
   if count > 0 {
-    telling(options, numbered, start, steps, reductions, count - 1)
+    telling(options, numbered, given, start, steps, reductions, count - 1)
   }
 }
 
@@ -82,29 +83,32 @@ proof fn explaining(
   options: [Option],
   times: Map<Text, Size>,
   numbered: Numbered,
+  given: [Reduction],
   start: [Decision],
   steps: [Step],
   reductions: [Reduction],
   picks: [Bool],
 ) {
-  require has_distinct_names(options), numbered.is_for(options, times), are_told(options, [], start)
+  require has_distinct_names(options),
+    numbered.is_for(options, times),
+    are_told(options, given, start)
   require are_sound(numbered.problem, start, steps),
     all_describe(options, numbered, reductions, steps)
   require numbered.problem.is_cover(picks),
     is_within(picks, kept_in(after(start, steps, steps.size)))
-  claim are_true_reductions(options, times, picks, reductions)
+  claim are_true_reductions(options, times, picks, reductions, given)
 
   prove every at, step in steps {
-    is_true_reason(options, times, reductions[..at], step.option, reductions[at].reason)
+    is_true_reason(options, times, given + reductions[..at], step.option, reductions[at].reason)
       and picks[step.option] == (step.reason is :forced_by(_))
   } by {
-    telling(options, numbered, start, steps, reductions, at)
+    telling(options, numbered, given, start, steps, reductions, at)
     naming(
       options,
       times,
       numbered,
       after(start, steps, at),
-      reductions[..at],
+      given + reductions[..at],
       step,
       reductions[at],
     )

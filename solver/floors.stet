@@ -120,7 +120,7 @@ pub proof fn dropping_outclassed(
   }
 }
 
-// A cover that has an outclassed option can swap it for a rival, or else has every rival already.
+// Replacing an outclassed option doesn't raise a cover's cost.
 proof fn doing_without(
   problem: Problem,
   decisions: [Decision],
@@ -134,6 +134,32 @@ proof fn doing_without(
   require is_floor(problem, decisions.with_item_at(option, :dropped), floor)
   claim floor <= problem.cost_of(picks)
 
+  replacing(problem, decisions, option, rivals, picks)
+  less = picks.with_item_at(option, false)
+  problem.changing_one(picks, less, option)
+  if rivals.find_where(rival => not picks[rival]) is some(at) {
+    problem.changing_one(less, less.with_item_at(rivals[at], true), rivals[at])
+  }
+}
+
+// A cover that has an outclassed option can swap it for a rival, or else has every rival already.
+pub proof fn replacing(
+  problem: Problem,
+  decisions: [Decision],
+  option: Int,
+  rivals: [Size],
+  picks: [Bool],
+) {
+  require is_outclassed(problem, decisions, option, rivals), decisions[option] == :open
+  require problem.is_cover(picks), agrees(decisions, picks)
+  claim every rival in rivals {
+    picks[rival] or problem.is_cover(picks.with_item_at(option, false).with_item_at(rival, true))
+  }
+
+  claim if every rival in rivals { picks[rival] } {
+    problem.is_cover(picks.with_item_at(option, false))
+  }
+
   less = picks.with_item_at(option, false)
   problem.changing_one(picks, less, option)
   prove every need in 0..problem.demands.size {
@@ -142,11 +168,13 @@ proof fn doing_without(
     more_meet_more(problem, taken_in(decisions), less, need)
   }
 
-  if rivals.find_where(rival => not picks[rival]) is some(at) {
-    swapped = less.with_item_at(rivals[at], true)
-    problem.changing_one(less, swapped, rivals[at])
-    prove problem.is_cover(swapped)
-  } else {
+  prove every rival in rivals {
+    picks[rival] or problem.is_cover(less.with_item_at(rival, true))
+  } by {
+    problem.changing_one(less, less.with_item_at(rival, true), rival)
+  }
+
+  if every rival in rivals { picks[rival] } {
     prove every need in 0..problem.demands.size {
       problem.times_met(less, need) >= problem.demands[need]
     } by {
@@ -158,7 +186,7 @@ proof fn doing_without(
   }
 }
 
-proof fn each_adds_one(problem: Problem, few: [Bool], many: [Bool], extras: [Size], need: Int) {
+pub proof fn each_adds_one(problem: Problem, few: [Bool], many: [Bool], extras: [Size], need: Int) {
   require is_within(few, many), many.size == problem.costs.size, 0 <= need < problem.demands.size
   require is_distinct(extras)
   require every extra in extras {

@@ -7,10 +7,15 @@ pub data Numbered { problem: Problem, need_names: List<Text> }
 
 // The numbered problem says just what the caller's does.
 pub spec fn Numbered.is_for(self, options: [Option], times: Map<Text, Size>) -> Bool {
+  @has_needs_of(options, times)
+    and every at, option in options { @problem.costs[at] == option.cost }
+}
+
+// The same, apart from the costs.
+pub spec fn Numbered.has_needs_of(self, options: [Option], times: Map<Text, Size>) -> Bool {
   @problem.costs.size == options.size
     and @problem.demands.size == @need_names.size < 1 << 32
     and @need_names.all_distinct(name => name)
-    and (every at, option in options { @problem.costs[at] == option.cost })
     and (every need, name in @need_names {
       @problem.demands[need] == times_required(options, times, name)
     })
@@ -30,7 +35,16 @@ pub fn number_needs(
   in_use: Set<Text> = Set(),
   fee: Cost = 0,
 ) -> Numbered {
-  claim result.is_for(options, times)
+  proved require every option in options {
+    option.cost + fee_for(option, in_use, fee) <= Int.max_value()
+  }
+
+  claim result.has_needs_of(options, times)
+  claim every at, option in options {
+    result.problem.costs[at] == option.cost + fee_for(option, in_use, fee)
+      and result.problem.in_use.has(at) == in_use.has(option.name)
+  }
+
   claim never panics
 
   names = all_needs(options, times)
@@ -52,8 +66,14 @@ pub fn fee_for(option: Option, in_use: Set<Text>, fee: Cost) -> Cost {
 }
 
 fn positions_of(options: [Option], names: Set<Text>) -> Set<Size> {
+  claim every at, option in options { result.has(at) == names.has(option.name) }
+
   var positions = Set<Size>()
   for at, option in options {
+    invariant every other: Size {
+      positions.has(other) == (other < at and names.has(options[other].name))
+    }
+
     if names.has(option.name) { positions.add(at) }
   }
 
@@ -97,11 +117,11 @@ fn numbers_of(needs: [Text], names: Set<Text>) -> List<Size> {
 }
 
 pub proof fn Numbered.agrees_on(self, options: [Option], times: Map<Text, Size>, picks: [Bool]) {
-  require @is_for(options, times)
+  require @has_needs_of(options, times)
   claim every need, name in @need_names {
     @problem.times_met(picks, need) == times_met(options, picks, name)
   }
 
   claim @problem.is_cover(picks) == is_cover(options, times, picks)
-  claim @problem.cost_of(picks) == cost_of(options, picks)
+  claim if @is_for(options, times) { @problem.cost_of(picks) == cost_of(options, picks) }
 }

@@ -41,6 +41,19 @@ pub fn Partial.all_open(problem: Problem) -> Partial {
   Partial.new(problem, List.filled(problem.costs.size, Decision.open))
 }
 
+pub spec fn opening(allowed: [Bool]) -> [Decision] {
+  allowed.map(is_allowed => if is_allowed { Decision.open } else { Decision.dropped })
+}
+
+// Leaves the allowed options open, and drops the others.
+pub fn Partial.allowing(problem: Problem, allowed: [Bool]) -> Partial {
+  proved require allowed.size == problem.costs.size
+  claim result.is_for(problem) and result.decisions == opening(allowed)
+  claim kept_in(result.decisions) == allowed
+
+  Partial.new(problem, allowed.map(is_allowed => if is_allowed { :open } else { :dropped }))
+}
+
 pub fn Partial.take_option(edit self, problem: Problem, option: Size) {
   require @decisions[option] == :open
   proved require @is_for(problem)

@@ -1,16 +1,38 @@
 // Keeps a revision from changing anything for nothing. The search doesn't start from the choice
 // that's in use, so in each group its cover is compared with the plain patch of that choice.
 
+part patch_proof
+
+import ./floors { agrees, is_within }
 import ./groups { Groups }
-import ./problem { Problem }
-import ./reasons { Step }
-import ./selection { Selection }
+import ./partial { Decision, kept_in, opening }
+import ./problem { Problem, is_picked }
+import ./reasons { Step, after, are_sound }
+import ./selection { Selection, is_essential }
 
 // Returns the cover that the search found, with the patch in each group where that does no worse.
 // `steps` are the reductions that came before the search.
 pub fn weigh(problem: Problem, allowed: [Bool], steps: [Step], found: [Bool]) -> Selection {
+  spec left = kept_in(after(opening(allowed), steps, steps.size))
+
+  proved require problem.fits()
+    and problem.is_cover(allowed)
+    and are_sound(problem, opening(allowed), steps)
+  proved require problem.is_cover(found) and is_within(found, left)
+  claim result.is_for(problem)
+    and is_within(result.picks, left)
+    and is_within(result.picks, allowed)
+  claim every option in 0..result.picks.size {
+    if result.picks[option] { is_essential(problem, result.picks, option) }
+  }
+
+  claim never panics
+  claim terminates
+
+  proof reasons.staying_decided(problem, opening(allowed), steps, 0, steps.size)
+  prove is_within(left, allowed)
   plain = plain_patch(problem, allowed)
-  patch = tidied(problem, plain, steps)
+  patch = tidied(problem, allowed, plain, steps)
   groups = Groups.of(problem, allowed)
   found_costs = groups.costs(problem, found)
   plain_costs = groups.costs(problem, plain)
@@ -25,39 +47,96 @@ pub fn weigh(problem: Problem, allowed: [Bool], steps: [Step], found: [Bool]) ->
     }
   })
 
-  Selection.trimmed(problem, groups.mix(found, patch, uses_patch))
-    else panic("each group has a cover of its own needs")
+  mixed = groups.mix(found, patch, uses_patch)
+  proof groups.covering(problem, allowed, found, patch, uses_patch, mixed)
+  Selection.trimmed(problem, mixed) else panic("each group has a cover of its own needs")
 }
 
 // Picks the allowed options that are in use, and for each need that those leave short, as many of
 // its cheapest other options as it's missing.
 fn plain_patch(problem: Problem, allowed: [Bool]) -> List<Bool> {
+  proved require problem.is_cover(allowed)
+  claim problem.is_cover(result) and is_within(result, allowed)
+  claim never panics
+
   staying = List.filled_by(allowed.size, option => allowed[option] and problem.in_use.has(option))
+  prove staying == staying_in(problem, allowed)
   counts = problem.tally(staying)
   var picks = copy staying
   for need, demand in problem.demands {
-    if counts[need] >= demand { continue }
-    others = problem.providers[need].filter(option => allowed[option] and not staying[option])
-    for option in others[..demand - counts[need]] { picks[option] = true }
+    invariant is_within(staying, picks) and is_within(picks, allowed)
+    invariant every done in 0..need { problem.times_met(picks, done) >= problem.demands[done] }
+
+    spec before = picks
+    if counts[need] < demand {
+      fill(problem, allowed, need, demand - counts[need], edit picks)
+    }
+
+    proof floors.more_meet_more(problem, staying, picks, need)
+    prove every done in 0..need {
+      problem.times_met(before, done) <= problem.times_met(picks, done)
+    } by {
+      floors.more_meet_more(problem, before, picks, done)
+    }
   }
 
   picks
 }
 
+// Picks a need's cheapest options that are allowed and new.
+fn fill(problem: Problem, allowed: [Bool], need: Size, missing: Size, edit picks: List<Bool>) {
+  spec staying = staying_in(problem, allowed)
+
+  proved require problem.is_cover(allowed) and need < problem.demands.size
+  proved require missing == problem.demands[need] - problem.times_met(staying, need)
+  proved require is_within(staying, picks) and is_within(picks, allowed)
+  claim is_within(old picks, picks) and is_within(picks, allowed)
+  claim problem.times_met(picks, need) >= problem.demands[need]
+  claim never panics
+
+  others =
+    problem.providers[need].filter(option => allowed[option] and not problem.in_use.has(option))
+  proof having_enough(problem, allowed, need, others)
+  for option in others[..missing] { picks[option] = true }
+  proof floors.each_adds_one(problem, staying, picks, others[..missing], need)
+}
+
 // Makes a cover keep to the reductions, and removes its spare options.
-fn tidied(problem: Problem, cover: [Bool], steps: [Step]) -> List<Bool> {
+fn tidied(problem: Problem, allowed: [Bool], cover: [Bool], steps: [Step]) -> List<Bool> {
+  proved require problem.fits() and are_sound(problem, opening(allowed), steps)
+  proved require problem.is_cover(cover) and is_within(cover, allowed)
+  claim problem.is_cover(result)
+    and is_within(result, kept_in(after(opening(allowed), steps, steps.size)))
+  claim never panics
+
   // It's trimmed first too, so that no new rival is brought in for an option that was spare.
   var picks = trimmed(problem, cover)
-  for step in steps { follow(step, edit picks) }
+  for at, step in steps {
+    invariant problem.is_cover(picks) and agrees(after(opening(allowed), steps, at), picks)
+
+    spec before = picks
+    follow(step, edit picks)
+    proof following(problem, after(opening(allowed), steps, at), step, before, picks)
+  }
+
   trimmed(problem, picks)
 }
 
 fn trimmed(problem: Problem, cover: [Bool]) -> List<Bool> {
+  proved require problem.fits() and problem.is_cover(cover)
+  claim problem.is_cover(result) and is_within(result, cover)
+  claim never panics
+
   Selection.trimmed(problem, cover)?.picks else panic("it's a cover")
 }
 
 // Removes an option that was set aside, and puts a rival in its place unless all are picked.
 fn follow(step: Step, edit picks: List<Bool>) {
+  proved require step.option < picks.size
+    and every rival in step.rivals() { rival < picks.size and rival != step.option }
+  claim has_followed(step, old picks, picks)
+  claim never panics
+
   if step.reason is :forced_by(_) or not picks[step.option] { return }
   picks[step.option] = false
   if step.reason is :outclassed_by(rivals)

@@ -16,6 +16,10 @@ pub spec fn Step.is_within(self, options: Int, needs: Int) -> Bool {
   }
 }
 
+pub spec fn Step.rivals(self) -> [Size] {
+  if @reason is :outclassed_by(rivals) { rivals } else { [] }
+}
+
 pub spec fn Reason.decision(self) -> Decision {
   if self is :forced_by(_) { :taken } else { :dropped }
 }
@@ -60,7 +64,13 @@ pub proof fn adding_step(problem: Problem, start: [Decision], steps: [Step], ste
 }
 
 // Sound steps never go back on a decision.
-proof fn staying_decided(problem: Problem, start: [Decision], steps: [Step], from: Int, to: Int) {
+pub proof fn staying_decided(
+  problem: Problem,
+  start: [Decision],
+  steps: [Step],
+  from: Int,
+  to: Int,
+) {
   require are_sound(problem, start, steps), 0 <= from <= to <= steps.size
   decreases to
   claim every option, decision in after(start, steps, from) {
