@@ -8,6 +8,7 @@ import ./solver/numbering { Numbered }
 import ./solver/problem
 import ./solver/budget { Budget }
 import ./solver/floors { is_within }
+import ./solver/groups
 import ./solver/partial { Decision, Partial, kept_in, taken_in }
 import ./solver/patch
 import ./solver/reasons { Step, after, are_sound }

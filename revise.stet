@@ -85,6 +85,20 @@ pub fn revise(
     }
   }
 
+  // It never costs more than the plain patch, and changes nothing for nothing.
+  claim if succeeds {
+    is_worth_it(
+      charged,
+      in_use,
+      picks_of(options, result.chosen),
+      plain_patch(charged, times, in_use, barred),
+    )
+  }
+
+  claim if succeeds {
+    is_worth_it_in_each_group(charged, times, in_use, barred, picks_of(options, result.chosen))
+  }
+
   // The names in use, less those dropped, plus those added, are exactly those chosen.
   claim if succeeds {
     every name: Text {
@@ -174,6 +188,7 @@ pub fn revise(
   added = added_names(options, used, best.picks)
   dropped = dropped_names(options, times, numbered, positions, in_use, barred, best.picks)
   reductions = steps.map(step => reduction(options, numbered, step))
+  proof weighing(charged, times, in_use, barred, numbered, best.picks)
   proof barring(charged, barred, start)
   proof explaining(
     charged,

@@ -53,3 +53,78 @@ proof fn barring(options: [Option], barred: [Text], start: [Decision]) {
 
   prove every at, name in barred { as_set_aside(barred)[at].option == name }
 }
+
+proof fn patching(
+  charged: [Option],
+  times: Map<Text, Size>,
+  in_use: [Text],
+  barred: [Text],
+  numbered: Numbered,
+) {
+  spec allowed = unbarred(charged, barred)
+
+  require numbered.is_for(charged, times)
+  require every at, option in charged { numbered.problem.in_use.has(at) == in_use.has(option.name) }
+
+  claim plain_patch(charged, times, in_use, barred) == patch.plain_picks(numbered.problem, allowed)
+
+  staying = those_in_use(charged, in_use, allowed)
+  prove staying == patch.staying_in(numbered.problem, allowed)
+  numbered.agrees_on(charged, times, staying)
+  prove every at in 0..charged.size {
+    every need, name in numbered.need_names {
+      patch.rank(numbered.problem, allowed, need, at)
+        == count_ahead(charged, in_use, barred, name, at)
+    }
+  }
+}
+
+proof fn restricting(
+  charged: [Option],
+  times: Map<Text, Size>,
+  in_use: [Text],
+  numbered: Numbered,
+  picks: [Bool],
+  within: [Bool],
+) {
+  require numbered.is_for(charged, times), picks.size == within.size == charged.size
+  require every at, option in charged { numbered.problem.in_use.has(at) == in_use.has(option.name) }
+  claim cost_of(charged, those_within(picks, within))
+    == groups.cost_within(numbered.problem, picks, within)
+  claim adds_any(charged, in_use, those_within(picks, within))
+    == patch.adds_within(numbered.problem, picks, within)
+}
+
+proof fn weighing(
+  charged: [Option],
+  times: Map<Text, Size>,
+  in_use: [Text],
+  barred: [Text],
+  numbered: Numbered,
+  picks: [Bool],
+) {
+  spec allowed = unbarred(charged, barred)
+  spec patched = patch.plain_picks(numbered.problem, allowed)
+
+  require numbered.is_for(charged, times), picks.size == charged.size
+  require every at, option in charged { numbered.problem.in_use.has(at) == in_use.has(option.name) }
+  require patch.is_no_worse(numbered.problem, allowed, picks, patched)
+
+  claim is_worth_it_in_each_group(charged, times, in_use, barred, picks)
+  claim is_worth_it(charged, in_use, picks, plain_patch(charged, times, in_use, barred))
+
+  patching(charged, times, in_use, barred, numbered)
+  prove every within: List<Bool> {
+    if are_whole_groups(charged, times, barred, within) {
+      is_worth_it(charged, in_use, those_within(picks, within), those_within(patched, within))
+    }
+  } by {
+    prove groups.is_closed(numbered.problem, allowed, within)
+    restricting(charged, times, in_use, numbered, picks, within)
+    restricting(charged, times, in_use, numbered, patched, within)
+  }
+
+  prove are_whole_groups(charged, times, barred, all_of(charged))
+  prove those_within(picks, all_of(charged)) == picks
+  prove those_within(patched, all_of(charged)) == patched
+}

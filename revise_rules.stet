@@ -60,3 +60,94 @@ pub spec fn is_true_drop(
     }
   }
 }
+
+// How many unbarred new options that meet a need are cheaper than this one, or as cheap and
+// earlier. Here and below, the options are at their charges.
+pub spec fn count_ahead(
+  charged: [Option],
+  in_use: [Text],
+  barred: [Text],
+  need: Text,
+  position: Int,
+) -> Int {
+  option = charged.get(position) else return 0
+  range_list(0, charged.size).count(at => {
+    other = charged[at]
+    other.meets.has(need)
+      and not barred.has(other.name)
+      and not in_use.has(other.name)
+      and (other.cost < option.cost or (other.cost == option.cost and at < position))
+  })
+}
+
+// Every unbarred option in use, and for each need that those leave short by k, the k cheapest other
+// unbarred options that meet it.
+pub spec fn plain_patch(
+  charged: [Option],
+  times: Map<Text, Size>,
+  in_use: [Text],
+  barred: [Text],
+) -> [Bool] {
+  staying = those_in_use(charged, in_use, unbarred(charged, barred))
+  range_list(0, charged.size).map(at => {
+    not barred.has(charged[at].name)
+      and (in_use.has(charged[at].name) or any need in charged[at].meets {
+        count_ahead(charged, in_use, barred, need, at)
+          < times_required(charged, times, need) - times_met(charged, staying, need)
+      })
+  })
+}
+
+// No unbarred option inside shares a need that isn't waived with one outside. That's so of any one
+// group, and of all the options.
+pub spec fn are_whole_groups(
+  charged: [Option],
+  times: Map<Text, Size>,
+  barred: [Text],
+  within: [Bool],
+) -> Bool {
+  within.size == charged.size and every a, inside in charged {
+    every b, outside in charged {
+      if within[a]
+          and not within[b]
+          and not barred.has(inside.name)
+          and not barred.has(outside.name) {
+        every need in inside.meets {
+          not outside.meets.has(need) or times_required(charged, times, need) == 0
+        }
+      }
+    }
+  }
+}
+
+pub spec fn those_within(picks: [Bool], within: [Bool]) -> [Bool] {
+  range_list(0, picks.size).map(at => picks[at] and within.get(at) == true)
+}
+
+pub spec fn adds_any(charged: [Option], in_use: [Text], picks: [Bool]) -> Bool {
+  any at in 0..charged.size { picks.get(at) == true and not in_use.has(charged[at].name) }
+}
+
+// The picks total no more than the patch, and strictly less if they add something and it doesn't.
+pub spec fn is_worth_it(charged: [Option], in_use: [Text], picks: [Bool], patched: [Bool]) -> Bool {
+  if adds_any(charged, in_use, picks) and not adds_any(charged, in_use, patched) {
+    cost_of(charged, picks) < cost_of(charged, patched)
+  } else {
+    cost_of(charged, picks) <= cost_of(charged, patched)
+  }
+}
+
+pub spec fn is_worth_it_in_each_group(
+  charged: [Option],
+  times: Map<Text, Size>,
+  in_use: [Text],
+  barred: [Text],
+  picks: [Bool],
+) -> Bool {
+  patched = plain_patch(charged, times, in_use, barred)
+  every within: List<Bool> {
+    if are_whole_groups(charged, times, barred, within) {
+      is_worth_it(charged, in_use, those_within(picks, within), those_within(patched, within))
+    }
+  }
+}

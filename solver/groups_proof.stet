@@ -105,3 +105,73 @@ pub proof fn Groups.covering(
     }
   }
 }
+
+// What's paid within some whole groups is the sum of what's paid in each.
+pub proof fn Groups.adding_up(self, problem: Problem, picks: [Bool], within: [Bool]) {
+  require within.size == @labels.size == problem.costs.size
+  require every option, group in @labels { within[option] == within[group] }
+  claim cost_within(problem, picks, within)
+    == range_list(0, within.size).sum(group => @cost_if_within(problem, picks, within, group))
+
+  all = range_list(0, within.size)
+  prove every option in all {
+    all.sum(group => @paid_in(problem, picks, within, group, option))
+      == paid_within(problem, picks, within, option)
+  } by {
+    @paying_once(problem, picks, within, option, within.size)
+  }
+
+  prove every group in all {
+    @cost_if_within(problem, picks, within, group)
+      == all.sum(option => @paid_in(problem, picks, within, group, option))
+  } by {
+    cases within[group]
+  }
+
+  sum_by_rows_or_columns(
+    all,
+    all,
+    (group, option) => @paid_in(problem, picks, within, group, option),
+    group => @cost_if_within(problem, picks, within, group),
+    option => paid_within(problem, picks, within, option),
+  )
+}
+
+pub spec fn Groups.cost_if_within(
+  self,
+  problem: Problem,
+  picks: [Bool],
+  within: [Bool],
+  group: Int,
+) -> Int {
+  if is_picked(within, group) { cost_within(problem, picks, @members(group)) } else { 0 }
+}
+
+spec fn Groups.paid_in(
+  self,
+  problem: Problem,
+  picks: [Bool],
+  within: [Bool],
+  group: Int,
+  option: Int,
+) -> Int {
+  if is_picked(within, group) { paid_within(problem, picks, @members(group), option) } else { 0 }
+}
+
+proof fn Groups.paying_once(
+  self,
+  problem: Problem,
+  picks: [Bool],
+  within: [Bool],
+  option: Int,
+  count: Int,
+) {
+  require 0 <= option < @labels.size == within.size,
+    count >= 0,
+    within[option] == within[@labels[option]]
+  decreases count
+  claim range_list(0, count).sum(group => @paid_in(problem, picks, within, group, option))
+    == if @labels[option] < count { paid_within(problem, picks, within, option) } else { 0 }
+
+  if count > 0 { @paying_once(problem, picks, within, option, count - 1) }
+}

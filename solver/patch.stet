@@ -4,9 +4,9 @@
 part patch_proof
 
 import ./floors { agrees, is_within }
-import ./groups { Groups }
+import ./groups { Groups, are_linked, cost_within, is_closed, paid_within }
 import ./partial { Decision, kept_in, opening }
-import ./problem { Problem, is_picked }
+import ./problem { Problem, is_cheapest_first, is_picked }
 import ./reasons { Step, after, are_sound }
 import ./selection { Selection, is_essential }
 
@@ -19,6 +19,12 @@ pub fn weigh(problem: Problem, allowed: [Bool], steps: [Step], found: [Bool]) ->
     and problem.is_cover(allowed)
     and are_sound(problem, opening(allowed), steps)
   proved require problem.is_cover(found) and is_within(found, left)
+  proved require every option in 0..found.size {
+    if found[option] { is_essential(problem, found, option) }
+  }
+
+  proved require every step in steps { step.is_fair(problem) }
+  claim is_no_worse(problem, allowed, result.picks, plain_picks(problem, allowed))
   claim result.is_for(problem)
     and is_within(result.picks, left)
     and is_within(result.picks, allowed)
@@ -49,7 +55,28 @@ pub fn weigh(problem: Problem, allowed: [Bool], steps: [Step], found: [Bool]) ->
 
   mixed = groups.mix(found, patch, uses_patch)
   proof groups.covering(problem, allowed, found, patch, uses_patch, mixed)
-  Selection.trimmed(problem, mixed) else panic("each group has a cover of its own needs")
+  prove every group in 0..allowed.size {
+    is_no_worse_in(problem, mixed, plain, groups.members(group))
+  } by {
+    members = groups.members(group)
+    prove is_closed(problem, allowed, members)
+    if uses_patch[group] {
+      prove cost_within(problem, mixed, members) == cost_within(problem, patch, members)
+      prove is_no_worse_in(problem, patch, plain, members)
+    } else {
+      prove cost_within(problem, mixed, members) == cost_within(problem, found, members)
+      if problem.in_use.is_empty() { having_to_add(problem, allowed, found, plain, members) }
+    }
+  }
+
+  proof joining_groups(problem, allowed, groups, mixed, plain)
+  spec untrimmed = mixed
+  best = Selection.trimmed(problem, mixed) else panic("each group has a cover of its own needs")
+  proof picking_less(problem, allowed, best.picks, untrimmed)
+  proof picking_less(problem, allowed, plain, plain_picks(problem, allowed))
+  proof chaining(problem, allowed, best.picks, untrimmed, plain)
+  proof chaining(problem, allowed, best.picks, plain, plain_picks(problem, allowed))
+  best
 }
 
 // Picks the allowed options that are in use, and for each need that those leave short, as many of
@@ -57,6 +84,7 @@ pub fn weigh(problem: Problem, allowed: [Bool], steps: [Step], found: [Bool]) ->
 fn plain_patch(problem: Problem, allowed: [Bool]) -> List<Bool> {
   proved require problem.is_cover(allowed)
   claim problem.is_cover(result) and is_within(result, allowed)
+  claim is_within(result, plain_picks(problem, allowed))
   claim never panics
 
   staying = List.filled_by(allowed.size, option => allowed[option] and problem.in_use.has(option))
@@ -64,7 +92,7 @@ fn plain_patch(problem: Problem, allowed: [Bool]) -> List<Bool> {
   counts = problem.tally(staying)
   var picks = copy staying
   for need, demand in problem.demands {
-    invariant is_within(staying, picks) and is_within(picks, allowed)
+    invariant is_within(staying, picks) and is_within(picks, plain_picks(problem, allowed))
     invariant every done in 0..need { problem.times_met(picks, done) >= problem.demands[done] }
 
     spec before = picks
@@ -89,14 +117,18 @@ fn fill(problem: Problem, allowed: [Bool], need: Size, missing: Size, edit picks
 
   proved require problem.is_cover(allowed) and need < problem.demands.size
   proved require missing == problem.demands[need] - problem.times_met(staying, need)
-  proved require is_within(staying, picks) and is_within(picks, allowed)
-  claim is_within(old picks, picks) and is_within(picks, allowed)
+  proved require is_within(staying, picks) and is_within(picks, plain_picks(problem, allowed))
+  claim is_within(old picks, picks) and is_within(picks, plain_picks(problem, allowed))
   claim problem.times_met(picks, need) >= problem.demands[need]
   claim never panics
 
   others =
     problem.providers[need].filter(option => allowed[option] and not problem.in_use.has(option))
   proof having_enough(problem, allowed, need, others)
+  prove every at in 0..missing { plain_picks(problem, allowed)[others[at]] } by {
+    ranking(problem, allowed, need, others, at)
+  }
+
   for option in others[..missing] { picks[option] = true }
   proof floors.each_adds_one(problem, staying, picks, others[..missing], need)
 }
@@ -105,21 +137,38 @@ fn fill(problem: Problem, allowed: [Bool], need: Size, missing: Size, edit picks
 fn tidied(problem: Problem, allowed: [Bool], cover: [Bool], steps: [Step]) -> List<Bool> {
   proved require problem.fits() and are_sound(problem, opening(allowed), steps)
   proved require problem.is_cover(cover) and is_within(cover, allowed)
+  proved require every step in steps { step.is_fair(problem) }
+  claim is_no_worse(problem, allowed, result, cover)
   claim problem.is_cover(result)
     and is_within(result, kept_in(after(opening(allowed), steps, steps.size)))
   claim never panics
 
   // It's trimmed first too, so that no new rival is brought in for an option that was spare.
   var picks = trimmed(problem, cover)
+  proof picking_less(problem, allowed, picks, cover)
   for at, step in steps {
+    invariant is_no_worse(problem, allowed, picks, cover)
     invariant problem.is_cover(picks) and agrees(after(opening(allowed), steps, at), picks)
 
     spec before = picks
     follow(step, edit picks)
+    proof reasons.staying_decided(problem, opening(allowed), steps, 0, at)
     proof following(problem, after(opening(allowed), steps, at), step, before, picks)
+    proof following_fairly(
+      problem,
+      allowed,
+      after(opening(allowed), steps, at),
+      step,
+      before,
+      picks,
+    )
+    proof chaining(problem, allowed, picks, before, cover)
   }
 
-  trimmed(problem, picks)
+  kept = trimmed(problem, picks)
+  proof picking_less(problem, allowed, kept, picks)
+  proof chaining(problem, allowed, kept, picks, cover)
+  kept
 }
 
 fn trimmed(problem: Problem, cover: [Bool]) -> List<Bool> {

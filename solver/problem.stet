@@ -26,7 +26,19 @@ pub type Problem {
   claim @meets.size == @costs.size == @signatures.size and @providers.size == @demands.size
   claim every needs in @meets { is_set_below(needs, @demands.size) }
   claim every need, options in @providers { are_providers(@meets, need, options) }
+  claim every options in @providers { is_cheapest_first(@costs, @in_use, options) }
   claim @costs.size == 0 or @pass_steps > 0
+
+// The costs never fall, and of two new options that cost the same, the earlier is first.
+pub spec fn is_cheapest_first(costs: [Cost], in_use: Set<Size>, options: [Size]) -> Bool {
+  (every option in options { option < costs.size }) and every j in 0..options.size {
+    every i in 0..j {
+      costs[options[i]] < costs[options[j]]
+        or (costs[options[i]] == costs[options[j]]
+          and (in_use.has(options[i]) or options[i] < options[j]))
+    }
+  }
+}
 
 // The list has each option that meets the need, once.
 pub spec fn are_providers(meets: [List<Size>], need: Int, options: [Size]) -> Bool {
@@ -114,6 +126,10 @@ fn providers_of(meets: [List<Size>], order: [Size], need_count: Size) -> List<Li
   proved require every needs in meets { is_set_below(needs, need_count) }
   claim result.size == need_count
   claim every need, options in result { are_providers(meets, need, options) }
+  claim every need, options in result {
+    options == order.filter(each => meets.get(each) is some(needs) and needs.has(need))
+  }
+
   claim never panics
 
   var providers = List.filled(need_count, List<Size>())
@@ -167,6 +183,10 @@ pub fn signature(needs: [Size]) -> u64 {
 // Returns the options' numbers in the order that they win ties: those in use, and then the others.
 pub fn preferred_first(count: Size, in_use: Set<Size>) -> List<Size> {
   claim is_order(result, count)
+  claim every j in 0..result.size {
+    every i in 0..j { in_use.has(result[i]) or result[i] < result[j] }
+  }
+
   claim never panics
 
   var order: List<Size> = List.filled_by(count, option => option)
@@ -176,7 +196,7 @@ pub fn preferred_first(count: Size, in_use: Set<Size>) -> List<Size> {
 
 // Returns the options' numbers in order of cost. Of two that cost the same, the preferred is first.
 pub fn cheapest_first(costs: [Cost], in_use: Set<Size>) -> List<Size> {
-  claim is_order(result, costs.size)
+  claim is_order(result, costs.size) and is_cheapest_first(costs, in_use, result)
   claim never panics
 
   var order = preferred_first(costs.size, in_use)

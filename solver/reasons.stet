@@ -20,6 +20,24 @@ pub spec fn Step.rivals(self) -> [Size] {
   if @reason is :outclassed_by(rivals) { rivals } else { [] }
 }
 
+// Each rival shares a need that isn't waived with the option, and wouldn't replace it for nothing.
+pub spec fn Step.is_fair(self, problem: Problem) -> Bool {
+  every rival in @rivals() { is_fair_swap(problem, @option, rival) }
+}
+
+pub spec fn is_fair_swap(problem: Problem, option: Size, rival: Size) -> Bool {
+  option < problem.costs.size
+    and rival < problem.costs.size
+    and (problem.costs[rival] < problem.costs[option]
+      or problem.in_use.has(rival)
+      or not problem.in_use.has(option))
+    and any need in 0..problem.demands.size {
+      problem.demands[need] > 0
+        and problem.does_meet(option, need)
+        and problem.does_meet(rival, need)
+    }
+}
+
 pub spec fn Reason.decision(self) -> Decision {
   if self is :forced_by(_) { :taken } else { :dropped }
 }

@@ -5,7 +5,7 @@ import ./budget { Budget }
 import ./floors { is_outclassed, loses_nothing }
 import ./partial { Partial, kept_in }
 import ./problem { Problem, cheapest_first, signature }
-import ./reasons { Reason, Step, after, are_sound }
+import ./reasons { Reason, Step, after, are_sound, is_fair_swap }
 import ./twins { Twins }
 
 // The steps that one lookup in an option's needs is counted as.
@@ -29,6 +29,7 @@ pub fn reduce(
   claim partial.is_for(problem)
   claim loses_nothing(problem, old partial.decisions, partial.decisions)
   claim are_sound(problem, old partial.decisions, result)
+  claim every step in result { step.is_fair(problem) }
   claim partial.decisions == after(old partial.decisions, result, result.size)
   claim every option, decision in partial.decisions {
     decision != :open or partial.is_in_doubt(problem, option)
@@ -48,6 +49,7 @@ pub fn reduce(
     // The steps so far account for every decision, and each had a true reason.
     invariant partial.decisions == after(old partial.decisions, steps, steps.size)
     invariant are_sound(problem, old partial.decisions, steps)
+    invariant every step in steps { step.is_fair(problem) }
     invariant every other, decision in partial.decisions {
       decision != :open or queue.is_waiting[other] or partial.is_in_doubt(problem, other)
     }
@@ -95,6 +97,7 @@ fn decide(
   claim loses_nothing(problem, old partial.decisions, partial.decisions)
   claim if result is some(reason) {
     reason.holds(problem, old partial.decisions, option)
+      and Step { option, reason }.is_fair(problem)
       and partial.decisions == (old partial.decisions).with_item_at(option, reason.decision())
   } else {
     identical(partial, old partial) and partial.is_in_doubt(problem, option)
@@ -147,7 +150,10 @@ fn find_rivals(
 ) -> List<Size>? {
   proved require partial.is_for(problem) and option < problem.costs.size
   proved require budget.left == 0 or name_sizes.size == problem.costs.size
-  proved require every need in short { need < problem.demands.size }
+  proved require every need in short {
+    need < problem.demands.size and problem.demands[need] > 0 and problem.does_meet(option, need)
+  }
+
   proved require every need in 0..problem.demands.size {
     if problem.does_meet(option, need) and partial.taken[need] < problem.demands[need] {
       short.has(need)
@@ -155,6 +161,10 @@ fn find_rivals(
   }
 
   claim if result is some(found) { is_outclassed(problem, partial.decisions, option, found) }
+  claim if result is some(found) {
+    every rival in found { is_fair_swap(problem, option, rival) }
+  }
+
   claim budget.left <= old budget.left
   claim never panics
 
@@ -173,6 +183,7 @@ fn find_rivals(
     invariant every found in rivals {
       found < problem.costs.size
         and found != option
+        and is_fair_swap(problem, option, found)
         and partial.decisions[found] == :open
         and problem.costs[found] <= problem.costs[option]
         and every need in short { problem.does_meet(found, need) }

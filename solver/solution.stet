@@ -24,6 +24,7 @@ pub fn Solution.find(
   proved require partial.is_for(problem) and problem.is_cover(kept_in(partial.decisions))
   claim partial.is_for(problem) and are_sound(problem, old partial.decisions, result.steps)
   claim partial.decisions == after(old partial.decisions, result.steps, result.steps.size)
+  claim every step in result.steps { step.is_fair(problem) }
   claim every option, decision in partial.decisions {
     decision != :open or partial.is_in_doubt(problem, option)
   }
