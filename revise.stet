@@ -232,13 +232,6 @@ fn added_names(options: [Option], in_use: Set<Text>, picks: [Bool]) -> List<Text
 
   var added = List<Text>()
   for at, option in options {
-    invariant added.size
-      == range_list(0, at).count(i => picks[i] and not in_use.has(options[i].name))
-    invariant every name: Text {
-      added.has(name)
-        == (not in_use.has(name) and any i in 0..at { picks[i] and options[i].name == name })
-    }
-
     if picks[at] and not in_use.has(option.name) { added.push(option.name) }
   }
 

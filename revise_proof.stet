@@ -18,14 +18,8 @@ proof fn charging(
   claim numbered.is_for(charged, times) and has_distinct_names(charged)
   claim numbered.problem.fits()
 
-  prove every need: Text {
-    times_required(charged, times, need) == times_required(options, times, need)
-  }
-
   numbered.agrees_on(charged, times, all_of(charged))
   all_cost(charged, charged.size)
-  prove charged.sum(option => option.cost) <= options.sum(option => charge(option, in_use, fee))
-  prove numbered.problem.all() == all_of(charged)
 }
 
 // The charges of the first `count` picks are their costs, and a fee for each that's new.
@@ -50,8 +44,6 @@ proof fn barring(options: [Option], barred: [Text], start: [Decision]) {
   }
 
   claim are_told(options, as_set_aside(barred), start)
-
-  prove every at, name in barred { as_set_aside(barred)[at].option == name }
 }
 
 proof fn patching(

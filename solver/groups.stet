@@ -21,7 +21,6 @@ pub fn Groups.of(problem: Problem, allowed: [Bool]) -> Groups {
 
   var joined = UnionFind.new()
   for need, demand in problem.demands {
-    invariant joins_only_groups(problem, allowed, joined)
     invariant every done in 0..need {
       every a in 0..allowed.size {
         every b in 0..allowed.size {
@@ -56,7 +55,6 @@ fn join_providers(problem: Problem, allowed: [Bool], need: Size, edit joined: Un
 
   options = problem.providers[need].filter(option => allowed[option])
   for at, option in options {
-    invariant joins_only_groups(problem, allowed, joined)
     invariant every i in 0..at {
       joined.smallest_in_set(options[i]) == joined.smallest_in_set(options[0])
     }
@@ -93,8 +91,6 @@ pub fn Groups.costs(self, problem: Problem, picks: [Bool]) -> List<Cost> {
       total <= range_list(0, at).sum(option => problem.paid_for(picks, option))
     }
 
-    prove range_list(0, at + 1).sum(option => problem.paid_for(picks, option))
-      <= problem.cost_of(picks)
     if picks[at] { totals[group] += problem.costs[at] }
   }
 

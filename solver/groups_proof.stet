@@ -121,13 +121,6 @@ pub proof fn Groups.adding_up(self, problem: Problem, picks: [Bool], within: [Bo
     @paying_once(problem, picks, within, option, within.size)
   }
 
-  prove every group in all {
-    @cost_if_within(problem, picks, within, group)
-      == all.sum(option => @paid_in(problem, picks, within, group, option))
-  } by {
-    cases within[group]
-  }
-
   sum_by_rows_or_columns(
     all,
     all,

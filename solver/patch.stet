@@ -95,17 +95,11 @@ fn plain_patch(problem: Problem, allowed: [Bool]) -> List<Bool> {
     invariant is_within(staying, picks) and is_within(picks, plain_picks(problem, allowed))
     invariant every done in 0..need { problem.times_met(picks, done) >= problem.demands[done] }
 
-    spec before = picks
     if counts[need] < demand {
       fill(problem, allowed, need, demand - counts[need], edit picks)
     }
 
     proof floors.more_meet_more(problem, staying, picks, need)
-    prove every done in 0..need {
-      problem.times_met(before, done) <= problem.times_met(picks, done)
-    } by {
-      floors.more_meet_more(problem, before, picks, done)
-    }
   }
 
   picks
@@ -147,12 +141,12 @@ fn tidied(problem: Problem, allowed: [Bool], cover: [Bool], steps: [Step]) -> Li
   var picks = trimmed(problem, cover)
   proof picking_less(problem, allowed, picks, cover)
   for at, step in steps {
-    invariant is_no_worse(problem, allowed, picks, cover)
+    // The picks are a cover that keeps to the steps so far, and no group has paid for that.
     invariant problem.is_cover(picks) and agrees(after(opening(allowed), steps, at), picks)
+    invariant is_no_worse(problem, allowed, picks, cover)
 
     spec before = picks
     follow(step, edit picks)
-    proof reasons.staying_decided(problem, opening(allowed), steps, 0, at)
     proof following(problem, after(opening(allowed), steps, at), step, before, picks)
     proof following_fairly(
       problem,
@@ -162,12 +156,10 @@ fn tidied(problem: Problem, allowed: [Bool], cover: [Bool], steps: [Step]) -> Li
       before,
       picks,
     )
-    proof chaining(problem, allowed, picks, before, cover)
   }
 
   kept = trimmed(problem, picks)
   proof picking_less(problem, allowed, kept, picks)
-  proof chaining(problem, allowed, kept, picks, cover)
   kept
 }
 

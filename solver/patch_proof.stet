@@ -22,9 +22,6 @@ proof fn having_enough(problem: Problem, allowed: [Bool], need: Int, others: [Si
     <= problem.times_met(staying_in(problem, allowed), need) + others.size
 
   counting(problem.costs.size, option => can_fill(problem, allowed, need, option), others)
-  prove problem.times_met(allowed, need)
-    == problem.times_met(staying_in(problem, allowed), need)
-      + range_list(0, problem.costs.size).count(option => can_fill(problem, allowed, need, option))
 }
 
 // A list that has every option that passes a test is at least as long as their count.
@@ -170,7 +167,6 @@ proof fn following_fairly(
     prove every within: List<Bool> {
       if is_closed(problem, allowed, within) { is_no_worse_in(problem, picks, before, within) }
     } by {
-      prove within[rival] == within[step.option]
       adding_one(problem, less, before, step.option, within)
       adding_one(problem, less, picks, rival, within)
     }
@@ -242,7 +238,6 @@ proof fn joining_groups(
         and not problem.in_use.has(option)
     ) is some(added) {
       own = groups.labels[added]
-      prove adds_within(problem, picks, groups.members(own))
       prove if adds_within(problem, others, groups.members(own)) {
         adds_within(problem, others, within)
       }

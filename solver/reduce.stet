@@ -49,7 +49,6 @@ pub fn reduce(
     // The steps so far account for every decision, and each had a true reason.
     invariant partial.decisions == after(old partial.decisions, steps, steps.size)
     invariant are_sound(problem, old partial.decisions, steps)
-    invariant every step in steps { step.is_fair(problem) }
     invariant every other, decision in partial.decisions {
       decision != :open or queue.is_waiting[other] or partial.is_in_doubt(problem, other)
     }
