@@ -59,12 +59,69 @@ for short in cover.shortages(suppliers, times) { times[short.need] = short.avail
 answer = cover.solve(suppliers, times)
 ```
 
+## Revising a choice
+If you already have a choice, `revise` changes it only where it has to, or where that pays.
+
+```stet
+in_use: List<Text> = ["Gray", "Birch", "Cole", "Dunn", "Eads", "Fox"]
+revision = cover.revise(suppliers, in_use, barred: ["Birch"], fee: 5, times: Map.of_pairs([("bolts", 2)]))
+Console.print("{revision}")
+```
+```text
+Cost 115 and fees 5 make 120, which is the least possible.
+Added:
+  Acme
+Dropped:
+  Gray is no longer offered
+  Birch is barred
+  Eads is spare
+Chosen:
+  Acme (cost 40) is needed for bolts
+  Cole (cost 30) is needed for paint
+  Dunn (cost 20) is needed for glass
+  Fox (cost 25) is needed for bolts, wire
+Settled before the search:
+  Acme is forced: too few other options are left for bolts
+  Eads is set aside: it's outclassed by Dunn
+  Cole is forced: too few other options are left for paint
+  Fox is forced: too few other options are left for bolts
+  Dunn is forced: too few other options are left for glass
+```
+If nothing is added or dropped, the second line is `No change.`
+
+`revise(options, in_use, barred, fee, times, effort)` takes what `solve` does, and:
+- **in_use,** the names of the options that you use today.
+- **barred** (optional), names that are never chosen, even if they're in use. Bar an option rather than deleting it, so that the needs that only it meets are still required. `shortages` takes `barred` too, and ignores unknown names.
+- **fee** (optional), 0 or more, for each chosen option that isn't in use. With no fee, the smallest saving can change much of a choice.
+
+A name that's repeated counts once. An option's *charge* is its cost, plus the fee if it isn't in use, and a revision seeks the lowest total charge. It returns a `Revision`:
+
+| Field | What it is |
+|-|-|
+| `chosen`, `cost` | As in a `Cover`, with the options' own costs and positions |
+| `fees`, `total` | The fees for the added options, and those plus `cost` |
+| `lower_bound` | No cover without barred options totals less |
+| `reductions` | As in a `Cover`, but they compare charges, and never name a barred option |
+| `added` | The names of the chosen options that aren't in use, in the options' order |
+| `dropped` | Each `name` in use that isn't chosen, in the order first listed, with the first `reason` that fits: `:gone` if no option has that name, `:barred`, `:replaced(needs)` with those of its needs that the chosen options in use would alone leave short, or else `:spare` |
+
+The *plain patch* is every unbarred option in use, plus, for each need that those leave short by k, the k cheapest other unbarred options that meet it, earlier first on ties. At any effort, a revision totals no more than that. And if the patch adds nothing, the revision adds something only for a strictly lower total. Both also hold within each *group*: unbarred options that are joined by chains of shared, unwaived needs.
+
+Of two options with the same charge and needs, one in use is preferred, and otherwise the earlier. With nothing in use, nothing barred and no fee, the bound and reductions are `solve`'s. So is the choice, except in a group where `solve`'s costs more than the plain patch, as it can if its search isn't finished.
+
+It refuses for the first of these that applies:
+1. `:duplicate_name(name)`, or `:costs_too_large` if all the options' charges, barred or not, overflow together.
+2. `:unknown_barred(name)`, for the first barred name that no option has. `solve` never fails with this case of `Refusal`.
+3. `:uncoverable(shortages)`, in which barred options don't count as available.
+
 ## How it works, and how well
 It takes forced options and drops outclassed ones until neither is left, though it stops looking for outclassed ones once half of the effort is spent. Then it splits the rest into *pieces*. Two options that are left are in the same piece if both meet a need that's still short, or if a chain of such options joins them. A need that's waived, or that the forced options already meet often enough, joins nothing.
 
 Each piece gets its own cover and its own lower bound, and the answer adds those to the forced options' cost. A piece starts with a greedy cover. That's improved by branch and bound, with a price for each need as the bound, and by swapping options in and out.
 
 The pieces share the effort that the reductions leave, half of it equally and half by their size. So one that's too hard to finish can't starve the others, wherever it stands in the list. What a piece doesn't use goes to those that aren't yet proved cheapest.
+
+A revision is searched in the same way, at its charges. Then the plain patch loses its spare and outclassed options, and each group keeps that unless the search found something cheaper there.
 
 These are from bench/main.stet, on random problems with the default effort:
 
@@ -90,16 +147,30 @@ These hold for every call of `solve`, with any effort. The claims are on `solve`
 - Every refusal is true. `:duplicate_name` gives a name that two options share, and `:costs_too_large` means that the costs overflow. `:uncoverable` comes only if neither is so, and names exactly the needs that fall short, once each, with the right counts. `shortages` names them in the same way, and also never panics and always ends.
 - The reductions are allowed at most half of the effort, and the search of all the pieces together at least half and at most all. That they keep to it is only tested.
 
+These hold for every call of `revise`, with any effort. The claims are on `revise`, and their terms are in revise_rules.stet.
+- It never panics and always ends.
+- The chosen options meet every need as often as required. None is barred, none can be removed, and each `needed_for` is exact. `cost`, `fees` and `total` are the right sums.
+- No cover without barred options totals less than `lower_bound`.
+- The total is at most the plain patch's, and strictly less if the revision adds something and the patch doesn't. That's so for the whole problem, and within each group.
+- `added` has exactly the chosen names that aren't in use, and `dropped` exactly the names in use that aren't chosen. So the names in use, less those dropped, plus those added, are those chosen.
+- Each dropped name has the first reason that fits, and a replaced one has exactly the right needs, once each.
+- Every reason in `reductions` is true of the charges, given those before it, and none names a barred option. A forced option is chosen, and one that's set aside isn't.
+- It refuses only when it has to, in the order above, and every refusal is true. With barred names, `shortages` still names exactly the needs that fall short.
+- The effort is handed out as `solve`'s is. That the work keeps to it is only tested.
+
 Inside a piece's search, it's proved that the branch that it explores next is one with the lowest bound.
 
 The proofs don't cover running out of memory, which includes having 2^32 options or needs, and they don't say how long a call takes. They rely on what Stet's own libraries claim, such as sorting, maps and union-find.
 
 ## What's only tested
-- That the work keeps to the effort. test/effort.sh counts the work that's really done on nine shapes of problem, against the effort and against the size of the input.
+- That the work keeps to the effort. test/effort.sh counts the work that's really done by `solve` and `revise` on nine shapes of problem, against the effort and against the size of the input.
 - That the pieces are as small as the rule above makes them, that a hard piece starves no other, and that unused effort is passed on.
 - That long names can't make an answer huge. The names that its reasons repeat take at most about one byte for every two steps of effort.
-- That, given enough effort, no outclassed option is left.
-- That of two options with the same cost and needs, the later is never chosen without the earlier.
+- That, given enough effort, `solve` leaves no outclassed option.
+- That of two options with the same cost and needs, the later is never chosen without the earlier, and that a revision prefers one that's in use.
+- That a revision with nothing in use, nothing barred and no fee has `solve`'s answer, as described above.
+- That a revision's reductions leave no option that's forced or unneeded.
 - That the cost is low and the bound is close, and that more effort raises the bound of a search that can't finish. Small problems are compared with trying every choice, and larger ones with dynamic programming and known optima.
 - That it gives the same answer each time. The compiler checks that it uses no clock or other port.
 - The printed report, and the order of the needs in `needed_for` and in a refusal.
+- The order of `added`, of `dropped` and of a replaced option's needs, and that no name is added or dropped twice.
