@@ -40,4 +40,3 @@ Those hold for a revision too, going by charges and leaving out barred options. 
 - An option in use isn't outclassed by a new one of the same charge, even one that meets more needs, since that would be a change for nothing.
 - If any option is in use, each group keeps its patch unless the search finds a strictly lower total there. The patch first loses its spare and outclassed options, so dropping those doesn't count as a saving that excuses something new.
 - A barred option that's in use has no fee in the sum that's tested for overflow.
-- A revision's refusal for an unknown barred name comes after those for repeated names and overflow, and before `:uncoverable`.
