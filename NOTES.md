@@ -1,7 +1,8 @@
 # Notes
 
 ## Open questions
-- With nothing in use, nothing barred and no fee, a revision should make `solve`'s choice, and should never cost more than the plain patch. But with little effort, `solve` can cost more than the plain patch in a group. Which rule gives way? For now the promise about money wins: just that group gets a cheaper choice than `solve`'s. The bound and the reductions are still `solve`'s.
+- A group that saves less than the minimum should get just its plain patch, and stay as it is if it's still covered. But that patch can have spare options, which rule 3 forbids. Should they stay? For now rule 3 wins: the spare ones are dropped, dearest first, and nothing else changes.
+- A group's saving is measured from its whole plain patch, as the ticket words it. So dropping one dear spare option can reach the minimum, and let in swaps that save little themselves. Should it be measured once the spare ones are gone?
 
 ## Rules that must always hold
 1. The cover that I get meets every need as often as I required.
@@ -19,6 +20,8 @@ Those hold for a revision too, going by charges and leaving out barred options. 
 10. A revision never chooses a barred option, and no cover without barred options totals less than its lower bound.
 11. Whatever the effort, I never pay more than the plain patch, in any group, and a group that's still covered gets nothing new unless that saves money there.
 12. The names in use, less those dropped, plus those added, are exactly those chosen.
+13. Whatever the effort, a group with an option in use gets nothing from outside its plain patch unless that group saves at least my minimum.
+14. The total, less the savings passed up, is the total that I'd get without a minimum saving.
 
 ## Other rules
 - A need that an option meets is required once unless `times` gives another number, and 0 waives it. A need that nothing mentions isn't known, so it isn't required.
@@ -38,5 +41,8 @@ Those hold for a revision too, going by charges and leaving out barred options. 
 - However many pieces there are, the work that's done whatever the effort grows only as the input does.
 - In a revision, of two unbarred options with the same charge and needs, one that's in use counts as the earlier.
 - An option in use isn't outclassed by a new one of the same charge, even one that meets more needs, since that would be a change for nothing.
-- If any option is in use, each group keeps its patch unless the search finds a strictly lower total there. The patch first loses its spare and outclassed options, so dropping those doesn't count as a saving that excuses something new.
+- If any option is in use, each group keeps its patch unless the search finds a strictly lower total there. The patch first loses its spare and outclassed options, so dropping those doesn't count as a saving that excuses something new. It does count toward a minimum saving.
 - A barred option that's in use has no fee in the sum that's tested for overflow.
+- Never paying more than the plain patch comes before matching `solve`'s choice.
+- A barred option is in no group, so one that's in use gives no group anything to protect.
+- If a minimum saving keeps an option that would have been set aside, its group's reductions list only what's forced or unneeded, after those of the other groups.
