@@ -10,7 +10,7 @@ import ./solver/budget { Budget }
 import ./solver/floors { is_within }
 import ./solver/groups
 import ./solver/partial { Decision, Partial, kept_in, taken_in }
-import ./solver/patch
+import ./solver/patch { Patch }
 import ./solver/reasons { Step, after, are_sound }
 import ./solver/reduce
 import ./solver/selection { is_essential }

@@ -171,7 +171,8 @@ pub fn revise(
   name_sizes: List<Size> = options.map(option => option.name.size)
   Solution { steps, best: found, lower_bound } =
     Solution.find(numbered.problem, name_sizes, edit partial, effort)
-  best = patch.weigh(numbered.problem, allowed, steps, found.picks)
+  patched = Patch.of(numbered.problem, allowed)
+  best = patched.weigh(numbered.problem, allowed, steps, found.picks)
 
   proof numbered.agrees_on(options, times, best.picks)
   proof numbered.agrees_on(charged, times, best.picks)

@@ -10,13 +10,36 @@ import ./problem { Problem, is_cheapest_first, is_picked }
 import ./reasons { Step, after, are_sound }
 import ./selection { Selection, is_essential }
 
+pub type Patch {
+  pub readonly groups: Groups,
+  pub readonly plain: List<Bool>,
+  // The plain patch without its spare options.
+  pub readonly lean: List<Bool>,
+}
+
+pub fn Patch.of(problem: Problem, allowed: [Bool]) -> Patch {
+  proved require problem.fits() and problem.is_cover(allowed)
+  claim result.is_for(problem, allowed)
+  claim never panics
+  claim terminates
+
+  plain = plain_patch(problem, allowed)
+  Patch { groups: Groups.of(problem, allowed), lean: trimmed(problem, plain), plain }
+}
+
 // Returns the cover that the search found, with the patch in each group where that does no worse.
 // `steps` are the reductions that came before the search.
-pub fn weigh(problem: Problem, allowed: [Bool], steps: [Step], found: [Bool]) -> Selection {
+pub fn Patch.weigh(
+  self,
+  problem: Problem,
+  allowed: [Bool],
+  steps: [Step],
+  found: [Bool],
+) -> Selection {
   spec left = kept_in(after(opening(allowed), steps, steps.size))
 
   proved require problem.fits()
-    and problem.is_cover(allowed)
+    and @is_for(problem, allowed)
     and are_sound(problem, opening(allowed), steps)
   proved require problem.is_cover(found) and is_within(found, left)
   proved require every option in 0..found.size {
@@ -37,9 +60,11 @@ pub fn weigh(problem: Problem, allowed: [Bool], steps: [Step], found: [Bool]) ->
 
   proof reasons.staying_decided(problem, opening(allowed), steps, 0, steps.size)
   prove is_within(left, allowed)
-  plain = plain_patch(problem, allowed)
-  patch = tidied(problem, allowed, plain, steps)
-  groups = Groups.of(problem, allowed)
+  Patch { groups, plain, lean } = self
+
+  // It starts lean, so that no new rival is brought in for an option that was spare.
+  patch = tidied(problem, allowed, lean, steps)
+  proof picking_less(problem, allowed, lean, plain)
   found_costs = groups.costs(problem, found)
   plain_costs = groups.costs(problem, plain)
   patch_costs = groups.costs(problem, patch)
@@ -137,9 +162,7 @@ fn tidied(problem: Problem, allowed: [Bool], cover: [Bool], steps: [Step]) -> Li
     and is_within(result, kept_in(after(opening(allowed), steps, steps.size)))
   claim never panics
 
-  // It's trimmed first too, so that no new rival is brought in for an option that was spare.
-  var picks = trimmed(problem, cover)
-  proof picking_less(problem, allowed, picks, cover)
+  var picks = copy cover
   for at, step in steps {
     // The picks are a cover that keeps to the steps so far, and no group has paid for that.
     invariant problem.is_cover(picks) and agrees(after(opening(allowed), steps, at), picks)

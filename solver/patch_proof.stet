@@ -3,6 +3,15 @@
 
 part of patch
 
+pub spec fn Patch.is_for(self, problem: Problem, allowed: [Bool]) -> Bool {
+  @groups.is_for(problem, allowed)
+    and is_within(@plain, plain_picks(problem, allowed))
+    and is_within(@plain, allowed)
+    and is_within(@lean, @plain)
+    and problem.is_cover(@plain)
+    and problem.is_cover(@lean)
+}
+
 pub spec fn staying_in(problem: Problem, allowed: [Bool]) -> [Bool] {
   range_list(0, problem.costs.size)
     .map(option => is_picked(allowed, option) and problem.in_use.has(option))
