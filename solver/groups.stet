@@ -97,6 +97,13 @@ pub fn Groups.costs(self, problem: Problem, picks: [Bool]) -> List<Cost> {
   totals
 }
 
+// Marks the groups that have any of these options.
+pub fn Groups.having(self, options: [Size]) -> List<Bool> {
+  var marks = List.filled(@labels.size, false)
+  for option in options { marks[@labels[option]] = true }
+  marks
+}
+
 // Joins two sets of picks, using the second in the groups that are marked.
 pub fn Groups.mix(self, first: [Bool], second: [Bool], uses_second: [Bool]) -> List<Bool> {
   proved require first.size == second.size == uses_second.size == @labels.size
