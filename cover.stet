@@ -13,6 +13,7 @@ import ./solver/partial { Decision, Partial, kept_in, taken_in }
 import ./solver/patch { Patch }
 import ./solver/reasons { Step, after, are_sound }
 import ./solver/reduce
+import ./solver/savings { Outcome }
 import ./solver/selection { is_essential }
 import ./solver/sharing
 import ./solver/solution { Solution }

@@ -30,6 +30,7 @@ pub Revision is Shown {
     ]
 
     if @added.is_empty() and @dropped.is_empty() { lines.push("No change.") }
+    if @passed_up > 0 { lines.push("Savings of {@passed_up} were passed up.") }
     add_section(edit lines, "Added", @added)
     add_section(edit lines, "Dropped", @dropped)
     add_section(edit lines, "Chosen", @chosen)

@@ -18,6 +18,8 @@ pub data Revision {
   added: List<Text>,
   // The names in use that aren't chosen, in the order that they were first listed.
   dropped: List<Dropped>,
+  // The total, less the total that there would be with no minimum saving.
+  passed_up: Cost = 0,
 }
 
 pub data Dropped { name: Text, reason: DropReason }
@@ -32,7 +34,9 @@ pub type DropReason =
   | spare
 
 // Returns a cover with a low total charge, and no barred option. An option's charge is its cost,
-// plus the fee if it isn't in use. `times` and `effort` are as for `solve`.
+// plus the fee if it isn't in use. `times` and `effort` are as for `solve`. A group that has an
+// option in use gets nothing from outside its plain patch, unless it saves at least
+// `minimum_saving`.
 pub fn revise(
   options: [Option],
   in_use: [Text],
@@ -40,6 +44,7 @@ pub fn revise(
   fee: Cost = 0,
   times: Map<Text, Size> = Map(),
   effort: Size = default_effort,
+  minimum_saving: Cost = 0,
 ) -> Revision fails Refusal uses nothing {
   spec charged = at_charges(options, in_use, fee)
 
@@ -169,13 +174,15 @@ pub fn revise(
   var partial = Partial.allowing(numbered.problem, allowed)
   spec start = partial.decisions
   name_sizes: List<Size> = options.map(option => option.name.size)
-  Solution { steps, best: found, lower_bound } =
+  Solution { steps: first_steps, best: found, lower_bound } =
     Solution.find(numbered.problem, name_sizes, edit partial, effort)
   patched = Patch.of(numbered.problem, allowed)
-  best = patched.weigh(numbered.problem, allowed, steps, found.picks)
+  best = patched.weigh(numbered.problem, allowed, first_steps, found.picks)
+  Outcome { picks: picked, cost: total, steps } =
+    savings.pass_up(numbered.problem, allowed, patched, first_steps, best, minimum_saving)
 
-  proof numbered.agrees_on(options, times, best.picks)
-  proof numbered.agrees_on(charged, times, best.picks)
+  proof numbered.agrees_on(options, times, picked)
+  proof numbered.agrees_on(charged, times, picked)
   prove every picks: List<Bool> {
     if is_cover(options, times, picks) and has_none_barred(options, barred, picks) {
       lower_bound <= cost_of(charged, picks)
@@ -185,28 +192,28 @@ pub fn revise(
     numbered.agrees_on(charged, times, picks)
   }
 
-  chosen = choices(options, times, numbered, best.picks)
-  added = added_names(options, used, best.picks)
-  dropped = dropped_names(options, times, numbered, positions, in_use, barred, best.picks)
+  chosen = choices(options, times, numbered, picked)
+  added = added_names(options, used, picked)
+  dropped = dropped_names(options, times, numbered, positions, in_use, barred, picked)
   reductions = steps.map(step => reduction(options, numbered, step))
-  proof weighing(charged, times, in_use, barred, numbered, best.picks)
+  proof weighing(charged, times, in_use, barred, numbered, picked)
   proof barring(charged, barred, start)
-  proof explaining(
-    charged,
-    times,
-    numbered,
-    as_set_aside(barred),
-    start,
-    steps,
-    reductions,
-    best.picks,
-  )
-  proof adding_fees(options, in_use, fee, best.picks, options.size)
+  proof explaining(charged, times, numbered, as_set_aside(barred), start, steps, reductions, picked)
+  proof adding_fees(options, in_use, fee, picked, options.size)
   prove added.size
-    == range_list(0, options.size).count(at => best.picks[at] and not in_use.has(options[at].name))
-  total = best.cost
+    == range_list(0, options.size).count(at => picked[at] and not in_use.has(options[at].name))
   fees = fee * added.size
-  Revision { chosen, cost: total - fees, fees, total, lower_bound, reductions, added, dropped }
+  Revision {
+    chosen,
+    cost: total - fees,
+    fees,
+    total,
+    lower_bound,
+    reductions,
+    added,
+    dropped,
+    passed_up: total - best.cost,
+  }
 }
 
 spec fn are_positions(options: [Option], positions: Map<Text, Size>) -> Bool {

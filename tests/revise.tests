@@ -4,15 +4,15 @@ import cover { Dropped, Option, Refusal, Revision, Shortage }
 
 import ./shapes
 
-fn option(name: Str, cost: cover.Cost, needs: Str) -> Option {
+pub fn option(name: Str, cost: cover.Cost, needs: Str) -> Option {
   Option { name, cost, meets: names(needs) }
 }
 
-fn names(words: Str) -> List<Text> { words.words().map(word => "{word}") }
+pub fn names(words: Str) -> List<Text> { words.words().map(word => "{word}") }
 
-fn chosen_names(answer: Revision) -> List<Text> { answer.chosen.map(choice => choice.name) }
+pub fn chosen_names(answer: Revision) -> List<Text> { answer.chosen.map(choice => choice.name) }
 
-fn suppliers() -> List<Option> {
+pub fn suppliers() -> List<Option> {
   [
     option("Acme", 40, "bolts nuts"),
     option("Birch", 35, "bolts paint"),
@@ -23,7 +23,7 @@ fn suppliers() -> List<Option> {
   ]
 }
 
-const bolts_twice: Map<Text, Size> = Map.of_pairs([("bolts", 2)])
+pub const bolts_twice: Map<Text, Size> = Map.of_pairs([("bolts", 2)])
 
 fn revised(in_use: Str, barred: Str = "", fee: cover.Cost = 0) -> Revision {
   cover.revise(suppliers(), names(in_use), names(barred), fee, bolts_twice)
