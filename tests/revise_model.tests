@@ -8,8 +8,8 @@ import ./model { Case, times_met }
 
 data Request { case: Case, in_use: List<Text>, barred: List<Text>, fee: cover.Cost }
 
-fn Request.revise(self, effort: Size) -> Revision {
-  cover.revise(@case.options, @in_use, @barred, @fee, @case.times, effort)
+fn Request.revise(self, effort: Size, minimum: cover.Cost = 0) -> Revision {
+  cover.revise(@case.options, @in_use, @barred, @fee, @case.times, effort, minimum)
 }
 
 fn Request.is_new(self, option: Option) -> Bool { not @in_use.has(option.name) }
@@ -51,11 +51,15 @@ fn groups_of(case: Case) -> List<List<Option>> {
 
 fn total(options: [Option]) -> Int { options.sum(option => option.cost) }
 
+fn those_chosen(options: [Option], chosen: [Choice]) -> List<Option> {
+  options.filter(option => chosen.any(choice => choice.name == option.name))
+}
+
 fn Request.changes_nothing_for_nothing(self, chosen: [Choice]) -> Bool {
   patch = @plain_patch()
   (groups_of(@charged()) + [@charged().options]).all(group => {
     patched = group.filter(option => patch.has(option))
-    picked = group.filter(option => chosen.any(choice => choice.name == option.name))
+    picked = those_chosen(group, chosen)
     must_save = picked.any(option => @is_new(option)) and not patched.any(option => @is_new(option))
     if must_save { total(picked) < total(patched) } else { total(picked) <= total(patched) }
   })
@@ -179,6 +183,61 @@ test "with nothing in use, the answer is solve's unless that costs more than the
       expect answer.lower_bound == solved.lower_bound and answer.reductions == solved.reductions
       expect request.changes_nothing_for_nothing(answer.chosen)
       expect (answer.chosen == solved.chosen) == request.changes_nothing_for_nothing(solved.chosen)
+    }
+  }
+}
+
+// A group, what its plain patch has, and what a revision with no minimum saving chooses there.
+data Group { options: List<Option>, patched: List<Option>, usual: List<Option> }
+
+fn Group.saving(self) -> cover.Cost { total(@patched) - total(@usual) }
+
+// Tries a minimum on each side of each group's saving.
+fn Request.check_minimums(self, effort: Size) {
+  usual = @revise(effort)
+  patch = @plain_patch()
+  groups = groups_of(@charged()).map(options => Group {
+    options,
+    patched: options.filter(option => patch.has(option)),
+    usual: those_chosen(options, usual.chosen),
+  })
+
+  edges: List<cover.Cost> = groups.flat_map(group => [group.saving(), group.saving() + 1])
+  for minimum in Set.of(edges + [Int.max_value()]) {
+    answer = @revise(effort, minimum)
+    @check_answer(answer)
+    expect answer.total - answer.passed_up == usual.total
+    expect answer.lower_bound == usual.lower_bound
+    if answer.chosen == usual.chosen { expect answer == usual }
+    for group in groups {
+      picked = those_chosen(group.options, answer.chosen)
+      if group.saving() < minimum and group.options.any(option => not @is_new(option)) {
+        // The answer is a cover, so whatever it leaves out of the patch was spare.
+        expect picked.all(option => group.patched.has(option))
+      } else {
+        expect picked == group.usual
+      }
+
+      if picked == group.usual { expect group.reductions(answer) == group.reductions(usual) }
+    }
+  }
+}
+
+fn Group.reductions(self, answer: Revision) -> List<cover.Reduction> {
+  answer.reductions.filter(reduction => @options.any(option => option.name == reduction.option))
+}
+
+test "each group is judged alone against a minimum saving, wherever the search stops" {
+  set_time_limit(240s)
+  for seed in 0..150 {
+    for case in [model.random_case(seed), model.crowded_case(seed), several_groups(seed)] {
+      request = random_request(case, seed)
+      short = cover.shortages(case.options, case.times, request.barred)
+      if short.is_empty() {
+        for effort in efforts { request.check_minimums(effort) }
+      } else {
+        expect request.revise(0, Int.max_value()) fails :uncoverable(named) and named == short
+      }
     }
   }
 }
