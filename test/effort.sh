@@ -25,7 +25,7 @@ expect_at_most() {
 
 # Takes a problem, and one of the same shape that's four times as large.
 check() {
-  for call in cover.solve revise_every_third; do
+  for call in cover.solve revise_every_third keep_every_third; do
     base=$(work "$1, effort: 0")
     for effort in 1000000 8000000; do
       expect_at_most "$1, effort: $effort" $((base + work_per_step * effort))

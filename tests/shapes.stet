@@ -70,8 +70,26 @@ pub fn revise_every_third(
   options: [Option],
   times: Map<Text, Size> = Map(),
   effort: Size = 0,
+  minimum_saving: cover.Cost = 0,
 ) -> cover.Revision {
   in_use = List.filled_by(options.size / 3, i => options[3 * i].name)
   barred = Option { ..options[0], name: "barred" }
-  cover.revise(options + [barred], in_use, [barred.name], fee: 1, times: times, effort: effort)
+  cover.revise(
+    options + [barred],
+    in_use,
+    [barred.name],
+    fee: 1,
+    times: times,
+    effort: effort,
+    minimum_saving: minimum_saving,
+  )
+}
+
+// The same revision, with every saving passed up.
+pub fn keep_every_third(
+  options: [Option],
+  times: Map<Text, Size> = Map(),
+  effort: Size = 0,
+) -> cover.Revision {
+  revise_every_third(options, times, effort, Int.max_value())
 }

@@ -39,6 +39,15 @@ test "an answer is no larger than its problem and the effort account for" (
 
   // A revision also lists each option as added or dropped, at most once.
   in_use = List.filled_by(options.size / 2, i => options[2 * i].name)
-  revised = "{cover.revise(options, in_use + in_use, fee: 1, times: times, effort: effort)}"
-  expect revised.size <= wording_size + 3 * problem_size + effort / 2 + max_length
+  for minimum in [0, Int.max_value()] {
+    revised = cover.revise(
+      options,
+      in_use + in_use,
+      fee: 1,
+      times: times,
+      effort: effort,
+      minimum_saving: minimum,
+    )
+    expect "{revised}".size <= wording_size + 3 * problem_size + effort / 2 + max_length
+  }
 }
