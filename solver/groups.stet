@@ -99,6 +99,14 @@ pub fn Groups.costs(self, problem: Problem, picks: [Bool]) -> List<Cost> {
 
 // Marks the groups that have any of these options.
 pub fn Groups.having(self, options: [Size]) -> List<Bool> {
+  proved require every option in options { option < @labels.size }
+  claim result.size == @labels.size
+  claim every group, is_marked in result {
+    is_marked == any option in options { @labels[option] == group }
+  }
+
+  claim never panics
+
   var marks = List.filled(@labels.size, false)
   for option in options { marks[@labels[option]] = true }
   marks

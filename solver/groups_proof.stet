@@ -106,6 +106,34 @@ pub proof fn Groups.covering(
   }
 }
 
+// Picks that are the same in an option's group meet its unwaived needs equally often.
+pub proof fn Groups.meeting_alike(
+  self,
+  problem: Problem,
+  allowed: [Bool],
+  first: [Bool],
+  second: [Bool],
+  option: Int,
+) {
+  require @is_for(problem, allowed), is_picked(allowed, option)
+  require is_within(first, allowed), is_within(second, allowed)
+  require every other, group in @labels {
+    if group == @labels[option] { first[other] == second[other] }
+  }
+
+  claim every need, demand in problem.demands {
+    if demand > 0 and problem.does_meet(option, need) {
+      problem.times_met(first, need) == problem.times_met(second, need)
+    }
+  } by {
+    prove every other in 0..@labels.size {
+      if problem.does_meet(other, need) { first[other] == second[other] }
+    } by {
+      prove are_linked(problem, allowed, need, option, other) == allowed[other]
+    }
+  }
+}
+
 // What's paid within some whole groups is the sum of what's paid in each.
 pub proof fn Groups.adding_up(self, problem: Problem, picks: [Bool], within: [Bool]) {
   require within.size == @labels.size == problem.costs.size

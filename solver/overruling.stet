@@ -1,11 +1,15 @@
 // Keeps the reductions true of a cover that has an outclassed option.
 
+part overruling_proof
+
 import ./budget { Budget }
+import ./floors { agrees, is_within }
 import ./groups { Groups }
-import ./partial { Decision, Partial }
-import ./problem { Problem }
-import ./reasons { Step }
+import ./partial { Decision, Partial, kept_in, opening, taken_in }
+import ./problem { Problem, is_picked }
+import ./reasons { Step, after, are_sound }
 import ./reduce
+import ./selection { is_essential }
 
 // Returns reductions that a cover keeps to, if it has nothing to spare. A step can rest on any
 // earlier one in its group, so a group that picks an outclassed option loses all of its steps, and
@@ -17,23 +21,84 @@ pub fn steps_for(
   steps: [Step],
   picks: [Bool],
 ) -> List<Step> {
-  is_overruled = groups.having(outclassed_picks(steps, picks))
+  proved require groups.is_for(problem, allowed) and are_sound(problem, opening(allowed), steps)
+  proved require every step in steps { step.is_fair(problem) }
+  proved require problem.is_cover(picks) and is_within(picks, allowed)
+  proved require every option in 0..picks.size {
+    if picks[option] { is_essential(problem, picks, option) }
+  }
+
+  claim are_sound(problem, opening(allowed), result)
+  claim is_within(picks, kept_in(after(opening(allowed), result, result.size)))
+  claim never panics
+  claim terminates
+
+  outclassed = steps.filter(step => step.reason is :outclassed_by(_) and picks[step.option])
+  is_overruled = groups.having(outclassed.map(step => step.option))
+  var partial = Partial.allowing(problem, allowed)
+  standing = replay(problem, allowed, groups, is_overruled, steps, edit partial)
+  prove picks_none_outclassed(picks, standing)
+
+  // With no budget, nothing is found to be outclassed.
+  var nothing = Budget.empty()
+  further = reduce.reduce(problem, [], edit partial, edit nothing)
+  proof joining_steps(problem, opening(allowed), standing, further, further.size)
+  prove standing + further == standing + further[..further.size]
+  all = standing + further
+  proof keeping_to(problem, opening(allowed), all, picks, all.size)
+  all
+}
+
+// Takes the steps of the groups that aren't overruled, and returns them.
+fn replay(
+  problem: Problem,
+  allowed: [Bool],
+  groups: Groups,
+  is_overruled: [Bool],
+  steps: [Step],
+  edit partial: Partial,
+) -> List<Step> {
+  spec start = opening(allowed)
+
+  proved require groups.is_for(problem, allowed) and is_overruled.size == allowed.size
+  proved require are_sound(problem, start, steps) and every step in steps { step.is_fair(problem) }
+  proved require partial.is_for(problem) and partial.decisions == start
+  claim partial.is_for(problem) and partial.decisions == after(start, result, result.size)
+  claim are_sound(problem, start, result)
+  claim every step in result {
+    steps.has(step) and not is_overruled[groups.labels[step.option]]
+  }
+
+  claim never panics
+
   var standing = List<Step>()
-  var decisions: List<Decision> =
-    allowed.map(is_allowed => if is_allowed { :open } else { :dropped })
-  for step in steps {
+  for at, step in steps {
+    invariant partial.is_for(problem) and partial.decisions == after(start, standing, standing.size)
+    invariant are_sound(problem, start, standing)
+    invariant every each in standing {
+      each.option < allowed.size
+        and steps.has(each)
+        and not is_overruled[groups.labels[each.option]]
+    }
+
+    // In those groups, all is as it was when this step was first taken.
+    invariant every option, group in groups.labels {
+      is_overruled[group] or partial.decisions[option] == after(start, steps, at)[option]
+    }
+
     if is_overruled[groups.labels[step.option]] { continue }
-    decisions[step.option] = if step.reason is :forced_by(_) { :taken } else { :dropped }
+    proof reasons.staying_decided(problem, start, steps, 0, at)
+    proof reasons.staying_decided(problem, start, standing, 0, standing.size)
+    proof still_holding(problem, allowed, groups, step, after(start, steps, at), partial.decisions)
+    proof reasons.adding_step(problem, start, standing, step)
+    if step.reason is :forced_by(_) {
+      partial.take_option(problem, step.option)
+    } else {
+      partial.drop_option(problem, step.option)
+    }
+
     standing.push(step)
   }
 
-  // With no budget, nothing is found to be outclassed.
-  var partial = Partial.new(problem, decisions), nothing = Budget.empty()
-  standing + reduce.reduce(problem, [], edit partial, edit nothing)
-}
-
-fn outclassed_picks(steps: [Step], picks: [Bool]) -> List<Size> {
-  steps
-    .filter(step => step.reason is :outclassed_by(_) and picks[step.option])
-    .map(step => step.option)
+  standing
 }

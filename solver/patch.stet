@@ -48,6 +48,13 @@ pub fn Patch.weigh(
 
   proved require every step in steps { step.is_fair(problem) }
   claim is_no_worse(problem, allowed, result.picks, plain_picks(problem, allowed))
+  claim if not problem.in_use.is_empty() {
+    every group in 0..allowed.size {
+      cost_within(problem, result.picks, @groups.members(group))
+        <= cost_within(problem, @lean, @groups.members(group))
+    }
+  }
+
   claim result.is_for(problem)
     and is_within(result.picks, left)
     and is_within(result.picks, allowed)
@@ -65,6 +72,7 @@ pub fn Patch.weigh(
   // It starts lean, so that no new rival is brought in for an option that was spare.
   patch = tidied(problem, allowed, lean, steps)
   proof picking_less(problem, allowed, lean, plain)
+  proof chaining(problem, allowed, patch, lean, plain)
   found_costs = groups.costs(problem, found)
   plain_costs = groups.costs(problem, plain)
   patch_costs = groups.costs(problem, patch)
@@ -82,9 +90,11 @@ pub fn Patch.weigh(
   proof groups.covering(problem, allowed, found, patch, uses_patch, mixed)
   prove every group in 0..allowed.size {
     is_no_worse_in(problem, mixed, plain, groups.members(group))
+      and (problem.in_use.is_empty() or is_no_worse_in(problem, mixed, lean, groups.members(group)))
   } by {
     members = groups.members(group)
     prove is_closed(problem, allowed, members)
+    prove is_no_worse_in(problem, patch, lean, members)
     if uses_patch[group] {
       prove cost_within(problem, mixed, members) == cost_within(problem, patch, members)
       prove is_no_worse_in(problem, patch, plain, members)
@@ -189,6 +199,10 @@ fn tidied(problem: Problem, allowed: [Bool], cover: [Bool], steps: [Step]) -> Li
 fn trimmed(problem: Problem, cover: [Bool]) -> List<Bool> {
   proved require problem.fits() and problem.is_cover(cover)
   claim problem.is_cover(result) and is_within(result, cover)
+  claim every option in 0..result.size {
+    if result[option] { is_essential(problem, result, option) }
+  }
+
   claim never panics
 
   Selection.trimmed(problem, cover)?.picks else panic("it's a cover")

@@ -10,6 +10,9 @@ pub spec fn Patch.is_for(self, problem: Problem, allowed: [Bool]) -> Bool {
     and is_within(@lean, @plain)
     and problem.is_cover(@plain)
     and problem.is_cover(@lean)
+    and every option in 0..@lean.size {
+      if @lean[option] { is_essential(problem, @lean, option) }
+    }
 }
 
 pub spec fn staying_in(problem: Problem, allowed: [Bool]) -> [Bool] {
@@ -145,7 +148,7 @@ pub spec fn is_no_worse(problem: Problem, allowed: [Bool], picks: [Bool], others
   }
 }
 
-proof fn picking_less(problem: Problem, allowed: [Bool], few: [Bool], many: [Bool]) {
+pub proof fn picking_less(problem: Problem, allowed: [Bool], few: [Bool], many: [Bool]) {
   require is_within(few, many)
   claim is_no_worse(problem, allowed, few, many)
 }
@@ -217,7 +220,7 @@ proof fn having_to_add(
 }
 
 // What's no worse in each group is no worse in any of them together.
-proof fn joining_groups(
+pub proof fn joining_groups(
   problem: Problem,
   allowed: [Bool],
   groups: Groups,

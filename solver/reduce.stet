@@ -30,6 +30,10 @@ pub fn reduce(
   claim loses_nothing(problem, old partial.decisions, partial.decisions)
   claim are_sound(problem, old partial.decisions, result)
   claim every step in result { step.is_fair(problem) }
+  claim if old budget.left == 0 {
+    every step in result { step.reason is not :outclassed_by(_) }
+  }
+
   claim partial.decisions == after(old partial.decisions, result, result.size)
   claim every option, decision in partial.decisions {
     decision != :open or partial.is_in_doubt(problem, option)
@@ -106,6 +110,7 @@ fn decide(
     problem.is_cover(kept_in(partial.decisions))
   }
 
+  claim if result is some(:outclassed_by(_)) { old budget.left > 0 }
   claim budget.left <= old budget.left
   claim never panics
 
@@ -164,6 +169,7 @@ fn find_rivals(
     every rival in found { is_fair_swap(problem, option, rival) }
   }
 
+  claim if old budget.left == 0 { result is none }
   claim budget.left <= old budget.left
   claim never panics
 

@@ -1,10 +1,15 @@
 // Passes up the savings that are too small to bother with.
 
+part savings_proof
+
+import ./floors { is_within }
+import ./groups { Groups, cost_within, is_closed }
 import ./overruling
-import ./patch { Patch }
+import ./partial { kept_in, opening }
+import ./patch as patching { Patch, is_no_worse, is_no_worse_in, plain_picks }
 import ./problem { Cost, Problem }
-import ./reasons { Step }
-import ./selection { Selection }
+import ./reasons { Step, after, are_sound }
+import ./selection { Selection, is_essential }
 
 // A cover, its cost, and reductions that it keeps to.
 pub data Outcome { picks: List<Bool>, cost: Cost, steps: List<Step> }
@@ -19,14 +24,38 @@ pub fn pass_up(
   best: Selection,
   minimum: Cost,
 ) -> Outcome {
+  spec start = opening(allowed)
+
+  proved require problem.fits() and patch.is_for(problem, allowed)
+  proved require are_sound(problem, start, steps) and every step in steps { step.is_fair(problem) }
+  proved require best.is_for(problem)
+    and is_within(best.picks, kept_in(after(start, steps, steps.size)))
+  proved require is_lean_cover(problem, allowed, best.picks)
+  proved require is_no_worse(problem, allowed, best.picks, plain_picks(problem, allowed))
+  proved require if not problem.in_use.is_empty() {
+    every group in 0..allowed.size {
+      cost_within(problem, best.picks, patch.groups.members(group))
+        <= cost_within(problem, patch.lean, patch.groups.members(group))
+    }
+  }
+
+  claim is_lean_cover(problem, allowed, result.picks)
+  claim is_no_worse(problem, allowed, result.picks, plain_picks(problem, allowed))
+  claim best.cost <= result.cost == problem.cost_of(result.picks)
+  claim are_sound(problem, start, result.steps)
+  claim is_within(result.picks, kept_in(after(start, result.steps, result.steps.size)))
+  claim never panics
+  claim terminates
+
   // No group saves less than nothing, so there's no need to look.
   if minimum == 0 { return Outcome { picks: best.picks, cost: best.cost, steps } }
 
-  picks = patch.groups.mix(
-    best.picks,
-    patch.lean,
-    held_groups(problem, allowed, patch, best.picks, minimum),
-  )
+  is_held = held_groups(problem, allowed, patch, best.picks, minimum)
+  picks = patch.groups.mix(best.picks, patch.lean, is_held)
+  proof patching.picking_less(problem, allowed, patch.lean, plain_picks(problem, allowed))
+  proof staying_lean(problem, allowed, patch.groups, best.picks, patch.lean, is_held, picks)
+  proof staying_no_worse(problem, allowed, patch.groups, best.picks, patch.lean, is_held, picks)
+  proof paying_more(problem, allowed, patch.groups, best.picks, patch.lean, is_held, picks)
   Outcome {
     cost: problem.total_cost(picks),
     steps: overruling.steps_for(problem, allowed, patch.groups, steps, picks),
@@ -42,6 +71,14 @@ fn held_groups(
   picks: [Bool],
   minimum: Cost,
 ) -> List<Bool> {
+  proved require problem.fits() and patch.is_for(problem, allowed) and picks.size == allowed.size
+  claim result.size == allowed.size
+  claim if problem.in_use.is_empty() {
+    every is_held in result { not is_held }
+  }
+
+  claim never panics
+
   options: List<Size> = List.filled_by(allowed.size, option => option)
   is_in_use =
     patch.groups.having(options.filter(option => allowed[option] and problem.in_use.has(option)))
