@@ -104,6 +104,18 @@ pub fn revise(
     is_worth_it_in_each_group(charged, times, in_use, barred, picks_of(options, result.chosen))
   }
 
+  // A group with an option in use gets nothing from outside its patch unless it saves the minimum.
+  claim if succeeds {
+    keeps_to_minimum(
+      charged,
+      times,
+      in_use,
+      barred,
+      minimum_saving,
+      picks_of(options, result.chosen),
+    )
+  }
+
   // The names in use, less those dropped, plus those added, are exactly those chosen.
   claim if succeeds {
     every name: Text {
@@ -197,6 +209,10 @@ pub fn revise(
   dropped = dropped_names(options, times, numbered, positions, in_use, barred, picked)
   reductions = steps.map(step => reduction(options, numbered, step))
   proof weighing(charged, times, in_use, barred, numbered, picked)
+  proof judging(
+    charged, times, in_use, barred, minimum_saving, numbered, patched.groups, best.picks, picked,
+  )
+  proof keeping_to_minimum(charged, times, in_use, barred, minimum_saving, best.picks, picked)
   proof barring(charged, barred, start)
   proof explaining(charged, times, numbered, as_set_aside(barred), start, steps, reductions, picked)
   proof adding_fees(options, in_use, fee, picked, options.size)
@@ -213,6 +229,60 @@ pub fn revise(
     added,
     dropped,
     passed_up: total - best.cost,
+  }
+}
+
+// How a revision with a minimum saving compares with the same one without it.
+pub proof fn passing_up(
+  options: [Option],
+  in_use: [Text],
+  barred: [Text],
+  fee: Cost,
+  times: Map<Text, Size>,
+  effort: Size,
+  minimum_saving: Cost,
+) {
+  spec charged = at_charges(options, in_use, fee)
+
+  // The totals differ by the savings passed up, and the bound is the same.
+  claim if revise(options, in_use, barred, fee, times, effort) returns usual {
+    if revise(options, in_use, barred, fee, times, effort, minimum_saving) returns answer {
+      answer.total - answer.passed_up == usual.total and answer.lower_bound == usual.lower_bound
+    }
+  }
+
+  // A group is held to its plain patch if it saves too little, and otherwise gets the same options.
+  claim if revise(options, in_use, barred, fee, times, effort) returns usual {
+    if revise(options, in_use, barred, fee, times, effort, minimum_saving) returns answer {
+      is_judged_by_group(
+        charged,
+        times,
+        in_use,
+        barred,
+        minimum_saving,
+        picks_of(options, usual.chosen),
+        picks_of(options, answer.chosen),
+      )
+    }
+  }
+
+  if revise(options, in_use, barred, fee, times, effort) returns usual
+      and revise(options, in_use, barred, fee, times, effort, minimum_saving) returns answer {
+    numbered = numbering.number_needs(options, times, Set.of(in_use), fee)
+    allowed = all_but(options, barred)
+    charging(options, in_use, fee, times, numbered)
+    numbered.agrees_on(options, times, allowed)
+    judging(
+      charged,
+      times,
+      in_use,
+      barred,
+      minimum_saving,
+      numbered,
+      Patch.of(numbered.problem, allowed).groups,
+      picks_of(options, usual.chosen),
+      picks_of(options, answer.chosen),
+    )
   }
 }
 

@@ -120,3 +120,100 @@ proof fn weighing(
   prove those_within(picks, all_of(charged)) == picks
   prove those_within(patched, all_of(charged)) == patched
 }
+
+// One group, in the caller's names, is the members of one of the numbered groups.
+proof fn finding_group(
+  charged: [Option],
+  times: Map<Text, Size>,
+  barred: [Text],
+  numbered: Numbered,
+  found: groups.Groups,
+  group: List<Bool>,
+  member: Int,
+) {
+  spec allowed = unbarred(charged, barred)
+
+  require numbered.is_for(charged, times), found.is_for(numbered.problem, allowed)
+  require is_one_group(charged, times, barred, group), 0 <= member < charged.size, group[member]
+
+  claim group == found.members(found.labels[member])
+
+  members = found.members(found.labels[member])
+  prove groups.is_closed(numbered.problem, allowed, group)
+  prove groups.is_closed(numbered.problem, allowed, members)
+  naming_groups(charged, times, barred, numbered, members)
+  prove every at in 0..charged.size {
+    if group[at] { members[at] }
+  }
+
+  prove every at in 0..charged.size {
+    if members[at] { group[at] }
+  }
+}
+
+proof fn naming_groups(
+  charged: [Option],
+  times: Map<Text, Size>,
+  barred: [Text],
+  numbered: Numbered,
+  within: [Bool],
+) {
+  require numbered.is_for(charged, times),
+    groups.is_closed(numbered.problem, unbarred(charged, barred), within)
+  claim are_whole_groups(charged, times, barred, within)
+}
+
+proof fn judging(
+  charged: [Option],
+  times: Map<Text, Size>,
+  in_use: [Text],
+  barred: [Text],
+  minimum: Int,
+  numbered: Numbered,
+  found: groups.Groups,
+  usual: [Bool],
+  picks: [Bool],
+) {
+  spec allowed = unbarred(charged, barred)
+
+  require numbered.is_for(charged, times), found.is_for(numbered.problem, allowed)
+  require every at, option in charged { numbered.problem.in_use.has(at) == in_use.has(option.name) }
+  require usual.size == picks.size == charged.size
+  require savings.is_judged(numbered.problem, allowed, found, minimum, usual, picks)
+
+  claim is_judged_by_group(charged, times, in_use, barred, minimum, usual, picks)
+
+  patched = plain_patch(charged, times, in_use, barred)
+  patching(charged, times, in_use, barred, numbered)
+  prove every group: List<Bool> {
+    if is_one_group(charged, times, barred, group) {
+      if saves_too_little(charged, times, in_use, barred, minimum, usual, group) {
+        is_within(those_within(picks, group), patched)
+      } else {
+        those_within(picks, group) == those_within(usual, group)
+      }
+    }
+  } by {
+    if group.find(true) is some(member) {
+      finding_group(charged, times, barred, numbered, found, group, member)
+      restricting(charged, times, in_use, numbered, usual, group)
+      restricting(charged, times, in_use, numbered, patched, group)
+      prove saves_too_little(charged, times, in_use, barred, minimum, usual, group)
+        == savings.falls_short(numbered.problem, allowed, minimum, usual, group)
+    }
+  }
+}
+
+// A group that saves too little with the minimum would have saved too little without it.
+proof fn keeping_to_minimum(
+  charged: [Option],
+  times: Map<Text, Size>,
+  in_use: [Text],
+  barred: [Text],
+  minimum: Int,
+  usual: [Bool],
+  picks: [Bool],
+) {
+  require is_judged_by_group(charged, times, in_use, barred, minimum, usual, picks)
+  claim keeps_to_minimum(charged, times, in_use, barred, minimum, picks)
+}

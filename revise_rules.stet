@@ -151,3 +151,80 @@ pub spec fn is_worth_it_in_each_group(
     }
   }
 }
+
+// These are whole groups, and no other whole groups have only some of them.
+pub spec fn is_one_group(
+  charged: [Option],
+  times: Map<Text, Size>,
+  barred: [Text],
+  within: [Bool],
+) -> Bool {
+  are_whole_groups(charged, times, barred, within) and every others: List<Bool> {
+    if are_whole_groups(charged, times, barred, others) {
+      every a in 0..charged.size {
+        every b in 0..charged.size {
+          if within[a] and within[b] { others[a] == others[b] }
+        }
+      }
+    }
+  }
+}
+
+// The group has an option in use, and the picks save less than the minimum there.
+pub spec fn saves_too_little(
+  charged: [Option],
+  times: Map<Text, Size>,
+  in_use: [Text],
+  barred: [Text],
+  minimum: Int,
+  picks: [Bool],
+  group: [Bool],
+) -> Bool {
+  patched = plain_patch(charged, times, in_use, barred)
+  saving =
+    cost_of(charged, those_within(patched, group)) - cost_of(charged, those_within(picks, group))
+  saving < minimum and any at in 0..charged.size {
+    group.get(at) == true and in_use.has(charged[at].name) and not barred.has(charged[at].name)
+  }
+}
+
+// No group that saves too little has anything from outside its plain patch.
+pub spec fn keeps_to_minimum(
+  charged: [Option],
+  times: Map<Text, Size>,
+  in_use: [Text],
+  barred: [Text],
+  minimum: Int,
+  picks: [Bool],
+) -> Bool {
+  opaque
+  every group: List<Bool> {
+    if is_one_group(charged, times, barred, group)
+        and saves_too_little(charged, times, in_use, barred, minimum, picks, group) {
+      is_within(those_within(picks, group), plain_patch(charged, times, in_use, barred))
+    }
+  }
+}
+
+// `usual` has what's picked with no minimum. Each group picks just that, unless it saves too
+// little.
+pub spec fn is_judged_by_group(
+  charged: [Option],
+  times: Map<Text, Size>,
+  in_use: [Text],
+  barred: [Text],
+  minimum: Int,
+  usual: [Bool],
+  picks: [Bool],
+) -> Bool {
+  opaque
+  every group: List<Bool> {
+    if is_one_group(charged, times, barred, group) {
+      if saves_too_little(charged, times, in_use, barred, minimum, usual, group) {
+        is_within(those_within(picks, group), plain_patch(charged, times, in_use, barred))
+      } else {
+        those_within(picks, group) == those_within(usual, group)
+      }
+    }
+  }
+}

@@ -119,7 +119,7 @@ pub fn Patch.weigh(
 fn plain_patch(problem: Problem, allowed: [Bool]) -> List<Bool> {
   proved require problem.is_cover(allowed)
   claim problem.is_cover(result) and is_within(result, allowed)
-  claim is_within(result, plain_picks(problem, allowed))
+  claim result == plain_picks(problem, allowed)
   claim never panics
 
   staying = List.filled_by(allowed.size, option => allowed[option] and problem.in_use.has(option))
@@ -129,6 +129,11 @@ fn plain_patch(problem: Problem, allowed: [Bool]) -> List<Bool> {
   for need, demand in problem.demands {
     invariant is_within(staying, picks) and is_within(picks, plain_picks(problem, allowed))
     invariant every done in 0..need { problem.times_met(picks, done) >= problem.demands[done] }
+    invariant every done in 0..need {
+      every option in 0..picks.size {
+        if is_filler(problem, allowed, done, option) { picks[option] }
+      }
+    }
 
     if counts[need] < demand {
       fill(problem, allowed, need, demand - counts[need], edit picks)
@@ -149,6 +154,10 @@ fn fill(problem: Problem, allowed: [Bool], need: Size, missing: Size, edit picks
   proved require is_within(staying, picks) and is_within(picks, plain_picks(problem, allowed))
   claim is_within(old picks, picks) and is_within(picks, plain_picks(problem, allowed))
   claim problem.times_met(picks, need) >= problem.demands[need]
+  claim every option in 0..picks.size {
+    if is_filler(problem, allowed, need, option) { picks[option] }
+  }
+
   claim never panics
 
   others =
@@ -156,6 +165,10 @@ fn fill(problem: Problem, allowed: [Bool], need: Size, missing: Size, edit picks
   proof having_enough(problem, allowed, need, others)
   prove every at in 0..missing { plain_picks(problem, allowed)[others[at]] } by {
     ranking(problem, allowed, need, others, at)
+  }
+
+  prove every at in missing..others.size { not is_filler(problem, allowed, need, others[at]) } by {
+    ranking_behind(problem, allowed, need, others, at)
   }
 
   for option in others[..missing] { picks[option] = true }

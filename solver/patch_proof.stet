@@ -5,7 +5,7 @@ part of patch
 
 pub spec fn Patch.is_for(self, problem: Problem, allowed: [Bool]) -> Bool {
   @groups.is_for(problem, allowed)
-    and is_within(@plain, plain_picks(problem, allowed))
+    and @plain == plain_picks(problem, allowed)
     and is_within(@plain, allowed)
     and is_within(@lean, @plain)
     and problem.is_cover(@plain)
@@ -123,6 +123,41 @@ proof fn ranking(problem: Problem, allowed: [Bool], need: Int, others: [Size], a
     other => is_ahead(problem, allowed, need, option, other),
     others[..at],
   )
+}
+
+// Every option that's listed before one is ahead of it.
+proof fn ranking_behind(problem: Problem, allowed: [Bool], need: Int, others: [Size], at: Int) {
+  require 0 <= at < others.size, is_cheapest_first(problem.costs, problem.in_use, others)
+  require every option in others { can_fill(problem, allowed, need, option) }
+  decreases at
+  claim rank(problem, allowed, need, others[at]) >= at
+
+  if at > 0 {
+    ranking_behind(problem, allowed, need, others, at - 1)
+    comparing_counts(
+      problem.costs.size,
+      other => is_ahead(problem, allowed, need, others[at - 1], other),
+      other => is_ahead(problem, allowed, need, others[at], other),
+      others[at - 1],
+    )
+  }
+}
+
+proof fn comparing_counts(count: Int, few: fn(Int) -> Bool, many: fn(Int) -> Bool, extra: Int) {
+  require count >= 0, extra >= 0, many(extra), not few(extra)
+  require every i in 0..count { many(i) or not few(i) }
+  decreases count
+  claim range_list(0, count).count(few) + Int(extra < count) <= range_list(0, count).count(many)
+
+  if count > 0 { comparing_counts(count - 1, few, many, extra) }
+}
+
+// The option is one of the cheapest that a need is missing.
+spec fn is_filler(problem: Problem, allowed: [Bool], need: Int, option: Int) -> Bool {
+  0 <= need < problem.demands.size
+    and can_fill(problem, allowed, need, option)
+    and problem.times_met(staying_in(problem, allowed), need) + rank(problem, allowed, need, option)
+      < problem.demands[need]
 }
 
 pub spec fn adds_within(problem: Problem, picks: [Bool], within: [Bool]) -> Bool {

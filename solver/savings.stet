@@ -7,7 +7,7 @@ import ./groups { Groups, cost_within, is_closed }
 import ./overruling
 import ./partial { kept_in, opening }
 import ./patch as patching { Patch, is_no_worse, is_no_worse_in, plain_picks }
-import ./problem { Cost, Problem }
+import ./problem { Cost, Problem, is_picked }
 import ./reasons { Step, after, are_sound }
 import ./selection { Selection, is_essential }
 
@@ -41,6 +41,8 @@ pub fn pass_up(
 
   claim is_lean_cover(problem, allowed, result.picks)
   claim is_no_worse(problem, allowed, result.picks, plain_picks(problem, allowed))
+  claim if minimum == 0 { result.picks == best.picks and result.cost == best.cost }
+  claim is_judged(problem, allowed, patch.groups, minimum, best.picks, result.picks)
   claim best.cost <= result.cost == problem.cost_of(result.picks)
   claim are_sound(problem, start, result.steps)
   claim is_within(result.picks, kept_in(after(start, result.steps, result.steps.size)))
@@ -48,6 +50,7 @@ pub fn pass_up(
   claim terminates
 
   // No group saves less than nothing, so there's no need to look.
+  proof never_falling_short(problem, allowed, patch.groups, best.picks)
   if minimum == 0 { return Outcome { picks: best.picks, cost: best.cost, steps } }
 
   is_held = held_groups(problem, allowed, patch, best.picks, minimum)
@@ -73,8 +76,8 @@ fn held_groups(
 ) -> List<Bool> {
   proved require problem.fits() and patch.is_for(problem, allowed) and picks.size == allowed.size
   claim result.size == allowed.size
-  claim if problem.in_use.is_empty() {
-    every is_held in result { not is_held }
+  claim every group, is_held in result {
+    is_held == falls_short(problem, allowed, minimum, picks, patch.groups.members(group))
   }
 
   claim never panics

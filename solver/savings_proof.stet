@@ -9,6 +9,52 @@ pub spec fn is_lean_cover(problem: Problem, allowed: [Bool], picks: [Bool]) -> B
   }
 }
 
+// Something within is in use, and the picks save less than the minimum there.
+pub spec fn falls_short(
+  problem: Problem,
+  allowed: [Bool],
+  minimum: Int,
+  picks: [Bool],
+  within: [Bool],
+) -> Bool {
+  cost_within(problem, plain_picks(problem, allowed), within) - cost_within(problem, picks, within)
+      < minimum
+    and any option in 0..allowed.size {
+      is_picked(within, option) and allowed[option] and problem.in_use.has(option)
+    }
+}
+
+// The picks are from the plain patch where the usual ones fall short, and are those elsewhere.
+pub spec fn is_judged(
+  problem: Problem,
+  allowed: [Bool],
+  groups: Groups,
+  minimum: Int,
+  usual: [Bool],
+  picks: [Bool],
+) -> Bool {
+  opaque
+  every option, group in groups.labels {
+    if falls_short(problem, allowed, minimum, usual, groups.members(group)) {
+      not is_picked(picks, option) or is_picked(plain_picks(problem, allowed), option)
+    } else {
+      is_picked(picks, option) == is_picked(usual, option)
+    }
+  }
+}
+
+proof fn never_falling_short(problem: Problem, allowed: [Bool], groups: Groups, picks: [Bool]) {
+  require groups.is_for(problem, allowed),
+    is_no_worse(problem, allowed, picks, plain_picks(problem, allowed))
+  claim is_judged(problem, allowed, groups, 0, picks, picks)
+
+  prove every group in 0..allowed.size {
+    is_no_worse_in(problem, picks, plain_picks(problem, allowed), groups.members(group))
+  } by {
+    prove is_closed(problem, allowed, groups.members(group))
+  }
+}
+
 proof fn staying_lean(
   problem: Problem,
   allowed: [Bool],
