@@ -140,15 +140,7 @@ proof fn finding_group(
 
   members = found.members(found.labels[member])
   prove groups.is_closed(numbered.problem, allowed, group)
-  prove groups.is_closed(numbered.problem, allowed, members)
   naming_groups(charged, times, barred, numbered, members)
-  prove every at in 0..charged.size {
-    if group[at] { members[at] }
-  }
-
-  prove every at in 0..charged.size {
-    if members[at] { group[at] }
-  }
 }
 
 proof fn naming_groups(

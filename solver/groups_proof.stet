@@ -128,8 +128,6 @@ pub proof fn Groups.meeting_alike(
   } by {
     prove every other in 0..@labels.size {
       if problem.does_meet(other, need) { first[other] == second[other] }
-    } by {
-      prove are_linked(problem, allowed, need, option, other) == allowed[other]
     }
   }
 }

@@ -43,7 +43,6 @@ pub fn steps_for(
   var nothing = Budget.empty()
   further = reduce.reduce(problem, [], edit partial, edit nothing)
   proof joining_steps(problem, opening(allowed), standing, further, further.size)
-  prove standing + further == standing + further[..further.size]
   all = standing + further
   proof keeping_to(problem, opening(allowed), all, picks, all.size)
   all

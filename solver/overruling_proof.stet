@@ -22,6 +22,8 @@ proof fn still_holding(
 
   groups.meeting_alike(problem, allowed, kept_in(before), kept_in(now), step.option)
   groups.meeting_alike(problem, allowed, taken_in(before), taken_in(now), step.option)
+
+  // Each rival shares a need with the option, so it's still open.
   prove every rival in step.rivals() { groups.labels[rival] == groups.labels[step.option] }
 
   // The option itself meets a need that forces it, so that need isn't waived.
@@ -49,13 +51,7 @@ proof fn joining_steps(
   claim are_sound(problem, start, first + second[..count])
   claim after(start, first + second[..count], first.size + count) == after(middle, second, count)
 
-  if count > 0 {
-    joining_steps(problem, start, first, second, count - 1)
-    reasons.adding_step(problem, start, first + second[..count - 1], second[count - 1])
-    prove first + second[..count] == first + second[..count - 1] + [second[count - 1]]
-  } else {
-    prove first + second[..count] == first
-  }
+  if count > 0 { joining_steps(problem, start, first, second, count - 1) }
 }
 
 spec fn picks_none_outclassed(picks: [Bool], steps: [Step]) -> Bool {

@@ -204,9 +204,7 @@ fn tidied(problem: Problem, allowed: [Bool], cover: [Bool], steps: [Step]) -> Li
     )
   }
 
-  kept = trimmed(problem, picks)
-  proof picking_less(problem, allowed, kept, picks)
-  kept
+  trimmed(problem, picks)
 }
 
 fn trimmed(problem: Problem, cover: [Bool]) -> List<Bool> {

@@ -50,8 +50,10 @@ pub fn reduce(
   twins = if budget.is_spent() { Twins {} } else { Twins.of(problem, partial.decisions) }
   var steps = List<Step>(), queue = Queue.of_all(problem)
   while queue.pop() is some(option) {
-    // The steps so far account for every decision, and each had a true reason.
+    // The steps so far account for every decision.
     invariant partial.decisions == after(old partial.decisions, steps, steps.size)
+
+    // Each of them had a true reason.
     invariant are_sound(problem, old partial.decisions, steps)
     invariant every other, decision in partial.decisions {
       decision != :open or queue.is_waiting[other] or partial.is_in_doubt(problem, other)

@@ -50,8 +50,6 @@ proof fn never_falling_short(problem: Problem, allowed: [Bool], groups: Groups, 
 
   prove every group in 0..allowed.size {
     is_no_worse_in(problem, picks, plain_picks(problem, allowed), groups.members(group))
-  } by {
-    prove is_closed(problem, allowed, groups.members(group))
   }
 }
 
@@ -74,7 +72,6 @@ proof fn staying_lean(
   } by {
     source = if uses_second[groups.labels[option]] { second } else { first }
     groups.meeting_alike(problem, allowed, source, mixed, option)
-    prove is_essential(problem, source, option)
     prove every need in 0..problem.demands.size {
       if problem.does_meet(option, need) { problem.times_met(source, need) > 0 }
     }
