@@ -89,10 +89,11 @@ Settled before the search:
 ```
 If nothing is added or dropped, the second line is `No change.`
 
-`revise(options, in_use, barred, fee, times, effort)` takes what `solve` does, and:
+`revise(options, in_use, barred, fee, times, effort, minimum_saving)` takes what `solve` does, and:
 - **in_use,** the names of the options that you use today.
 - **barred** (optional), names that are never chosen, even if they're in use. Bar an option rather than deleting it, so that the needs that only it meets are still required. `shortages` takes `barred` too, and ignores unknown names.
-- **fee** (optional), 0 or more, for each chosen option that isn't in use. With no fee, the smallest saving can change much of a choice.
+- **fee** (optional), 0 or more, for each chosen option that isn't in use.
+- **minimum_saving** (optional), 0 or more, the least that's worth a change, as [below](#passing-up-small-savings). With no fee and no minimum, the smallest saving can change much of a choice.
 
 A name that's repeated counts once. An option's *charge* is its cost, plus the fee if it isn't in use, and a revision seeks the lowest total charge. It returns a `Revision`:
 
@@ -104,6 +105,7 @@ A name that's repeated counts once. An option's *charge* is its cost, plus the f
 | `reductions` | As in a `Cover`, but they compare charges, and never name a barred option |
 | `added` | The names of the chosen options that aren't in use, in the options' order |
 | `dropped` | Each `name` in use that isn't chosen, in the order first listed, with the first `reason` that fits: `:gone` if no option has that name, `:barred`, `:replaced(needs)` with those of its needs that the chosen options in use would alone leave short, or else `:spare` |
+| `passed_up` | `total`, less the total that you'd get with no minimum saving |
 
 The *plain patch* is every unbarred option in use, plus, for each need that those leave short by k, the k cheapest other unbarred options that meet it, earlier first on ties. At any effort, a revision totals no more than that. And if the patch adds nothing, the revision adds something only for a strictly lower total. Both also hold within each *group*: unbarred options that are joined by chains of shared, unwaived needs.
 
@@ -114,6 +116,31 @@ It refuses for the first of these that applies:
 2. `:unknown_barred(name)`, for the first barred name that no option has. `solve` never fails with this case of `Refusal`.
 3. `:uncoverable(shortages)`, in which barred options don't count as available.
 
+### Passing up small savings
+Give a `minimum_saving`, in the costs' unit, to leave a group alone unless changing it saves at least that much. The default of 0 takes every saving.
+
+```stet
+in_use: List<Text> = ["Acme", "Birch", "Eads", "Fox"]
+revision = cover.revise(suppliers, in_use, times: Map.of_pairs([("bolts", 2)]), minimum_saving: 11)
+```
+Swapping Eads for Dunn saves 25, but swapping Acme for Cole saves only 10, so the report begins:
+```text
+Cost 120 and fees 0 make 120. No cover totals less than 110.
+Savings of 10 were passed up.
+Added:
+  Dunn
+Dropped:
+  Eads is replaced for glass
+```
+Each group is judged alone. Its *saving* is its plain patch's total, less its total in the revision that you'd get with no minimum. Fees count in both.
+- If that's less than the minimum, the group gets its plain patch, less any spare options. So one that's still covered, with nothing spare, stays as it is.
+- Otherwise it's revised as usual, and so is a group with no option in use.
+- The plain patch includes spare options, so dropping them counts toward the saving. If you don't want it to, leave them out of `in_use`.
+- The lower bound and the refusals are the same whatever the minimum.
+- If a group keeps an option that would have been set aside, its `reductions` list only what's still forced or unneeded.
+
+**A fee or a minimum?** Use a fee if each new option really costs you something, such as the work of signing up a supplier. It's counted in the totals, and steers the search toward adding fewer options. Use a minimum if a small saving just isn't worth the bother, since the totals then stay real money. It doesn't limit how much changes in a group that does save enough. You can give both.
+
 ## How it works, and how well
 It takes forced options and drops outclassed ones until neither is left, though it stops looking for outclassed ones once half of the effort is spent. Then it splits the rest into *pieces*. Two options that are left are in the same piece if both meet a need that's still short, or if a chain of such options joins them. A need that's waived, or that the forced options already meet often enough, joins nothing.
 
@@ -121,7 +148,7 @@ Each piece gets its own cover and its own lower bound, and the answer adds those
 
 The pieces share the effort that the reductions leave, half of it equally and half by their size. So one that's too hard to finish can't starve the others, wherever it stands in the list. What a piece doesn't use goes to those that aren't yet proved cheapest.
 
-A revision is searched in the same way, at its charges. Then the plain patch loses its spare and outclassed options, and each group keeps that unless the search found something cheaper there.
+A revision is searched in the same way, at its charges. Then the plain patch loses its spare and outclassed options, and each group keeps that unless the search found something cheaper there. A minimum saving is applied last, with no second search.
 
 These are from bench/main.stet, on random problems with the default effort:
 
@@ -147,11 +174,13 @@ These hold for every call of `solve`, with any effort. The claims are on `solve`
 - Every refusal is true. `:duplicate_name` gives a name that two options share, and `:costs_too_large` means that the costs overflow. `:uncoverable` comes only if neither is so, and names exactly the needs that fall short, once each, with the right counts. `shortages` names them in the same way, and also never panics and always ends.
 - The reductions are allowed at most half of the effort, and the search of all the pieces together at least half and at most all. That they keep to it is only tested.
 
-These hold for every call of `revise`, with any effort. The claims are on `revise`, and their terms are in revise_rules.stet.
+These hold for every call of `revise`, with any effort and any minimum saving. The claims are on `revise` and `passing_up`, and their terms are in revise_rules.stet.
 - It never panics and always ends.
 - The chosen options meet every need as often as required. None is barred, none can be removed, and each `needed_for` is exact. `cost`, `fees` and `total` are the right sums.
 - No cover without barred options totals less than `lower_bound`.
 - The total is at most the plain patch's, and strictly less if the revision adds something and the patch doesn't. That's so for the whole problem, and within each group.
+- A group with an option in use gets nothing from outside its plain patch unless it saves at least the minimum. A group that does, or that has no option in use, gets just the options that it would with no minimum.
+- `total`, less `passed_up`, is the total of the same call with no minimum, and `lower_bound` is the same as that call's.
 - `added` has exactly the chosen names that aren't in use, and `dropped` exactly the names in use that aren't chosen. So the names in use, less those dropped, plus those added, are those chosen.
 - Each dropped name has the first reason that fits, and a replaced one has exactly the right needs, once each.
 - Every reason in `reductions` is true of the charges, given those before it, and none names a barred option. A forced option is chosen, and one that's set aside isn't.
@@ -163,7 +192,7 @@ Inside a piece's search, it's proved that the branch that it explores next is on
 The proofs don't cover running out of memory, which includes having 2^32 options or needs, and they don't say how long a call takes. They rely on what Stet's own libraries claim, such as sorting, maps and union-find.
 
 ## What's only tested
-- That the work keeps to the effort. test/effort.sh counts the work that's really done by `solve` and `revise` on nine shapes of problem, against the effort and against the size of the input.
+- That the work keeps to the effort. test/effort.sh counts the work that's really done by `solve`, and by `revise` with and without a minimum saving, on nine shapes of problem, against the effort and against the size of the input.
 - That the pieces are as small as the rule above makes them, that a hard piece starves no other, and that unused effort is passed on.
 - That long names can't make an answer huge. The names that its reasons repeat take at most about one byte for every two steps of effort.
 - That, given enough effort, `solve` leaves no outclassed option.
