@@ -172,24 +172,27 @@ These hold for every call of `solve`, with any effort. The claims are on `solve`
 - No valid cover of the whole problem costs less than `lower_bound`, however it falls into pieces.
 - Every reason in `reductions` is true, given those before it, and no option is listed twice. A forced option is in `chosen`, and one that's set aside isn't. No option that's left off the list is forced or unneeded.
 - Every refusal is true. `:duplicate_name` gives a name that two options share, and `:costs_too_large` means that the costs overflow. `:uncoverable` comes only if neither is so, and names exactly the needs that fall short, once each, with the right counts. `shortages` names them in the same way, and also never panics and always ends.
-- The reductions are allowed at most half of the effort, and the search of all the pieces together at least half and at most all. That they keep to it is only tested.
+- The reductions are allowed at most half of the effort, and the search of all the pieces together at least half and at most all.
 
-These hold for every call of `revise`, with any effort and any minimum saving. The claims are on `revise` and `passing_up`, and their terms are in revise_rules.stet.
+These hold for every call of `revise`, with any effort and any minimum saving. The claims are in revise.stet, and their terms are in revise_rules.stet.
 - It never panics and always ends.
 - The chosen options meet every need as often as required. None is barred, none can be removed, and each `needed_for` is exact. `cost`, `fees` and `total` are the right sums.
 - No cover without barred options totals less than `lower_bound`.
-- The total is at most the plain patch's, and strictly less if the revision adds something and the patch doesn't. That's so for the whole problem, and within each group.
-- A group with an option in use gets nothing from outside its plain patch unless it saves at least the minimum. A group that does, or that has no option in use, gets just the options that it would with no minimum.
-- `total`, less `passed_up`, is the total of the same call with no minimum, and `lower_bound` is the same as that call's.
+- The total is at most the [plain patch](#revising-a-choice)'s, and strictly less if the revision adds something and the patch doesn't. That's so for the whole problem, and within each group.
+- A group with an option in use gets nothing from outside its plain patch unless it saves at least the minimum, compared with that patch.
+- A group that saves that much, or has no option in use, gets the same options as with no minimum. A barred option doesn't count as in use here.
+- `total`, less `passed_up`, is the total that you'd get with no minimum. The minimum doesn't change `lower_bound`.
 - `added` has exactly the chosen names that aren't in use, and `dropped` exactly the names in use that aren't chosen. So the names in use, less those dropped, plus those added, are those chosen.
 - Each dropped name has the first reason that fits, and a replaced one has exactly the right needs, once each.
 - Every reason in `reductions` is true of the charges, given those before it, and none names a barred option. A forced option is chosen, and one that's set aside isn't.
 - It refuses only when it has to, in the order above, and every refusal is true. With barred names, `shortages` still names exactly the needs that fall short.
-- The effort is handed out as `solve`'s is. That the work keeps to it is only tested.
+- The effort is handed out as `solve`'s is.
+
+`revise` should change a choice only where it has to, or where that pays. Of that rule, only the comparisons with the plain patch are proved, and they take each group as a whole. The patch can cost much more than the cheapest repair. So a group that beats it may be changed throughout, and even total more than a single swap would. [REVIEWS.md](REVIEWS.md) has such a case.
 
 Inside a piece's search, it's proved that the branch that it explores next is one with the lowest bound.
 
-The proofs don't cover running out of memory, which includes having 2^32 options or needs, and they don't say how long a call takes. They rely on what Stet's own libraries claim, such as sorting, maps and union-find.
+The proofs don't cover running out of memory, which includes having 2^32 options or needs, and they don't say how long a call takes. They cover how the effort is handed out, but that the work keeps to it is only tested. They rely on what Stet's own libraries claim, such as sorting, maps and union-find.
 
 ## What's only tested
 - That the work keeps to the effort. test/effort.sh counts the work that's really done by `solve`, and by `revise` with and without a minimum saving, on nine shapes of problem, against the effort and against the size of the input.
