@@ -28,6 +28,11 @@ pub fn scattered(count: Size, needs: Size, width: Size, max_cost: Size) -> List<
   })
 }
 
+// 1,000 suppliers of much the same cost. The default effort can't finish their search.
+pub fn dear_suppliers() -> List<Option> {
+  scattered(1000, 500, 10, 2000).map(option => Option { ..option, cost: option.cost + 9000 })
+}
+
 pub fn equal_options(count: Size) -> List<Option> {
   List.filled_by(count, i => Option { name: "{i}", cost: 7, meets: ["x"] })
 }
