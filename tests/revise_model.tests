@@ -187,21 +187,61 @@ test "with nothing in use, the answer is solve's unless that costs more than the
   }
 }
 
-// A group, what its plain patch has, and what a revision with no minimum saving chooses there.
-data Group { options: List<Option>, patched: List<Option>, usual: List<Option> }
+// A group, its repair, and what a revision with no minimum saving chooses there.
+data Group { options: List<Option>, repair: List<Option>, usual: List<Option> }
 
-fn Group.saving(self) -> cover.Cost { total(@patched) - total(@usual) }
+fn Group.saving(self) -> Int { total(@repair) - total(@usual) }
+
+// No group here can save the largest minimum, so that shows the repair of each that's in use.
+fn Request.groups(self, effort: Size) -> List<Group> {
+  usual = @revise(effort)
+  held = @revise(effort, Int.max_value())
+  groups_of(@charged()).map(options => Group {
+    options,
+    repair: those_chosen(options, held.chosen),
+    usual: those_chosen(options, usual.chosen),
+  })
+}
+
+fn Request.check_repair(self, group: Group, effort: Size) {
+  staying = group.options.filter(option => not @is_new(option))
+  if staying.is_empty() { return }
+
+  // None of its new options could go while all those in use stayed.
+  needs = group.options.flat_map(option => option.meets)
+  own = Case { options: group.options, times: Map.of(needs, need => (need, @case.required(need))) }
+  added = group.repair.filter(option => @is_new(option))
+  for option in added {
+    expect not own.left_short(staying + added.filter(other => other != option)).is_empty()
+  }
+
+  // With no minimum, the group is only changed any further if that saves something.
+  expect group.saving() > 0 or group.usual == group.repair
+
+  if effort == cover.default_effort and group.options.size <= 12 {
+    others = group.options.filter(option => @is_new(option))
+    expect own.cheapest(staying, others) == total(staying + added)
+    expect own.cheapest([], staying + added) == total(group.repair)
+  }
+}
+
+test "a repair adds just what's called for, and is the cheapest if the effort allows" {
+  set_time_limit(240s)
+  for seed in 0..300 {
+    for case in [model.random_case(seed), model.crowded_case(seed), several_groups(seed)] {
+      request = random_request(case, seed)
+      if not cover.shortages(case.options, case.times, request.barred).is_empty() { continue }
+      for effort in efforts {
+        for group in request.groups(effort) { request.check_repair(group, effort) }
+      }
+    }
+  }
+}
 
 // Tries a minimum on each side of each group's saving.
 fn Request.check_minimums(self, effort: Size) {
   usual = @revise(effort)
-  patch = @plain_patch()
-  groups = groups_of(@charged()).map(options => Group {
-    options,
-    patched: options.filter(option => patch.has(option)),
-    usual: those_chosen(options, usual.chosen),
-  })
-
+  groups = @groups(effort)
   edges: List<cover.Cost> = groups.flat_map(group => [group.saving(), group.saving() + 1])
   for minimum in Set.of(edges + [Int.max_value()]) {
     answer = @revise(effort, minimum)
@@ -212,8 +252,7 @@ fn Request.check_minimums(self, effort: Size) {
     for group in groups {
       picked = those_chosen(group.options, answer.chosen)
       if group.saving() < minimum and group.options.any(option => not @is_new(option)) {
-        // The answer is a cover, so whatever it leaves out of the patch was spare.
-        expect picked.all(option => group.patched.has(option))
+        expect picked == group.repair
       } else {
         expect picked == group.usual
       }
