@@ -145,8 +145,9 @@ pub fn solve(
   spec start = partial.decisions
   prove kept_in(start) == numbered.problem.all()
   name_sizes: List<Size> = options.map(option => option.name.size)
+  var budget = Budget.new(effort)
   Solution { steps, best, lower_bound } =
-    Solution.find(numbered.problem, name_sizes, edit partial, effort)
+    Solution.find(numbered.problem, name_sizes, edit partial, effort - effort / 2, edit budget)
 
   proof numbered.agrees_on(options, times, best.picks)
   prove every picks: List<Bool> {

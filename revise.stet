@@ -186,8 +186,9 @@ pub fn revise(
   var partial = Partial.allowing(numbered.problem, allowed)
   spec start = partial.decisions
   name_sizes: List<Size> = options.map(option => option.name.size)
+  var budget = Budget.new(effort)
   Solution { steps: first_steps, best: found, lower_bound } =
-    Solution.find(numbered.problem, name_sizes, edit partial, effort)
+    Solution.find(numbered.problem, name_sizes, edit partial, effort - effort / 2, edit budget)
   patched = Patch.of(numbered.problem, allowed)
   best = patched.weigh(numbered.problem, allowed, first_steps, found.picks)
   Outcome { picks: picked, cost: total, steps } =

@@ -1,4 +1,4 @@
-// A cover with nothing to spare. Every answer comes through here, so the code that proposes covers
+// A cover that has been trimmed. Every answer comes through here, so the code that proposes covers
 // doesn't have to be trusted.
 
 import ./floors { is_within }
@@ -17,13 +17,22 @@ pub spec fn is_essential(problem: Problem, picks: [Bool], option: Int) -> Bool {
   }
 }
 
-// Removes the spare options from a cover, dearest first. Returns none if it isn't a cover.
-pub fn Selection.trimmed(problem: Problem, take picks: List<Bool>) -> Selection? {
+// Removes the spare options from a cover, dearest first, apart from those that are `fixed`. Returns
+// none if it isn't a cover.
+pub fn Selection.trimmed(
+  problem: Problem,
+  take picks: List<Bool>,
+  fixed: Set<Size> = Set(),
+) -> Selection? {
   proved require problem.fits() and picks.size == problem.costs.size
   claim (result is not none) == problem.is_cover(old picks)
   claim if result is some(kept) {
     kept.is_for(problem) and every option in 0..kept.picks.size {
-      if kept.picks[option] { is_essential(problem, kept.picks, option) }
+      if fixed.has(option) {
+        kept.picks[option] == (old picks)[option]
+      } else {
+        not kept.picks[option] or is_essential(problem, kept.picks, option)
+      }
     }
   }
 
@@ -39,11 +48,19 @@ pub fn Selection.trimmed(problem: Problem, take picks: List<Bool>) -> Selection?
   for at, option in reverse order {
     invariant problem.is_cover(picks) and problem.is_tally(picks, counts)
     invariant every i in at..order.size {
-      if is_picked(picks, order[i]) { is_essential(problem, picks, order[i]) }
+      if is_picked(picks, order[i]) and not fixed.has(order[i]) {
+        is_essential(problem, picks, order[i])
+      }
+    }
+
+    invariant every other in 0..picks.size {
+      if fixed.has(other) { picks[other] == (old picks)[other] }
     }
 
     needs = problem.meets[option]
-    if picks[option] and needs.all(need => counts[need] > problem.demands[need]) {
+    if picks[option]
+        and not fixed.has(option)
+        and needs.all(need => counts[need] > problem.demands[need]) {
       spec before = picks
       picks[option] = false
       add_to_each(edit counts, needs, -1)

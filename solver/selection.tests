@@ -16,3 +16,8 @@ test "of two spare options that cost the same, the one in use stays" {
   problem = Problem.new([5, 5], [[0], [0]], [1], in_use: Set.of([1]))
   expect Selection.trimmed(problem, [true, true])?.picks == [false, true]
 }
+
+test "a fixed option stays, and can make others spare" {
+  expect Selection.trimmed(sample(), [true, true, true, true], Set.of([1]))?.picks
+    == [false, true, false, false]
+}

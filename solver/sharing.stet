@@ -12,7 +12,7 @@ import ./search { Outcome, Search }
 pub fn solve(whole: Problem, edit budget: Budget) -> Outcome {
   proved require whole.fits() and whole.has_cover()
   proved require every demand in whole.demands { demand > 0 }
-  claim result.is_for(whole)
+  claim result.is_for(whole) and budget.left <= old budget.left
   claim never panics
   claim terminates
 
@@ -52,6 +52,7 @@ fn search_all(problems: [Problem], edit budget: Budget) -> List<Outcome> {
 
   claim result.size == problems.size
   claim every piece, outcome in result { outcome.is_for(problems[piece]) }
+  claim budget.left <= old budget.left
   claim never panics
   claim terminates
 

@@ -14,12 +14,15 @@ import ./twins
 pub data Solution { steps: List<Step>, best: Selection, lower_bound: Cost }
 
 // Finds a low-cost cover that agrees with `partial`, and adds the reductions' decisions to that.
+// `reserved` steps of the budget are kept for the search, and the reductions may take the others.
 pub fn Solution.find(
   problem: Problem,
   name_sizes: [Size],
   edit partial: Partial,
-  effort: Size,
+  reserved: Size,
+  edit budget: Budget,
 ) -> Solution {
+  proved require reserved <= budget.left
   proved require problem.fits() and name_sizes.size == problem.costs.size
   proved require partial.is_for(problem) and problem.is_cover(kept_in(partial.decisions))
   claim partial.is_for(problem) and are_sound(problem, old partial.decisions, result.steps)
@@ -35,11 +38,11 @@ pub fn Solution.find(
   }
 
   claim is_floor(problem, old partial.decisions, result.lower_bound)
+  claim budget.left <= old budget.left
   claim never panics
   claim terminates
 
-  var budget = Budget.new(effort)
-  var share = budget.split_off(effort / 2)
+  var share = budget.split_off(budget.left - reserved)
   steps = reduce.reduce(problem, name_sizes, edit partial, edit share)
   budget.take_back(share)
 
