@@ -1,8 +1,7 @@
 # Notes
 
 ## Open questions
-- A group that saves less than the minimum should get just its plain patch, and stay as it is if it's still covered. But that patch can have spare options, which rule 3 forbids. Should they stay? For now rule 3 wins: the spare ones are dropped, dearest first, and nothing else changes.
-- A group's saving is measured from its whole plain patch, as the ticket words it. So dropping one dear spare option can reach the minimum, and let in swaps that save little themselves. Should it be measured once the spare ones are gone?
+None.
 
 ## Rules that must always hold
 1. The cover that I get meets every need as often as I required.
@@ -20,7 +19,7 @@ Those hold for a revision too, going by charges and leaving out barred options. 
 10. A revision never chooses a barred option, and no cover without barred options totals less than its lower bound.
 11. Whatever the effort, I never pay more than the plain patch, in any group, and a group that's still covered gets nothing new unless that saves money there.
 12. The names in use, less those dropped, plus those added, are exactly those chosen.
-13. Whatever the effort, a group with an option in use gets nothing from outside its plain patch unless that group saves at least my minimum.
+13. Whatever the effort, a group with an option in use never totals more than its repair. It gets only the new options that its short needs call for, unless it saves something, and at least my minimum, against that repair.
 14. The total, less the savings passed up, is the total that I'd get without a minimum saving.
 
 ## Other rules
@@ -41,8 +40,10 @@ Those hold for a revision too, going by charges and leaving out barred options. 
 - However many pieces there are, the work that's done whatever the effort grows only as the input does.
 - In a revision, of two unbarred options with the same charge and needs, one that's in use counts as the earlier.
 - An option in use isn't outclassed by a new one of the same charge, even one that meets more needs, since that would be a change for nothing.
-- If any option is in use, each group keeps its patch unless the search finds a strictly lower total there. The patch first loses its spare and outclassed options, so dropping those doesn't count as a saving that excuses something new. It does count toward a minimum saving.
+- If any option is in use, each group starts from its repair, or from its plain patch without spare options if that's cheaper or the group has nothing in use. That loses its outclassed options, and the group keeps it unless the search finds a strictly lower total.
+- Finding the repairs takes at most a quarter of the effort, and finding their new options at most half of that. It comes out of the reductions' half, so the search still gets its own half.
+- If several sets of new options are the cheapest for the short needs, a repair may have any of them, even if another would let more be dropped.
 - A barred option that's in use has no fee in the sum that's tested for overflow.
 - Never paying more than the plain patch comes before matching `solve`'s choice.
 - A barred option is in no group, so one that's in use gives no group anything to protect.
-- If a minimum saving keeps an option that would have been set aside, its group's reductions list only what's forced or unneeded, after those of the other groups.
+- If a repair has an option that would have been set aside, even with no minimum saving, its group's reductions list only what's forced or unneeded, after those of the other groups.

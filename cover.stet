@@ -9,10 +9,12 @@ import ./solver/problem
 import ./solver/budget { Budget }
 import ./solver/floors { is_within }
 import ./solver/groups
-import ./solver/partial { Decision, Partial, kept_in, taken_in }
-import ./solver/patch { Patch }
+import ./solver/partial { Decision, Partial, kept_in, opening, taken_in }
+import ./solver/patch
+import ./solver/proposal { Proposal }
 import ./solver/reasons { Step, after, are_sound }
 import ./solver/reduce
+import ./solver/repair as repairing
 import ./solver/savings { Outcome }
 import ./solver/selection { is_essential }
 import ./solver/sharing
@@ -144,10 +146,14 @@ pub fn solve(
   var partial = Partial.all_open(numbered.problem)
   spec start = partial.decisions
   prove kept_in(start) == numbered.problem.all()
-  name_sizes: List<Size> = options.map(option => option.name.size)
   var budget = Budget.new(effort)
-  Solution { steps, best, lower_bound } =
-    Solution.find(numbered.problem, name_sizes, edit partial, effort - effort / 2, edit budget)
+  Solution { steps, best, lower_bound } = Solution.find(
+    numbered.problem,
+    name_sizes(options),
+    edit partial,
+    effort - effort / 2,
+    edit budget,
+  )
 
   proof numbered.agrees_on(options, times, best.picks)
   prove every picks: List<Bool> {
@@ -177,6 +183,8 @@ pub fn shortages(
 
   shortages_in(options, times, numbering.number_needs(options, times), all_but(options, barred))
 }
+
+fn name_sizes(options: [Option]) -> List<Size> { options.map(option => option.name.size) }
 
 fn all_but(options: [Option], barred: [Text]) -> List<Bool> {
   claim result == unbarred(options, barred)

@@ -133,8 +133,8 @@ test "looking for outclassed options gets half of the effort" {
   options = List.filled_by(100, number => option("{number}", 7, "x"))
   numbered = numbering.number_needs(options, Map())
   var partial = Partial.all_open(numbered.problem), budget = Budget.new(default_effort)
-  name_sizes: List<Size> = options.map(each => each.name.size)
-  expect reduce.reduce(numbered.problem, name_sizes, edit partial, edit budget).size == 100
+  steps = reduce.reduce(numbered.problem, name_sizes(options), edit partial, edit budget)
+  expect steps.size == 100
   needed = default_effort - budget.left
 
   expect solve(options, effort: 2 * needed).reductions.size == 100

@@ -35,7 +35,7 @@ pub type DropReason =
 
 // Returns a cover with a low total charge, and no barred option. An option's charge is its cost,
 // plus the fee if it isn't in use. `times` and `effort` are as for `solve`. A group that has an
-// option in use gets nothing from outside its plain patch, unless it saves at least
+// option in use gets its repair, unless it can save something against that, and at least
 // `minimum_saving`.
 pub fn revise(
   options: [Option],
@@ -104,16 +104,14 @@ pub fn revise(
     is_worth_it_in_each_group(charged, times, in_use, barred, picks_of(options, result.chosen))
   }
 
-  // A group with an option in use gets nothing from outside its patch unless it saves the minimum.
+  // A group with an option in use gets its repair, unless it saves something against that, and at
+  // least the minimum. So it never totals more.
   claim if succeeds {
-    keeps_to_minimum(
-      charged,
-      times,
-      in_use,
-      barred,
-      minimum_saving,
-      picks_of(options, result.chosen),
-    )
+    picks = picks_of(options, result.chosen)
+    any repair: List<Bool> {
+      is_repair(charged, times, in_use, barred, repair)
+        and is_judged_by_group(charged, times, in_use, barred, minimum_saving, repair, picks, picks)
+    }
   }
 
   // The names in use, less those dropped, plus those added, are exactly those chosen.
@@ -161,11 +159,16 @@ pub fn revise(
     is_clear and are_known and names_the_shortages(options, times, unbarred(options, barred), named)
   }
 
-  // The effort is handed out as `solve`'s is.
+  // The effort is handed out once. The repair gets at most a quarter, the reductions at most half,
+  // and the search that comes after the repair at least half.
   claim Budget.new.calls.size <= 1
   claim before Budget.new(steps) { steps == effort }
+  claim before repairing.find(_, _, _, given) { given.left <= effort / 4 }
   claim before reduce.reduce(_, _, _, given) { given.left <= effort / 2 }
-  claim before sharing.solve(_, given) { effort / 2 <= given.left <= effort }
+  claim before sharing.solve(_, given) { given.left <= effort }
+  claim before sharing.solve(_, given) {
+    if repairing.find returned _ { effort / 2 <= given.left }
+  }
 
   used = Set.of(in_use)
   prove options.sum(option => charge(option, in_use, fee))
@@ -183,22 +186,16 @@ pub fn revise(
 
   proof charging(options, in_use, fee, times, numbered)
   proof numbered.agrees_on(options, times, allowed)
-  var partial = Partial.allowing(numbered.problem, allowed)
-  spec start = partial.decisions
-  name_sizes: List<Size> = options.map(option => option.name.size)
-  var budget = Budget.new(effort)
-  Solution { steps: first_steps, best: found, lower_bound } =
-    Solution.find(numbered.problem, name_sizes, edit partial, effort - effort / 2, edit budget)
-  patched = Patch.of(numbered.problem, allowed)
-  best = patched.weigh(numbered.problem, allowed, first_steps, found.picks)
+  spec start = opening(allowed)
+  found = Proposal.find(numbered.problem, allowed, name_sizes(options), effort)
   Outcome { picks: picked, cost: total, steps } =
-    savings.pass_up(numbered.problem, allowed, patched, first_steps, best, minimum_saving)
+    savings.pass_up(numbered.problem, allowed, found, minimum_saving)
 
   proof numbered.agrees_on(options, times, picked)
   proof numbered.agrees_on(charged, times, picked)
   prove every picks: List<Bool> {
     if is_cover(options, times, picks) and has_none_barred(options, barred, picks) {
-      lower_bound <= cost_of(charged, picks)
+      found.lower_bound <= cost_of(charged, picks)
     }
   } by {
     numbered.agrees_on(options, times, picks)
@@ -210,10 +207,11 @@ pub fn revise(
   dropped = dropped_names(options, times, numbered, positions, in_use, barred, picked)
   reductions = steps.map(step => reduction(options, numbered, step))
   proof weighing(charged, times, in_use, barred, numbered, picked)
-  proof judging(
-    charged, times, in_use, barred, minimum_saving, numbered, patched.groups, best.picks, picked,
+  proof naming_repair(charged, times, in_use, barred, numbered, found.repair)
+  proof judging(charged, times, in_use, barred, minimum_saving, numbered, found, picked)
+  proof judging_again(
+    charged, times, in_use, barred, found, minimum_saving, picked, minimum_saving, picked,
   )
-  proof keeping_to_minimum(charged, times, in_use, barred, minimum_saving, best.picks, picked)
   proof barring(charged, barred, start)
   proof explaining(charged, times, numbered, as_set_aside(barred), start, steps, reductions, picked)
   proof adding_fees(options, in_use, fee, picked, options.size)
@@ -225,11 +223,11 @@ pub fn revise(
     cost: total - fees,
     fees,
     total,
-    lower_bound,
+    lower_bound: found.lower_bound,
     reductions,
     added,
     dropped,
-    passed_up: total - best.cost,
+    passed_up: total - found.best.cost,
   }
 }
 
@@ -243,6 +241,7 @@ pub proof fn passing_up(
   effort: Size,
   minimum_saving: Cost,
 ) {
+  spec most = Int.max_value()
   spec charged = at_charges(options, in_use, fee)
 
   // The totals differ by the savings passed up, and the bound is the same.
@@ -252,38 +251,57 @@ pub proof fn passing_up(
     }
   }
 
-  // A group is held to its plain patch if it saves too little, and otherwise gets the same options.
-  claim if revise(options, in_use, barred, fee, times, effort) returns usual {
-    if revise(options, in_use, barred, fee, times, effort, minimum_saving) returns answer {
-      is_judged_by_group(
-        charged,
-        times,
-        in_use,
-        barred,
-        minimum_saving,
-        picks_of(options, usual.chosen),
-        picks_of(options, answer.chosen),
-      )
+  // A group is held to its repair if it saves too little, and otherwise gets the same options. It's
+  // the same repair with no minimum, with this one and with the largest.
+  claim if revise(options, in_use, barred, fee, times, effort) returns usual
+      and revise(options, in_use, barred, fee, times, effort, minimum_saving) returns answer
+      and revise(options, in_use, barred, fee, times, effort, most) returns held {
+    best = picks_of(options, usual.chosen)
+    any repair: List<Bool> {
+      is_repair(charged, times, in_use, barred, repair)
+        and is_judged_by_group(charged, times, in_use, barred, 0, repair, best, best)
+        and is_judged_by_group(
+          charged,
+          times,
+          in_use,
+          barred,
+          minimum_saving,
+          repair,
+          best,
+          picks_of(options, answer.chosen),
+        )
+        and is_judged_by_group(
+          charged,
+          times,
+          in_use,
+          barred,
+          most,
+          repair,
+          best,
+          picks_of(options, held.chosen),
+        )
     }
   }
 
   if revise(options, in_use, barred, fee, times, effort) returns usual
-      and revise(options, in_use, barred, fee, times, effort, minimum_saving) returns answer {
+      and revise(options, in_use, barred, fee, times, effort, minimum_saving) returns answer
+      and revise(options, in_use, barred, fee, times, effort, most) returns held {
     numbered = numbering.number_needs(options, times, Set.of(in_use), fee)
     allowed = all_but(options, barred)
     charging(options, in_use, fee, times, numbered)
     numbered.agrees_on(options, times, allowed)
-    judging(
-      charged,
-      times,
-      in_use,
-      barred,
-      minimum_saving,
-      numbered,
-      Patch.of(numbered.problem, allowed).groups,
-      picks_of(options, usual.chosen),
-      picks_of(options, answer.chosen),
-    )
+    found = Proposal.find(numbered.problem, allowed, name_sizes(options), effort)
+    naming_repair(charged, times, in_use, barred, numbered, found.repair)
+
+    best = picks_of(options, usual.chosen)
+    picks = picks_of(options, answer.chosen)
+    held_picks = picks_of(options, held.chosen)
+    judging(charged, times, in_use, barred, 0, numbered, found, best)
+    judging(charged, times, in_use, barred, minimum_saving, numbered, found, picks)
+    judging(charged, times, in_use, barred, most, numbered, found, held_picks)
+    judging_again(charged, times, in_use, barred, found, 0, best, 0, best)
+    judging_again(charged, times, in_use, barred, found, 0, best, minimum_saving, picks)
+    judging_again(charged, times, in_use, barred, found, 0, best, most, held_picks)
   }
 }
 

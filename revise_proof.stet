@@ -155,6 +155,29 @@ proof fn naming_groups(
   claim are_whole_groups(charged, times, barred, within)
 }
 
+proof fn naming_repair(
+  charged: [Option],
+  times: Map<Text, Size>,
+  in_use: [Text],
+  barred: [Text],
+  numbered: Numbered,
+  repair: [Bool],
+) {
+  spec allowed = unbarred(charged, barred)
+
+  require numbered.is_for(charged, times), repairing.is_repair(numbered.problem, allowed, repair)
+  require every at, option in charged { numbered.problem.in_use.has(at) == in_use.has(option.name) }
+
+  claim is_repair(charged, times, in_use, barred, repair)
+
+  weighing(charged, times, in_use, barred, numbered, repair)
+  numbered.agrees_on(charged, times, repair)
+  staying = those_in_use(charged, in_use, allowed)
+  both = range_list(0, charged.size).map(at => staying[at] or repair.get(at) == true)
+  prove both == repairing.with_staying(numbered.problem, allowed, repair)
+  numbered.agrees_on(charged, times, both)
+}
+
 proof fn judging(
   charged: [Option],
   times: Map<Text, Size>,
@@ -162,50 +185,58 @@ proof fn judging(
   barred: [Text],
   minimum: Int,
   numbered: Numbered,
-  found: groups.Groups,
-  usual: [Bool],
+  found: Proposal,
   picks: [Bool],
 ) {
   spec allowed = unbarred(charged, barred)
+  spec repair = found.repair
+  spec best = found.best.picks
 
-  require numbered.is_for(charged, times), found.is_for(numbered.problem, allowed)
+  require numbered.is_for(charged, times), found.groups.is_for(numbered.problem, allowed)
   require every at, option in charged { numbered.problem.in_use.has(at) == in_use.has(option.name) }
-  require usual.size == picks.size == charged.size
-  require savings.is_judged(numbered.problem, allowed, found, minimum, usual, picks)
+  require repair.size == best.size == picks.size == charged.size
+  require savings.is_judged(numbered.problem, allowed, found.groups, minimum, repair, best, picks)
 
-  claim is_judged_by_group(charged, times, in_use, barred, minimum, usual, picks)
+  claim is_judged_by_group(charged, times, in_use, barred, minimum, repair, best, picks)
 
-  patched = plain_patch(charged, times, in_use, barred)
-  patching(charged, times, in_use, barred, numbered)
   prove every group: List<Bool> {
     if is_one_group(charged, times, barred, group) {
-      if saves_too_little(charged, times, in_use, barred, minimum, usual, group) {
-        is_within(those_within(picks, group), patched)
+      if saves_too_little(charged, in_use, barred, minimum, repair, best, group) {
+        those_within(picks, group) == those_within(repair, group)
       } else {
-        those_within(picks, group) == those_within(usual, group)
+        those_within(picks, group) == those_within(best, group)
       }
     }
   } by {
     if group.find(true) is some(member) {
-      finding_group(charged, times, barred, numbered, found, group, member)
-      restricting(charged, times, in_use, numbered, usual, group)
-      restricting(charged, times, in_use, numbered, patched, group)
-      prove saves_too_little(charged, times, in_use, barred, minimum, usual, group)
-        == savings.falls_short(numbered.problem, allowed, minimum, usual, group)
+      finding_group(charged, times, barred, numbered, found.groups, group, member)
+      restricting(charged, times, in_use, numbered, best, group)
+      restricting(charged, times, in_use, numbered, repair, group)
+      prove saves_too_little(charged, in_use, barred, minimum, repair, best, group)
+        == savings.falls_short(numbered.problem, allowed, minimum, repair, best, group)
     }
   }
 }
 
-// A group that saves too little with the minimum would have saved too little without it.
-proof fn keeping_to_minimum(
+// A group that's held at one minimum is held at any higher one. So what's picked at the lower can
+// stand for the best that was found.
+proof fn judging_again(
   charged: [Option],
   times: Map<Text, Size>,
   in_use: [Text],
   barred: [Text],
-  minimum: Int,
+  found: Proposal,
+  lower: Int,
   usual: [Bool],
+  minimum: Int,
   picks: [Bool],
 ) {
-  require is_judged_by_group(charged, times, in_use, barred, minimum, usual, picks)
-  claim keeps_to_minimum(charged, times, in_use, barred, minimum, picks)
+  spec repair = found.repair
+  spec best = found.best.picks
+
+  require lower <= minimum
+  require is_judged_by_group(charged, times, in_use, barred, lower, repair, best, usual)
+  require is_judged_by_group(charged, times, in_use, barred, minimum, repair, best, picks)
+
+  claim is_judged_by_group(charged, times, in_use, barred, minimum, repair, usual, picks)
 }

@@ -170,58 +170,64 @@ pub spec fn is_one_group(
   }
 }
 
-// The group has an option in use, and the picks save less than the minimum there.
-pub spec fn saves_too_little(
+// A cover with nothing barred, which in no group totals more than the plain patch. None of its new
+// options could go, even if all those in use stayed. How cheap it is depends on the effort.
+pub spec fn is_repair(
   charged: [Option],
   times: Map<Text, Size>,
   in_use: [Text],
   barred: [Text],
+  repair: [Bool],
+) -> Bool {
+  opaque
+  staying = those_in_use(charged, in_use, unbarred(charged, barred))
+  both = range_list(0, charged.size).map(at => staying[at] or repair.get(at) == true)
+  is_cover(charged, times, repair)
+    and has_none_barred(charged, barred, repair)
+    and is_worth_it_in_each_group(charged, times, in_use, barred, repair)
+    and every at, option in charged {
+      if repair[at] and not in_use.has(option.name) {
+        any need in option.meets {
+          times_met(charged, both, need) <= times_required(charged, times, need)
+        }
+      }
+    }
+}
+
+// The group has an option in use, and against the repair the picks save nothing there, or less than
+// the minimum.
+pub spec fn saves_too_little(
+  charged: [Option],
+  in_use: [Text],
+  barred: [Text],
   minimum: Int,
+  repair: [Bool],
   picks: [Bool],
   group: [Bool],
 ) -> Bool {
-  patched = plain_patch(charged, times, in_use, barred)
   saving =
-    cost_of(charged, those_within(patched, group)) - cost_of(charged, those_within(picks, group))
-  saving < minimum and any at in 0..charged.size {
+    cost_of(charged, those_within(repair, group)) - cost_of(charged, those_within(picks, group))
+  (saving <= 0 or saving < minimum) and any at in 0..charged.size {
     group.get(at) == true and in_use.has(charged[at].name) and not barred.has(charged[at].name)
   }
 }
 
-// No group that saves too little has anything from outside its plain patch.
-pub spec fn keeps_to_minimum(
-  charged: [Option],
-  times: Map<Text, Size>,
-  in_use: [Text],
-  barred: [Text],
-  minimum: Int,
-  picks: [Bool],
-) -> Bool {
-  opaque
-  every group: List<Bool> {
-    if is_one_group(charged, times, barred, group)
-        and saves_too_little(charged, times, in_use, barred, minimum, picks, group) {
-      is_within(those_within(picks, group), plain_patch(charged, times, in_use, barred))
-    }
-  }
-}
-
-// `usual` has what's picked with no minimum. Each group picks just that, unless it saves too
-// little.
+// Each group picks just its repair if the `usual` picks save too little, and otherwise just those.
 pub spec fn is_judged_by_group(
   charged: [Option],
   times: Map<Text, Size>,
   in_use: [Text],
   barred: [Text],
   minimum: Int,
+  repair: [Bool],
   usual: [Bool],
   picks: [Bool],
 ) -> Bool {
   opaque
   every group: List<Bool> {
     if is_one_group(charged, times, barred, group) {
-      if saves_too_little(charged, times, in_use, barred, minimum, usual, group) {
-        is_within(those_within(picks, group), plain_patch(charged, times, in_use, barred))
+      if saves_too_little(charged, in_use, barred, minimum, repair, usual, group) {
+        those_within(picks, group) == those_within(repair, group)
       } else {
         those_within(picks, group) == those_within(usual, group)
       }

@@ -112,6 +112,20 @@ pub fn Groups.having(self, options: [Size]) -> List<Bool> {
   marks
 }
 
+// Marks the groups that have an allowed option in use.
+pub fn Groups.in_use(self, problem: Problem, allowed: [Bool]) -> List<Bool> {
+  proved require allowed.size == @labels.size
+  claim result.size == @labels.size
+  claim every group, is_marked in result {
+    is_marked == has_one_in_use(problem, allowed, @members(group))
+  }
+
+  claim never panics
+
+  options: List<Size> = List.filled_by(allowed.size, option => option)
+  @having(options.filter(option => allowed[option] and problem.in_use.has(option)))
+}
+
 // Joins two sets of picks, using the second in the groups that are marked.
 pub fn Groups.mix(self, first: [Bool], second: [Bool], uses_second: [Bool]) -> List<Bool> {
   proved require first.size == second.size == uses_second.size == @labels.size

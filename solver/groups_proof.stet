@@ -53,6 +53,12 @@ pub spec fn Groups.is_for(self, problem: Problem, allowed: [Bool]) -> Bool {
 
 pub spec fn Groups.members(self, group: Int) -> [Bool] { @labels.map(label => label == group) }
 
+pub spec fn has_one_in_use(problem: Problem, allowed: [Bool], within: [Bool]) -> Bool {
+  any option in 0..allowed.size {
+    is_picked(within, option) and allowed[option] and problem.in_use.has(option)
+  }
+}
+
 pub spec fn paid_within(problem: Problem, picks: [Bool], within: [Bool], option: Int) -> Int {
   if is_picked(within, option) { problem.paid_for(picks, option) } else { 0 }
 }

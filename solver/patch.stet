@@ -1,5 +1,5 @@
-// Keeps a revision from changing anything for nothing. The search doesn't start from the choice
-// that's in use, so in each group its cover is compared with the plain patch of that choice.
+// Keeps a revision from paying more than it has to. The search doesn't start from the choice that's
+// in use, so in each group its cover is compared with that choice's plain patch and its repair.
 
 part patch_proof
 
@@ -27,12 +27,13 @@ pub fn Patch.of(problem: Problem, allowed: [Bool]) -> Patch {
   Patch { groups: Groups.of(problem, allowed), lean: trimmed(problem, plain), plain }
 }
 
-// Returns the cover that the search found, with the patch in each group where that does no worse.
-// `steps` are the reductions that came before the search.
+// Returns the cover that the search found, with the repair or the patch in each group where that
+// does no worse. `steps` are the reductions that came before the search.
 pub fn Patch.weigh(
   self,
   problem: Problem,
   allowed: [Bool],
+  repair: [Bool],
   steps: [Step],
   found: [Bool],
 ) -> Selection {
@@ -41,6 +42,8 @@ pub fn Patch.weigh(
   proved require problem.fits()
     and @is_for(problem, allowed)
     and are_sound(problem, opening(allowed), steps)
+  proved require is_lean_cover(problem, allowed, repair)
+    and is_no_worse(problem, allowed, repair, plain_picks(problem, allowed))
   proved require problem.is_cover(found) and is_within(found, left)
   proved require every option in 0..found.size {
     if found[option] { is_essential(problem, found, option) }
@@ -50,8 +53,10 @@ pub fn Patch.weigh(
   claim is_no_worse(problem, allowed, result.picks, plain_picks(problem, allowed))
   claim if not problem.in_use.is_empty() {
     every group in 0..allowed.size {
-      cost_within(problem, result.picks, @groups.members(group))
-        <= cost_within(problem, @lean, @groups.members(group))
+      cost_within(problem, result.picks, @groups.members(group)) <= min(
+        cost_within(problem, repair, @groups.members(group)),
+        cost_within(problem, @lean, @groups.members(group)),
+      )
     }
   }
 
@@ -67,11 +72,12 @@ pub fn Patch.weigh(
 
   proof reasons.staying_decided(problem, opening(allowed), steps, 0, steps.size)
   prove is_within(left, allowed)
-  Patch { groups, plain, lean } = self
+  Patch { groups, plain, .. } = self
+  lean = cheaper_of(problem, allowed, groups, repair, @lean)
 
   // It starts lean, so that no new rival is brought in for an option that was spare.
   patch = tidied(problem, allowed, lean, steps)
-  proof picking_less(problem, allowed, lean, plain)
+  proof chaining(problem, allowed, lean, repair, plain)
   proof chaining(problem, allowed, patch, lean, plain)
   found_costs = groups.costs(problem, found)
   plain_costs = groups.costs(problem, plain)
@@ -112,6 +118,40 @@ pub fn Patch.weigh(
   proof chaining(problem, allowed, best.picks, untrimmed, plain)
   proof chaining(problem, allowed, best.picks, plain, plain_picks(problem, allowed))
   best
+}
+
+// Returns a cover, with the rival in each group where that's cheaper.
+pub fn cheaper_of(
+  problem: Problem,
+  allowed: [Bool],
+  groups: Groups,
+  cover: [Bool],
+  rival: [Bool],
+) -> List<Bool> {
+  proved require problem.fits() and groups.is_for(problem, allowed)
+  proved require problem.is_cover(cover) and is_within(cover, allowed)
+  proved require problem.is_cover(rival) and is_within(rival, allowed)
+  claim problem.is_cover(result) and is_no_worse(problem, allowed, result, cover)
+  claim every option in 0..result.size {
+    result[option] == cover[option] or result[option] == rival[option]
+  }
+
+  claim every group in 0..allowed.size {
+    members = groups.members(group)
+    cost_within(problem, result, members)
+      == min(cost_within(problem, cover, members), cost_within(problem, rival, members))
+  }
+
+  claim if is_lean_cover(problem, allowed, cover) and is_lean_cover(problem, allowed, rival) {
+    is_lean_cover(problem, allowed, result)
+  }
+
+  claim never panics
+
+  costs = groups.costs(problem, cover)
+  rival_costs = groups.costs(problem, rival)
+  uses_rival = List.filled_by(costs.size, group => rival_costs[group] < costs[group])
+  groups.mix(cover, rival, uses_rival)
 }
 
 // Picks the allowed options that are in use, and for each need that those leave short, as many of
@@ -207,7 +247,7 @@ fn tidied(problem: Problem, allowed: [Bool], cover: [Bool], steps: [Step]) -> Li
   trimmed(problem, picks)
 }
 
-fn trimmed(problem: Problem, cover: [Bool]) -> List<Bool> {
+pub fn trimmed(problem: Problem, cover: [Bool]) -> List<Bool> {
   proved require problem.fits() and problem.is_cover(cover)
   claim problem.is_cover(result) and is_within(result, cover)
   claim every option in 0..result.size {

@@ -300,3 +300,64 @@ proof fn comparing_sums(count: Int, low: fn(Int) -> Int, high: fn(Int) -> Int) {
 
   if count > 0 { comparing_sums(count - 1, low, high) }
 }
+
+// A cover with nothing barred and nothing to spare.
+pub spec fn is_lean_cover(problem: Problem, allowed: [Bool], picks: [Bool]) -> Bool {
+  problem.is_cover(picks) and is_within(picks, allowed) and every option in 0..picks.size {
+    if picks[option] { is_essential(problem, picks, option) }
+  }
+}
+
+pub proof fn staying_lean(
+  problem: Problem,
+  allowed: [Bool],
+  groups: Groups,
+  first: [Bool],
+  second: [Bool],
+  uses_second: [Bool],
+  mixed: [Bool],
+) {
+  require groups.is_for(problem, allowed), groups.is_mix(first, second, uses_second, mixed)
+  require is_lean_cover(problem, allowed, first), is_lean_cover(problem, allowed, second)
+  claim is_lean_cover(problem, allowed, mixed)
+
+  groups.covering(problem, allowed, first, second, uses_second, mixed)
+  prove every option in 0..mixed.size {
+    if mixed[option] { is_essential(problem, mixed, option) }
+  } by {
+    source = if uses_second[groups.labels[option]] { second } else { first }
+    groups.meeting_alike(problem, allowed, source, mixed, option)
+    prove every need in 0..problem.demands.size {
+      if problem.does_meet(option, need) { problem.times_met(source, need) > 0 }
+    }
+  }
+}
+
+pub proof fn staying_no_worse(
+  problem: Problem,
+  allowed: [Bool],
+  groups: Groups,
+  first: [Bool],
+  second: [Bool],
+  uses_second: [Bool],
+  mixed: [Bool],
+) {
+  spec plain = plain_picks(problem, allowed)
+
+  require groups.is_for(problem, allowed), groups.is_mix(first, second, uses_second, mixed)
+  require is_no_worse(problem, allowed, first, plain), is_no_worse(problem, allowed, second, plain)
+
+  claim is_no_worse(problem, allowed, mixed, plain)
+
+  prove every group in 0..allowed.size {
+    is_no_worse_in(problem, mixed, plain, groups.members(group))
+  } by {
+    members = groups.members(group)
+    source = if uses_second[group] { second } else { first }
+    prove is_closed(problem, allowed, members)
+    prove cost_within(problem, mixed, members) == cost_within(problem, source, members)
+    prove is_no_worse_in(problem, source, plain, members)
+  }
+
+  joining_groups(problem, allowed, groups, mixed, plain)
+}

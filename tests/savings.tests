@@ -55,7 +55,7 @@ fn four_options() -> List<Option> {
   [option("A", 10, "x"), option("B", 10, "y"), option("C", 12, "y"), option("D", 19, "x y")]
 }
 
-test "a group that's short and saves too little gets its plain patch" {
+test "a group that's short and saves too little gets its repair" {
   taken = cover.revise(four_options(), names("A B"), ["B"], minimum_saving: 3)
   expect chosen_names(taken) == ["D"] and taken.total == 19
 
@@ -106,14 +106,10 @@ test "an outclassed option that stays isn't said to be set aside, nor its rival 
 
 test "a group that saves too little still loses its spare options" {
   options = four_options() + [option("E", 50, "x")]
-  answer = cover.revise(options, names("A B E"), minimum_saving: 52)
+  answer = cover.revise(options, names("A B E"), minimum_saving: each(2, 51, 52))
   expect answer.added.is_empty() and answer.dropped == [Dropped { name: "E", reason: :spare }]
   expect answer.total == 20 and answer.passed_up == 1
-}
-
-test "dropping a spare option counts toward the minimum" {
-  options = four_options() + [option("E", 50, "x")]
-  expect chosen_names(cover.revise(options, names("A B E"), minimum_saving: 51)) == ["D"]
+  expect chosen_names(cover.revise(options, names("A B E"), minimum_saving: 1)) == ["D"]
 }
 
 test "the largest savings can be taken or passed up" {

@@ -1,0 +1,61 @@
+// Does all of a revision's searching, so that none of it can depend on the minimum saving.
+
+import ./budget { Budget }
+import ./floors { is_floor, is_within }
+import ./groups { Groups, cost_within }
+import ./partial { Partial, kept_in, opening }
+import ./patch as patching { Patch, is_lean_cover, is_no_worse, plain_picks }
+import ./problem { Cost, Problem }
+import ./reasons { Step, after, are_sound }
+import ./repair as repairing { is_repair }
+import ./selection { Selection }
+import ./solution { Solution }
+
+pub data Proposal {
+  groups: Groups,
+  repair: List<Bool>,
+  // The cheapest cover that was found, and reductions that it keeps to.
+  best: Selection,
+  steps: List<Step>,
+  lower_bound: Cost,
+}
+
+pub spec fn Proposal.is_for(self, problem: Problem, allowed: [Bool]) -> Bool {
+  @groups.is_for(problem, allowed)
+    and is_repair(problem, allowed, @repair)
+    and @best.is_for(problem)
+    and is_lean_cover(problem, allowed, @best.picks)
+    and is_no_worse(problem, allowed, @best.picks, plain_picks(problem, allowed))
+    and are_sound(problem, opening(allowed), @steps)
+    and (every step in @steps { step.is_fair(problem) })
+    and is_within(@best.picks, kept_in(after(opening(allowed), @steps, @steps.size)))
+    and (problem.in_use.is_empty() or every group in 0..allowed.size {
+      cost_within(problem, @best.picks, @groups.members(group))
+        <= cost_within(problem, @repair, @groups.members(group))
+    })
+}
+
+pub fn Proposal.find(
+  problem: Problem,
+  allowed: [Bool],
+  name_sizes: [Size],
+  effort: Size,
+) -> Proposal {
+  proved require problem.fits() and problem.is_cover(allowed)
+  proved require name_sizes.size == problem.costs.size
+  claim result.is_for(problem, allowed) and is_floor(problem, opening(allowed), result.lower_bound)
+  claim never panics
+  claim terminates
+
+  patch = Patch.of(problem, allowed)
+  var budget = Budget.new(effort)
+  var share = budget.split_off(effort / 4)
+  repair = repairing.find(problem, allowed, patch, edit share)
+  budget.take_back(share)
+
+  var partial = Partial.allowing(problem, allowed)
+  Solution { steps, best: found, lower_bound } =
+    Solution.find(problem, name_sizes, edit partial, effort - effort / 2, edit budget)
+  best = patch.weigh(problem, allowed, repair, steps, found.picks)
+  Proposal { groups: patch.groups, repair, best, steps, lower_bound }
+}

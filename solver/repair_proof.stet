@@ -1,0 +1,25 @@
+// What a repair promises, whatever the effort.
+
+part of repair
+
+// The picks, and every allowed option that's in use.
+pub spec fn with_staying(problem: Problem, allowed: [Bool], picks: [Bool]) -> [Bool] {
+  range_list(0, problem.costs.size).map(option => {
+    is_picked(picks, option) or (is_picked(allowed, option) and problem.in_use.has(option))
+  })
+}
+
+// No new option could go while all those in use stayed.
+pub spec fn adds_only_what_is_short(problem: Problem, allowed: [Bool], picks: [Bool]) -> Bool {
+  every option in 0..picks.size {
+    if picks[option] and not problem.in_use.has(option) {
+      is_essential(problem, with_staying(problem, allowed, picks), option)
+    }
+  }
+}
+
+pub spec fn is_repair(problem: Problem, allowed: [Bool], picks: [Bool]) -> Bool {
+  is_lean_cover(problem, allowed, picks)
+    and is_no_worse(problem, allowed, picks, plain_picks(problem, allowed))
+    and adds_only_what_is_short(problem, allowed, picks)
+}
