@@ -1,7 +1,6 @@
 // Shapes that would take quadratic time or memory if a limit on the work were lost.
 
 import cover { Option }
-import random
 
 import ./shapes
 
@@ -9,10 +8,7 @@ const count = 50_000
 
 test "the reductions unravel a long chain, whatever order it comes in" {
   set_time_limit(120s)
-  var rng = random.new(1)
-  var links = List.filled_by(count, i => Option { name: "{i}", cost: 1, meets: ["{i}", "{i + 1}"] })
-  rng.shuffle(edit links)
-  answer = cover.solve(links)
+  answer = cover.solve(shapes.shuffled_chain(count))
   expect answer.reductions.size == count
   expect answer.lower_bound == count / 2 + 1 == answer.cost
 }

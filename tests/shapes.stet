@@ -4,6 +4,14 @@
 import cover { Option }
 import random
 
+// A chain that the reductions unravel from its ends, in no order.
+pub fn shuffled_chain(count: Size) -> List<Option> {
+  var rng = random.new(1)
+  var links = List.filled_by(count, i => Option { name: "{i}", cost: 1, meets: ["{i}", "{i + 1}"] })
+  rng.shuffle(edit links)
+  links
+}
+
 // A chain that the reductions unravel from its ends, and one wide option that every second step
 // affects.
 pub fn chain_with_wide_option(half: Size) -> List<Option> {
