@@ -11,7 +11,7 @@ None.
 5. The cost that I'm told is the sum of the chosen options' costs.
 6. Every reason that I'm given, for an option that stays, one that was set aside or a refusal, is true.
 7. Every call ends, with a cover or a refusal, and never panics.
-8. All the pieces together keep to the one effort that I allow, and the same input gives the same answer.
+8. All the pieces together keep to the one effort that I allow, and the same input gives the same answer. A part of my list that shares no need with the rest can't starve the rest of effort, at any stage.
 9. An answer is no larger than my problem and the effort account for, however long the names are.
 
 Those hold for a revision too, going by charges and leaving out barred options. And:
@@ -33,7 +33,7 @@ Those hold for a revision too, going by charges and leaving out barred options. 
 - A need that an option lists twice counts once. Names are compared exactly.
 - Of two options with the same cost and needs, the later is never chosen without the earlier, and the reductions set it aside first.
 - An option is outclassed only by as many others as its short needs are still missing.
-- Looking for outclassed options gets at most half of the effort. Past that, they're left to the search and aren't listed in `reductions`. Each byte of a rival's name in a reason takes a step, so long names use that half up sooner.
+- Looking for outclassed options gets at most half of the effort, which the groups share as the pieces share the search. Once a group has used its share, and any that others left, its outclassed options are left to the search and aren't listed in `reductions`. Each byte of a rival's name in a reason takes a step, so long names use a share up sooner.
 - A few dozen passes over the input are made whatever the effort, and work that has begun is finished, so the effort can be exceeded by about that much.
 - `chosen` is in the order that the options were given.
 - A piece's share of the effort is at least about half of an equal one. Each turn that it gets after its first costs it a few dozen passes, so a very small amount of unused effort may buy nothing.

@@ -42,7 +42,7 @@ pub fn steps_for(
   // With no budget, nothing is found to be outclassed.
   var nothing = Budget.empty()
   further = reduce.reduce(problem, [], edit partial, edit nothing)
-  proof joining_steps(problem, opening(allowed), standing, further, further.size)
+  proof reasons.joining_steps(problem, opening(allowed), standing, further, further.size)
   all = standing + further
   proof keeping_to(problem, opening(allowed), all, picks, all.size)
   all

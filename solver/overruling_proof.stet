@@ -34,26 +34,6 @@ proof fn still_holding(
   )
 }
 
-// Sound steps can follow others, if they start from where those ended.
-proof fn joining_steps(
-  problem: Problem,
-  start: [Decision],
-  first: [Step],
-  second: [Step],
-  count: Int,
-) {
-  spec middle = after(start, first, first.size)
-
-  require are_sound(problem, start, first), are_sound(problem, middle, second)
-  require 0 <= count <= second.size
-  decreases count
-
-  claim are_sound(problem, start, first + second[..count])
-  claim after(start, first + second[..count], first.size + count) == after(middle, second, count)
-
-  if count > 0 { joining_steps(problem, start, first, second, count - 1) }
-}
-
 spec fn picks_none_outclassed(picks: [Bool], steps: [Step]) -> Bool {
   every step in steps {
     not (step.reason is :outclassed_by(_) and is_picked(picks, step.option))

@@ -81,6 +81,26 @@ pub proof fn adding_step(problem: Problem, start: [Decision], steps: [Step], ste
     == before.with_item_at(step.option, step.reason.decision())
 }
 
+// Sound steps can follow others, if they start from where those ended.
+pub proof fn joining_steps(
+  problem: Problem,
+  start: [Decision],
+  first: [Step],
+  second: [Step],
+  count: Int,
+) {
+  spec middle = after(start, first, first.size)
+
+  require are_sound(problem, start, first), are_sound(problem, middle, second)
+  require 0 <= count <= second.size
+  decreases count
+
+  claim are_sound(problem, start, first + second[..count])
+  claim after(start, first + second[..count], first.size + count) == after(middle, second, count)
+
+  if count > 0 { joining_steps(problem, start, first, second, count - 1) }
+}
+
 // Sound steps never go back on a decision.
 pub proof fn staying_decided(
   problem: Problem,

@@ -6,6 +6,7 @@ import ./floors { is_outclassed, loses_nothing }
 import ./partial { Partial, kept_in }
 import ./problem { Problem, cheapest_first, signature }
 import ./reasons { Reason, Step, after, are_sound, is_fair_swap }
+import ./shares { Shares }
 import ./twins { Twins }
 
 // The steps that one lookup in an option's needs is counted as.
@@ -15,8 +16,9 @@ const lookup_steps = 16
 // each byte of the name. It limits the answer's size, which could be the square of the input's.
 const naming_steps = 40
 
-// Decides options until no rule applies, and returns what it did, in order. Once the budget is
-// spent it stops looking for outclassed options. The other two rules take linear time.
+// Decides options until no rule applies, and returns what it did, in order. Each group has its own
+// share of the budget, and once that's spent it stops looking for outclassed options there. The
+// other two rules take linear time. What some groups don't use goes to the others, in later rounds.
 // `name_sizes` has the bytes in each option's name, and isn't read if there's no budget.
 pub fn reduce(
   problem: Problem,
@@ -25,7 +27,7 @@ pub fn reduce(
   edit budget: Budget,
 ) -> List<Step> {
   proved require partial.is_for(problem)
-  proved require budget.left == 0 or name_sizes.size == problem.costs.size
+  proved require budget.left == 0 or (problem.fits() and name_sizes.size == problem.costs.size)
   claim partial.is_for(problem)
   claim loses_nothing(problem, old partial.decisions, partial.decisions)
   claim are_sound(problem, old partial.decisions, result)
@@ -47,8 +49,88 @@ pub fn reduce(
   claim never panics
   claim terminates
 
-  twins = if budget.is_spent() { Twins {} } else { Twins.of(problem, partial.decisions) }
-  var steps = List<Step>(), queue = Queue.of_all(problem)
+  // The dearest and latest go first, since they're the ones to drop if two outclass each other.
+  order = cheapest_first(problem.costs, problem.in_use).reversed()
+  if budget.is_spent() {
+    var nothing = Shares.of_nothing(problem)
+    return take_round(problem, [], Twins {}, order, edit partial, edit nothing, edit budget).steps
+  }
+
+  twins = Twins.of(problem, partial.decisions)
+  var shares = Shares.by_group(problem, partial.decisions.map(decision => decision != :dropped))
+  var steps = List<Step>(), waiting = order.filter(option => partial.decisions[option] == :open)
+  loop {
+    decreases budget.left
+
+    // Sorting the options into groups is work too.
+    budget.spend(problem.pass_steps)
+    shares.deal(problem, waiting, budget.left)
+    round = take_round(problem, name_sizes, twins, waiting, edit partial, edit shares, edit budget)
+    proof reasons.joining_steps(
+      problem,
+      old partial.decisions,
+      steps,
+      round.steps,
+      round.steps.size,
+    )
+    steps.append(round.steps)
+    if budget.left <= problem.pass_steps { return steps }
+
+    // A group that ran out goes on from where it did so, and then looks at the rest again.
+    unfinished = (round.cut_short + waiting).filter(
+      option => partial.decisions[option] == :open and shares.has_run_out(option)
+    )
+    if unfinished.is_empty() { return steps }
+    waiting = Set.of(unfinished).keys()
+  }
+}
+
+// What a round decided, and the options that it left open when their group had no steps.
+data Round { steps: List<Step>, cut_short: List<Size> }
+
+// Looks at the waiting options, and at those that its decisions affect, until there are none.
+fn take_round(
+  problem: Problem,
+  name_sizes: [Size],
+  twins: Twins,
+  waiting: [Size],
+  edit partial: Partial,
+  edit shares: Shares,
+  edit budget: Budget,
+) -> Round {
+  proved require partial.is_for(problem) and shares.is_for(problem)
+  proved require twins.are_below(problem.costs.size)
+  proved require budget.left == 0 or name_sizes.size == problem.costs.size
+  proved require every option in waiting { option < problem.costs.size }
+  proved require every option, decision in partial.decisions {
+    decision != :open or waiting.has(option) or partial.is_in_doubt(problem, option)
+  }
+
+  claim partial.is_for(problem) and shares.is_for(problem)
+  claim every option in result.cut_short { option < problem.costs.size }
+  claim loses_nothing(problem, old partial.decisions, partial.decisions)
+  claim are_sound(problem, old partial.decisions, result.steps)
+  claim every step in result.steps { step.is_fair(problem) }
+  claim if old budget.left == 0 {
+    every step in result.steps { step.reason is not :outclassed_by(_) }
+  }
+
+  claim partial.decisions == after(old partial.decisions, result.steps, result.steps.size)
+  claim every option, decision in partial.decisions {
+    decision != :open or partial.is_in_doubt(problem, option)
+  }
+
+  claim if problem.is_cover(kept_in(old partial.decisions)) {
+    problem.is_cover(kept_in(partial.decisions))
+  }
+
+  claim budget.left <= old budget.left
+  claim never panics
+  claim terminates
+
+  var steps = List<Step>(), cut_short = List<Size>()
+  var queue = Queue { waiting: Deque(), is_waiting: List.filled(problem.costs.size, false) }
+  queue.push_all(waiting)
   while queue.pop() is some(option) {
     // The steps so far account for every decision.
     invariant partial.decisions == after(old partial.decisions, steps, steps.size)
@@ -64,10 +146,18 @@ pub fn reduce(
     if partial.decisions[option] != :open { continue }
 
     // A wide option can be looked at again after every step, so each look is paid for.
-    budget.spend(problem.meets[option].size)
+    var share = shares.take_out(option, edit budget)
+    share.spend(problem.meets[option].size)
     spec before = partial
-    reason = decide(problem, name_sizes, edit partial, twins, option, edit budget) else continue
-    queue.push_affected(problem, partial, option, edit budget)
+    found = decide(problem, name_sizes, edit partial, twins, option, edit share)
+    if found is not none {
+      queue.push_affected(problem, partial, option, edit share)
+    } else if share.is_spent() and not budget.is_spent() {
+      cut_short.push(option)
+    }
+
+    shares.put_back(option, share, edit budget)
+    reason = found else continue
     prove every other in 0..problem.costs.size {
       if before.is_in_doubt(problem, other) {
         queue.is_waiting[other] or partial.is_in_doubt(problem, other)
@@ -83,7 +173,7 @@ pub fn reduce(
     steps.push(Step { option, reason })
   }
 
-  steps
+  Round { steps, cut_short }
 }
 
 // Takes or drops an open option, if a rule says to.
@@ -234,17 +324,6 @@ fn has_all(sorted: [Size], needs: [Size], edit budget: Budget) -> Bool {
 type Queue { waiting: Deque<Size>, is_waiting: List<Bool> }
   claim every option in @waiting.items() { option < @is_waiting.size }
   claim every option, is_listed in @is_waiting { not is_listed or @waiting.items().has(option) }
-
-// The dearest and latest go first, since they're the ones to drop if two outclass each other.
-fn Queue.of_all(problem: Problem) -> Queue {
-  claim result.is_waiting.size == problem.costs.size
-  claim every is_listed in result.is_waiting { is_listed }
-  claim never panics
-
-  var queue = Queue { waiting: Deque(), is_waiting: List.filled(problem.costs.size, false) }
-  for option in reverse cheapest_first(problem.costs, problem.in_use) { queue.push(option) }
-  queue
-}
 
 fn Queue.push(edit self, option: Size) {
   proved require option < @is_waiting.size

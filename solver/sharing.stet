@@ -6,8 +6,9 @@
 
 import ./budget { Budget }
 import ./pieces { Pieces }
-import ./problem { Cost, PassSteps, Problem }
+import ./problem { Cost, Problem }
 import ./search { Outcome, Search }
+import ./shares { Sharers }
 
 pub fn solve(whole: Problem, edit budget: Budget) -> Outcome {
   proved require whole.fits() and whole.has_cover()
@@ -93,7 +94,7 @@ fn take_turns(
   claim terminates
 
   steps = budget.left
-  all = Sharers.of(problems, waiting)
+  all = sharers_of(problems, waiting)
   var unsettled = all, unused = Budget.empty(), still_waiting = List<Size>()
   for at, piece in waiting {
     invariant are_for(searches, problems) and every other in still_waiting { other < problems.size }
@@ -118,14 +119,11 @@ fn take_turns(
   still_waiting
 }
 
-// The pieces that some steps are shared among: how many they are, and their sizes added up.
-data Sharers { count: Int, size: i128 }
-
 spec fn size_of(problems: [Problem], pieces: [Size]) -> Int {
   pieces.sum(piece => if piece < problems.size { problems[piece].pass_steps } else { 0 })
 }
 
-fn Sharers.of(problems: [Problem], pieces: [Size]) -> Sharers {
+fn sharers_of(problems: [Problem], pieces: [Size]) -> Sharers {
   proved require every piece in pieces { piece < problems.size }
   claim result.count == pieces.size and result.size == size_of(problems, pieces)
   claim never panics
@@ -134,15 +132,4 @@ fn Sharers.of(problems: [Problem], pieces: [Size]) -> Sharers {
   for piece in pieces { size += problems[piece].pass_steps }
 
   Sharers { count: pieces.size, size }
-}
-
-// One piece's part of some steps. Half of them are shared equally, so that a large piece can't
-// starve small ones, and half by size, so that many small pieces can't starve a large one.
-fn Sharers.part_of(self, steps: Size, size: PassSteps) -> Size {
-  proved require @count > 0 and 0 < size <= @size
-  claim result <= steps
-  claim never panics
-
-  by_size = i128(steps) * i128(size) / @size
-  (steps / @count + Int(by_size)) / 2
 }

@@ -45,4 +45,5 @@ check 'trades(100)' 'trades(400)'
 check 'copies(100, joined_triangles(8))' 'copies(400, joined_triangles(8))'
 check 'equal_options(4000), Map.of_pairs([("x", 2000)])' 'equal_options(16_000), Map.of_pairs([("x", 8000)])'
 check 'equal_options(4000), Map.of_pairs([("x", 4000)])' 'equal_options(16_000), Map.of_pairs([("x", 16_000)])'
+check 'equal_options(1000) + trades(100), Map.of_pairs([("x", 500)])' 'equal_options(4000) + trades(400), Map.of_pairs([("x", 2000)])'
 exit $status
