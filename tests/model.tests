@@ -30,6 +30,16 @@ pub fn Case.cheapest(self, taken: [Option], rest: [Option]) -> Int? {
   [@cheapest(taken + [next], rest[1..]), @cheapest(taken, rest[1..])].filter_map(cost => cost).min()
 }
 
+// The most that any one need would cost to meet alone, as often as it's required.
+pub fn Case.dearest_need(self) -> Int {
+  costs = @needs().map(need => {
+    providers = @options.filter(option => option.meets.has(need))
+    providers.map(option => option.cost).sorted()[..@required(need)].sum()
+  })
+
+  costs.max() else 0
+}
+
 // Of two options with the same cost and needs, it's never just the later that's kept.
 fn Case.check_ties(self, kept: [Option]) {
   names = Set.of(kept.map(option => option.name))
@@ -128,7 +138,7 @@ fn Case.check(self) {
     reduced = @replay(answer)
     expect @cheapest(reduced.taken, reduced.open) == cheapest
     @check_none_is_left(reduced, effort)
-    expect answer.lower_bound <= cheapest <= answer.cost
+    expect @dearest_need() <= answer.lower_bound <= cheapest <= answer.cost
 
     // The default effort is enough to finish the search on a problem of this size.
     if effort == cover.default_effort { expect answer.lower_bound == answer.cost }

@@ -100,6 +100,7 @@ fn Request.check_answer(self, answer: Revision) {
   charged.check_choice(as_cover(charged, answer))
   charged.check_none_is_left(charged.replay(as_cover(charged, answer)), effort: 0)
   expect @changes_nothing_for_nothing(answer.chosen)
+  expect answer.lower_bound >= charged.dearest_need()
 
   chosen = answer.chosen.map(choice => @case.options[choice.position])
   expect answer.chosen.map(choice => choice.position).is_sorted()
