@@ -13,14 +13,15 @@ None.
 7. Every call ends, with a cover or a refusal, and never panics.
 8. All the pieces together keep to the one effort that I allow, and the same input gives the same answer. A part of my list that shares no need with the rest can't starve the rest of effort, at any stage.
 9. An answer is no larger than my problem and the effort account for, however long the names are.
+10. Whatever the effort, the lower bound is at least what any one need would cost to meet alone, as often as it's required.
 
 Those hold for a revision too, going by charges and leaving out barred options. And:
 
-10. A revision never chooses a barred option, and no cover without barred options totals less than its lower bound.
-11. Whatever the effort, I never pay more than the plain patch, in any group, and a group that's still covered gets nothing new unless that saves money there.
-12. The names in use, less those dropped, plus those added, are exactly those chosen.
-13. Whatever the effort, a group with an option in use never totals more than its repair. It gets only the new options that its short needs call for, unless it saves something, and at least my minimum, against that repair.
-14. The total, less the savings passed up, is the total that I'd get without a minimum saving.
+11. A revision never chooses a barred option, and no cover without barred options totals less than its lower bound.
+12. Whatever the effort, I never pay more than the plain patch, in any group, and a group that's still covered gets nothing new unless that saves money there.
+13. The names in use, less those dropped, plus those added, are exactly those chosen.
+14. Whatever the effort, a group with an option in use never totals more than its repair. It gets only the new options that its short needs call for, unless it saves something, and at least my minimum, against that repair.
+15. The total, less the savings passed up, is the total that I'd get without a minimum saving.
 
 ## Other rules
 - A need that an option meets is required once unless `times` gives another number, and 0 waives it. A need that nothing mentions isn't known, so it isn't required.

@@ -12,6 +12,10 @@ const patience = 5
 const first_stride = 0.2
 const least_stride = 0.0005
 
+// A lift has to add this much of the best known cost to the bound. A smaller one isn't worth
+// starting the ascent again for.
+const least_lift = 0.01
+
 // Prices each need at the least that any of its options costs for one need.
 pub fn first_prices(problem: Problem) -> List<F64> {
   claim result.size == problem.demands.size
@@ -68,6 +72,42 @@ pub fn ascend(
   usage
 }
 
+// Raises each need's price in turn, until enough of its options would be bought. The ascent moves
+// all prices by like amounts, so it never gets there for a need that's far dearer than the others.
+// Returns false, and leaves the prices alone, if that gains little.
+pub fn lift(problem: Problem, edit prices: List<F64>, target: F64) -> Bool {
+  proved require prices.size == problem.demands.size
+  claim prices.size == problem.demands.size
+  claim never panics
+
+  var margins = List.filled_by(problem.costs.size, option => margin_of(problem, option, prices))
+  var lifted = copy prices, gain = 0.0
+  for need, options in problem.providers {
+    missing = problem.demands[need] - options.count(option => margins[option] <= 0.0)
+    if missing <= 0 { continue }
+
+    var unbought = options.map(option => margins[option])
+    unbought.retain(margin => margin > 0.0)
+    unbought.sort_by(margin => margin)
+    wanted = unbought.first_items(missing)
+    rise = wanted.last() else continue
+    gain += wanted.sum()
+    lifted[need] += rise
+    for option in options { margins[option] -= rise }
+  }
+
+  if gain <= least_lift * target { return false }
+  prices = lifted
+  true
+}
+
+// An option's cost, less the prices of its needs.
+fn margin_of(problem: Problem, option: Size, prices: [F64]) -> F64 {
+  var margin = F64(problem.costs[option])
+  for need in problem.meets[option] { margin -= prices[need] }
+  margin
+}
+
 fn blend(edit averages: [F64], newest: [F64]) {
   for at, value in newest { averages[at] += smoothing * (value - averages[at]) }
 }
@@ -113,8 +153,7 @@ fn Trial.run(edit self, problem: Problem, prices: [F64]) {
   }
 
   for option, needs in problem.meets {
-    var margin = F64(problem.costs[option])
-    for need in needs { margin -= prices[need] }
+    margin = margin_of(problem, option, prices)
     @bought[option] = if margin < 0.0 { 1.0 } else { 0.0 }
     if margin < 0.0 {
       @bound += margin

@@ -7,3 +7,10 @@ test "the ascent comes close to the cost of the best fractional cover" {
   trial.run(problem, prices)
   expect 5.95 < trial.bound < 6.001
 }
+
+test "a lift prices a need at the last of the options that it takes" {
+  problem = Problem.new([1, 100, 200, 300], [[0, 1], [1], [1], [1]], [1, 3])
+  var prices: List<F64> = [0.5, 0.5]
+  expect not lift(problem, edit prices, 1e6) and prices == [0.5, 0.5]
+  expect lift(problem, edit prices, 301.0) and prices == [0.5, 200.0]
+}

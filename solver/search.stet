@@ -3,6 +3,7 @@
 
 import ./bound { Bound }
 import ./budget { Budget }
+import ./dearest
 import ./floors { is_floor }
 import ./greedy
 import ./partial { Decision, Partial }
@@ -31,7 +32,7 @@ pub spec fn Outcome.is_for(self, problem: Problem) -> Bool {
 }
 
 // The covers that agree with some decisions, and a lower bound on their cost.
-data Branch { decisions: List<Decision>, floor: Cost, prices: List<F64>, rounds: Size }
+data Branch { decisions: List<Decision>, floor: Cost, prices: List<F64>, is_first: Bool }
 
 pub type Search { best: Selection, branches: Heap<Branch>, has_begun: Bool = false }
   claim is_heap(@branches.items(), is_lower)
@@ -72,9 +73,9 @@ pub fn Search.new(problem: Problem) -> Search {
     else panic("greedy finds a cover if there is one")
   whole = Branch {
     decisions: List.filled(problem.costs.size, Decision.open),
-    floor: 0,
+    floor: dearest.need_cost(problem),
     prices: pricing.first_prices(problem),
-    rounds: first_rounds,
+    is_first: true,
   }
 
   var branches = Heap<Branch>()
@@ -226,11 +227,7 @@ fn explore(
   if floor >= best.cost { return [] }
 
   decisions = priced.narrow(partial.decisions, best.cost)
-  split(
-    problem,
-    Branch { decisions, floor, prices: guess.prices, rounds: later_rounds },
-    guess.doubts,
-  )
+  split(problem, Branch { decisions, floor, prices: guess.prices, is_first: false }, guess.doubts)
 }
 
 // Takes the most doubtful open option in one part, and drops it in the other.
@@ -281,10 +278,17 @@ fn guess_at(
   rest = Rest.new(problem, partial)
   var prices = rest.needs.map(need => branch.prices[need])
   target = F64(ceiling - rest.taken_cost)
-  usage = pricing.ascend(rest.problem, edit prices, target, branch.rounds, edit budget)
+  rounds = if branch.is_first { first_rounds } else { later_rounds }
+  var usage = pricing.ascend(rest.problem, edit prices, target, rounds, edit budget)
+  picks = rest.whole_picks(partial, greedy.pick(rest.problem, prices))
+
+  // Later branches inherit what's lifted here.
+  if branch.is_first and pricing.lift(rest.problem, edit prices, target) {
+    usage = pricing.ascend(rest.problem, edit prices, target, rounds, edit budget)
+  }
 
   var guess = Guess {
-    picks: rest.whole_picks(partial, greedy.pick(rest.problem, prices)),
+    picks,
     prices: List.filled(problem.demands.size, 0.0),
     doubts: List.filled(problem.costs.size, 0.0),
   }

@@ -97,11 +97,11 @@ test "very many tiny pieces are no trouble" {
   expect answer.lower_bound == if effort == 0 { 150_000 } else { 200_000 }
 }
 
-// These figures are from before pieces were solved apart.
+// These figures are from before pieces were solved apart, except for the bound with no effort.
 test "a problem that's one piece has the whole effort, and gets the answer that it always did" {
   options = shapes.scattered(400, 150, width: 6, max_cost: 20)
   answers = [0, 1_000_000, 10_000_000].map(effort => cover.solve(options, effort: effort))
   expect answers.map(answer => (answer.cost, answer.lower_bound))
-    == [(113, 49), (112, 111), (112, 112)]
+    == [(113, 90), (112, 111), (112, 112)]
   expect answers.map(answer => answer.chosen.sum(choice => choice.position)) == [8177, 7811, 8030]
 }
