@@ -212,16 +212,18 @@ fn decide(
     return :forced_by(need)
   }
 
-  short = problem.meets[option].filter(need => partial.is_short(problem, need))
-  if short.is_empty() {
+  if not problem.meets[option].any(need => partial.is_short(problem, need)) {
     proof floors.dropping_outclassed(problem, partial.decisions, option, [])
     proof floors.still_covering(problem, partial.decisions, option, [])
     partial.drop_option(problem, option)
     return :not_needed
   }
 
+  if budget.is_spent() { return none }
+
   // Whatever outclasses this option outclasses its twins, and the latest has to go first.
   if twins.later.get(option) is some(twin) and partial.decisions[twin] == :open { return none }
+  short = problem.meets[option].filter(need => partial.is_short(problem, need))
   rivals = try find_rivals(problem, name_sizes, partial, option, short, edit budget)
 
   // Any cover that has this option can be matched by one that uses its rivals instead.
