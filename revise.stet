@@ -114,6 +114,26 @@ pub fn revise(
     }
   }
 
+  // The minimum is only applied once the search is over. `passing_up` says what follows from that.
+  claim if succeeds {
+    proposal_for(options, in_use, barred, fee, times, effort) is some(found)
+      and result.lower_bound == found.lower_bound
+      and result.total - result.passed_up == found.best.cost
+      and (minimum_saving > 0 or result.passed_up == 0)
+      and found.repair.size == options.size
+      and is_repair(charged, times, in_use, barred, found.repair)
+      and is_judged_by_group(
+        charged,
+        times,
+        in_use,
+        barred,
+        minimum_saving,
+        found.repair,
+        found.best.picks,
+        picks_of(options, result.chosen),
+      )
+  }
+
   // The names in use, less those dropped, plus those added, are exactly those chosen.
   claim if succeeds {
     every name: Text {
@@ -285,20 +305,11 @@ pub proof fn passing_up(
 
   if revise(options, in_use, barred, fee, times, effort) returns usual
       and revise(options, in_use, barred, fee, times, effort, minimum_saving) returns answer
-      and revise(options, in_use, barred, fee, times, effort, most) returns held {
-    numbered = numbering.number_needs(options, times, Set.of(in_use), fee)
-    allowed = all_but(options, barred)
-    charging(options, in_use, fee, times, numbered)
-    numbered.agrees_on(options, times, allowed)
-    found = Proposal.find(numbered.problem, allowed, name_sizes(options), effort)
-    naming_repair(charged, times, in_use, barred, numbered, found.repair)
-
+      and revise(options, in_use, barred, fee, times, effort, most) returns held
+      and proposal_for(options, in_use, barred, fee, times, effort) is some(found) {
     best = picks_of(options, usual.chosen)
     picks = picks_of(options, answer.chosen)
     held_picks = picks_of(options, held.chosen)
-    judging(charged, times, in_use, barred, 0, numbered, found, best)
-    judging(charged, times, in_use, barred, minimum_saving, numbered, found, picks)
-    judging(charged, times, in_use, barred, most, numbered, found, held_picks)
     judging_again(charged, times, in_use, barred, found, 0, best, 0, best)
     judging_again(charged, times, in_use, barred, found, 0, best, minimum_saving, picks)
     judging_again(charged, times, in_use, barred, found, 0, best, most, held_picks)

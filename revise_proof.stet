@@ -176,6 +176,20 @@ proof fn naming_repair(
   both = range_list(0, charged.size).map(at => staying[at] or repair.get(at) == true)
   prove both == repairing.with_staying(numbered.problem, allowed, repair)
   numbered.agrees_on(charged, times, both)
+  prove every at, option in charged {
+    if repair[at] and not in_use.has(option.name) {
+      any need in option.meets {
+        times_met(charged, both, need) <= times_required(charged, times, need)
+      }
+    }
+  } by {
+    prove is_essential(numbered.problem, both, at)
+    prove any need in 0..numbered.need_names.size {
+      name = numbered.need_names[need]
+      option.meets.has(name)
+        and times_met(charged, both, name) <= times_required(charged, times, name)
+    }
+  }
 }
 
 proof fn judging(
@@ -239,4 +253,31 @@ proof fn judging_again(
   require is_judged_by_group(charged, times, in_use, barred, minimum, repair, best, picks)
 
   claim is_judged_by_group(charged, times, in_use, barred, minimum, repair, usual, picks)
+}
+
+// What a revision's search proposes, whatever the minimum saving.
+spec fn proposal_for(
+  options: [Option],
+  in_use: [Text],
+  barred: [Text],
+  fee: Cost,
+  times: Map<Text, Size>,
+  effort: Size,
+) -> Proposal? {
+  opaque
+  used = Set.of(in_use)
+  if check_options(options, used, fee) returns _
+      and numbering.number_needs(options, times, used, fee) returns _
+      and all_but(options, barred) returns _
+      and name_sizes(options) returns _ {
+    whole = numbering.number_needs(options, times, used, fee).problem
+    allowed = all_but(options, barred)
+    if whole.fits()
+        and whole.is_cover(allowed)
+        and Proposal.find(whole, allowed, name_sizes(options), effort) returns _ {
+      return Proposal.find(whole, allowed, name_sizes(options), effort)
+    }
+  }
+
+  none
 }

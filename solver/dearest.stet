@@ -1,6 +1,8 @@
 // A lower bound that takes no effort: the most that any one need would cost to meet alone.
 
-import ./problem { Cost, Problem }
+part dearest_proof
+
+import ./problem { Cost, Problem, is_picked }
 
 pub fn need_cost(problem: Problem) -> Cost {
   proved require problem.fits() and problem.has_cover()
@@ -17,7 +19,23 @@ fn cost_alone(problem: Problem, need: Size) -> Cost {
   claim problem.is_lower_bound(result)
   claim never panics
 
+  proof having_enough(problem, need)
+  cheapest = problem.providers[need][..problem.demands[need]]
+  proof listing(problem, need, cheapest.size)
+  proof problem.all_cost_most(just(problem, cheapest))
   var total: Cost = 0
-  for option in problem.providers[need][..problem.demands[need]] { total += problem.costs[option] }
+  for at, option in cheapest {
+    invariant total == cost_of_listed(problem, cheapest[..at])
+
+    prove cost_of_listed(problem, cheapest[..=at]) <= cost_of_listed(problem, cheapest)
+    total += problem.costs[option]
+  }
+
+  prove every picks: List<Bool> {
+    if problem.is_cover(picks) { total <= problem.cost_of(picks) }
+  } by {
+    costing_least(problem, need, picks)
+  }
+
   total
 }

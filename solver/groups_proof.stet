@@ -80,6 +80,30 @@ pub spec fn Groups.is_mix(
     }
 }
 
+// Each group of a mix costs what it does in the picks that it came from.
+pub proof fn Groups.paying_alike(
+  self,
+  problem: Problem,
+  first: [Bool],
+  second: [Bool],
+  uses_second: [Bool],
+  mixed: [Bool],
+) {
+  require @is_mix(first, second, uses_second, mixed), @labels.size == problem.costs.size
+  claim every group, is_second in uses_second {
+    cost_within(problem, mixed, @members(group))
+      == cost_within(problem, if is_second { second } else { first }, @members(group))
+  } by {
+    if is_second {
+      prove cost_within(problem, mixed, @members(group))
+        == cost_within(problem, second, @members(group))
+    } else {
+      prove cost_within(problem, mixed, @members(group))
+        == cost_within(problem, first, @members(group))
+    }
+  }
+}
+
 // A mix of two covers is a cover, since all of a need's options come from the same one.
 pub proof fn Groups.covering(
   self,

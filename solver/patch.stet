@@ -151,7 +151,21 @@ pub fn cheaper_of(
   costs = groups.costs(problem, cover)
   rival_costs = groups.costs(problem, rival)
   uses_rival = List.filled_by(costs.size, group => rival_costs[group] < costs[group])
-  groups.mix(cover, rival, uses_rival)
+  mixed = groups.mix(cover, rival, uses_rival)
+  proof groups.covering(problem, allowed, cover, rival, uses_rival, mixed)
+  proof groups.paying_alike(problem, cover, rival, uses_rival, mixed)
+  prove every group in 0..allowed.size {
+    is_no_worse_in(problem, mixed, cover, groups.members(group))
+  }
+
+  proof joining_groups(problem, allowed, groups, mixed, cover)
+  prove if is_lean_cover(problem, allowed, cover) and is_lean_cover(problem, allowed, rival) {
+    is_lean_cover(problem, allowed, mixed)
+  } by {
+    staying_lean(problem, allowed, groups, cover, rival, uses_rival, mixed)
+  }
+
+  mixed
 }
 
 // Picks the allowed options that are in use, and for each need that those leave short, as many of

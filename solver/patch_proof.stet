@@ -188,7 +188,7 @@ pub proof fn picking_less(problem: Problem, allowed: [Bool], few: [Bool], many: 
   claim is_no_worse(problem, allowed, few, many)
 }
 
-proof fn chaining(problem: Problem, allowed: [Bool], a: [Bool], b: [Bool], c: [Bool]) {
+pub proof fn chaining(problem: Problem, allowed: [Bool], a: [Bool], b: [Bool], c: [Bool]) {
   require is_no_worse(problem, allowed, a, b), is_no_worse(problem, allowed, b, c)
   claim is_no_worse(problem, allowed, a, c)
 }

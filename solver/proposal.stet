@@ -7,6 +7,7 @@ import ./partial { Partial, kept_in, opening }
 import ./patch as patching { Patch, is_lean_cover, is_no_worse, plain_picks }
 import ./problem { Cost, Problem }
 import ./reasons { Step, after, are_sound }
+import ./reduce
 import ./repair as repairing { is_repair }
 import ./selection { Selection }
 import ./solution { Solution }
@@ -46,6 +47,8 @@ pub fn Proposal.find(
   claim result.is_for(problem, allowed) and is_floor(problem, opening(allowed), result.lower_bound)
   claim never panics
   claim terminates
+  claim Budget.new.calls.size <= 1
+  claim before reduce.reduce(_, _, _, given) { given.left <= effort / 2 }
 
   patch = Patch.of(problem, allowed)
   var budget = Budget.new(effort)

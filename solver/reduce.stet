@@ -60,6 +60,20 @@ pub fn reduce(
   var shares = Shares.by_group(problem, partial.decisions.map(decision => decision != :dropped))
   var steps = List<Step>(), waiting = order.filter(option => partial.decisions[option] == :open)
   loop {
+    invariant partial.is_for(problem) and shares.is_for(problem)
+    invariant partial.decisions == after(old partial.decisions, steps, steps.size)
+    invariant are_sound(problem, old partial.decisions, steps)
+    invariant loses_nothing(problem, old partial.decisions, partial.decisions)
+    invariant every step in steps { step.is_fair(problem) }
+    invariant every option in waiting { option < problem.costs.size }
+    invariant every option, decision in partial.decisions {
+      decision != :open or waiting.has(option) or partial.is_in_doubt(problem, option)
+    }
+
+    invariant if problem.is_cover(kept_in(old partial.decisions)) {
+      problem.is_cover(kept_in(partial.decisions))
+    }
+
     decreases budget.left
 
     // Sorting the options into groups is work too.

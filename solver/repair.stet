@@ -6,7 +6,7 @@ part repair_proof
 import ./budget { Budget }
 import ./floors { is_within }
 import ./partial { Decision, Partial, kept_in }
-import ./patch as patching { Patch, is_lean_cover, is_no_worse, plain_picks }
+import ./patch as patching { Patch, is_lean_cover, is_no_worse, plain_picks, staying_in }
 import ./problem { Problem, is_picked }
 import ./selection { Selection, is_essential }
 import ./solution { Solution }
@@ -19,13 +19,22 @@ pub fn find(problem: Problem, allowed: [Bool], patch: Patch, edit budget: Budget
   claim never panics
   claim terminates
 
-  if problem.in_use.is_empty() { return patch.lean }
+  if problem.in_use.is_empty() {
+    proof patching.picking_less(problem, allowed, patch.lean, plain_picks(problem, allowed))
+    prove with_staying(problem, allowed, patch.lean) == patch.lean
+    return patch.lean
+  }
+
   var share = budget.split_off(budget.left / 2)
   filled = with_additions(problem, allowed, patch, edit share)
   budget.take_back(share)
 
+  // A search that's cut short can do worse than dropping the dearest spare options first.
   found = cheapest_cover(problem, Partial.allowing(problem, filled), edit budget)
-  patching.cheaper_of(problem, allowed, patch.groups, patching.trimmed(problem, filled), found)
+  lean = patching.trimmed(problem, filled)
+  repair = patching.cheaper_of(problem, allowed, patch.groups, lean, found)
+  proof keeping_less(problem, allowed, repair, filled)
+  repair
 }
 
 // Picks the allowed options that are in use, and the cheapest new ones that make them a cover.
@@ -43,27 +52,43 @@ fn with_additions(
   claim never panics
   claim terminates
 
-  offered = patch.groups.mix(patch.lean, allowed, patch.groups.in_use(problem, allowed))
+  is_in_use = patch.groups.in_use(problem, allowed)
+  offered = patch.groups.mix(patch.lean, allowed, is_in_use)
+  proof patch.groups.covering(problem, allowed, patch.lean, allowed, is_in_use, offered)
   decisions: List<Decision> = List.filled_by(offered.size, option => {
     if not offered[option] { :dropped } else if problem.in_use.has(option) { :taken } else { :open }
   })
 
+  prove kept_in(decisions) == offered
   found = cheapest_cover(problem, Partial.new(problem, decisions), edit budget)
   proposed = List.filled_by(found.size, option => found[option] or decisions[option] == :taken)
+  prove is_within(staying_in(problem, allowed), proposed)
+  prove every need, demand in problem.demands { problem.times_met(proposed, need) >= demand } by {
+    floors.more_meet_more(problem, found, proposed, need)
+  }
 
   // A search that's cut short can do worse than the plain patch.
-  plain = without_spare_additions(problem, patch.plain)
-  without_spare_additions(
-    problem,
-    patching.cheaper_of(problem, allowed, patch.groups, plain, proposed),
-  )
+  plain = without_spare_additions(problem, allowed, patch.plain)
+  cheaper = patching.cheaper_of(problem, allowed, patch.groups, plain, proposed)
+  filled = without_spare_additions(problem, allowed, cheaper)
+  proof patching.picking_less(problem, allowed, plain, plain_picks(problem, allowed))
+  proof patching.chaining(problem, allowed, cheaper, plain, plain_picks(problem, allowed))
+  proof patching.picking_less(problem, allowed, filled, cheaper)
+  proof patching.chaining(problem, allowed, filled, cheaper, plain_picks(problem, allowed))
+  filled
 }
 
-fn without_spare_additions(problem: Problem, cover: [Bool]) -> List<Bool> {
+fn without_spare_additions(problem: Problem, allowed: [Bool], cover: [Bool]) -> List<Bool> {
   proved require problem.fits() and problem.is_cover(cover)
+  proved require is_within(staying_in(problem, allowed), cover)
+  claim problem.is_cover(result) and is_within(result, cover)
+  claim is_within(staying_in(problem, allowed), result)
+  claim adds_only_what_is_short(problem, allowed, result)
   claim never panics
 
-  Selection.trimmed(problem, cover, fixed: problem.in_use)?.picks else panic("it's a cover")
+  picks = Selection.trimmed(problem, cover, fixed: problem.in_use)?.picks else panic("it's a cover")
+  prove with_staying(problem, allowed, picks) == picks
+  picks
 }
 
 fn cheapest_cover(problem: Problem, take partial: Partial, edit budget: Budget) -> List<Bool> {

@@ -23,3 +23,23 @@ pub spec fn is_repair(problem: Problem, allowed: [Bool], picks: [Bool]) -> Bool 
     and is_no_worse(problem, allowed, picks, plain_picks(problem, allowed))
     and adds_only_what_is_short(problem, allowed, picks)
 }
+
+// Dropping some picks leaves the new ones as needed as they were.
+proof fn keeping_less(problem: Problem, allowed: [Bool], few: [Bool], many: [Bool]) {
+  spec plain = plain_picks(problem, allowed)
+
+  require is_within(few, many), is_no_worse(problem, allowed, many, plain)
+  require adds_only_what_is_short(problem, allowed, many)
+
+  claim is_no_worse(problem, allowed, few, plain) and adds_only_what_is_short(problem, allowed, few)
+
+  patching.picking_less(problem, allowed, few, many)
+  patching.chaining(problem, allowed, few, many, plain)
+  less = with_staying(problem, allowed, few)
+  more = with_staying(problem, allowed, many)
+  prove every need in 0..problem.demands.size {
+    problem.times_met(less, need) <= problem.times_met(more, need)
+  } by {
+    floors.more_meet_more(problem, less, more, need)
+  }
+}

@@ -32,37 +32,29 @@ pub spec fn is_judged(
   }
 }
 
-// If no group is cheaper for using the second picks, then nor is the whole.
-proof fn paying_more(
+// If the picks cost no more than the others in any group, then nor do they in all.
+proof fn paying_no_more(
   problem: Problem,
   allowed: [Bool],
   groups: Groups,
-  first: [Bool],
-  second: [Bool],
-  uses_second: [Bool],
-  mixed: [Bool],
+  picks: [Bool],
+  others: [Bool],
 ) {
-  require groups.is_for(problem, allowed), groups.is_mix(first, second, uses_second, mixed)
+  require groups.is_for(problem, allowed)
   require every group in 0..allowed.size {
-    if uses_second[group] {
-      cost_within(problem, first, groups.members(group))
-        <= cost_within(problem, second, groups.members(group))
-    }
+    cost_within(problem, picks, groups.members(group))
+      <= cost_within(problem, others, groups.members(group))
   }
 
-  claim problem.cost_of(first) <= problem.cost_of(mixed)
+  claim problem.cost_of(picks) <= problem.cost_of(others)
 
   prove every group in 0..allowed.size {
-    groups.cost_if_within(problem, first, problem.all(), group)
-      <= groups.cost_if_within(problem, mixed, problem.all(), group)
-  } by {
-    source = if uses_second[group] { second } else { first }
-    prove cost_within(problem, mixed, groups.members(group))
-      == cost_within(problem, source, groups.members(group))
+    groups.cost_if_within(problem, picks, problem.all(), group)
+      <= groups.cost_if_within(problem, others, problem.all(), group)
   }
 
-  groups.adding_up(problem, first, problem.all())
-  groups.adding_up(problem, mixed, problem.all())
-  prove problem.cost_of(first) == cost_within(problem, first, problem.all())
-  prove problem.cost_of(mixed) == cost_within(problem, mixed, problem.all())
+  groups.adding_up(problem, picks, problem.all())
+  groups.adding_up(problem, others, problem.all())
+  prove problem.cost_of(picks) == cost_within(problem, picks, problem.all())
+  prove problem.cost_of(others) == cost_within(problem, others, problem.all())
 }

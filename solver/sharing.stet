@@ -30,6 +30,8 @@ pub fn solve(whole: Problem, edit budget: Budget) -> Outcome {
   outcomes = search_all(problems, edit budget)
   picks = pieces.whole_picks(outcomes.map(outcome => outcome.picks))
   bounds: List<Cost> = outcomes.map(outcome => outcome.lower_bound)
+  prove pieces.are_pieces(whole, problems)
+  prove every piece, problem in problems { problem.is_lower_bound(bounds[piece]) }
   proof pieces.covering(whole, problems, picks)
   proof pieces.bounding(whole, problems, bounds)
   Outcome { picks, lower_bound: total_of(bounds) }

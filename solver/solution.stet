@@ -33,6 +33,7 @@ pub fn Solution.find(
   }
 
   claim result.best.is_for(problem) and is_within(result.best.picks, kept_in(partial.decisions))
+  claim is_within(kept_in(partial.decisions), kept_in(old partial.decisions))
   claim every option in 0..result.best.picks.size {
     if result.best.picks[option] { is_essential(problem, result.best.picks, option) }
   }
@@ -41,10 +42,12 @@ pub fn Solution.find(
   claim budget.left <= old budget.left
   claim never panics
   claim terminates
+  claim before reduce.reduce(_, _, _, given) { given.left <= old budget.left - reserved }
 
   var share = budget.split_off(budget.left - reserved)
   steps = reduce.reduce(problem, name_sizes, edit partial, edit share)
   budget.take_back(share)
+  proof reasons.staying_decided(problem, old partial.decisions, steps, 0, steps.size)
 
   rest = Rest.new(problem, partial)
   found = sharing.solve(rest.problem, edit budget)
