@@ -115,6 +115,13 @@ pub fn solve(
     }
   }
 
+  // And the bound is at least what any one need would cost to meet alone.
+  claim if succeeds {
+    every need: Text {
+      can_meet_for(options, times, all_of(options), need, result.lower_bound)
+    }
+  }
+
   // It refuses only what it has to, and names the needs that can't be covered.
   spec is_clear =
     has_distinct_names(options) and options.sum(option => option.cost) <= Int.max_value()
@@ -162,6 +169,7 @@ pub fn solve(
     numbered.agrees_on(options, times, picks)
   }
 
+  proof paying(options, times, numbered, all_of(options), lower_bound)
   chosen = choices(options, times, numbered, best.picks)
   reductions = steps.map(step => reduction(options, numbered, step))
   proof explaining(options, times, numbered, [], start, steps, reductions, best.picks)

@@ -90,6 +90,13 @@ pub fn revise(
     }
   }
 
+  // And the bound is at least what any one need would cost to meet alone.
+  claim if succeeds {
+    every need: Text {
+      can_meet_for(charged, times, unbarred(options, barred), need, result.lower_bound)
+    }
+  }
+
   // It never costs more than the plain patch, and changes nothing for nothing.
   claim if succeeds {
     is_worth_it(
@@ -222,6 +229,7 @@ pub fn revise(
     numbered.agrees_on(charged, times, picks)
   }
 
+  proof paying(charged, times, numbered, allowed, found.lower_bound)
   chosen = choices(options, times, numbered, picked)
   added = added_names(options, used, picked)
   dropped = dropped_names(options, times, numbered, positions, in_use, barred, picked)

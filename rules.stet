@@ -35,6 +35,22 @@ pub spec fn unbarred(options: [Option], barred: [Text]) -> [Bool] {
   options.map(option => not barred.has(option.name))
 }
 
+// Some of the allowed options meet this one need as often as required, for no more than the amount.
+pub spec fn can_meet_for(
+  options: [Option],
+  times: Map<Text, Size>,
+  allowed: [Bool],
+  need: Text,
+  amount: Int,
+) -> Bool {
+  opaque
+  any picks: List<Bool> {
+    is_within(picks, allowed)
+      and not is_short(options, times, picks, need)
+      and cost_of(options, picks) <= amount
+  }
+}
+
 // The list has every need that all the allowed options together leave short, once, and no other.
 pub spec fn names_the_shortages(
   options: [Option],

@@ -156,3 +156,43 @@ proof fn all_cost(options: [Option], count: Int) {
 
   if count > 0 { all_cost(options, count - 1) }
 }
+
+proof fn meeting_for(
+  options: [Option],
+  times: Map<Text, Size>,
+  allowed: [Bool],
+  picks: [Bool],
+  need: Text,
+  amount: Int,
+) {
+  require picks.size <= 1 << 32, is_within(picks, allowed)
+  require not is_short(options, times, picks, need), cost_of(options, picks) <= amount
+  claim can_meet_for(options, times, allowed, need, amount)
+}
+
+// A need that has no number isn't required, so it's met for nothing.
+proof fn paying(
+  options: [Option],
+  times: Map<Text, Size>,
+  numbered: Numbered,
+  allowed: [Bool],
+  amount: Cost,
+) {
+  require numbered.is_for(options, times), allowed.size == options.size <= 1 << 32
+  require floors.pays_for_any_need(numbered.problem, allowed, amount)
+  claim every need: Text { can_meet_for(options, times, allowed, need, amount) } by {
+    if numbered.need_names.find(need) is some(number) {
+      prove floors.pays_for(numbered.problem, allowed, number, amount)
+      prove every picks: List<Bool> {
+        if is_within(picks, allowed) and floors.meet_for(numbered.problem, picks, number, amount) {
+          can_meet_for(options, times, allowed, need, amount)
+        }
+      } by {
+        numbered.agrees_on(options, times, picks)
+        meeting_for(options, times, allowed, picks, need, amount)
+      }
+    } else {
+      meeting_for(options, times, allowed, options.map(_ => false), need, amount)
+    }
+  }
+}

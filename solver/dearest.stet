@@ -2,21 +2,28 @@
 
 part dearest_proof
 
+import ./floors { pays_for, pays_for_any_need }
 import ./problem { Cost, Problem, is_picked }
 
 pub fn need_cost(problem: Problem) -> Cost {
   proved require problem.fits() and problem.has_cover()
-  claim problem.is_lower_bound(result)
+  claim problem.is_lower_bound(result) and pays_for_any_need(problem, problem.all(), result)
   claim never panics
 
   var most: Cost = 0
-  for need in 0..problem.demands.size { most = max(most, cost_alone(problem, need)) }
+  for need in 0..problem.demands.size {
+    invariant problem.is_lower_bound(most)
+    invariant every done in 0..need { pays_for(problem, problem.all(), done, most) }
+
+    most = max(most, cost_alone(problem, need))
+  }
+
   most
 }
 
 fn cost_alone(problem: Problem, need: Size) -> Cost {
   proved require problem.fits() and problem.has_cover() and need < problem.demands.size
-  claim problem.is_lower_bound(result)
+  claim problem.is_lower_bound(result) and pays_for(problem, problem.all(), need, result)
   claim never panics
 
   proof having_enough(problem, need)
@@ -37,5 +44,6 @@ fn cost_alone(problem: Problem, need: Size) -> Cost {
     costing_least(problem, need, picks)
   }
 
+  proof floors.paying_for(problem, problem.all(), just(problem, cheapest), need, total)
   total
 }

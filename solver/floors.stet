@@ -67,6 +67,47 @@ pub spec fn is_within(few: [Bool], many: [Bool]) -> Bool {
   }
 }
 
+// The picks meet one need as often as it's required, and cost no more than `amount`.
+pub spec fn meet_for(problem: Problem, picks: [Bool], need: Int, amount: Int) -> Bool {
+  0 <= need < problem.demands.size
+    and picks.size == problem.costs.size
+    and problem.times_met(picks, need) >= problem.demands[need]
+    and problem.cost_of(picks) <= amount
+}
+
+pub spec fn pays_for(problem: Problem, allowed: [Bool], need: Int, amount: Int) -> Bool {
+  any picks: List<Bool> {
+    is_within(picks, allowed) and meet_for(problem, picks, need, amount)
+  }
+}
+
+// The amount is at least what any one need would cost to meet alone, with the allowed options.
+pub spec fn pays_for_any_need(problem: Problem, allowed: [Bool], amount: Int) -> Bool {
+  opaque
+  every need in 0..problem.demands.size { pays_for(problem, allowed, need, amount) }
+}
+
+pub proof fn paying_for(problem: Problem, allowed: [Bool], picks: [Bool], need: Int, amount: Int) {
+  require problem.fits(), is_within(picks, allowed), meet_for(problem, picks, need, amount)
+  claim pays_for(problem, allowed, need, amount)
+}
+
+pub proof fn paying_for_cover(problem: Problem, picks: [Bool]) {
+  require problem.fits(), problem.is_cover(picks)
+  claim pays_for_any_need(problem, problem.all(), problem.cost_of(picks))
+
+  prove every need in 0..problem.demands.size {
+    pays_for(problem, problem.all(), need, problem.cost_of(picks))
+  } by {
+    paying_for(problem, problem.all(), picks, need, problem.cost_of(picks))
+  }
+}
+
+pub proof fn paying_more(problem: Problem, allowed: [Bool], amount: Int, more: Int) {
+  require pays_for_any_need(problem, allowed, amount), amount <= more
+  claim pays_for_any_need(problem, allowed, more)
+}
+
 pub proof fn more_meet_more(problem: Problem, few: [Bool], many: [Bool], need: Int) {
   require is_within(few, many)
   claim problem.times_met(few, need) <= problem.times_met(many, need)

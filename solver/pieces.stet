@@ -5,6 +5,7 @@ part pieces_proof
 
 import graph { UnionFind }
 
+import ./floors { is_within, meet_for, pays_for, pays_for_any_need }
 import ./grouping { Grouping }
 import ./problem { Cost, Problem, is_picked, is_set_below }
 

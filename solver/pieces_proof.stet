@@ -90,6 +90,36 @@ pub proof fn Pieces.bounding(self, whole: Problem, problems: [Problem], bounds: 
   }
 }
 
+// A need is in one piece, so what pays for it there pays for it in the whole.
+pub proof fn Pieces.paying(self, whole: Problem, problems: [Problem], bounds: [Cost]) {
+  require @are_pieces(whole, problems), whole.fits(), bounds.size == problems.size
+  require every piece, problem in problems {
+    pays_for_any_need(problem, problem.all(), bounds[piece])
+  }
+
+  claim pays_for_any_need(whole, whole.all(), bounds.sum())
+
+  prove every need, piece in @needs.groups { pays_for(whole, whole.all(), need, bounds.sum()) } by {
+    problem = problems[piece]
+    prove bounds[piece] <= bounds.sum()
+    prove pays_for(problem, problem.all(), @needs.places[need], bounds[piece])
+    prove every own: List<Bool> {
+      if meet_for(problem, own, @needs.places[need], bounds[piece]) {
+        pays_for(whole, whole.all(), need, bounds.sum())
+      }
+    } by {
+      picks = range_list(0, whole.costs.size).map(option => {
+        @options.groups[option] == piece and is_picked(own, @options.places[option])
+      })
+
+      prove @own_picks(piece, picks) == own
+      prove @cost_in(whole, picks, piece) == whole.cost_of(picks)
+      @matching(whole, piece, problem, picks)
+      floors.paying_for(whole, whole.all(), picks, need, bounds.sum())
+    }
+  }
+}
+
 proof fn Pieces.paying_once(self, whole: Problem, picks: [Bool], option: Int, count: Int) {
   require 0 <= option < @options.groups.size, count >= 0
   decreases count

@@ -1,7 +1,7 @@
 // Does all of a revision's searching, so that none of it can depend on the minimum saving.
 
 import ./budget { Budget }
-import ./floors { is_floor, is_within }
+import ./floors { is_floor, is_within, pays_for_any_need }
 import ./groups { Groups, cost_within }
 import ./partial { Partial, kept_in, opening }
 import ./patch as patching { Patch, is_lean_cover, is_no_worse, plain_picks }
@@ -45,6 +45,7 @@ pub fn Proposal.find(
   proved require problem.fits() and problem.is_cover(allowed)
   proved require name_sizes.size == problem.costs.size
   claim result.is_for(problem, allowed) and is_floor(problem, opening(allowed), result.lower_bound)
+  claim pays_for_any_need(problem, allowed, result.lower_bound)
   claim never panics
   claim terminates
   claim Budget.new.calls.size <= 1

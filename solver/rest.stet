@@ -3,7 +3,7 @@
 
 part rest_proof
 
-import ./floors { agrees, is_floor }
+import ./floors { agrees, is_floor, is_within, meet_for, pays_for, pays_for_any_need }
 import ./partial { Decision, Partial, kept_in, taken_in }
 import ./problem { Cost, Problem, is_picked, is_set_below }
 

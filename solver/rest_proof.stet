@@ -63,6 +63,70 @@ pub proof fn Rest.matching(self, whole: Problem, decisions: [Decision], picks: [
   }
 }
 
+// The taken options, and some picks of the rest's.
+spec fn Rest.joined(self, decisions: [Decision], own: [Bool]) -> [Bool] {
+  range_list(0, decisions.size).map(option => {
+    decisions[option] == :taken
+      or any at in 0..@options.size { @options[at] == option and is_picked(own, at) }
+  })
+}
+
+proof fn Rest.joining(self, decisions: [Decision], own: [Bool]) {
+  spec picks = @joined(decisions, own)
+
+  require @has_open_options(decisions), own.size == @options.size
+
+  claim agrees(decisions, picks) and @own_picks(picks) == own
+
+  prove every at in 0..own.size { decisions[@options[at]] == :open }
+  prove every at in 0..own.size {
+    if own[at] { picks[@options[at]] }
+  }
+
+  prove every at in 0..own.size {
+    if picks[@options[at]] { own[at] }
+  }
+}
+
+// What pays for a need in the rest pays for it in the whole, along with the taken options.
+pub proof fn Rest.paying(
+  self,
+  whole: Problem,
+  decisions: [Decision],
+  allowed: [Bool],
+  amount: Cost,
+) {
+  require @is_for(whole, decisions), whole.fits(), is_within(kept_in(decisions), allowed)
+  require pays_for_any_need(@problem, @problem.all(), amount)
+
+  claim pays_for_any_need(whole, allowed, @taken_cost + amount)
+
+  prove every need in 0..whole.demands.size {
+    pays_for(whole, allowed, need, @taken_cost + amount)
+  } by {
+    if @needs.find_where(short => short == need) is some(place) {
+      prove pays_for(@problem, @problem.all(), place, amount)
+      prove every own: List<Bool> {
+        if meet_for(@problem, own, place, amount) {
+          pays_for(whole, allowed, need, @taken_cost + amount)
+        }
+      } by {
+        picks = @joined(decisions, own)
+        @joining(decisions, own)
+        @splitting(whole, decisions, picks, decisions.size, @options.size)
+        @matching(whole, decisions, picks)
+        prove is_within(picks, allowed)
+        prove whole.times_met(picks, need)
+          == whole.times_met(taken_in(decisions), need) + @problem.times_met(own, place)
+        prove meet_for(whole, picks, need, @taken_cost + amount)
+        floors.paying_for(whole, allowed, picks, need, @taken_cost + amount)
+      }
+    } else {
+      floors.paying_for(whole, allowed, taken_in(decisions), need, @taken_cost + amount)
+    }
+  }
+}
+
 // The first `count` options of the whole are the taken ones, the dropped ones, and the first
 // `own_count` of the rest's.
 proof fn Rest.splitting(

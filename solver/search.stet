@@ -4,7 +4,7 @@
 import ./bound { Bound }
 import ./budget { Budget }
 import ./dearest
-import ./floors { is_floor }
+import ./floors { is_floor, pays_for_any_need }
 import ./greedy
 import ./partial { Decision, Partial }
 import ./pricing
@@ -28,7 +28,9 @@ const resuming_passes = 2 * branch_passes
 pub data Outcome { picks: List<Bool>, lower_bound: Cost }
 
 pub spec fn Outcome.is_for(self, problem: Problem) -> Bool {
-  problem.is_cover(@picks) and problem.is_lower_bound(@lower_bound)
+  problem.is_cover(@picks)
+    and problem.is_lower_bound(@lower_bound)
+    and pays_for_any_need(problem, problem.all(), @lower_bound)
 }
 
 // The covers that agree with some decisions, and a lower bound on their cost.
@@ -43,7 +45,9 @@ spec fn Branch.is_above(self, problem: Problem, limit: Int) -> Bool {
 }
 
 spec fn Branch.is_for(self, problem: Problem) -> Bool {
-  @decisions.size == problem.costs.size and @prices.size == problem.demands.size
+  @decisions.size == problem.costs.size
+    and @prices.size == problem.demands.size
+    and pays_for_any_need(problem, problem.all(), @floor)
 }
 
 pub spec fn Search.is_for(self, problem: Problem) -> Bool {
@@ -124,6 +128,12 @@ pub fn Search.outcome(self) -> Outcome {
 
   claim never panics
 
+  prove every problem: Problem {
+    if @is_for(problem) { pays_for_any_need(problem, problem.all(), @best.cost) }
+  } by {
+    floors.paying_for_cover(problem, @best.picks)
+  }
+
   Outcome { picks: @best.picks, lower_bound: @lower_bound() }
 }
 
@@ -176,6 +186,7 @@ fn Search.explore_next(edit self, problem: Problem, edit budget: Budget) {
 
 fn Search.lower_bound(self) -> Cost {
   claim result <= @best.cost and every branch in @branches.items() { result <= branch.floor }
+  claim result == @best.cost or any branch in @branches.items() { result == branch.floor }
 
   var lowest = @best.cost
   for branch in @branches.unordered() { lowest = min(lowest, branch.floor) }
@@ -226,6 +237,7 @@ fn explore(
   floor = max(branch.floor, priced.cost(best.cost))
   if floor >= best.cost { return [] }
 
+  proof floors.paying_more(problem, problem.all(), branch.floor, floor)
   decisions = priced.narrow(partial.decisions, best.cost)
   split(problem, Branch { decisions, floor, prices: guess.prices, is_first: false }, guess.doubts)
 }

@@ -1,7 +1,7 @@
 // Takes a numbered problem through each stage: the reductions, the search and the last trim.
 
 import ./budget { Budget }
-import ./floors { is_floor, is_within }
+import ./floors { is_floor, is_within, pays_for_any_need }
 import ./partial { Partial, kept_in }
 import ./problem { Cost, Problem }
 import ./reasons { Step, after, are_sound }
@@ -39,6 +39,7 @@ pub fn Solution.find(
   }
 
   claim is_floor(problem, old partial.decisions, result.lower_bound)
+  claim pays_for_any_need(problem, kept_in(old partial.decisions), result.lower_bound)
   claim budget.left <= old budget.left
   claim never panics
   claim terminates
@@ -51,6 +52,7 @@ pub fn Solution.find(
 
   rest = Rest.new(problem, partial)
   found = sharing.solve(rest.problem, edit budget)
+  proof rest.paying(problem, partial.decisions, kept_in(old partial.decisions), found.lower_bound)
   var rest_picks = copy found.picks
   twins.prefer_earlier(rest.problem, edit rest_picks)
   whole_picks = rest.whole_picks(partial, rest_picks)
