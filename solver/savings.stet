@@ -1,4 +1,4 @@
-// Passes up the savings that are too small to bother with.
+// Holds each group to its repair, unless it has a saving that's worth the change.
 
 part savings_proof
 
