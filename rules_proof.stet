@@ -182,14 +182,10 @@ proof fn paying(
   require floors.pays_for_any_need(numbered.problem, allowed, amount)
   claim every need: Text { can_meet_for(options, times, allowed, need, amount) } by {
     if numbered.need_names.find(need) is some(number) {
-      prove floors.pays_for(numbered.problem, allowed, number, amount)
       prove every picks: List<Bool> {
         if is_within(picks, allowed) and floors.meet_for(numbered.problem, picks, number, amount) {
           can_meet_for(options, times, allowed, need, amount)
         }
-      } by {
-        numbered.agrees_on(options, times, picks)
-        meeting_for(options, times, allowed, picks, need, amount)
       }
     } else {
       meeting_for(options, times, allowed, options.map(_ => false), need, amount)

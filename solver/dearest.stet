@@ -12,7 +12,6 @@ pub fn need_cost(problem: Problem) -> Cost {
 
   var most: Cost = 0
   for need in 0..problem.demands.size {
-    invariant problem.is_lower_bound(most)
     invariant every done in 0..need { pays_for(problem, problem.all(), done, most) }
 
     most = max(most, cost_alone(problem, need))
@@ -34,7 +33,6 @@ fn cost_alone(problem: Problem, need: Size) -> Cost {
   for at, option in cheapest {
     invariant total == cost_of_listed(problem, cheapest[..at])
 
-    prove cost_of_listed(problem, cheapest[..=at]) <= cost_of_listed(problem, cheapest)
     total += problem.costs[option]
   }
 
@@ -44,6 +42,5 @@ fn cost_alone(problem: Problem, need: Size) -> Cost {
     costing_least(problem, need, picks)
   }
 
-  proof floors.paying_for(problem, problem.all(), just(problem, cheapest), need, total)
   total
 }

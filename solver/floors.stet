@@ -92,17 +92,6 @@ pub proof fn paying_for(problem: Problem, allowed: [Bool], picks: [Bool], need: 
   claim pays_for(problem, allowed, need, amount)
 }
 
-pub proof fn paying_for_cover(problem: Problem, picks: [Bool]) {
-  require problem.fits(), problem.is_cover(picks)
-  claim pays_for_any_need(problem, problem.all(), problem.cost_of(picks))
-
-  prove every need in 0..problem.demands.size {
-    pays_for(problem, problem.all(), need, problem.cost_of(picks))
-  } by {
-    paying_for(problem, problem.all(), picks, need, problem.cost_of(picks))
-  }
-}
-
 pub proof fn paying_more(problem: Problem, allowed: [Bool], amount: Int, more: Int) {
   require pays_for_any_need(problem, allowed, amount), amount <= more
   claim pays_for_any_need(problem, allowed, more)

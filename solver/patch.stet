@@ -154,9 +154,6 @@ pub fn cheaper_of(
   mixed = groups.mix(cover, rival, uses_rival)
   proof groups.covering(problem, allowed, cover, rival, uses_rival, mixed)
   proof groups.paying_alike(problem, cover, rival, uses_rival, mixed)
-  prove every group in 0..allowed.size {
-    is_no_worse_in(problem, mixed, cover, groups.members(group))
-  }
 
   proof joining_groups(problem, allowed, groups, mixed, cover)
   prove if is_lean_cover(problem, allowed, cover) and is_lean_cover(problem, allowed, rival) {

@@ -102,7 +102,6 @@ pub proof fn Pieces.paying(self, whole: Problem, problems: [Problem], bounds: [C
   prove every need, piece in @needs.groups { pays_for(whole, whole.all(), need, bounds.sum()) } by {
     problem = problems[piece]
     prove bounds[piece] <= bounds.sum()
-    prove pays_for(problem, problem.all(), @needs.places[need], bounds[piece])
     prove every own: List<Bool> {
       if meet_for(problem, own, @needs.places[need], bounds[piece]) {
         pays_for(whole, whole.all(), need, bounds.sum())

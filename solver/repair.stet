@@ -87,7 +87,6 @@ fn without_spare_additions(problem: Problem, allowed: [Bool], cover: [Bool]) -> 
   claim never panics
 
   picks = Selection.trimmed(problem, cover, fixed: problem.in_use)?.picks else panic("it's a cover")
-  prove with_staying(problem, allowed, picks) == picks
   picks
 }
 

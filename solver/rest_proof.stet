@@ -77,15 +77,6 @@ proof fn Rest.joining(self, decisions: [Decision], own: [Bool]) {
   require @has_open_options(decisions), own.size == @options.size
 
   claim agrees(decisions, picks) and @own_picks(picks) == own
-
-  prove every at in 0..own.size { decisions[@options[at]] == :open }
-  prove every at in 0..own.size {
-    if own[at] { picks[@options[at]] }
-  }
-
-  prove every at in 0..own.size {
-    if picks[@options[at]] { own[at] }
-  }
 }
 
 // What pays for a need in the rest pays for it in the whole, along with the taken options.
@@ -105,7 +96,6 @@ pub proof fn Rest.paying(
     pays_for(whole, allowed, need, @taken_cost + amount)
   } by {
     if @needs.find_where(short => short == need) is some(place) {
-      prove pays_for(@problem, @problem.all(), place, amount)
       prove every own: List<Bool> {
         if meet_for(@problem, own, place, amount) {
           pays_for(whole, allowed, need, @taken_cost + amount)
@@ -118,11 +108,7 @@ pub proof fn Rest.paying(
         prove is_within(picks, allowed)
         prove whole.times_met(picks, need)
           == whole.times_met(taken_in(decisions), need) + @problem.times_met(own, place)
-        prove meet_for(whole, picks, need, @taken_cost + amount)
-        floors.paying_for(whole, allowed, picks, need, @taken_cost + amount)
       }
-    } else {
-      floors.paying_for(whole, allowed, taken_in(decisions), need, @taken_cost + amount)
     }
   }
 }

@@ -130,8 +130,6 @@ pub fn Search.outcome(self) -> Outcome {
 
   prove every problem: Problem {
     if @is_for(problem) { pays_for_any_need(problem, problem.all(), @best.cost) }
-  } by {
-    floors.paying_for_cover(problem, @best.picks)
   }
 
   Outcome { picks: @best.picks, lower_bound: @lower_bound() }

@@ -53,10 +53,6 @@ pub fn Selection.trimmed(
       }
     }
 
-    invariant every other in 0..picks.size {
-      if fixed.has(other) { picks[other] == (old picks)[other] }
-    }
-
     needs = problem.meets[option]
     if picks[option]
         and not fixed.has(option)

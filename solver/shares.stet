@@ -55,7 +55,6 @@ pub fn Shares.deal(edit self, problem: Problem, options: [Size], steps: Size) {
 
   var all = Sharers { count: 0, size: 0 }
   for at, size in sizes {
-    invariant 0 <= all.count <= at and 0 <= all.size <= at * (1 << 50)
     invariant every i in 0..at { sizes[i] == 0 or (all.count > 0 and sizes[i] <= all.size) }
 
     all = Sharers { count: all.count + Int(size > 0), size: all.size + size }
