@@ -76,9 +76,7 @@ pub fn reduce(
 
     decreases budget.left
 
-    // Sorting the options into groups is work too.
-    budget.spend(problem.pass_steps)
-    shares.deal(problem, waiting, budget.left)
+    shares.deal(problem, waiting, edit budget)
     round = take_round(problem, name_sizes, twins, waiting, edit partial, edit shares, edit budget)
     proof reasons.joining_steps(
       problem,
@@ -96,6 +94,9 @@ pub fn reduce(
     )
     if unfinished.is_empty() { return steps }
     waiting = Set.of(unfinished).keys()
+
+    // A later round is paid for out of what was left over, however few groups it has.
+    budget.spend(problem.pass_steps)
   }
 }
 

@@ -41,10 +41,11 @@ pub fn Shares.of_nothing(problem: Problem) -> Shares {
   Shares { groups: List.filled(problem.costs.size, 0), left: [0] }
 }
 
-// Divides some steps among the groups of these options.
-pub fn Shares.deal(edit self, problem: Problem, options: [Size], steps: Size) {
+// Divides the budget among the groups of these options. Each pays a step from its own share for
+// each unit of its size, since sorting it out is work too.
+pub fn Shares.deal(edit self, problem: Problem, options: [Size], edit budget: Budget) {
   proved require @is_for(problem) and every option in options { option < problem.costs.size }
-  claim @is_for(problem)
+  claim @is_for(problem) and budget.left <= old budget.left
   claim never panics
 
   var sizes: List<PassSteps> = List.filled(@left.size, 0)
@@ -60,8 +61,13 @@ pub fn Shares.deal(edit self, problem: Problem, options: [Size], steps: Size) {
     all = Sharers { count: all.count + Int(size > 0), size: all.size + size }
   }
 
+  steps = budget.left
   for group, size in sizes {
-    if size > 0 { @left[group] = all.part_of(steps, size) }
+    if size == 0 { continue }
+    var share = budget.split_off(all.part_of(steps, size))
+    share.spend(size)
+    @left[group] = share.left
+    budget.take_back(share)
   }
 }
 

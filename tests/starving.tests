@@ -82,6 +82,14 @@ test "a small list gets the same answer beside any glutton as it does alone" {
   }
 }
 
+test "a list that takes more than the effort just to read doesn't starve a small one" {
+  set_time_limit(120s)
+  small = model.crowded_case(0)
+  alone = cover.solve(small.options, small.times)
+  answer = cover.solve(shapes.shuffled_chain(20_000) + small.options, small.times, 100_000)
+  expect small_part(answer.chosen, answer.reductions) == small_part(alone.chosen, alone.reductions)
+}
+
 test "what other groups don't use goes to one that still has outclassed options" {
   set_time_limit(120s)
   loners = List.filled_by(2000, i => Option { name: "loner {i}", cost: 1, meets: ["{i}"] })
