@@ -86,8 +86,7 @@ fn without_spare_additions(problem: Problem, allowed: [Bool], cover: [Bool]) -> 
   claim adds_only_what_is_short(problem, allowed, result)
   claim never panics
 
-  picks = Selection.trimmed(problem, cover, fixed: problem.in_use)?.picks else panic("it's a cover")
-  picks
+  Selection.trimmed(problem, cover, fixed: problem.in_use)?.picks else panic("it's a cover")
 }
 
 fn cheapest_cover(problem: Problem, take partial: Partial, edit budget: Budget) -> List<Bool> {
