@@ -1,7 +1,4 @@
-// Makes an option that meets the needs in a list of words.
-fn option(name: Str, cost: Cost, needs: Str) -> Option {
-  Option { name, cost, meets: needs.words().map(word => "{word}") }
-}
+import ./tests/helpers { bolts_twice, names_of, option, suppliers, words }
 
 test "every need that can't be covered is named" {
   options = [option("a", 1, "x y y"), option("b", 1, "x")]
@@ -21,8 +18,6 @@ test "a need that only barred options meet is still required" {
   ]
 }
 
-fn names(cover: Cover) -> Text { cover.chosen.map(choice => choice.name).join(" ") }
-
 test "each chosen option comes with the needs that depend on it" {
   cover = solve([option("a", 2, "x y"), option("b", 9, "x y z"), option("c", 3, "y z")])
   expect cover.cost == 5
@@ -34,7 +29,7 @@ test "each chosen option comes with the needs that depend on it" {
 
 test "a need that's required twice takes two options, and one that's waived takes none" {
   options = [option("a", 1, "x x"), option("b", 5, "x"), option("c", 4, "x"), option("d", 0, "y")]
-  expect names(solve(options, Map.of_pairs([("x", 2), ("y", 0)]))) == "a c"
+  expect names_of(solve(options, Map.of_pairs([("x", 2), ("y", 0)])).chosen) == words("a c")
 }
 
 test "no needs take no options" {
@@ -79,16 +74,16 @@ test "an option can be outclassed once a forced one has partly met its need" {
   ]
 }
 
-expect names(solve([option("first", 1, "x"), option("second", 1, "x")])) == "first"
+expect names_of(solve([option("first", 1, "x"), option("second", 1, "x")]).chosen) == ["first"]
 
 test "the earlier of two equal options is kept, even when a forced one settles it" {
   options = [option("a", 2, "x z"), option("b", 2, "x z"), option("c", 1, "x y")]
-  expect names(solve(options, Map.of_pairs([("x", 2)]))) == "a c"
+  expect names_of(solve(options, Map.of_pairs([("x", 2)])).chosen) == words("a c")
 }
 
 test "with no effort, forced options are still taken but none is outclassed" {
   cover = solve([option("a", 1, "x"), option("b", 2, "x"), option("c", 1, "y")], effort: 0)
-  expect names(cover) == "a c"
+  expect names_of(cover.chosen) == words("a c")
   expect cover.reductions == [Reduction { option: "c", reason: :forced_by("y") }]
 }
 
@@ -103,7 +98,8 @@ test "an option isn't outclassed by one that only has the same signature" {
   all = Option { name: "all", cost: 9, meets: List.filled_by(66, need => "{need}") }
   var times = Map<Text, Size>()
   for need in all.meets[2..] { times[need] = 0 }
-  expect names(solve([all, option("low", 2, "0 1"), option("alike", 1, "0 65")], times)) == "low"
+  expect names_of(solve([all, option("low", 2, "0 1"), option("alike", 1, "0 65")], times).chosen)
+    == ["low"]
 }
 
 test "an answer reads as a report" {
@@ -171,20 +167,11 @@ test "the earlier of equal options are chosen, even when it's the search that ch
     option("f", 6, "y z"),
   ]
 
-  expect names(solve(options, Map.of_pairs([("x", 2), ("y", 3)]))) == "a b f"
+  expect names_of(solve(options, Map.of_pairs([("x", 2), ("y", 3)])).chosen) == words("a b f")
 }
 
 test "the example in README.md prints what it shows" {
-  suppliers = [
-    option("Acme", 40, "bolts nuts"),
-    option("Birch", 35, "bolts paint"),
-    option("Cole", 30, "nuts paint"),
-    option("Dunn", 20, "glass"),
-    option("Eads", 45, "glass"),
-    option("Fox", 25, "bolts wire"),
-  ]
-
-  expect "{solve(suppliers, times: Map.of_pairs([("bolts", 2)]))}" == """
+  expect "{solve(suppliers(), bolts_twice)}" == """
     Cost 110, which is the least possible.
     Chosen:
       Birch (cost 35) is needed for bolts

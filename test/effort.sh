@@ -37,7 +37,7 @@ check() {
 }
 
 check 'chain_with_wide_option(4000)' 'chain_with_wide_option(16_000)'
-check 'scattered(1000, 200, width: 6, max_cost: 1)' 'scattered(4000, 800, width: 6, max_cost: 1)'
+check 'equal_costs()' 'scattered(4000, 800, width: 6, max_cost: 1)'
 check 'scattered(3000, 300, width: 15, max_cost: 100)' 'scattered(12_000, 1200, width: 15, max_cost: 100)'
 check 'triangles(300)' 'triangles(1200)'
 check 'joined_triangles(300)' 'joined_triangles(1200)'

@@ -3,7 +3,7 @@
 import cover { Option }
 import random
 
-import ./revise { option }
+import ./helpers { option }
 import ./shapes
 
 fn cheap_options() -> List<Option> {

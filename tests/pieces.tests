@@ -2,6 +2,7 @@
 
 import cover { Cover, Option }
 
+import ./helpers { names_of }
 import ./shapes
 
 const trade_cost = 753
@@ -11,9 +12,6 @@ fn is_settled_at(answer: Cover, cost: Int) -> Bool { answer.lower_bound == cost 
 fn suppliers_cost(answer: Cover) -> Int {
   answer.chosen.sum(choice => if choice.name.starts_with("trade") { choice.cost } else { 0 })
 }
-
-// The 1,000 options of equal cost in README.md's table. No effort here can finish their search.
-fn hard_piece() -> List<Option> { shapes.scattered(1000, 200, width: 6, max_cost: 1) }
 
 test "a hundred trades are each solved, however they're listed" {
   set_time_limit(120s)
@@ -48,13 +46,14 @@ test "a need that's waived, or that a forced option meets, joins nothing" {
 test "an option that meets needs of two triangles makes them one piece" {
   all = Option { name: "all", cost: 7, meets: List.filled_by(6, need => "{need}") }
   answer = cover.solve(shapes.triangles(2) + [all])
-  expect is_settled_at(answer, 7) and answer.chosen.map(choice => choice.name) == ["all"]
+  expect is_settled_at(answer, 7) and names_of(answer.chosen) == ["all"]
 }
 
 test "a hard piece doesn't starve the easy ones, and gets what they don't use" {
   set_time_limit(240s)
   trades = shapes.trades(100)
-  answer = cover.solve(each(hard_piece() + trades, trades + hard_piece()))
+  hard = shapes.equal_costs()
+  answer = cover.solve(each(hard + trades, trades + hard))
   expect suppliers_cost(answer) == 100 * trade_cost < answer.lower_bound
   expect answer.cost - suppliers_cost(answer) < 43
 }
@@ -97,8 +96,8 @@ test "very many tiny pieces are no trouble" {
   expect answer.lower_bound == if effort == 0 { 150_000 } else { 200_000 }
 }
 
-// These figures are from before pieces were solved apart, except for the bound with no effort.
-test "a problem that's one piece has the whole effort, and gets the answer that it always did" {
+// These figures were recorded from a run. They change if a lone piece loses any of the effort.
+test "a problem that's one piece has the whole effort, and gets its recorded answers" {
   options = shapes.scattered(400, 150, width: 6, max_cost: 20)
   answers = [0, 1_000_000, 10_000_000].map(effort => cover.solve(options, effort: effort))
   expect answers.map(answer => (answer.cost, answer.lower_bound))

@@ -2,12 +2,10 @@
 
 import cover { Dropped, Option }
 
-import ./revise { chosen_names, names, option }
+import ./helpers { names_of, option, words }
 import ./shapes
 
-fn solved_names(options: [Option]) -> List<Text> {
-  cover.solve(options).chosen.map(choice => choice.name)
-}
+fn solved_names(options: [Option]) -> List<Text> { names_of(cover.solve(options).chosen) }
 
 fn renaming(options: [Option], old_names: [Text]) -> List<Option> {
   options.map(each => {
@@ -32,7 +30,7 @@ test "a supplier that's renamed is swapped for itself, and the others stay" {
 
 test "of options that cost the same, one that's renamed takes one swap" {
   set_time_limit(240s)
-  options = shapes.scattered(1000, 200, width: 6, max_cost: 1)
+  options = shapes.equal_costs()
   in_use = solved_names(options)
   expect in_use.size == 39 and in_use.has("165")
 
@@ -51,18 +49,18 @@ test "spare suppliers are dropped, and bring in no new ones" {
 
 test "new options aren't brought in to match the best of those in use" {
   in_use = [option("A", 10, "x y"), option("B", 6, "x"), option("C", 6, "y")]
-  answer = cover.revise(in_use + [option("N", 5, "x"), option("M", 5, "y")], names("A B C"))
-  expect chosen_names(answer) == ["A"] and answer.added.is_empty()
+  answer = cover.revise(in_use + [option("N", 5, "x"), option("M", 5, "y")], words("A B C"))
+  expect names_of(answer.chosen) == ["A"] and answer.added.is_empty()
 }
 
 test "dropping a spare option doesn't count toward the minimum" {
   options = [option("A", 10, "x"), option("B", 9, "x"), option("S", 100, "x")]
-  held = cover.revise(options, names("A S"), minimum_saving: 50)
-  expect chosen_names(held) == ["A"] and held.total == 10 and held.passed_up == 1
+  held = cover.revise(options, words("A S"), minimum_saving: 50)
+  expect names_of(held.chosen) == ["A"] and held.total == 10 and held.passed_up == 1
   expect held.dropped == [Dropped { name: "S", reason: :spare }]
 
-  taken = cover.revise(options, names("A S"), minimum_saving: 1)
-  expect chosen_names(taken) == ["B"] and taken.total == 9 and taken.passed_up == 0
+  taken = cover.revise(options, words("A S"), minimum_saving: 1)
+  expect names_of(taken.chosen) == ["B"] and taken.total == 9 and taken.passed_up == 0
 }
 
 test "what the plain patch adds needlessly doesn't count toward the minimum" {
@@ -74,8 +72,8 @@ test "what the plain patch adds needlessly doesn't count toward the minimum" {
     option("Old", 1, "x y"),
   ]
 
-  answer = cover.revise(options, names("U Old"), ["Old"], minimum_saving: 50)
-  expect chosen_names(answer) == names("U Y") and answer.total == 160 and answer.passed_up == 1
+  answer = cover.revise(options, words("U Old"), ["Old"], minimum_saving: 50)
+  expect names_of(answer.chosen) == words("U Y") and answer.total == 160 and answer.passed_up == 1
 }
 
 test "a group that's held keeps the cheapest cover that it already has" {
@@ -85,8 +83,8 @@ test "a group that's held keeps the cheapest cover that it already has" {
     option("C", 9, "y"),
     option("D", 9, "z"),
   ]
-  answer = cover.revise(options, names("A B C D"), minimum_saving: 30)
-  expect chosen_names(answer) == ["A"] and answer.total == 10 and answer.passed_up == 0
+  answer = cover.revise(options, words("A B C D"), minimum_saving: 30)
+  expect names_of(answer.chosen) == ["A"] and answer.total == 10 and answer.passed_up == 0
 }
 
 test "a group that's held gets only what its short needs call for" {
@@ -95,5 +93,5 @@ test "a group that's held gets only what its short needs call for" {
   expect held.added == ["D"] and held.total == 22 and held.passed_up == 1
 
   taken = cover.revise(options, ["A"], minimum_saving: 1)
-  expect chosen_names(taken) == names("C D") and taken.total == 21
+  expect names_of(taken.chosen) == words("C D") and taken.total == 21
 }

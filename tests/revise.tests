@@ -2,32 +2,8 @@
 
 import cover { Dropped, Option, Refusal, Revision, Shortage }
 
+import ./helpers { bolts_twice, names_of, option, revised, suppliers, words }
 import ./shapes
-
-pub fn option(name: Str, cost: cover.Cost, needs: Str) -> Option {
-  Option { name, cost, meets: names(needs) }
-}
-
-pub fn names(words: Str) -> List<Text> { words.words().map(word => "{word}") }
-
-pub fn chosen_names(answer: Revision) -> List<Text> { answer.chosen.map(choice => choice.name) }
-
-pub fn suppliers() -> List<Option> {
-  [
-    option("Acme", 40, "bolts nuts"),
-    option("Birch", 35, "bolts paint"),
-    option("Cole", 30, "nuts paint"),
-    option("Dunn", 20, "glass"),
-    option("Eads", 45, "glass"),
-    option("Fox", 25, "bolts wire"),
-  ]
-}
-
-pub const bolts_twice: Map<Text, Size> = Map.of_pairs([("bolts", 2)])
-
-fn revised(in_use: Str, barred: Str = "", fee: cover.Cost = 0) -> Revision {
-  cover.revise(suppliers(), names(in_use), names(barred), fee, bolts_twice)
-}
 
 test "the higher the fee, the less changes" {
   acme = Dropped { name: "Acme", reason: :replaced(["nuts"]) }
@@ -72,7 +48,7 @@ test "a revision reads as a report, with a reason for each name that's dropped" 
 
 test "a replaced option's needs come once each, in its own order" {
   options = [option("new", 1, "x y"), option("old", 9, "y z x y"), option("kept", 1, "z w")]
-  expect "{cover.revise(options, names("old kept")).dropped[0]}" == "old is replaced for y, x"
+  expect "{cover.revise(options, words("old kept")).dropped[0]}" == "old is replaced for y, x"
 }
 
 test "barred options don't count as available" {
@@ -80,7 +56,7 @@ test "barred options don't count as available" {
     Shortage { need: "wire", required: 1, available: 0 },
   ])
   no_wire = cover.revise(suppliers(), [], ["Fox"], times: Map.of_pairs([("bolts", 2), ("wire", 0)]))
-  expect no_wire.total == 95 and chosen_names(no_wire) == names("Acme Birch Dunn")
+  expect no_wire.total == 95 and names_of(no_wire.chosen) == words("Acme Birch Dunn")
 
   short = cover.shortages(suppliers(), bolts_twice, barred: ["Acme", "Birch"])
   expect short == [Shortage { need: "bolts", required: 2, available: 1 }]
@@ -102,13 +78,13 @@ test "it's the charges of all the options that mustn't overflow" {
 
   answer = revised("Acme Birch Cole Dunn Eads Fox", fee: 1 << 62)
   expect answer.total == 110
-  expect answer.dropped == names("Acme Eads").map(name => Dropped { name, reason: :spare })
+  expect answer.dropped == words("Acme Eads").map(name => Dropped { name, reason: :spare })
 }
 
 test "of two equal options, the one in use is chosen" {
   effort: Size = each(0, cover.default_effort)
   options = [option("A", 5, "x"), option("B", 5, "x")]
-  expect chosen_names(cover.revise(options, ["B"], effort: effort)) == ["B"]
+  expect names_of(cover.revise(options, ["B"], effort: effort).chosen) == ["B"]
 }
 
 test "with nothing in use, nothing barred and no fee, the answer is solve's" {
@@ -116,7 +92,7 @@ test "with nothing in use, nothing barred and no fee, the answer is solve's" {
   solved = cover.solve(suppliers(), bolts_twice)
   expect answer.chosen == solved.chosen and answer.reductions == solved.reductions
   expect answer.cost == 110 == answer.lower_bound
-  expect answer.added == names("Birch Cole Dunn Fox") and answer.dropped.is_empty()
+  expect answer.added == words("Birch Cole Dunn Fox") and answer.dropped.is_empty()
 }
 
 test "a choice that's as cheap as any is left alone" {
@@ -134,7 +110,7 @@ test "a new option that meets more for the same charge isn't brought in for noth
     option("b", 3, "y z"),
     option("c", 9, "x z"),
   ]
-  expect chosen_names(cover.revise(options, names("old b"))) == names("old b")
+  expect names_of(cover.revise(options, words("old b")).chosen) == words("old b")
 }
 
 test "trouble in one trade doesn't stir up the others" {
@@ -159,8 +135,8 @@ test "trouble in one trade doesn't stir up the others" {
 
 test "a good choice for a hard problem isn't lost when the options are reordered" {
   set_time_limit(240s)
-  options = shapes.scattered(1000, 200, width: 6, max_cost: 1)
-  in_use = cover.solve(options).chosen.map(choice => choice.name)
+  options = shapes.equal_costs()
+  in_use = names_of(cover.solve(options).chosen)
   expect in_use.size == 39
   for effort in [0, cover.default_effort] {
     answer = cover.revise(options.reversed(), in_use, effort: effort)
@@ -174,10 +150,10 @@ test "a good choice for a hard problem isn't lost when the options are reordered
 }
 
 test "a barred option between two equal ones doesn't let the later be chosen" {
-  twins = names("a barred b").map(name => option(name, 2, "x z"))
+  twins = words("a barred b").map(name => option(name, 2, "x z"))
   answer =
     cover.revise(twins + [option("c", 1, "x y")], [], ["barred"], times: Map.of_pairs([("x", 2)]))
-  expect chosen_names(answer) == names("a c")
+  expect names_of(answer.chosen) == words("a c")
 }
 
 test "with nothing in use, a revision still never costs more than the plain patch" {
@@ -191,5 +167,5 @@ test "with nothing in use, a revision still never costs more than the plain patc
 
   expect cover.solve(options, effort: 0).cost == 14
   answer = cover.revise(options, [], effort: 0)
-  expect answer.total == 12 and answer.added == names("b d")
+  expect answer.total == 12 and answer.added == words("b d")
 }

@@ -1,5 +1,4 @@
-// Large problems that could take far more work than the effort allows. test/effort.sh measures
-// them.
+// Large problems of many shapes, for the tests in this folder and for test/effort.sh.
 
 import cover { Option }
 import random
@@ -35,6 +34,10 @@ pub fn scattered(count: Size, needs: Size, width: Size, max_cost: Size) -> List<
     Option { name: "{number}", cost: 1 + rng.below(max_cost), meets }
   })
 }
+
+// The 1,000 options of equal cost in README.md's table. The default effort can't finish their
+// search.
+pub fn equal_costs() -> List<Option> { scattered(1000, 200, width: 6, max_cost: 1) }
 
 // 1,000 suppliers of much the same cost. The default effort can't finish their search.
 pub fn dear_suppliers() -> List<Option> {
