@@ -1,21 +1,20 @@
-// Judges revisions by the ticket's words. Each is turned into a plain problem that the model of
-// `solve` can judge, and the rules that only revisions have are checked here.
+// Judges revisions by the rules in README.md and NOTES.md. Each is turned into a plain problem that
+// the model of `solve` can judge, and the rules that only revisions have are checked here.
 
-import cover { Choice, Cover, DropReason, Dropped, Option, Revision, Shortage }
-import random
+import cover { Choice, Cover, DropReason, Dropped, Option, Revision }
 
 import ./model { Case, times_met }
 
-data Request { case: Case, in_use: List<Text>, barred: List<Text>, fee: cover.Cost }
+pub data Request { case: Case, in_use: List<Text>, barred: List<Text>, fee: cover.Cost }
 
-fn Request.revise(self, effort: Size, minimum: cover.Cost = 0) -> Revision {
+pub fn Request.revise(self, effort: Size, minimum: cover.Cost = 0) -> Revision {
   cover.revise(@case.options, @in_use, @barred, @fee, @case.times, effort, minimum)
 }
 
 fn Request.is_new(self, option: Option) -> Bool { not @in_use.has(option.name) }
 
 // The unbarred options at their charges. Those in use come first, since they win ties.
-fn Request.charged(self) -> Case {
+pub fn Request.charged(self) -> Case {
   options = @case.options
     .filter(option => not @barred.has(option.name))
     .map(option => Option { ..option, cost: option.cost + if @is_new(option) { @fee } else { 0 } })
@@ -55,7 +54,7 @@ fn those_chosen(options: [Option], chosen: [Choice]) -> List<Option> {
   options.filter(option => chosen.any(choice => choice.name == option.name))
 }
 
-fn Request.changes_nothing_for_nothing(self, chosen: [Choice]) -> Bool {
+pub fn Request.changes_nothing_for_nothing(self, chosen: [Choice]) -> Bool {
   patch = @plain_patch()
   (groups_of(@charged()) + [@charged().options]).all(group => {
     patched = group.filter(option => patch.has(option))
@@ -95,7 +94,7 @@ fn as_cover(charged: Case, answer: Revision) -> Cover {
   }
 }
 
-fn Request.check_answer(self, answer: Revision) {
+pub fn Request.check_answer(self, answer: Revision) {
   charged = @charged()
   charged.check_choice(as_cover(charged, answer))
   charged.check_none_is_left(charged.replay(as_cover(charged, answer)), effort: 0)
@@ -120,81 +119,13 @@ fn Request.check_answer(self, answer: Revision) {
   expect answer.dropped == dropped
 }
 
-const efforts: List<Size> = [0, 300, 5000, cover.default_effort]
-
-// Names may be repeated or unknown, and what's in use may be far too little or far too much.
-fn random_request(case: Case, seed: Int) -> Request {
-  var rng = random.new(seed + 1_000_000)
-  names = case.options.map(option => option.name)
-  listed = names + ["gone"]
-  Request {
-    case,
-    in_use: List.filled_by(rng.below(2 * names.size), _ => listed[rng.below(listed.size)]),
-    barred: List.filled_by(rng.below(3), _ => names[rng.below(names.size)]),
-    fee: [0, 0, 1, 2, 10][rng.below(5)],
-  }
-}
-
-test "random revisions are answered as the ticket says" {
-  set_time_limit(120s)
-  for seed in 0..600 {
-    case = if seed % 2 == 0 { model.random_case(seed) } else { model.crowded_case(seed) }
-    request = random_request(case, seed)
-    offered = request.charged().options
-    short = case.left_short(offered).map(need => {
-      Shortage { need, required: case.required(need), available: times_met(offered, need) }
-    })
-
-    expect cover.shortages(case.options, case.times, request.barred) == short
-    cheapest = case.cheapest([], offered) else {
-      expect request.revise(0) fails :uncoverable(named) and named == short
-      continue
-    }
-
-    for effort in efforts {
-      answer = request.revise(effort)
-      request.check_answer(answer)
-      expect answer.lower_bound <= cheapest
-      if effort == cover.default_effort { expect answer.lower_bound == answer.total }
-    }
-  }
-}
-
-fn several_groups(seed: Int) -> Case {
-  var rng = random.new(seed)
-  model.side_by_side([model.crowded_case(seed), model.tied_case(seed), model.ring_case(edit rng)])
-}
-
-test "revisions with several groups and many ties keep the rules, wherever the search stops" {
-  set_time_limit(120s)
-  for seed in 0..200 {
-    request = random_request(several_groups(seed), seed)
-    if not request.case.left_short(request.charged().options).is_empty() { continue }
-    for effort in efforts { request.check_answer(request.revise(effort)) }
-  }
-}
-
-test "with nothing in use, the answer is solve's unless that costs more than the plain patch" {
-  set_time_limit(120s)
-  for seed in 0..200 {
-    request = Request { case: several_groups(seed), in_use: [], barred: [], fee: 0 }
-    for effort in efforts {
-      solved = cover.solve(request.case.options, request.case.times, effort)
-      answer = request.revise(effort)
-      expect answer.lower_bound == solved.lower_bound and answer.reductions == solved.reductions
-      expect request.changes_nothing_for_nothing(answer.chosen)
-      expect (answer.chosen == solved.chosen) == request.changes_nothing_for_nothing(solved.chosen)
-    }
-  }
-}
-
 // A group, its repair, and what a revision with no minimum saving chooses there.
-data Group { options: List<Option>, repair: List<Option>, usual: List<Option> }
+pub data Group { options: List<Option>, repair: List<Option>, usual: List<Option> }
 
 fn Group.saving(self) -> Int { total(@repair) - total(@usual) }
 
 // No group here can save the largest minimum, so that shows the repair of each that's in use.
-fn Request.groups(self, effort: Size) -> List<Group> {
+pub fn Request.groups(self, effort: Size) -> List<Group> {
   usual = @revise(effort)
   held = @revise(effort, Int.max_value())
   groups_of(@charged()).map(options => Group {
@@ -204,7 +135,7 @@ fn Request.groups(self, effort: Size) -> List<Group> {
   })
 }
 
-fn Request.check_repair(self, group: Group, effort: Size) {
+pub fn Request.check_repair(self, group: Group, effort: Size) {
   staying = group.options.filter(option => not @is_new(option))
   if staying.is_empty() { return }
 
@@ -226,21 +157,8 @@ fn Request.check_repair(self, group: Group, effort: Size) {
   }
 }
 
-test "a repair adds just what's called for, and is the cheapest if the effort allows" {
-  set_time_limit(240s)
-  for seed in 0..300 {
-    for case in [model.random_case(seed), model.crowded_case(seed), several_groups(seed)] {
-      request = random_request(case, seed)
-      if not cover.shortages(case.options, case.times, request.barred).is_empty() { continue }
-      for effort in efforts {
-        for group in request.groups(effort) { request.check_repair(group, effort) }
-      }
-    }
-  }
-}
-
 // Tries a minimum on each side of each group's saving.
-fn Request.check_minimums(self, effort: Size) {
+pub fn Request.check_minimums(self, effort: Size) {
   usual = @revise(effort)
   groups = @groups(effort)
   edges: List<cover.Cost> = groups.flat_map(group => [group.saving(), group.saving() + 1])
@@ -265,19 +183,4 @@ fn Request.check_minimums(self, effort: Size) {
 
 fn Group.reductions(self, answer: Revision) -> List<cover.Reduction> {
   answer.reductions.filter(reduction => @options.any(option => option.name == reduction.option))
-}
-
-test "each group is judged alone against a minimum saving, wherever the search stops" {
-  set_time_limit(240s)
-  for seed in 0..150 {
-    for case in [model.random_case(seed), model.crowded_case(seed), several_groups(seed)] {
-      request = random_request(case, seed)
-      short = cover.shortages(case.options, case.times, request.barred)
-      if short.is_empty() {
-        for effort in efforts { request.check_minimums(effort) }
-      } else {
-        expect request.revise(0, Int.max_value()) fails :uncoverable(named) and named == short
-      }
-    }
-  }
 }

@@ -2,6 +2,7 @@
 
 import cover { Choice, Option, Reduction }
 
+import ./generators { crowded_case }
 import ./model { Case }
 import ./shapes
 
@@ -59,7 +60,7 @@ test "a small list gets the same answer beside any glutton as it does alone" {
   set_time_limit(240s)
   effort = 2_000_000
   for seed in 0..40 {
-    small = model.crowded_case(seed)
+    small = crowded_case(seed)
     in_use = small.options[..seed % 4 + 1].map(option => option.name)
     minimum: cover.Cost = [0, Int.max_value()][seed % 3 / 2]
     solved = cover.solve(small.options, small.times)
@@ -84,7 +85,7 @@ test "a small list gets the same answer beside any glutton as it does alone" {
 
 test "a list that takes more than the effort just to read doesn't starve a small one" {
   set_time_limit(120s)
-  small = model.crowded_case(0)
+  small = crowded_case(0)
   alone = cover.solve(small.options, small.times)
   answer = cover.solve(shapes.shuffled_chain(20_000) + small.options, small.times, 100_000)
   expect small_part(answer.chosen, answer.reductions) == small_part(alone.chosen, alone.reductions)
