@@ -18,6 +18,20 @@ test "a need that only barred options meet is still required" {
   ]
 }
 
+test "lowering each short need to what's available covers as much as can be covered" {
+  var times: Map<Text, Size> = Map.of_pairs([("bolts", 4), ("rope", 1)])
+  short = shortages(suppliers(), times)
+  expect short == [
+    Shortage { need: "bolts", required: 4, available: 3 },
+    Shortage { need: "rope", required: 1, available: 0 },
+  ]
+
+  for shortage in short { times[shortage.need] = shortage.available }
+  cover = solve(suppliers(), times)
+  expect names_of(cover.chosen) == words("Acme Birch Dunn Fox")
+  expect cover.cost == 120 == cover.lower_bound
+}
+
 test "each chosen option comes with the needs that depend on it" {
   cover = solve([option("a", 2, "x y"), option("b", 9, "x y z"), option("c", 3, "y z")])
   expect cover.cost == 5
@@ -44,6 +58,24 @@ test "input that has no clear answer is refused" {
   expect solve([option("a", 1, "x"), option("a", 2, "y")]) fails :duplicate_name("a")
   expect solve([option("a", Int.max_value(), "x"), option("b", 1, "y")]) fails :costs_too_large
   expect solve([option("a", Int.max_value() - 1, "x"), option("b", 1, "y")]).cost == Int.max_value()
+}
+
+test "of a repeated name and an overflow, the refusal is for the one that comes first" {
+  most = Int.max_value()
+  times: Map<Text, Size> = Map.of_pairs([("y", 1)])
+  expect solve(
+    [option("a", most, "x"), option("b", 1, "x"), option("a", 1, "x")],
+    times,
+  ) fails :costs_too_large
+  expect solve(
+    [option("a", 1, "x"), option("a", 1, "x"), option("b", most, "x")],
+    times,
+  ) fails :duplicate_name("a")
+}
+
+test "names that differ only in case are different" {
+  cover = solve([option("a", 1, "x"), option("A", 2, "X")])
+  expect names_of(cover.chosen) == words("a A") and cover.cost == 3
 }
 
 test "one reduction leads to the next" {
@@ -79,6 +111,26 @@ expect names_of(solve([option("first", 1, "x"), option("second", 1, "x")]).chose
 test "the earlier of two equal options is kept, even when a forced one settles it" {
   options = [option("a", 2, "x z"), option("b", 2, "x z"), option("c", 1, "x y")]
   expect names_of(solve(options, Map.of_pairs([("x", 2)])).chosen) == words("a c")
+}
+
+test "of two equal options that aren't needed, the earlier can be set aside first" {
+  options = [
+    option("A", 5, "x y"),
+    option("B", 5, "x y"),
+    option("C", 1, "x c"),
+    option("D", 1, "x d"),
+    option("E", 1, "y e"),
+  ]
+
+  cover = solve(options, Map.of_pairs([("x", 2)]))
+  expect names_of(cover.chosen) == words("C D E") and cover.cost == 3
+  expect cover.reductions == [
+    Reduction { option: "E", reason: :forced_by("e") },
+    Reduction { option: "D", reason: :forced_by("d") },
+    Reduction { option: "C", reason: :forced_by("c") },
+    Reduction { option: "A", reason: :not_needed },
+    Reduction { option: "B", reason: :not_needed },
+  ]
 }
 
 test "with no effort, forced options are still taken but none is outclassed" {

@@ -95,3 +95,11 @@ test "a group that's held gets only what its short needs call for" {
   taken = cover.revise(options, ["A"], minimum_saving: 1)
   expect names_of(taken.chosen) == words("C D") and taken.total == 21
 }
+
+test "a repair that keeps an outclassed option overrules the reductions, even with no minimum" {
+  options = [option("A", 1, "y"), option("B", 1, "x z"), option("C", 3, "x"), option("D", 1, "y z")]
+  answer = cover.revise(options, words("A B D"))
+  expect names_of(answer.chosen) == words("A B") and answer.total == 2
+  expect answer.dropped == [Dropped { name: "D", reason: :spare }]
+  expect answer.reductions.is_empty()
+}

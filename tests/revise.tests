@@ -81,6 +81,31 @@ test "it's the charges of all the options that mustn't overflow" {
   expect answer.dropped == words("Acme Eads").map(name => Dropped { name, reason: :spare })
 }
 
+test "a barred option that's in use has no fee that could overflow" {
+  options = [option("a", 0, "x"), option("b", 0, "x")]
+  answer = cover.revise(options, ["a"], ["a"], fee: Int.max_value())
+  expect answer.added == ["b"] and answer.total == Int.max_value()
+  expect cover.revise(options, [], ["a"], fee: Int.max_value()) fails :costs_too_large
+}
+
+test "names in use and barred names are compared exactly" {
+  options = [option("a", 1, "x"), option("b", 2, "x")]
+  answer = cover.revise(options, ["A"])
+  expect answer.added == ["a"] and answer.dropped == [Dropped { name: "A", reason: :gone }]
+  expect cover.revise(options, [], ["A"]) fails :unknown_barred("A")
+}
+
+test "a deleted option takes its own needs with it, unless times lists them" {
+  options = suppliers().filter(supplier => supplier.name != "Fox")
+  in_use = words("Birch Cole Dunn Fox")
+  answer = cover.revise(options, in_use)
+  expect answer.added.is_empty() and answer.total == 85
+  expect answer.dropped == [Dropped { name: "Fox", reason: :gone }]
+  expect cover.revise(options, in_use, times: Map.of_pairs([("wire", 1)])) fails :uncoverable([
+    Shortage { need: "wire", required: 1, available: 0 },
+  ])
+}
+
 test "of two equal options, the one in use is chosen" {
   effort: Size = each(0, cover.default_effort)
   options = [option("A", 5, "x"), option("B", 5, "x")]

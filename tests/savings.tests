@@ -1,6 +1,6 @@
 // Revisions with a minimum saving.
 
-import cover { Cost, Dropped, Option, Revision, Shortage }
+import cover { Cost, Dropped, Option, Reduction, Shortage }
 
 import ./helpers { bolts_twice, names_of, option, revised, suppliers, words }
 import ./shapes
@@ -63,6 +63,17 @@ test "a group that's short and saves too little gets its repair" {
 test "a group with no unbarred option in use has nothing to protect" {
   answer = cover.revise(four_options(), words(each("B", "")), ["B"], minimum_saving: 100)
   expect names_of(answer.chosen) == ["D"] and answer.total == 19 and answer.passed_up == 0
+}
+
+test "a group with nothing in use is solved afresh beside one that's held" {
+  options = [option("A", 10, "x"), option("B", 9, "x"), option("P", 5, "y"), option("Q", 6, "y")]
+  answer = cover.revise(options, ["A"], minimum_saving: 5)
+  expect names_of(answer.chosen) == words("A P") and answer.added == ["P"]
+  expect (answer.total, answer.lower_bound, answer.passed_up) == (15, 14, 1)
+  expect answer.reductions == [
+    Reduction { option: "Q", reason: :outclassed_by(["P"]) },
+    Reduction { option: "P", reason: :forced_by("y") },
+  ]
 }
 
 test "small savings in many groups don't add up to the minimum" {
