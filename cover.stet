@@ -15,9 +15,9 @@ import ./solver/proposal { Proposal }
 import ./solver/reasons { Step, after, are_sound }
 import ./solver/reduce
 import ./solver/repair as repairing
-import ./solver/savings { Outcome }
+import ./solver/savings { Verdict }
 import ./solver/selection { is_essential }
-import ./solver/sharing
+import ./solver/piece_search
 import ./solver/solution { Solution }
 
 // A whole number that isn't negative, in any unit, such as cents or milliseconds.
@@ -140,7 +140,7 @@ pub fn solve(
   claim Budget.new.calls.size <= 1
   claim before Budget.new(steps) { steps == effort }
   claim before reduce.reduce(_, _, _, given) { given.left <= effort / 2 }
-  claim before sharing.solve(_, given) { effort / 2 <= given.left <= effort }
+  claim before piece_search.solve(_, given) { effort / 2 <= given.left <= effort }
 
   check_options(options)
   numbered = numbering.number_needs(options, times)

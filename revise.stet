@@ -192,8 +192,8 @@ pub fn revise(
   claim before Budget.new(steps) { steps == effort }
   claim before repairing.find(_, _, _, given) { given.left <= effort / 4 }
   claim before reduce.reduce(_, _, _, given) { given.left <= effort / 2 }
-  claim before sharing.solve(_, given) { given.left <= effort }
-  claim before sharing.solve(_, given) {
+  claim before piece_search.solve(_, given) { given.left <= effort }
+  claim before piece_search.solve(_, given) {
     if repairing.find returned _ { effort / 2 <= given.left }
   }
 
@@ -215,7 +215,7 @@ pub fn revise(
   proof numbered.agrees_on(options, times, allowed)
   spec start = opening(allowed)
   found = Proposal.find(numbered.problem, allowed, name_sizes(options), effort)
-  Outcome { picks: picked, cost: total, steps } =
+  Verdict { picks: picked, cost: total, steps } =
     savings.pass_up(numbered.problem, allowed, found, minimum_saving)
 
   proof numbered.agrees_on(options, times, picked)

@@ -227,7 +227,7 @@ proof fn judging(
       restricting(charged, times, in_use, numbered, best, group)
       restricting(charged, times, in_use, numbered, repair, group)
       prove saves_too_little(charged, in_use, barred, minimum, repair, best, group)
-        == savings.falls_short(numbered.problem, allowed, minimum, repair, best, group)
+        == savings.saves_too_little(numbered.problem, allowed, minimum, repair, best, group)
     }
   }
 }

@@ -6,11 +6,11 @@ part pieces_proof
 import graph { UnionFind }
 
 import ./floors { is_within, meet_for, pays_for, pays_for_any_need }
-import ./grouping { Grouping }
+import ./partition { Partition }
 import ./problem { Cost, Problem, is_picked, is_set_below }
 
 // The piece that each option and each need is in. Pieces are numbered by their first options.
-pub type Pieces { options: Grouping, needs: Grouping }
+pub type Pieces { options: Partition, needs: Partition }
 
 pub fn Pieces.of(whole: Problem) -> Pieces {
   proved require whole.fits() and whole.has_cover()
@@ -37,8 +37,8 @@ pub fn Pieces.of(whole: Problem) -> Pieces {
   }
 
   Pieces {
-    options: Grouping.new(of_options, distinct.size),
-    needs: Grouping.new(of_needs, distinct.size),
+    options: Partition.new(of_options, distinct.size),
+    needs: Partition.new(of_needs, distinct.size),
   }
 }
 
@@ -98,8 +98,8 @@ pub fn Pieces.problem(self, whole: Problem, piece: Size) -> Problem {
 
 // Returns where some of a piece's needs are among all of its needs.
 fn Pieces.renumber(self, needs: [Size], piece: Size) -> List<Size> {
-  proved require is_set_below(needs, @needs.groups.size) and piece < @needs.members.size
-  proved require every need in needs { @needs.groups[need] == piece }
+  proved require is_set_below(needs, @needs.piece_of.size) and piece < @needs.members.size
+  proved require every need in needs { @needs.piece_of[need] == piece }
   claim is_set_below(result, @needs.members[piece].size)
   claim every place, need in @needs.members[piece] { result.has(place) == needs.has(need) }
   claim never panics
@@ -111,11 +111,11 @@ fn Pieces.renumber(self, needs: [Size], piece: Size) -> List<Size> {
 pub fn Pieces.whole_picks(self, picks: [List<Bool>]) -> List<Bool> {
   proved require picks.size == @count()
   proved require every piece, own in picks { own.size == @options.members[piece].size }
-  claim result.size == @options.groups.size
+  claim result.size == @options.piece_of.size
   claim every piece, own in picks { @own_picks(piece, result) == own }
   claim never panics
 
-  List.filled_by(@options.groups.size, option => {
-    picks[@options.groups[option]][@options.places[option]]
+  List.filled_by(@options.piece_of.size, option => {
+    picks[@options.piece_of[option]][@options.places[option]]
   })
 }

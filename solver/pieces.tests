@@ -38,8 +38,8 @@ test "two options are in one piece just if a chain of shared needs joins them" (
   numbers: List<Size> = List.filled_by(used.size, at => at)
   meets = rows.map(((a, b)) => numbers.filter(at => [a, b].has(used[at])))
   pieces = Pieces.of(Problem.new(meets.map(_ => 1), meets, used.map(_ => 1)))
-  for option, piece in pieces.options.groups {
+  for option, piece in pieces.options.piece_of {
     expect Set.of(pieces.options.members[piece]) == joined_to(meets, option)
-    expect meets[option].all(need => pieces.needs.groups[need] == piece)
+    expect meets[option].all(need => pieces.needs.piece_of[need] == piece)
   }
 }

@@ -5,12 +5,12 @@ part of pieces
 
 // No piece is empty, and every option is in the same piece as each of its needs.
 pub spec fn Pieces.is_for(self, whole: Problem) -> Bool {
-  @options.groups.size == whole.costs.size
-    and @needs.groups.size == whole.demands.size
+  @options.piece_of.size == whole.costs.size
+    and @needs.piece_of.size == whole.demands.size
     and @needs.members.size == @options.members.size
     and (every options in @options.members { options.size > 0 })
     and every option, needs in whole.meets {
-      every need in needs { @needs.groups[need] == @options.groups[option] }
+      every need in needs { @needs.piece_of[need] == @options.piece_of[option] }
     }
 }
 
@@ -44,7 +44,7 @@ pub spec fn Pieces.own_picks(self, piece: Int, picks: [Bool]) -> [Bool] {
 
 // What's paid for an option, if it's in this piece.
 spec fn Pieces.paid_in(self, whole: Problem, picks: [Bool], piece: Int, option: Int) -> Int {
-  if @options.groups.get(option) == piece { whole.paid_for(picks, option) } else { 0 }
+  if @options.piece_of.get(option) == piece { whole.paid_for(picks, option) } else { 0 }
 }
 
 spec fn Pieces.cost_in(self, whole: Problem, picks: [Bool], piece: Int) -> Int {
@@ -57,7 +57,7 @@ pub proof fn Pieces.covering(self, whole: Problem, problems: [Problem], picks: [
   require every piece, problem in problems { problem.is_cover(@own_picks(piece, picks)) }
   claim whole.is_cover(picks)
 
-  prove every need, piece in @needs.groups {
+  prove every need, piece in @needs.piece_of {
     whole.times_met(picks, need) >= whole.demands[need]
   } by {
     @matching(whole, piece, problems[piece], picks)
@@ -99,7 +99,9 @@ pub proof fn Pieces.paying(self, whole: Problem, problems: [Problem], bounds: [C
 
   claim pays_for_any_need(whole, whole.all(), bounds.sum())
 
-  prove every need, piece in @needs.groups { pays_for(whole, whole.all(), need, bounds.sum()) } by {
+  prove every need, piece in @needs.piece_of {
+    pays_for(whole, whole.all(), need, bounds.sum())
+  } by {
     problem = problems[piece]
     prove bounds[piece] <= bounds.sum()
     prove every own: List<Bool> {
@@ -108,7 +110,7 @@ pub proof fn Pieces.paying(self, whole: Problem, problems: [Problem], bounds: [C
       }
     } by {
       picks = range_list(0, whole.costs.size).map(option => {
-        @options.groups[option] == piece and is_picked(own, @options.places[option])
+        @options.piece_of[option] == piece and is_picked(own, @options.places[option])
       })
 
       prove @own_picks(piece, picks) == own
@@ -120,10 +122,10 @@ pub proof fn Pieces.paying(self, whole: Problem, problems: [Problem], bounds: [C
 }
 
 proof fn Pieces.paying_once(self, whole: Problem, picks: [Bool], option: Int, count: Int) {
-  require 0 <= option < @options.groups.size, count >= 0
+  require 0 <= option < @options.piece_of.size, count >= 0
   decreases count
   claim range_list(0, count).sum(piece => @paid_in(whole, picks, piece, option))
-    == if @options.groups[option] < count { whole.paid_for(picks, option) } else { 0 }
+    == if @options.piece_of[option] < count { whole.paid_for(picks, option) } else { 0 }
 
   if count > 0 { @paying_once(whole, picks, option, count - 1) }
 }
@@ -185,7 +187,7 @@ proof fn Pieces.splitting(
         .count(at => is_picked(@own_picks(piece, picks), at) and problem.does_meet(at, place))
   }
 
-  if count > 0 and @options.groups[count - 1] == piece {
+  if count > 0 and @options.piece_of[count - 1] == piece {
     prove own_count > 0 and @options.members[piece][own_count - 1] == count - 1
     @splitting(whole, piece, problem, picks, count - 1, own_count - 1)
   } else if count > 0 {

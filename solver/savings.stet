@@ -12,11 +12,11 @@ import ./proposal { Proposal }
 import ./reasons { Step, after, are_sound }
 
 // A cover, its cost, and reductions that it keeps to.
-pub data Outcome { picks: List<Bool>, cost: Cost, steps: List<Step> }
+pub data Verdict { picks: List<Bool>, cost: Cost, steps: List<Step> }
 
 // Takes the best cover that was found, and puts the repair in each group that has an option in use
 // and saves nothing, or less than the minimum.
-pub fn pass_up(problem: Problem, allowed: [Bool], found: Proposal, minimum: Cost) -> Outcome {
+pub fn pass_up(problem: Problem, allowed: [Bool], found: Proposal, minimum: Cost) -> Verdict {
   spec start = opening(allowed)
 
   proved require problem.fits() and found.is_for(problem, allowed)
@@ -35,7 +35,7 @@ pub fn pass_up(problem: Problem, allowed: [Bool], found: Proposal, minimum: Cost
   Proposal { groups, repair, best, steps, .. } = found
   is_held = held_groups(problem, allowed, groups, repair, best.picks, minimum)
   picks = groups.mix(best.picks, repair, is_held)
-  if picks == best.picks { return Outcome { picks, cost: best.cost, steps } }
+  if picks == best.picks { return Verdict { picks, cost: best.cost, steps } }
 
   proof patch.staying_lean(problem, allowed, groups, best.picks, repair, is_held, picks)
   proof patch.staying_no_worse(problem, allowed, groups, best.picks, repair, is_held, picks)
@@ -45,7 +45,7 @@ pub fn pass_up(problem: Problem, allowed: [Bool], found: Proposal, minimum: Cost
     paying_no_more(problem, allowed, groups, picks, best.picks)
   }
 
-  Outcome {
+  Verdict {
     cost: problem.total_cost(picks),
     steps: overruling.steps_for(problem, allowed, groups, steps, picks),
     picks,
@@ -65,7 +65,7 @@ fn held_groups(
   proved require picks.size == repair.size == allowed.size
   claim result.size == allowed.size
   claim every group, is_held in result {
-    is_held == falls_short(problem, allowed, minimum, repair, picks, groups.members(group))
+    is_held == saves_too_little(problem, allowed, minimum, repair, picks, groups.members(group))
   }
 
   claim never panics

@@ -3,7 +3,7 @@
 part of savings
 
 // Something within is in use, and the picks save nothing there, or less than the minimum.
-pub spec fn falls_short(
+pub spec fn saves_too_little(
   problem: Problem,
   allowed: [Bool],
   minimum: Int,
@@ -15,7 +15,7 @@ pub spec fn falls_short(
     and has_one_in_use(problem, allowed, within)
 }
 
-// The picks are the repair's where the best ones fall short, and are those elsewhere.
+// The picks are the repair's where the best ones save too little, and are those elsewhere.
 pub spec fn is_judged(
   problem: Problem,
   allowed: [Bool],
@@ -27,7 +27,7 @@ pub spec fn is_judged(
 ) -> Bool {
   opaque
   every option, group in groups.labels {
-    is_held = falls_short(problem, allowed, minimum, repair, best, groups.members(group))
+    is_held = saves_too_little(problem, allowed, minimum, repair, best, groups.members(group))
     is_picked(picks, option) == is_picked(if is_held { repair } else { best }, option)
   }
 }

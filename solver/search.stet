@@ -25,9 +25,10 @@ const branch_passes = 30
 // finish a branch that the budget doesn't cover, and over many turns that would add up.
 const resuming_passes = 2 * branch_passes
 
-pub data Outcome { picks: List<Bool>, lower_bound: Cost }
+// The best cover that a search has found, and a lower bound on the cost of any.
+pub data Finding { picks: List<Bool>, lower_bound: Cost }
 
-pub spec fn Outcome.is_for(self, problem: Problem) -> Bool {
+pub spec fn Finding.is_for(self, problem: Problem) -> Bool {
   problem.is_cover(@picks)
     and problem.is_lower_bound(@lower_bound)
     and pays_for_any_need(problem, problem.all(), @lower_bound)
@@ -121,7 +122,7 @@ pub fn Search.take_turn(edit self, problem: Problem, edit budget: Budget) {
 }
 
 // What it has found so far, which is true however few turns it has had.
-pub fn Search.outcome(self) -> Outcome {
+pub fn Search.finding(self) -> Finding {
   claim every problem: Problem {
     if @is_for(problem) { result.is_for(problem) }
   }
@@ -132,7 +133,7 @@ pub fn Search.outcome(self) -> Outcome {
     if @is_for(problem) { pays_for_any_need(problem, problem.all(), @best.cost) }
   }
 
-  Outcome { picks: @best.picks, lower_bound: @lower_bound() }
+  Finding { picks: @best.picks, lower_bound: @lower_bound() }
 }
 
 // Whether its best cover is known to be a cheapest one.

@@ -1,4 +1,4 @@
-// Divides steps among the parts of a problem, so that none can use up another's.
+// Divides the effort among the parts of a problem, so that none can use up another's.
 
 import ./budget { Budget }
 import ./groups { Groups }

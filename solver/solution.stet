@@ -8,7 +8,7 @@ import ./reasons { Step, after, are_sound }
 import ./reduce
 import ./rest { Rest }
 import ./selection { Selection, is_essential }
-import ./sharing
+import ./piece_search
 import ./twins
 
 pub data Solution { steps: List<Step>, best: Selection, lower_bound: Cost }
@@ -51,7 +51,7 @@ pub fn Solution.find(
   proof reasons.staying_decided(problem, old partial.decisions, steps, 0, steps.size)
 
   rest = Rest.new(problem, partial)
-  found = sharing.solve(rest.problem, edit budget)
+  found = piece_search.solve(rest.problem, edit budget)
   proof rest.paying(problem, partial.decisions, kept_in(old partial.decisions), found.lower_bound)
   var rest_picks = copy found.picks
   twins.prefer_earlier(rest.problem, edit rest_picks)

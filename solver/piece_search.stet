@@ -7,10 +7,10 @@
 import ./budget { Budget }
 import ./pieces { Pieces }
 import ./problem { Cost, Problem }
-import ./search { Outcome, Search }
+import ./search { Finding, Search }
 import ./shares { Sharers }
 
-pub fn solve(whole: Problem, edit budget: Budget) -> Outcome {
+pub fn solve(whole: Problem, edit budget: Budget) -> Finding {
   proved require whole.fits() and whole.has_cover()
   proved require every demand in whole.demands { demand > 0 }
   claim result.is_for(whole) and budget.left <= old budget.left
@@ -23,19 +23,19 @@ pub fn solve(whole: Problem, edit budget: Budget) -> Outcome {
   if pieces.count() == 1 {
     var only = Search.new(whole)
     only.take_turn(whole, edit budget)
-    return only.outcome()
+    return only.finding()
   }
 
   problems = List.filled_by(pieces.count(), piece => pieces.problem(whole, piece))
-  outcomes = search_all(problems, edit budget)
-  picks = pieces.whole_picks(outcomes.map(outcome => outcome.picks))
-  bounds: List<Cost> = outcomes.map(outcome => outcome.lower_bound)
+  findings = search_all(problems, edit budget)
+  picks = pieces.whole_picks(findings.map(finding => finding.picks))
+  bounds: List<Cost> = findings.map(finding => finding.lower_bound)
   prove pieces.are_pieces(whole, problems)
   prove every piece, problem in problems { problem.is_lower_bound(bounds[piece]) }
   proof pieces.covering(whole, problems, picks)
   proof pieces.bounding(whole, problems, bounds)
   proof pieces.paying(whole, problems, bounds)
-  Outcome { picks, lower_bound: total_of(bounds) }
+  Finding { picks, lower_bound: total_of(bounds) }
 }
 
 // Unlike `sum`, this can be proved not to overflow.
@@ -49,13 +49,13 @@ fn total_of(costs: [Cost]) -> Cost {
   total
 }
 
-fn search_all(problems: [Problem], edit budget: Budget) -> List<Outcome> {
+fn search_all(problems: [Problem], edit budget: Budget) -> List<Finding> {
   proved require every problem in problems {
     problem.fits() and problem.has_cover() and problem.pass_steps > 0
   }
 
   claim result.size == problems.size
-  claim every piece, outcome in result { outcome.is_for(problems[piece]) }
+  claim every piece, finding in result { finding.is_for(problems[piece]) }
   claim budget.left <= old budget.left
   claim never panics
   claim terminates
@@ -74,7 +74,7 @@ fn search_all(problems: [Problem], edit budget: Budget) -> List<Outcome> {
 
     // A round is paid for, even if too few steps were left for any piece to get one.
     budget.spend(waiting.size)
-    if waiting.is_empty() or budget.is_spent() { return searches.map(each => each.outcome()) }
+    if waiting.is_empty() or budget.is_spent() { return searches.map(each => each.finding()) }
   }
 }
 
