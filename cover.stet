@@ -169,12 +169,21 @@ pub fn solve(
     numbered.agrees_on(options, times, picks)
   }
 
-  proof paying(options, times, numbered, all_of(options), lower_bound)
+  proof amount_can_meet_any_need(options, times, numbered, all_of(options), lower_bound)
   chosen = choices(options, times, numbered, best.picks)
   reductions = steps.map(step => reduction(options, numbered, step))
-  proof explaining(options, times, numbered, [], start, steps, reductions, best.picks)
-  proof telling(options, numbered, [], start, steps, reductions, steps.size)
-  proof leaving(options, times, numbered, partial, reductions)
+  proof sound_steps_are_true_reductions(
+    options,
+    times,
+    numbered,
+    [],
+    start,
+    steps,
+    reductions,
+    best.picks,
+  )
+  proof reductions_tell_the_decisions(options, numbered, [], start, steps, reductions, steps.size)
+  proof only_choices_are_left(options, times, numbered, partial, reductions)
   Cover { chosen, cost: best.cost, lower_bound, reductions }
 }
 

@@ -211,7 +211,7 @@ pub fn revise(
   short = shortages_in(options, times, numbered, allowed)
   if not short.is_empty() { fail :uncoverable(short) }
 
-  proof charging(options, in_use, fee, times, numbered)
+  proof numbering_is_at_charges(options, in_use, fee, times, numbered)
   proof numbered.agrees_on(options, times, allowed)
   spec start = opening(allowed)
   found = Proposal.find(numbered.problem, allowed, name_sizes(options), effort)
@@ -229,19 +229,30 @@ pub fn revise(
     numbered.agrees_on(charged, times, picks)
   }
 
-  proof paying(charged, times, numbered, allowed, found.lower_bound)
+  proof amount_can_meet_any_need(charged, times, numbered, allowed, found.lower_bound)
   chosen = choices(options, times, numbered, picked)
   added = added_names(options, used, picked)
   dropped = dropped_names(options, times, numbered, positions, in_use, barred, picked)
   reductions = steps.map(step => reduction(options, numbered, step))
-  proof weighing(charged, times, in_use, barred, numbered, picked)
-  proof naming_repair(charged, times, in_use, barred, numbered, found.repair)
-  proof judging(charged, times, in_use, barred, minimum_saving, numbered, found, picked)
-  proof judging_again(
+  proof no_worse_is_worth_it(charged, times, in_use, barred, numbered, picked)
+  proof numbered_repair_is_repair(charged, times, in_use, barred, numbered, found.repair)
+  proof numbered_verdict_holds_by_group(
+    charged, times, in_use, barred, minimum_saving, numbered, found, picked,
+  )
+  proof held_groups_stay_held(
     charged, times, in_use, barred, found, minimum_saving, picked, minimum_saving, picked,
   )
-  proof barring(charged, barred, start)
-  proof explaining(charged, times, numbered, as_set_aside(barred), start, steps, reductions, picked)
+  proof barred_start_set_aside(charged, barred, start)
+  proof sound_steps_are_true_reductions(
+    charged,
+    times,
+    numbered,
+    as_set_aside(barred),
+    start,
+    steps,
+    reductions,
+    picked,
+  )
   proof adding_fees(options, in_use, fee, picked, options.size)
   prove added.size
     == range_list(0, options.size).count(at => picked[at] and not in_use.has(options[at].name))
@@ -318,9 +329,9 @@ pub proof fn passing_up(
     best = picks_of(options, usual.chosen)
     picks = picks_of(options, answer.chosen)
     held_picks = picks_of(options, held.chosen)
-    judging_again(charged, times, in_use, barred, found, 0, best, 0, best)
-    judging_again(charged, times, in_use, barred, found, 0, best, minimum_saving, picks)
-    judging_again(charged, times, in_use, barred, found, 0, best, most, held_picks)
+    held_groups_stay_held(charged, times, in_use, barred, found, 0, best, 0, best)
+    held_groups_stay_held(charged, times, in_use, barred, found, 0, best, minimum_saving, picks)
+    held_groups_stay_held(charged, times, in_use, barred, found, 0, best, most, held_picks)
   }
 }
 

@@ -2,7 +2,7 @@
 
 part of cover
 
-proof fn charging(
+proof fn numbering_is_at_charges(
   options: [Option],
   in_use: [Text],
   fee: Cost,
@@ -37,7 +37,7 @@ proof fn adding_fees(options: [Option], in_use: [Text], fee: Cost, picks: [Bool]
   if count > 0 { adding_fees(options, in_use, fee, picks, count - 1) }
 }
 
-proof fn barring(options: [Option], barred: [Text], start: [Decision]) {
+proof fn barred_start_set_aside(options: [Option], barred: [Text], start: [Decision]) {
   require start.size == options.size
   require every at, option in options {
     start[at] == if barred.has(option.name) { Decision.dropped } else { Decision.open }
@@ -46,7 +46,7 @@ proof fn barring(options: [Option], barred: [Text], start: [Decision]) {
   claim are_told(options, as_set_aside(barred), start)
 }
 
-proof fn patching(
+proof fn plain_patches_agree(
   charged: [Option],
   times: Map<Text, Size>,
   in_use: [Text],
@@ -71,7 +71,7 @@ proof fn patching(
   }
 }
 
-proof fn restricting(
+proof fn totals_within_agree(
   charged: [Option],
   times: Map<Text, Size>,
   in_use: [Text],
@@ -87,7 +87,7 @@ proof fn restricting(
     == patch.adds_within(numbered.problem, picks, within)
 }
 
-proof fn weighing(
+proof fn no_worse_is_worth_it(
   charged: [Option],
   times: Map<Text, Size>,
   in_use: [Text],
@@ -105,15 +105,15 @@ proof fn weighing(
   claim is_worth_it_in_each_group(charged, times, in_use, barred, picks)
   claim is_worth_it(charged, in_use, picks, plain_patch(charged, times, in_use, barred))
 
-  patching(charged, times, in_use, barred, numbered)
+  plain_patches_agree(charged, times, in_use, barred, numbered)
   prove every within: List<Bool> {
     if are_whole_groups(charged, times, barred, within) {
       is_worth_it(charged, in_use, those_within(picks, within), those_within(patched, within))
     }
   } by {
     prove groups.is_closed(numbered.problem, allowed, within)
-    restricting(charged, times, in_use, numbered, picks, within)
-    restricting(charged, times, in_use, numbered, patched, within)
+    totals_within_agree(charged, times, in_use, numbered, picks, within)
+    totals_within_agree(charged, times, in_use, numbered, patched, within)
   }
 
   prove are_whole_groups(charged, times, barred, all_of(charged))
@@ -122,7 +122,7 @@ proof fn weighing(
 }
 
 // One group, in the caller's names, is the members of one of the numbered groups.
-proof fn finding_group(
+proof fn one_group_has_one_label(
   charged: [Option],
   times: Map<Text, Size>,
   barred: [Text],
@@ -140,10 +140,10 @@ proof fn finding_group(
 
   members = found.members(found.labels[member])
   prove groups.is_closed(numbered.problem, allowed, group)
-  naming_groups(charged, times, barred, numbered, members)
+  closed_set_is_whole_groups(charged, times, barred, numbered, members)
 }
 
-proof fn naming_groups(
+proof fn closed_set_is_whole_groups(
   charged: [Option],
   times: Map<Text, Size>,
   barred: [Text],
@@ -155,7 +155,7 @@ proof fn naming_groups(
   claim are_whole_groups(charged, times, barred, within)
 }
 
-proof fn naming_repair(
+proof fn numbered_repair_is_repair(
   charged: [Option],
   times: Map<Text, Size>,
   in_use: [Text],
@@ -170,7 +170,7 @@ proof fn naming_repair(
 
   claim is_repair(charged, times, in_use, barred, repair)
 
-  weighing(charged, times, in_use, barred, numbered, repair)
+  no_worse_is_worth_it(charged, times, in_use, barred, numbered, repair)
   numbered.agrees_on(charged, times, repair)
   staying = those_in_use(charged, in_use, allowed)
   both = range_list(0, charged.size).map(at => staying[at] or repair.get(at) == true)
@@ -192,7 +192,7 @@ proof fn naming_repair(
   }
 }
 
-proof fn judging(
+proof fn numbered_verdict_holds_by_group(
   charged: [Option],
   times: Map<Text, Size>,
   in_use: [Text],
@@ -223,9 +223,9 @@ proof fn judging(
     }
   } by {
     if group.find(true) is some(member) {
-      finding_group(charged, times, barred, numbered, found.groups, group, member)
-      restricting(charged, times, in_use, numbered, best, group)
-      restricting(charged, times, in_use, numbered, repair, group)
+      one_group_has_one_label(charged, times, barred, numbered, found.groups, group, member)
+      totals_within_agree(charged, times, in_use, numbered, best, group)
+      totals_within_agree(charged, times, in_use, numbered, repair, group)
       prove saves_too_little(charged, in_use, barred, minimum, repair, best, group)
         == savings.saves_too_little(numbered.problem, allowed, minimum, repair, best, group)
     }
@@ -234,7 +234,7 @@ proof fn judging(
 
 // A group that's held at one minimum is held at any higher one. So what's picked at the lower can
 // stand for the best that was found.
-proof fn judging_again(
+proof fn held_groups_stay_held(
   charged: [Option],
   times: Map<Text, Size>,
   in_use: [Text],

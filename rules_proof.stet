@@ -34,7 +34,7 @@ spec fn all_describe(
     and every at, step in steps { describes(options, numbered, reductions[at], step) }
 }
 
-proof fn telling(
+proof fn reductions_tell_the_decisions(
   options: [Option],
   numbered: Numbered,
   given: [Reduction],
@@ -50,11 +50,11 @@ proof fn telling(
   claim are_told(options, given + reductions[..count], after(start, steps, count))
 
   if count > 0 {
-    telling(options, numbered, given, start, steps, reductions, count - 1)
+    reductions_tell_the_decisions(options, numbered, given, start, steps, reductions, count - 1)
   }
 }
 
-proof fn naming(
+proof fn sound_step_has_true_reason(
   options: [Option],
   times: Map<Text, Size>,
   numbered: Numbered,
@@ -79,7 +79,7 @@ proof fn naming(
   numbered.agrees_on(options, times, taken_in(decisions))
 }
 
-proof fn explaining(
+proof fn sound_steps_are_true_reductions(
   options: [Option],
   times: Map<Text, Size>,
   numbered: Numbered,
@@ -102,8 +102,8 @@ proof fn explaining(
     is_true_reason(options, times, given + reductions[..at], step.option, reductions[at].reason)
       and picks[step.option] == (step.reason is :forced_by(_))
   } by {
-    telling(options, numbered, given, start, steps, reductions, at)
-    naming(
+    reductions_tell_the_decisions(options, numbered, given, start, steps, reductions, at)
+    sound_step_has_true_reason(
       options,
       times,
       numbered,
@@ -116,7 +116,7 @@ proof fn explaining(
   }
 }
 
-proof fn leaving(
+proof fn only_choices_are_left(
   options: [Option],
   times: Map<Text, Size>,
   numbered: Numbered,
@@ -157,7 +157,7 @@ proof fn all_cost(options: [Option], count: Int) {
   if count > 0 { all_cost(options, count - 1) }
 }
 
-proof fn meeting_for(
+proof fn picks_can_meet_the_need(
   options: [Option],
   times: Map<Text, Size>,
   allowed: [Bool],
@@ -171,7 +171,7 @@ proof fn meeting_for(
 }
 
 // A need that has no number isn't required, so it's met for nothing.
-proof fn paying(
+proof fn amount_can_meet_any_need(
   options: [Option],
   times: Map<Text, Size>,
   numbered: Numbered,
@@ -188,7 +188,7 @@ proof fn paying(
         }
       }
     } else {
-      meeting_for(options, times, allowed, options.map(_ => false), need, amount)
+      picks_can_meet_the_need(options, times, allowed, options.map(_ => false), need, amount)
     }
   }
 }

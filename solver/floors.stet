@@ -87,12 +87,18 @@ pub spec fn pays_for_any_need(problem: Problem, allowed: [Bool], amount: Int) ->
   every need in 0..problem.demands.size { pays_for(problem, allowed, need, amount) }
 }
 
-pub proof fn paying_for(problem: Problem, allowed: [Bool], picks: [Bool], need: Int, amount: Int) {
+pub proof fn picks_pay_for_need(
+  problem: Problem,
+  allowed: [Bool],
+  picks: [Bool],
+  need: Int,
+  amount: Int,
+) {
   require problem.fits(), is_within(picks, allowed), meet_for(problem, picks, need, amount)
   claim pays_for(problem, allowed, need, amount)
 }
 
-pub proof fn paying_more(problem: Problem, allowed: [Bool], amount: Int, more: Int) {
+pub proof fn more_still_pays(problem: Problem, allowed: [Bool], amount: Int, more: Int) {
   require pays_for_any_need(problem, allowed, amount), amount <= more
   claim pays_for_any_need(problem, allowed, more)
 }

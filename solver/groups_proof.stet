@@ -81,7 +81,7 @@ pub spec fn Groups.is_mix(
 }
 
 // Each group of a mix costs what it does in the picks that it came from.
-pub proof fn Groups.paying_alike(
+pub proof fn Groups.mix_keeps_group_costs(
   self,
   problem: Problem,
   first: [Bool],
@@ -174,7 +174,7 @@ pub proof fn Groups.adding_up(self, problem: Problem, picks: [Bool], within: [Bo
     all.sum(group => @paid_in(problem, picks, within, group, option))
       == paid_within(problem, picks, within, option)
   } by {
-    @paying_once(problem, picks, within, option, within.size)
+    @option_is_paid_once(problem, picks, within, option, within.size)
   }
 
   sum_by_rows_or_columns(
@@ -207,7 +207,7 @@ spec fn Groups.paid_in(
   if is_picked(within, group) { paid_within(problem, picks, @members(group), option) } else { 0 }
 }
 
-proof fn Groups.paying_once(
+proof fn Groups.option_is_paid_once(
   self,
   problem: Problem,
   picks: [Bool],
@@ -222,5 +222,7 @@ proof fn Groups.paying_once(
   claim range_list(0, count).sum(group => @paid_in(problem, picks, within, group, option))
     == if @labels[option] < count { paid_within(problem, picks, within, option) } else { 0 }
 
-  if count > 0 { @paying_once(problem, picks, within, option, count - 1) }
+  if count > 0 {
+    @option_is_paid_once(problem, picks, within, option, count - 1)
+  }
 }

@@ -153,7 +153,7 @@ pub fn cheaper_of(
   uses_rival = List.filled_by(costs.size, group => rival_costs[group] < costs[group])
   mixed = groups.mix(cover, rival, uses_rival)
   proof groups.covering(problem, allowed, cover, rival, uses_rival, mixed)
-  proof groups.paying_alike(problem, cover, rival, uses_rival, mixed)
+  proof groups.mix_keeps_group_costs(problem, cover, rival, uses_rival, mixed)
 
   proof joining_groups(problem, allowed, groups, mixed, cover)
   prove if is_lean_cover(problem, allowed, cover) and is_lean_cover(problem, allowed, rival) {

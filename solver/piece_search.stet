@@ -34,7 +34,7 @@ pub fn solve(whole: Problem, edit budget: Budget) -> Finding {
   prove every piece, problem in problems { problem.is_lower_bound(bounds[piece]) }
   proof pieces.covering(whole, problems, picks)
   proof pieces.bounding(whole, problems, bounds)
-  proof pieces.paying(whole, problems, bounds)
+  proof pieces.bounds_pay_for_any_need(whole, problems, bounds)
   Finding { picks, lower_bound: total_of(bounds) }
 }
 

@@ -85,13 +85,18 @@ pub proof fn Pieces.bounding(self, whole: Problem, problems: [Problem], bounds: 
       range_list(0, bounds.size).sum(piece => @paid_in(whole, picks, piece, option))
         == whole.paid_for(picks, option)
     } by {
-      @paying_once(whole, picks, option, bounds.size)
+      @option_is_paid_once(whole, picks, option, bounds.size)
     }
   }
 }
 
 // A need is in one piece, so what pays for it there pays for it in the whole.
-pub proof fn Pieces.paying(self, whole: Problem, problems: [Problem], bounds: [Cost]) {
+pub proof fn Pieces.bounds_pay_for_any_need(
+  self,
+  whole: Problem,
+  problems: [Problem],
+  bounds: [Cost],
+) {
   require @are_pieces(whole, problems), whole.fits(), bounds.size == problems.size
   require every piece, problem in problems {
     pays_for_any_need(problem, problem.all(), bounds[piece])
@@ -116,18 +121,18 @@ pub proof fn Pieces.paying(self, whole: Problem, problems: [Problem], bounds: [C
       prove @own_picks(piece, picks) == own
       prove @cost_in(whole, picks, piece) == whole.cost_of(picks)
       @matching(whole, piece, problem, picks)
-      floors.paying_for(whole, whole.all(), picks, need, bounds.sum())
+      floors.picks_pay_for_need(whole, whole.all(), picks, need, bounds.sum())
     }
   }
 }
 
-proof fn Pieces.paying_once(self, whole: Problem, picks: [Bool], option: Int, count: Int) {
+proof fn Pieces.option_is_paid_once(self, whole: Problem, picks: [Bool], option: Int, count: Int) {
   require 0 <= option < @options.piece_of.size, count >= 0
   decreases count
   claim range_list(0, count).sum(piece => @paid_in(whole, picks, piece, option))
     == if @options.piece_of[option] < count { whole.paid_for(picks, option) } else { 0 }
 
-  if count > 0 { @paying_once(whole, picks, option, count - 1) }
+  if count > 0 { @option_is_paid_once(whole, picks, option, count - 1) }
 }
 
 // A cover of the whole pays at least each of the first `count` pieces' bounds within that piece.

@@ -80,7 +80,7 @@ proof fn Rest.joining(self, decisions: [Decision], own: [Bool]) {
 }
 
 // What pays for a need in the rest pays for it in the whole, along with the taken options.
-pub proof fn Rest.paying(
+pub proof fn Rest.bound_pays_for_any_need(
   self,
   whole: Problem,
   decisions: [Decision],

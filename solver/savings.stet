@@ -39,10 +39,10 @@ pub fn pass_up(problem: Problem, allowed: [Bool], found: Proposal, minimum: Cost
 
   proof patch.staying_lean(problem, allowed, groups, best.picks, repair, is_held, picks)
   proof patch.staying_no_worse(problem, allowed, groups, best.picks, repair, is_held, picks)
-  proof groups.paying_alike(problem, best.picks, repair, is_held, picks)
-  proof paying_no_more(problem, allowed, groups, best.picks, picks)
+  proof groups.mix_keeps_group_costs(problem, best.picks, repair, is_held, picks)
+  proof no_dearer_in_all(problem, allowed, groups, best.picks, picks)
   prove if minimum == 0 { problem.cost_of(picks) <= problem.cost_of(best.picks) } by {
-    paying_no_more(problem, allowed, groups, picks, best.picks)
+    no_dearer_in_all(problem, allowed, groups, picks, best.picks)
   }
 
   Verdict {

@@ -33,7 +33,7 @@ pub spec fn is_judged(
 }
 
 // If the picks cost no more than the others in any group, then nor do they in all.
-proof fn paying_no_more(
+proof fn no_dearer_in_all(
   problem: Problem,
   allowed: [Bool],
   groups: Groups,

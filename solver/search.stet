@@ -236,7 +236,7 @@ fn explore(
   floor = max(branch.floor, priced.cost(best.cost))
   if floor >= best.cost { return [] }
 
-  proof floors.paying_more(problem, problem.all(), branch.floor, floor)
+  proof floors.more_still_pays(problem, problem.all(), branch.floor, floor)
   decisions = priced.narrow(partial.decisions, best.cost)
   split(problem, Branch { decisions, floor, prices: guess.prices, is_first: false }, guess.doubts)
 }

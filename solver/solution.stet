@@ -52,7 +52,12 @@ pub fn Solution.find(
 
   rest = Rest.new(problem, partial)
   found = piece_search.solve(rest.problem, edit budget)
-  proof rest.paying(problem, partial.decisions, kept_in(old partial.decisions), found.lower_bound)
+  proof rest.bound_pays_for_any_need(
+    problem,
+    partial.decisions,
+    kept_in(old partial.decisions),
+    found.lower_bound,
+  )
   var rest_picks = copy found.picks
   twins.prefer_earlier(rest.problem, edit rest_picks)
   whole_picks = rest.whole_picks(partial, rest_picks)
