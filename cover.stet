@@ -4,21 +4,20 @@ pub module
 
 part report, revise, revise_proof, revise_rules, rules, rules_proof
 
-import ./solver/numbering { Numbered }
-import ./solver/problem
 import ./solver/budget { Budget }
-import ./solver/floors { is_within }
 import ./solver/groups
+import ./solver/numbering { Numbered }
 import ./solver/partial { Decision, Partial, kept_in, opening, taken_in }
 import ./solver/patch
+import ./solver/piece_search
+import ./solver/problem
 import ./solver/proposal { Proposal }
 import ./solver/reasons { Step, after, are_sound }
 import ./solver/reduce
 import ./solver/repair as repairing
 import ./solver/savings { Verdict }
-import ./solver/selection { is_essential }
-import ./solver/piece_search
 import ./solver/solution { Solution }
+import ./solver/terms { is_essential, is_within, meet_for, pays_for_any_need, staying_in }
 
 // A whole number that isn't negative, in any unit, such as cents or milliseconds.
 pub type Cost = problem.Cost

@@ -61,7 +61,7 @@ proof fn plain_patches_agree(
   claim plain_patch(charged, times, in_use, barred) == patch.plain_picks(numbered.problem, allowed)
 
   staying = those_in_use(charged, in_use, allowed)
-  prove staying == patch.staying_in(numbered.problem, allowed)
+  prove staying == staying_in(numbered.problem, allowed)
   numbered.agrees_on(charged, times, staying)
   prove every at in 0..charged.size {
     every need, name in numbered.need_names {

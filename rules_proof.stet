@@ -179,11 +179,11 @@ proof fn amount_can_meet_any_need(
   amount: Cost,
 ) {
   require numbered.is_for(options, times), allowed.size == options.size <= 1 << 32
-  require floors.pays_for_any_need(numbered.problem, allowed, amount)
+  require pays_for_any_need(numbered.problem, allowed, amount)
   claim every need: Text { can_meet_for(options, times, allowed, need, amount) } by {
     if numbered.need_names.find(need) is some(number) {
       prove every picks: List<Bool> {
-        if is_within(picks, allowed) and floors.meet_for(numbered.problem, picks, number, amount) {
+        if is_within(picks, allowed) and meet_for(numbered.problem, picks, number, amount) {
           can_meet_for(options, times, allowed, need, amount)
         }
       }

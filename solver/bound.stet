@@ -7,8 +7,8 @@
 
 part duality
 
-import ./floors { agrees, is_floor }
-import ./partial { Decision }
+import ./floors { is_floor }
+import ./partial { Decision, agrees }
 import ./problem { Cost, Problem, is_picked, is_set_below }
 
 // Prices and margins are counted in this many parts of a unit of cost.

@@ -2,8 +2,8 @@
 
 part dearest_proof
 
-import ./floors { pays_for, pays_for_any_need }
 import ./problem { Cost, Problem, is_picked }
+import ./terms { pays_for, pays_for_any_need }
 
 pub fn need_cost(problem: Problem) -> Cost {
   proved require problem.fits() and problem.has_cover()

@@ -1,14 +1,9 @@
 // What it means for a cost to be a floor under the covers that agree with some decisions, and why
 // each reduction is safe. Nothing here runs.
 
-import ./partial { Decision, kept_in, taken_in }
+import ./partial { Decision, agrees, kept_in, taken_in }
 import ./problem { Problem }
-
-pub spec fn agrees(decisions: [Decision], picks: [Bool]) -> Bool {
-  picks.size == decisions.size and every option in 0..decisions.size {
-    decisions[option] == :open or picks[option] == (decisions[option] == :taken)
-  }
-}
+import ./terms { is_distinct }
 
 // No cover that agrees with the decisions costs less than `floor`.
 pub spec fn is_floor(problem: Problem, decisions: [Decision], floor: Int) -> Bool {
@@ -53,59 +48,6 @@ pub spec fn is_outclassed(
         missing <= rivals.size and every rival in rivals { problem.does_meet(rival, need) }
       }
     }
-}
-
-spec fn is_distinct(numbers: [Size]) -> Bool {
-  every j in 0..numbers.size {
-    every i in 0..j { numbers[i] != numbers[j] }
-  }
-}
-
-pub spec fn is_within(few: [Bool], many: [Bool]) -> Bool {
-  few.size == many.size and every option in 0..few.size {
-    if few[option] { many[option] }
-  }
-}
-
-// The picks meet one need as often as it's required, and cost no more than `amount`.
-pub spec fn meet_for(problem: Problem, picks: [Bool], need: Int, amount: Int) -> Bool {
-  0 <= need < problem.demands.size
-    and picks.size == problem.costs.size
-    and problem.times_met(picks, need) >= problem.demands[need]
-    and problem.cost_of(picks) <= amount
-}
-
-pub spec fn pays_for(problem: Problem, allowed: [Bool], need: Int, amount: Int) -> Bool {
-  any picks: List<Bool> {
-    is_within(picks, allowed) and meet_for(problem, picks, need, amount)
-  }
-}
-
-// The amount is at least what any one need would cost to meet alone, with the allowed options.
-pub spec fn pays_for_any_need(problem: Problem, allowed: [Bool], amount: Int) -> Bool {
-  opaque
-  every need in 0..problem.demands.size { pays_for(problem, allowed, need, amount) }
-}
-
-pub proof fn picks_pay_for_need(
-  problem: Problem,
-  allowed: [Bool],
-  picks: [Bool],
-  need: Int,
-  amount: Int,
-) {
-  require problem.fits(), is_within(picks, allowed), meet_for(problem, picks, need, amount)
-  claim pays_for(problem, allowed, need, amount)
-}
-
-pub proof fn more_still_pays(problem: Problem, allowed: [Bool], amount: Int, more: Int) {
-  require pays_for_any_need(problem, allowed, amount), amount <= more
-  claim pays_for_any_need(problem, allowed, more)
-}
-
-pub proof fn more_meet_more(problem: Problem, few: [Bool], many: [Bool], need: Int) {
-  require is_within(few, many)
-  claim problem.times_met(few, need) <= problem.times_met(many, need)
 }
 
 // If the options that are left aren't a cover, no choice of them is.
@@ -201,7 +143,7 @@ pub proof fn replacing(
   prove every need in 0..problem.demands.size {
     problem.times_met(taken_in(decisions), need) <= problem.times_met(less, need)
   } by {
-    more_meet_more(problem, taken_in(decisions), less, need)
+    terms.more_meet_more(problem, taken_in(decisions), less, need)
   }
 
   prove every rival in rivals {
@@ -216,26 +158,9 @@ pub proof fn replacing(
     } by {
       if problem.does_meet(option, need)
           and problem.times_met(taken_in(decisions), need) < problem.demands[need] {
-        each_adds_one(problem, taken_in(decisions), less, rivals, need)
+        terms.each_adds_one(problem, taken_in(decisions), less, rivals, need)
       }
     }
-  }
-}
-
-pub proof fn each_adds_one(problem: Problem, few: [Bool], many: [Bool], extras: [Size], need: Int) {
-  require is_within(few, many), many.size == problem.costs.size, 0 <= need < problem.demands.size
-  require is_distinct(extras)
-  require every extra in extras {
-    extra < many.size and many[extra] and not few[extra] and problem.does_meet(extra, need)
-  }
-
-  decreases extras.size
-  claim problem.times_met(few, need) + extras.size <= problem.times_met(many, need)
-
-  if extras.last() is some(last) {
-    fewer = many.with_item_at(last, false)
-    problem.changing_one(many, fewer, last)
-    each_adds_one(problem, few, fewer, extras[..extras.size - 1], need)
   }
 }
 
@@ -251,9 +176,9 @@ pub proof fn still_covering(problem: Problem, decisions: [Decision], option: Int
   prove every need in 0..problem.demands.size {
     if problem.does_meet(option, need) { problem.times_met(less, need) >= problem.demands[need] }
   } by {
-    more_meet_more(problem, taken_in(decisions), less, need)
+    terms.more_meet_more(problem, taken_in(decisions), less, need)
     if problem.times_met(taken_in(decisions), need) < problem.demands[need] {
-      each_adds_one(problem, taken_in(decisions), less, rivals, need)
+      terms.each_adds_one(problem, taken_in(decisions), less, rivals, need)
     }
   }
 }

@@ -2,7 +2,7 @@
 
 part greedy_proof
 
-import ./problem { Problem, is_picked, is_set_below }
+import ./problem { Problem, is_set_below }
 
 // How many short needs an option meets, and its cost less those needs' prices.
 data Worth { gain: Int, margin: F64 }

@@ -6,8 +6,8 @@ part groups_proof
 
 import graph { UnionFind }
 
-import ./floors { is_within }
 import ./problem { Cost, Problem, is_picked }
+import ./terms { is_within }
 
 // Each option's group, which has the number of its first option.
 pub type Groups { pub readonly labels: List<Size> }

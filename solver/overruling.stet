@@ -3,13 +3,13 @@
 part overruling_proof
 
 import ./budget { Budget }
-import ./floors { agrees, is_within }
+import ./floors
 import ./groups { Groups }
-import ./partial { Decision, Partial, kept_in, opening, taken_in }
+import ./partial { Decision, Partial, agrees, kept_in, opening, taken_in }
 import ./problem { Problem, is_picked }
 import ./reasons { Step, after, are_sound }
 import ./reduce
-import ./selection { is_essential }
+import ./terms { is_essential, is_within }
 
 // Returns reductions that a cover keeps to, if it has nothing to spare. A step can rest on any
 // earlier one in its group, so a group that picks an outclassed option loses all of its steps, and

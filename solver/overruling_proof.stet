@@ -70,7 +70,7 @@ proof fn keeping_to_one(problem: Problem, decisions: [Decision], step: Step, pic
   if step.reason is :forced_by(need) {
     without = kept_in(decisions).with_item_at(step.option, false)
     problem.changing_one(kept_in(decisions), without, step.option)
-    if not picks[step.option] { floors.more_meet_more(problem, picks, without, need) }
+    if not picks[step.option] { terms.more_meet_more(problem, picks, without, need) }
   } else if step.reason is :not_needed {
     floors.replacing(problem, decisions, step.option, [], picks)
     problem.changing_one(picks, picks.with_item_at(step.option, false), step.option)

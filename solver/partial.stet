@@ -19,6 +19,13 @@ pub spec fn kept_in(decisions: [Decision]) -> [Bool] {
   decisions.map(decision => decision != :dropped)
 }
 
+// The picks have every option that's taken, and none that's dropped.
+pub spec fn agrees(decisions: [Decision], picks: [Bool]) -> Bool {
+  picks.size == decisions.size and every option in 0..decisions.size {
+    decisions[option] == :open or picks[option] == (decisions[option] == :taken)
+  }
+}
+
 pub spec fn Partial.is_for(self, problem: Problem) -> Bool {
   @decisions.size == problem.costs.size
     and problem.is_tally(taken_in(@decisions), @taken)

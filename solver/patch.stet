@@ -3,12 +3,13 @@
 
 part patch_proof
 
-import ./floors { agrees, is_within }
-import ./groups { Groups, are_linked, cost_within, is_closed, paid_within }
-import ./partial { Decision, kept_in, opening }
+import ./floors
+import ./groups { Groups, cost_within, is_closed, paid_within }
+import ./partial { Decision, agrees, kept_in, opening }
 import ./problem { Problem, is_cheapest_first, is_picked }
 import ./reasons { Step, after, are_sound }
-import ./selection { Selection, is_essential }
+import ./selection { Selection }
+import ./terms { is_essential, is_lean_cover, is_within, staying_in }
 
 pub type Patch {
   pub readonly groups: Groups,
@@ -190,7 +191,7 @@ fn plain_patch(problem: Problem, allowed: [Bool]) -> List<Bool> {
       fill(problem, allowed, need, demand - counts[need], edit picks)
     }
 
-    proof floors.more_meet_more(problem, staying, picks, need)
+    proof terms.more_meet_more(problem, staying, picks, need)
   }
 
   picks
@@ -223,7 +224,7 @@ fn fill(problem: Problem, allowed: [Bool], need: Size, missing: Size, edit picks
   }
 
   for option in others[..missing] { picks[option] = true }
-  proof floors.each_adds_one(problem, staying, picks, others[..missing], need)
+  proof terms.each_adds_one(problem, staying, picks, others[..missing], need)
 }
 
 // Makes a cover keep to the reductions, and removes its spare options.

@@ -15,11 +15,6 @@ pub spec fn Patch.is_for(self, problem: Problem, allowed: [Bool]) -> Bool {
     }
 }
 
-pub spec fn staying_in(problem: Problem, allowed: [Bool]) -> [Bool] {
-  range_list(0, problem.costs.size)
-    .map(option => is_picked(allowed, option) and problem.in_use.has(option))
-}
-
 // The option is allowed, isn't in use, and meets the need.
 spec fn can_fill(problem: Problem, allowed: [Bool], need: Int, option: Int) -> Bool {
   problem.does_meet(option, need) and is_picked(allowed, option) and not problem.in_use.has(option)
@@ -75,7 +70,7 @@ proof fn following(
   if step.reason is :forced_by(need) {
     without = kept_in(decisions).with_item_at(step.option, false)
     problem.changing_one(kept_in(decisions), without, step.option)
-    if not before[step.option] { floors.more_meet_more(problem, before, without, need) }
+    if not before[step.option] { terms.more_meet_more(problem, before, without, need) }
   } else {
     floors.replacing(problem, decisions, step.option, step.rivals(), before)
   }
@@ -299,13 +294,6 @@ proof fn comparing_sums(count: Int, low: fn(Int) -> Int, high: fn(Int) -> Int) {
     <= range_list(0, count).sum(high)
 
   if count > 0 { comparing_sums(count - 1, low, high) }
-}
-
-// A cover with nothing barred and nothing to spare.
-pub spec fn is_lean_cover(problem: Problem, allowed: [Bool], picks: [Bool]) -> Bool {
-  problem.is_cover(picks) and is_within(picks, allowed) and every option in 0..picks.size {
-    if picks[option] { is_essential(problem, picks, option) }
-  }
 }
 
 pub proof fn staying_lean(

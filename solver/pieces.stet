@@ -5,9 +5,9 @@ part pieces_proof
 
 import graph { UnionFind }
 
-import ./floors { is_within, meet_for, pays_for, pays_for_any_need }
 import ./partition { Partition }
 import ./problem { Cost, Problem, is_picked, is_set_below }
+import ./terms { meet_for, pays_for, pays_for_any_need }
 
 // The piece that each option and each need is in. Pieces are numbered by their first options.
 pub type Pieces { options: Partition, needs: Partition }

@@ -121,7 +121,7 @@ pub proof fn Pieces.bounds_pay_for_any_need(
       prove @own_picks(piece, picks) == own
       prove @cost_in(whole, picks, piece) == whole.cost_of(picks)
       @matching(whole, piece, problem, picks)
-      floors.picks_pay_for_need(whole, whole.all(), picks, need, bounds.sum())
+      terms.picks_pay_for_need(whole, whole.all(), picks, need, bounds.sum())
     }
   }
 }

@@ -1,16 +1,17 @@
 // Does all of a revision's searching, so that none of it can depend on the minimum saving.
 
 import ./budget { Budget }
-import ./floors { is_floor, is_within, pays_for_any_need }
+import ./floors { is_floor }
 import ./groups { Groups, cost_within }
 import ./partial { Partial, kept_in, opening }
-import ./patch as patching { Patch, is_lean_cover, is_no_worse, plain_picks }
+import ./patch { Patch, is_no_worse, plain_picks }
 import ./problem { Cost, Problem }
 import ./reasons { Step, after, are_sound }
 import ./reduce
 import ./repair as repairing { is_repair }
 import ./selection { Selection }
 import ./solution { Solution }
+import ./terms { is_lean_cover, is_within, pays_for_any_need }
 
 pub data Proposal {
   groups: Groups,

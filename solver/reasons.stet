@@ -1,8 +1,9 @@
 // The steps that the reductions report, and what it means for them to be true.
 
-import ./floors { is_forced, is_outclassed, is_within }
+import ./floors { is_forced, is_outclassed }
 import ./partial { Decision, kept_in }
 import ./problem { Problem }
+import ./terms { is_within }
 
 pub type Reason = forced_by(Size) | not_needed | outclassed_by(List<Size>)
 pub data Step { option: Size, reason: Reason }
@@ -131,6 +132,6 @@ pub proof fn obeying(problem: Problem, start: [Decision], steps: [Step], picks: 
     kept = kept_in(after(start, steps, at))
     without = kept.with_item_at(steps[at].option, false)
     problem.changing_one(kept, without, steps[at].option)
-    floors.more_meet_more(problem, picks, without, need)
+    terms.more_meet_more(problem, picks, without, need)
   }
 }

@@ -4,12 +4,12 @@
 part repair_proof
 
 import ./budget { Budget }
-import ./floors { is_within }
 import ./partial { Decision, Partial, kept_in }
-import ./patch as patching { Patch, is_lean_cover, is_no_worse, plain_picks, staying_in }
+import ./patch as patching { Patch, is_no_worse, plain_picks }
 import ./problem { Problem, is_picked }
-import ./selection { Selection, is_essential }
+import ./selection { Selection }
 import ./solution { Solution }
+import ./terms { is_essential, is_lean_cover, is_within, staying_in }
 
 // A group with nothing in use has nothing to repair, so it gets its lean patch and takes no search.
 pub fn find(problem: Problem, allowed: [Bool], patch: Patch, edit budget: Budget) -> List<Bool> {
@@ -64,7 +64,7 @@ fn with_additions(
   proposed = List.filled_by(found.size, option => found[option] or decisions[option] == :taken)
   prove is_within(staying_in(problem, allowed), proposed)
   prove every need, demand in problem.demands { problem.times_met(proposed, need) >= demand } by {
-    floors.more_meet_more(problem, found, proposed, need)
+    terms.more_meet_more(problem, found, proposed, need)
   }
 
   // A search that's cut short can do worse than the plain patch.

@@ -39,6 +39,6 @@ proof fn keeping_less(problem: Problem, allowed: [Bool], few: [Bool], many: [Boo
   prove every need in 0..problem.demands.size {
     problem.times_met(less, need) <= problem.times_met(more, need)
   } by {
-    floors.more_meet_more(problem, less, more, need)
+    terms.more_meet_more(problem, less, more, need)
   }
 }

@@ -3,9 +3,10 @@
 
 part rest_proof
 
-import ./floors { agrees, is_floor, is_within, meet_for, pays_for, pays_for_any_need }
-import ./partial { Decision, Partial, kept_in, taken_in }
+import ./floors { is_floor }
+import ./partial { Decision, Partial, agrees, kept_in, taken_in }
 import ./problem { Cost, Problem, is_picked, is_set_below }
+import ./terms { is_within, meet_for, pays_for, pays_for_any_need }
 
 pub type Rest {
   pub readonly problem: Problem,

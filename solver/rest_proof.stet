@@ -59,7 +59,7 @@ pub proof fn Rest.matching(self, whole: Problem, decisions: [Decision], picks: [
   prove every need in 0..whole.demands.size {
     whole.times_met(taken_in(decisions), need) <= whole.times_met(picks, need)
   } by {
-    floors.more_meet_more(whole, taken_in(decisions), picks, need)
+    terms.more_meet_more(whole, taken_in(decisions), picks, need)
   }
 }
 

@@ -2,14 +2,14 @@
 
 part savings_proof
 
-import ./floors { is_within }
 import ./groups { Groups, cost_within, has_one_in_use }
 import ./overruling
 import ./partial { kept_in, opening }
-import ./patch { is_lean_cover, is_no_worse, plain_picks }
+import ./patch { is_no_worse, plain_picks }
 import ./problem { Cost, Problem, is_picked }
 import ./proposal { Proposal }
 import ./reasons { Step, after, are_sound }
+import ./terms { is_lean_cover, is_within }
 
 // A cover, its cost, and reductions that it keeps to.
 pub data Verdict { picks: List<Bool>, cost: Cost, steps: List<Step> }

@@ -4,7 +4,7 @@
 import ./bound { Bound }
 import ./budget { Budget }
 import ./dearest
-import ./floors { is_floor, pays_for_any_need }
+import ./floors { is_floor }
 import ./greedy
 import ./partial { Decision, Partial }
 import ./pricing
@@ -13,6 +13,7 @@ import ./reduce
 import ./rest { Rest }
 import ./selection { Selection }
 import ./swapping
+import ./terms { pays_for_any_need }
 
 // Rounds of pricing. A later branch starts from its parent's prices, so it needs far fewer.
 const first_rounds = 1000
@@ -236,7 +237,7 @@ fn explore(
   floor = max(branch.floor, priced.cost(best.cost))
   if floor >= best.cost { return [] }
 
-  proof floors.more_still_pays(problem, problem.all(), branch.floor, floor)
+  proof terms.more_still_pays(problem, problem.all(), branch.floor, floor)
   decisions = priced.narrow(partial.decisions, best.cost)
   split(problem, Branch { decisions, floor, prices: guess.prices, is_first: false }, guess.doubts)
 }

@@ -1,20 +1,13 @@
 // A cover that has been trimmed. Every answer comes through here, so the code that proposes covers
 // doesn't have to be trusted.
 
-import ./floors { is_within }
 import ./problem { Cost, Problem, add_to_each, cheapest_first, is_picked }
+import ./terms { is_essential, is_within }
 
 pub type Selection { pub readonly picks: List<Bool>, pub readonly cost: Cost }
 
 pub spec fn Selection.is_for(self, problem: Problem) -> Bool {
   problem.is_cover(@picks) and @cost == problem.cost_of(@picks)
-}
-
-// Whether some need would fall short without an option.
-pub spec fn is_essential(problem: Problem, picks: [Bool], option: Int) -> Bool {
-  any need in 0..problem.demands.size {
-    problem.does_meet(option, need) and problem.times_met(picks, need) <= problem.demands[need]
-  }
 }
 
 // Removes the spare options from a cover, dearest first, apart from those that are `fixed`. Returns

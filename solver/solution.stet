@@ -1,14 +1,15 @@
 // Takes a numbered problem through each stage: the reductions, the search and the last trim.
 
 import ./budget { Budget }
-import ./floors { is_floor, is_within, pays_for_any_need }
+import ./floors { is_floor }
 import ./partial { Partial, kept_in }
+import ./piece_search
 import ./problem { Cost, Problem }
 import ./reasons { Step, after, are_sound }
 import ./reduce
 import ./rest { Rest }
-import ./selection { Selection, is_essential }
-import ./piece_search
+import ./selection { Selection }
+import ./terms { is_essential, is_within, pays_for_any_need }
 import ./twins
 
 pub data Solution { steps: List<Step>, best: Selection, lower_bound: Cost }
