@@ -17,7 +17,7 @@ import ./solver/reduce
 import ./solver/repair as repairing
 import ./solver/savings { Verdict }
 import ./solver/solution { Solution }
-import ./solver/terms { is_essential, is_within, meet_for, pays_for_any_need, staying_in }
+import ./solver/terms { is_essential, is_lean, is_within, meet_for, pays_for_any_need, staying_in }
 
 // A whole number that isn't negative, in any unit, such as cents or milliseconds.
 pub type Cost = problem.Cost
@@ -282,9 +282,7 @@ fn choices(
   picks: [Bool],
 ) -> List<Choice> {
   proved require numbered.has_needs_of(options, times) and numbered.problem.is_cover(picks)
-  proved require every at in 0..picks.size {
-    if picks[at] { is_essential(numbered.problem, picks, at) }
-  }
+  proved require is_lean(numbered.problem, picks)
 
   claim picks_of(options, result) == picks
   claim every choice in result { is_justified(options, times, picks, choice) }

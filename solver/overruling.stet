@@ -9,7 +9,7 @@ import ./partial { Decision, Partial, agrees, kept_in, opening, taken_in }
 import ./problem { Problem, is_picked }
 import ./reasons { Step, after, are_sound }
 import ./reduce
-import ./terms { is_essential, is_within }
+import ./terms { is_essential, is_lean, is_lean_cover, is_within }
 
 // Returns reductions that a cover keeps to, if it has nothing to spare. A step can rest on any
 // earlier one in its group, so a group that picks an outclassed option loses all of its steps, and
@@ -23,11 +23,7 @@ pub fn steps_for(
 ) -> List<Step> {
   proved require groups.is_for(problem, allowed) and are_sound(problem, opening(allowed), steps)
   proved require every step in steps { step.is_fair(problem) }
-  proved require problem.is_cover(picks) and is_within(picks, allowed)
-  proved require every option in 0..picks.size {
-    if picks[option] { is_essential(problem, picks, option) }
-  }
-
+  proved require is_lean_cover(problem, allowed, picks)
   claim are_sound(problem, opening(allowed), result)
   claim is_within(picks, kept_in(after(opening(allowed), result, result.size)))
   claim never panics

@@ -45,9 +45,7 @@ spec fn picks_none_outclassed(picks: [Bool], steps: [Step]) -> Bool {
 proof fn keeping_to(problem: Problem, start: [Decision], steps: [Step], picks: [Bool], count: Int) {
   require are_sound(problem, start, steps), 0 <= count <= steps.size
   require problem.is_cover(picks), agrees(start, picks), picks_none_outclassed(picks, steps)
-  require every option in 0..picks.size {
-    if picks[option] { is_essential(problem, picks, option) }
-  }
+  require is_lean(problem, picks)
 
   decreases count
   claim agrees(after(start, steps, count), picks)

@@ -9,7 +9,7 @@ import ./partial { Decision, agrees, kept_in, opening }
 import ./problem { Problem, is_cheapest_first, is_picked }
 import ./reasons { Step, after, are_sound }
 import ./selection { Selection }
-import ./terms { is_essential, is_lean_cover, is_within, staying_in }
+import ./terms { is_essential, is_lean, is_lean_cover, is_within, staying_in }
 
 pub type Patch {
   pub readonly groups: Groups,
@@ -45,11 +45,7 @@ pub fn Patch.weigh(
     and are_sound(problem, opening(allowed), steps)
   proved require is_lean_cover(problem, allowed, repair)
     and is_no_worse(problem, allowed, repair, plain_picks(problem, allowed))
-  proved require problem.is_cover(found) and is_within(found, left)
-  proved require every option in 0..found.size {
-    if found[option] { is_essential(problem, found, option) }
-  }
-
+  proved require is_lean_cover(problem, left, found)
   proved require every step in steps { step.is_fair(problem) }
   claim is_no_worse(problem, allowed, result.picks, plain_picks(problem, allowed))
   claim if not problem.in_use.is_empty() {
@@ -64,9 +60,7 @@ pub fn Patch.weigh(
   claim result.is_for(problem)
     and is_within(result.picks, left)
     and is_within(result.picks, allowed)
-  claim every option in 0..result.picks.size {
-    if result.picks[option] { is_essential(problem, result.picks, option) }
-  }
+  claim is_lean(problem, result.picks)
 
   claim never panics
   claim terminates
@@ -261,11 +255,7 @@ fn tidied(problem: Problem, allowed: [Bool], cover: [Bool], steps: [Step]) -> Li
 
 pub fn trimmed(problem: Problem, cover: [Bool]) -> List<Bool> {
   proved require problem.fits() and problem.is_cover(cover)
-  claim problem.is_cover(result) and is_within(result, cover)
-  claim every option in 0..result.size {
-    if result[option] { is_essential(problem, result, option) }
-  }
-
+  claim is_lean_cover(problem, cover, result)
   claim never panics
 
   Selection.trimmed(problem, cover)?.picks else panic("it's a cover")

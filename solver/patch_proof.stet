@@ -7,12 +7,8 @@ pub spec fn Patch.is_for(self, problem: Problem, allowed: [Bool]) -> Bool {
   @groups.is_for(problem, allowed)
     and @plain == plain_picks(problem, allowed)
     and is_within(@plain, allowed)
-    and is_within(@lean, @plain)
     and problem.is_cover(@plain)
-    and problem.is_cover(@lean)
-    and every option in 0..@lean.size {
-      if @lean[option] { is_essential(problem, @lean, option) }
-    }
+    and is_lean_cover(problem, @plain, @lean)
 }
 
 // The option is allowed, isn't in use, and meets the need.
@@ -242,9 +238,7 @@ proof fn having_to_add(
 ) {
   require problem.in_use.is_empty(), is_closed(problem, allowed, within)
   require is_within(lean, allowed), is_within(other, allowed), problem.is_cover(other)
-  require every option in 0..lean.size {
-    if lean[option] { is_essential(problem, lean, option) }
-  }
+  require is_lean(problem, lean)
 
   claim if adds_within(problem, lean, within) { adds_within(problem, other, within) }
 }

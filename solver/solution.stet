@@ -9,7 +9,7 @@ import ./reasons { Step, after, are_sound }
 import ./reduce
 import ./rest { Rest }
 import ./selection { Selection }
-import ./terms { is_essential, is_within, pays_for_any_need }
+import ./terms { is_lean_cover, is_within, pays_for_any_need }
 import ./twins
 
 pub data Solution { steps: List<Step>, best: Selection, lower_bound: Cost }
@@ -33,12 +33,9 @@ pub fn Solution.find(
     decision != :open or partial.is_in_doubt(problem, option)
   }
 
-  claim result.best.is_for(problem) and is_within(result.best.picks, kept_in(partial.decisions))
+  claim result.best.is_for(problem)
+  claim is_lean_cover(problem, kept_in(partial.decisions), result.best.picks)
   claim is_within(kept_in(partial.decisions), kept_in(old partial.decisions))
-  claim every option in 0..result.best.picks.size {
-    if result.best.picks[option] { is_essential(problem, result.best.picks, option) }
-  }
-
   claim is_floor(problem, old partial.decisions, result.lower_bound)
   claim pays_for_any_need(problem, kept_in(old partial.decisions), result.lower_bound)
   claim budget.left <= old budget.left

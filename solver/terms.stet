@@ -23,11 +23,16 @@ pub spec fn is_essential(problem: Problem, picks: [Bool], option: Int) -> Bool {
   }
 }
 
-// A cover with nothing barred and nothing to spare.
-pub spec fn is_lean_cover(problem: Problem, allowed: [Bool], picks: [Bool]) -> Bool {
-  problem.is_cover(picks) and is_within(picks, allowed) and every option in 0..picks.size {
+// No picked option is spare.
+pub spec fn is_lean(problem: Problem, picks: [Bool]) -> Bool {
+  every option in 0..picks.size {
     if picks[option] { is_essential(problem, picks, option) }
   }
+}
+
+// A cover with nothing barred and nothing to spare.
+pub spec fn is_lean_cover(problem: Problem, allowed: [Bool], picks: [Bool]) -> Bool {
+  problem.is_cover(picks) and is_within(picks, allowed) and is_lean(problem, picks)
 }
 
 // The picks meet one need as often as it's required, and cost no more than `amount`.
