@@ -25,7 +25,11 @@ pub fn Patch.of(problem: Problem, allowed: [Bool]) -> Patch {
   claim terminates
 
   plain = plain_patch(problem, allowed)
-  Patch { groups: Groups.of(problem, allowed), lean: trimmed(problem, plain), plain }
+  Patch {
+    groups: Groups.of(problem, allowed),
+    lean: Selection.trimmed(problem, plain).picks,
+    plain,
+  }
 }
 
 // Returns the cover that the search found, with the repair or the patch in each group where that
@@ -107,7 +111,7 @@ pub fn Patch.weigh(
 
   proof joining_groups(problem, allowed, groups, mixed, plain)
   spec untrimmed = mixed
-  best = Selection.trimmed(problem, mixed) else panic("each group has a cover of its own needs")
+  best = Selection.trimmed(problem, mixed)
   proof picking_less(problem, allowed, best.picks, untrimmed)
   proof picking_less(problem, allowed, plain, plain_picks(problem, allowed))
   proof chaining(problem, allowed, best.picks, untrimmed, plain)
@@ -250,15 +254,7 @@ fn tidied(problem: Problem, allowed: [Bool], cover: [Bool], steps: [Step]) -> Li
     )
   }
 
-  trimmed(problem, picks)
-}
-
-pub fn trimmed(problem: Problem, cover: [Bool]) -> List<Bool> {
-  proved require problem.fits() and problem.is_cover(cover)
-  claim is_lean_cover(problem, cover, result)
-  claim never panics
-
-  Selection.trimmed(problem, cover)?.picks else panic("it's a cover")
+  Selection.trimmed(problem, picks).picks
 }
 
 // Removes an option that was set aside, and puts a rival in its place unless all are picked.

@@ -31,9 +31,10 @@ pub fn find(problem: Problem, allowed: [Bool], patch: Patch, edit budget: Budget
 
   // A search that's cut short can do worse than dropping the dearest spare options first.
   found = cheapest_cover(problem, Partial.allowing(problem, filled), edit budget)
-  lean = patching.trimmed(problem, filled)
+  spec untrimmed = filled
+  lean = Selection.trimmed(problem, filled).picks
   repair = patching.cheaper_of(problem, allowed, patch.groups, lean, found)
-  proof keeping_less(problem, allowed, repair, filled)
+  proof keeping_less(problem, allowed, repair, untrimmed)
   repair
 }
 
@@ -86,7 +87,7 @@ fn without_spare_additions(problem: Problem, allowed: [Bool], cover: [Bool]) -> 
   claim adds_only_what_is_short(problem, allowed, result)
   claim never panics
 
-  Selection.trimmed(problem, cover, fixed: problem.in_use)?.picks else panic("it's a cover")
+  Selection.trimmed(problem, cover, fixed: problem.in_use).picks
 }
 
 fn cheapest_cover(problem: Problem, take partial: Partial, edit budget: Budget) -> List<Bool> {

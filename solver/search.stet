@@ -76,7 +76,6 @@ pub fn Search.new(problem: Problem) -> Search {
   claim never panics
 
   best = Selection.trimmed(problem, greedy.pick(problem, List.filled(problem.demands.size, 0.0)))
-    else panic("greedy finds a cover if there is one")
   whole = Branch {
     decisions: List.filled(problem.costs.size, Decision.open),
     floor: dearest.need_cost(problem),

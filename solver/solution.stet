@@ -62,6 +62,5 @@ pub fn Solution.find(
   proof rest.matching(problem, partial.decisions, whole_picks)
   proof problem.all_cost_most(whole_picks)
   best = Selection.trimmed(problem, whole_picks)
-    else panic("a cover of the rest completes the options that were taken")
   Solution { steps, best, lower_bound: rest.taken_cost + found.lower_bound }
 }
