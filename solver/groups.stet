@@ -1,6 +1,6 @@
-// Sorts the options into groups, before any reduction. Two allowed options are in the same group if
-// they share a need that isn't waived, or if a chain of such options joins them. An option that
-// isn't allowed is in a group by itself.
+// Sorts the options into groups. Two allowed options are in the same group if they share a need
+// that isn't waived, or if a chain of such options joins them. An option that isn't allowed is in a
+// group by itself.
 
 part groups_proof
 
@@ -53,10 +53,13 @@ fn join_providers(problem: Problem, allowed: [Bool], need: Size, edit joined: Un
 
   claim never panics
 
-  options = problem.providers[need].filter(option => allowed[option])
+  options = problem.providers[need]
+  first = options.first_where(option => allowed[option]) else return
   for at, option in options {
     invariant every i in 0..at {
-      joined.smallest_in_set(options[i]) == joined.smallest_in_set(options[0])
+      if allowed[options[i]] {
+        joined.smallest_in_set(options[i]) == joined.smallest_in_set(first)
+      }
     }
 
     invariant every a in 0..allowed.size {
@@ -67,8 +70,9 @@ fn join_providers(problem: Problem, allowed: [Bool], need: Size, edit joined: Un
       }
     }
 
-    prove are_linked(problem, allowed, need, options[0], option)
-    _ = joined.union(options[0], option)
+    if not allowed[option] { continue }
+    prove are_linked(problem, allowed, need, first, option)
+    _ = joined.union(first, option)
   }
 }
 

@@ -1,10 +1,10 @@
 // Splits a problem into pieces that share no option and no need. Two options are in the same piece
-// if they meet the same need, or if a chain of such options joins them.
+// if they meet the same need, or if a chain of such options joins them. The problem is what the
+// reductions leave, so one of the caller's groups may fall into several pieces.
 
 part pieces_proof
 
-import graph { UnionFind }
-
+import ./groups { Groups, are_linked }
 import ./partition { Partition }
 import ./problem { Cost, Problem, is_picked, is_set_below }
 import ./terms { meet_for, pays_for, pays_for_any_need }
@@ -24,7 +24,15 @@ pub fn Pieces.of(whole: Problem) -> Pieces {
     prove any option in 0..whole.costs.size { whole.does_meet(option, need) }
   }
 
-  roots = first_in_piece(whole)
+  // With every option allowed and no need waived, each group is a piece.
+  spec everything = whole.all()
+  roots = Groups.of(whole, whole.costs.map(_ => true)).labels
+  prove every need, options in whole.providers {
+    every option in options {
+      are_linked(whole, everything, need, options[0], option) and roots[option] == roots[options[0]]
+    }
+  }
+
   distinct = Set.of(roots)
   of_options: List<Size> =
     roots.map(root => distinct.position(root) else panic("every root is in the set"))
@@ -39,36 +47,6 @@ pub fn Pieces.of(whole: Problem) -> Pieces {
   Pieces {
     options: Partition.new(of_options, distinct.size),
     needs: Partition.new(of_needs, distinct.size),
-  }
-}
-
-// For each option, the first one that's in the same piece.
-fn first_in_piece(whole: Problem) -> List<Size> {
-  proved require whole.fits()
-  claim result.size == whole.costs.size
-  claim every options in whole.providers {
-    every option in options { result[option] == result[options[0]] }
-  }
-
-  claim never panics
-  claim terminates
-
-  var joined = UnionFind.new()
-  for need, options in whole.providers {
-    for option in options {
-      // Joining more options never parts the ones that an earlier need joined.
-      invariant every done in 0..need { are_joined(joined, whole.providers[done]) }
-
-      _ = joined.union(options[0], option)
-    }
-  }
-
-  joined.labels(whole.costs.size)
-}
-
-spec fn are_joined(joined: UnionFind, options: [Size]) -> Bool {
-  every option in options {
-    joined.smallest_in_set(option) == joined.smallest_in_set(options[0])
   }
 }
 
