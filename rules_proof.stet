@@ -125,10 +125,7 @@ proof fn only_choices_are_left(
 ) {
   require numbered.is_for(options, times), partial.is_for(numbered.problem)
   require are_told(options, reductions, partial.decisions)
-  require every option, decision in partial.decisions {
-    decision != :open or partial.is_in_doubt(numbered.problem, option)
-  }
-
+  require partial.leaves_only_choices(numbered.problem)
   claim leave_only_choices(options, times, reductions)
 
   kept = kept_in(partial.decisions)

@@ -2,13 +2,12 @@
 
 part overruling_proof
 
-import ./budget { Budget }
 import ./floors
+import ./forcing
 import ./groups { Groups }
 import ./partial { Decision, Partial, agrees, kept_in, opening, taken_in }
 import ./problem { Problem, is_picked }
 import ./reasons { Step, after, are_sound }
-import ./reduce
 import ./terms { is_essential, is_lean, is_lean_cover, is_within }
 
 // Returns reductions that a cover keeps to, if it has nothing to spare. A step can rest on any
@@ -34,10 +33,7 @@ pub fn steps_for(
   var partial = Partial.allowing(problem, allowed)
   standing = replay(problem, allowed, groups, is_overruled, steps, edit partial)
   prove picks_none_outclassed(picks, standing)
-
-  // With no budget, nothing is found to be outclassed.
-  var nothing = Budget.empty()
-  further = reduce.reduce(problem, [], edit partial, edit nothing)
+  further = forcing.settle(problem, edit partial)
   proof reasons.joining_steps(problem, opening(allowed), standing, further, further.size)
   all = standing + further
   proof keeping_to(problem, opening(allowed), all, picks, all.size)
@@ -86,12 +82,7 @@ fn replay(
     proof reasons.staying_decided(problem, start, standing, 0, standing.size)
     proof still_holding(problem, allowed, groups, step, after(start, steps, at), partial.decisions)
     proof reasons.adding_step(problem, start, standing, step)
-    if step.reason is :forced_by(_) {
-      partial.take_option(problem, step.option)
-    } else {
-      partial.drop_option(problem, step.option)
-    }
-
+    step.apply(problem, edit partial)
     standing.push(step)
   }
 

@@ -104,10 +104,21 @@ pub spec fn Partial.is_in_doubt(self, problem: Problem, option: Int) -> Bool {
     }
 }
 
+// No open option is forced or unneeded.
+pub spec fn Partial.leaves_only_choices(self, problem: Problem) -> Bool {
+  every option, decision in @decisions { decision != :open or @is_in_doubt(problem, option) }
+}
+
 // Whether deciding an option has just made a need tight, or just met it.
 pub spec fn Partial.has_settled(self, problem: Problem, option: Int, need: Int) -> Bool {
   counts = if @decisions.get(option) == :dropped { @available } else { @taken }
   problem.does_meet(option, need) and counts.get(need) == problem.demands.get(need)
+}
+
+// The same, for a need that the option is known to meet.
+pub fn Partial.is_just_settled(self, problem: Problem, option: Size, need: Size) -> Bool {
+  count = if @decisions[option] == :dropped { @available[need] } else { @taken[need] }
+  count == problem.demands[need]
 }
 
 // Deciding one option leaves another in doubt, unless it settles a need that they share.

@@ -1,12 +1,26 @@
 // The steps that the reductions report, and what it means for them to be true.
 
-import ./floors { is_forced, is_outclassed }
-import ./partial { Decision, kept_in }
+import ./floors { is_forced, is_outclassed, loses_nothing }
+import ./partial { Decision, Partial, kept_in }
 import ./problem { Problem }
 import ./terms { is_within }
 
 pub type Reason = forced_by(Size) | not_needed | outclassed_by(List<Size>)
 pub data Step { option: Size, reason: Reason }
+
+// Takes or drops the step's option.
+pub fn Step.apply(self, problem: Problem, edit partial: Partial) {
+  proved require partial.is_for(problem) and @reason.holds(problem, partial.decisions, @option)
+  claim partial.is_for(problem)
+  claim partial.decisions == (old partial.decisions).with_item_at(@option, @reason.decision())
+  claim never panics
+
+  if @reason is :forced_by(_) {
+    partial.take_option(problem, @option)
+  } else {
+    partial.drop_option(problem, @option)
+  }
+}
 
 // The step names only options and needs that exist.
 pub spec fn Step.is_within(self, options: Int, needs: Int) -> Bool {
@@ -69,6 +83,42 @@ pub spec fn after(start: [Decision], steps: [Step], count: Int) -> [Decision] {
 pub spec fn are_sound(problem: Problem, start: [Decision], steps: [Step]) -> Bool {
   every at, step in steps {
     step.reason.holds(problem, after(start, steps, at), step.option)
+  }
+}
+
+// The steps lead from the start to the end, each for a true and fair reason. They don't raise the
+// cost of the cheapest cover, and if there was a cover there still is.
+pub spec fn lead_to(problem: Problem, start: [Decision], steps: [Step], end: [Decision]) -> Bool {
+  end == after(start, steps, steps.size)
+    and are_sound(problem, start, steps)
+    and (every step in steps { step.is_fair(problem) })
+    and loses_nothing(problem, start, end)
+    and if problem.is_cover(kept_in(start)) { problem.is_cover(kept_in(end)) }
+}
+
+pub proof fn true_step_leads_on(
+  problem: Problem,
+  start: [Decision],
+  steps: [Step],
+  before: [Decision],
+  step: Step,
+) {
+  require lead_to(problem, start, steps, before)
+  require step.reason.holds(problem, before, step.option), step.is_fair(problem)
+
+  spec end = before.with_item_at(step.option, step.reason.decision())
+  claim lead_to(problem, start, steps + [step], end)
+
+  adding_step(problem, start, steps, step)
+  if step.reason is :forced_by(need) {
+    floors.taking_forced(problem, before, step.option, need)
+    prove kept_in(end) == kept_in(before)
+  } else {
+    // Any cover that has this option can be matched by one that uses its rivals instead.
+    floors.dropping_outclassed(problem, before, step.option, step.rivals())
+
+    // And the rivals are enough for its needs, so there's still a cover.
+    floors.still_covering(problem, before, step.option, step.rivals())
   }
 }
 

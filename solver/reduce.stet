@@ -2,11 +2,14 @@
 // the cheapest cover.
 
 import ./budget { Budget }
-import ./floors { is_outclassed, loses_nothing }
-import ./partial { Partial, kept_in }
-import ./problem { Problem, cheapest_first, signature }
-import ./reasons { Reason, Step, after, are_sound, is_fair_swap }
+import ./floors { is_outclassed }
+import ./forcing
+import ./partial { Partial }
+import ./problem { Problem, signature }
+import ./queue { Queue }
+import ./reasons { Reason, Step, is_fair_swap, lead_to }
 import ./shares { Shares }
+import ./terms { is_within }
 import ./twins { Twins }
 
 // The steps that one lookup in an option's needs is counted as.
@@ -19,7 +22,7 @@ const naming_steps = 40
 // Decides options until no rule applies, and returns what it did, in order. Each group has its own
 // share of the budget, and once that's spent it stops looking for outclassed options there. The
 // other two rules take linear time. What some groups don't use goes to the others, in later rounds.
-// `name_sizes` has the bytes in each option's name, and isn't read if there's no budget.
+// `name_sizes` has the bytes in each option's name.
 pub fn reduce(
   problem: Problem,
   name_sizes: [Size],
@@ -27,51 +30,29 @@ pub fn reduce(
   edit budget: Budget,
 ) -> List<Step> {
   proved require partial.is_for(problem)
-  proved require budget.left == 0 or (problem.fits() and name_sizes.size == problem.costs.size)
-  claim partial.is_for(problem)
-  claim loses_nothing(problem, old partial.decisions, partial.decisions)
-  claim are_sound(problem, old partial.decisions, result)
-  claim every step in result { step.is_fair(problem) }
+  proved require problem.fits() and name_sizes.size == problem.costs.size
+  claim partial.is_for(problem) and partial.leaves_only_choices(problem)
+  claim lead_to(problem, old partial.decisions, result, partial.decisions)
   claim if old budget.left == 0 {
     every step in result { step.reason is not :outclassed_by(_) }
-  }
-
-  claim partial.decisions == after(old partial.decisions, result, result.size)
-  claim every option, decision in partial.decisions {
-    decision != :open or partial.is_in_doubt(problem, option)
-  }
-
-  claim if problem.is_cover(kept_in(old partial.decisions)) {
-    problem.is_cover(kept_in(partial.decisions))
   }
 
   claim budget.left <= old budget.left
   claim never panics
   claim terminates
 
-  // The dearest and latest go first, since they're the ones to drop if two outclass each other.
-  order = cheapest_first(problem.costs, problem.in_use).reversed()
-  if budget.is_spent() {
-    var nothing = Shares.of_nothing(problem)
-    return take_round(problem, [], Twins {}, order, edit partial, edit nothing, edit budget).steps
-  }
+  if budget.is_spent() { return forcing.settle(problem, edit partial) }
 
   twins = Twins.of(problem, partial.decisions)
   var shares = Shares.by_group(problem, partial.decisions.map(decision => decision != :dropped))
-  var steps = List<Step>(), waiting = order.filter(option => partial.decisions[option] == :open)
+  var steps = List<Step>()
+  var waiting = forcing.dearest_first(problem).filter(option => partial.decisions[option] == :open)
   loop {
     invariant partial.is_for(problem) and shares.is_for(problem)
-    invariant partial.decisions == after(old partial.decisions, steps, steps.size)
-    invariant are_sound(problem, old partial.decisions, steps)
-    invariant loses_nothing(problem, old partial.decisions, partial.decisions)
-    invariant every step in steps { step.is_fair(problem) }
+    invariant lead_to(problem, old partial.decisions, steps, partial.decisions)
     invariant every option in waiting { option < problem.costs.size }
     invariant every option, decision in partial.decisions {
       decision != :open or waiting.has(option) or partial.is_in_doubt(problem, option)
-    }
-
-    invariant if problem.is_cover(kept_in(old partial.decisions)) {
-      problem.is_cover(kept_in(partial.decisions))
     }
 
     decreases budget.left
@@ -115,47 +96,23 @@ fn take_round(
 ) -> Round {
   proved require partial.is_for(problem) and shares.is_for(problem)
   proved require twins.are_below(problem.costs.size)
-  proved require budget.left == 0 or name_sizes.size == problem.costs.size
+  proved require name_sizes.size == problem.costs.size
   proved require every option in waiting { option < problem.costs.size }
   proved require every option, decision in partial.decisions {
     decision != :open or waiting.has(option) or partial.is_in_doubt(problem, option)
   }
 
-  claim partial.is_for(problem) and shares.is_for(problem)
+  claim partial.is_for(problem) and shares.is_for(problem) and partial.leaves_only_choices(problem)
+  claim lead_to(problem, old partial.decisions, result.steps, partial.decisions)
   claim every option in result.cut_short { option < problem.costs.size }
-  claim loses_nothing(problem, old partial.decisions, partial.decisions)
-  claim are_sound(problem, old partial.decisions, result.steps)
-  claim every step in result.steps { step.is_fair(problem) }
-  claim if old budget.left == 0 {
-    every step in result.steps { step.reason is not :outclassed_by(_) }
-  }
-
-  claim partial.decisions == after(old partial.decisions, result.steps, result.steps.size)
-  claim every option, decision in partial.decisions {
-    decision != :open or partial.is_in_doubt(problem, option)
-  }
-
-  claim if problem.is_cover(kept_in(old partial.decisions)) {
-    problem.is_cover(kept_in(partial.decisions))
-  }
-
   claim budget.left <= old budget.left
   claim never panics
   claim terminates
 
-  var steps = List<Step>(), cut_short = List<Size>()
-  var queue = Queue { waiting: Deque(), is_waiting: List.filled(problem.costs.size, false) }
-  queue.push_all(waiting)
+  var steps = List<Step>(), cut_short = List<Size>(), queue = Queue.of(problem, waiting)
   while queue.pop() is some(option) {
-    // The steps so far account for every decision.
-    invariant partial.decisions == after(old partial.decisions, steps, steps.size)
-
-    // Each of them had a true reason.
-    invariant are_sound(problem, old partial.decisions, steps)
-    invariant every other, decision in partial.decisions {
-      decision != :open or queue.is_waiting[other] or partial.is_in_doubt(problem, other)
-    }
-
+    invariant partial.is_for(problem) and queue.misses_none(problem, partial)
+    invariant lead_to(problem, old partial.decisions, steps, partial.decisions)
     decreases (partial.decisions.count(decision => decision == :open), queue.waiting.size)
 
     if partial.decisions[option] != :open { continue }
@@ -163,91 +120,59 @@ fn take_round(
     // A wide option can be looked at again after every step, so each look is paid for.
     var share = shares.take_out(option, edit budget)
     share.spend(problem.meets[option].size)
-    spec before = partial
-    found = decide(problem, name_sizes, edit partial, twins, option, edit share)
-    if found is not none {
-      queue.push_affected(problem, partial, option, edit share)
+    found = forcing.reason_for(problem, partial, option)
+      else outclassing_reason(problem, name_sizes, partial, twins, option, edit share)
+    if found is some(reason) {
+      step = Step { option, reason }
+      spec before = partial
+      spec earlier = queue
+      proof reasons.true_step_leads_on(
+        problem,
+        old partial.decisions,
+        steps,
+        before.decisions,
+        step,
+      )
+      step.apply(problem, edit partial)
+      push_affected(edit queue, problem, partial, option, edit share)
+      if twins.earlier.get(option) is some(twin) { queue.push(twin) }
+      proof queue.still_misses_none(problem, partial, earlier, before, option)
+      steps.push(step)
     } else if share.is_spent() and not budget.is_spent() {
       cut_short.push(option)
     }
 
     shares.put_back(option, share, edit budget)
-    reason = found else continue
-    prove every other in 0..problem.costs.size {
-      if before.is_in_doubt(problem, other) {
-        queue.is_waiting[other] or partial.is_in_doubt(problem, other)
-      }
-    } by {
-      partial.staying_in_doubt(problem, before, option, other)
-    }
-
-    if twins.earlier.get(option) is some(twin) { queue.push(twin) }
-
-    // The new step's reason holds given the earlier ones.
-    proof reasons.adding_step(problem, old partial.decisions, steps, Step { option, reason })
-    steps.push(Step { option, reason })
   }
 
   Round { steps, cut_short }
 }
 
-// Takes or drops an open option, if a rule says to.
-fn decide(
+// Why an open option is outclassed, if that can be found within the budget.
+fn outclassing_reason(
   problem: Problem,
   name_sizes: [Size],
-  edit partial: Partial,
+  partial: Partial,
   twins: Twins,
   option: Size,
   edit budget: Budget,
 ) -> Reason? {
-  require partial.decisions[option] == :open
-  proved require partial.is_for(problem) and twins.are_below(problem.costs.size)
-  proved require budget.left == 0 or name_sizes.size == problem.costs.size
-  claim partial.is_for(problem)
-  claim loses_nothing(problem, old partial.decisions, partial.decisions)
+  proved require partial.is_for(problem) and partial.decisions.get(option) == :open
+  proved require twins.are_below(problem.costs.size) and name_sizes.size == problem.costs.size
   claim if result is some(reason) {
-    reason.holds(problem, old partial.decisions, option)
-      and Step { option, reason }.is_fair(problem)
-      and partial.decisions == (old partial.decisions).with_item_at(option, reason.decision())
-  } else {
-    identical(partial, old partial) and partial.is_in_doubt(problem, option)
+    reason.holds(problem, partial.decisions, option) and Step { option, reason }.is_fair(problem)
   }
 
-  claim if problem.is_cover(kept_in(old partial.decisions)) {
-    problem.is_cover(kept_in(partial.decisions))
-  }
-
-  claim if result is some(:outclassed_by(_)) { old budget.left > 0 }
+  claim if old budget.left == 0 { result is none }
   claim budget.left <= old budget.left
   claim never panics
-
-  if problem.meets[option].first_where(need => partial.is_tight(problem, need)) is some(need) {
-    proof floors.taking_forced(problem, partial.decisions, option, need)
-    partial.take_option(problem, option)
-    return :forced_by(need)
-  }
-
-  if not problem.meets[option].any(need => partial.is_short(problem, need)) {
-    proof floors.dropping_outclassed(problem, partial.decisions, option, [])
-    proof floors.still_covering(problem, partial.decisions, option, [])
-    partial.drop_option(problem, option)
-    return :not_needed
-  }
 
   if budget.is_spent() { return none }
 
   // Whatever outclasses this option outclasses its twins, and the latest has to go first.
   if twins.later.get(option) is some(twin) and partial.decisions[twin] == :open { return none }
   short = problem.meets[option].filter(need => partial.is_short(problem, need))
-  rivals = try find_rivals(problem, name_sizes, partial, option, short, edit budget)
-
-  // Any cover that has this option can be matched by one that uses its rivals instead.
-  proof floors.dropping_outclassed(problem, partial.decisions, option, rivals)
-
-  // And the rivals are enough for its needs, so there's still a cover.
-  proof floors.still_covering(problem, partial.decisions, option, rivals)
-  partial.drop_option(problem, option)
-  :outclassed_by(rivals)
+  :outclassed_by(try find_rivals(problem, name_sizes, partial, option, short, edit budget))
 }
 
 // Finds open options that cost no more than this one and meet all of its short needs. It takes as
@@ -262,7 +187,7 @@ fn find_rivals(
   edit budget: Budget,
 ) -> List<Size>? {
   proved require partial.is_for(problem) and option < problem.costs.size
-  proved require budget.left == 0 or name_sizes.size == problem.costs.size
+  proved require name_sizes.size == problem.costs.size
   proved require every need in short {
     need < problem.demands.size and problem.demands[need] > 0 and problem.does_meet(option, need)
   }
@@ -337,75 +262,27 @@ fn has_all(sorted: [Size], needs: [Size], edit budget: Budget) -> Bool {
   true
 }
 
-// The options that a rule may apply to. Each is in it at most once.
-type Queue { waiting: Deque<Size>, is_waiting: List<Bool> }
-  claim every option in @waiting.items() { option < @is_waiting.size }
-  claim every option, is_listed in @is_waiting { not is_listed or @waiting.items().has(option) }
-
-fn Queue.push(edit self, option: Size) {
-  proved require option < @is_waiting.size
-  claim @is_waiting == (old @is_waiting).with_item_at(option, true)
-
-  if not replace(edit @is_waiting[option], true) { @waiting.push_back(option) }
-}
-
-fn Queue.push_all(edit self, options: [Size]) {
-  proved require every option in options { option < @is_waiting.size }
-  claim @is_waiting.size == old @is_waiting.size
-  claim every option, was_listed in old @is_waiting {
-    @is_waiting[option] == (was_listed or options.has(option))
-  }
-
-  for option in options { @push(option) }
-}
-
-fn Queue.pop(edit self) -> Size? {
-  claim @is_waiting.size == old @is_waiting.size
-  claim if result is some(option) {
-    option < @is_waiting.size
-      and @waiting.size < old @waiting.size
-      and @is_waiting == (old @is_waiting).with_item_at(option, false)
-  } else {
-    every is_listed in old @is_waiting { not is_listed }
-  }
-
-  option = try @waiting.pop_front()
-  @is_waiting[option] = false
-  option
-}
-
 // Adds the options that a rule may newly apply to, now that this one is decided.
-fn Queue.push_affected(
-  edit self,
+fn push_affected(
+  edit queue: Queue,
   problem: Problem,
   partial: Partial,
   option: Size,
   edit budget: Budget,
 ) {
-  proved require partial.is_for(problem) and option < problem.costs.size == @is_waiting.size
-  claim @is_waiting.size == old @is_waiting.size
-  claim every other, was_listed in old @is_waiting { not was_listed or @is_waiting[other] }
-  claim every need, others in problem.providers {
-    if partial.has_settled(problem, option, need) {
-      every other in others { @is_waiting[other] }
-    }
-  }
-
+  proved require partial.is_for(problem) and option < problem.costs.size == queue.is_waiting.size
+  claim is_within(old queue.is_waiting, queue.is_waiting)
+  claim queue.has_settled(problem, partial, option)
   claim budget.left <= old budget.left
   claim never panics
 
+  is_taken = partial.decisions[option] == :taken
   for need in problem.meets[option] {
-    demand = problem.demands[need]
-    has_changed = if partial.decisions[option] == :dropped {
-      partial.available[need] == demand
-    } else {
-      // While a need is still short, missing one fewer only makes its options easier to outclass.
-      partial.taken[need] == demand or (partial.taken[need] < demand and not budget.is_spent())
-    }
-
-    if has_changed {
+    // While a need is still short, missing one fewer only makes its options easier to outclass.
+    if partial.is_just_settled(problem, option, need)
+        or (is_taken and partial.is_short(problem, need) and not budget.is_spent()) {
       budget.spend(problem.providers[need].size)
-      @push_all(problem.providers[need])
+      queue.push_all(problem.providers[need])
     }
   }
 }

@@ -5,6 +5,7 @@ import ./bound { Bound }
 import ./budget { Budget }
 import ./dearest
 import ./floors { is_floor }
+import ./forcing
 import ./greedy
 import ./partial { Decision, Partial }
 import ./pricing
@@ -95,8 +96,8 @@ pub fn Search.take_turn(edit self, problem: Problem, edit budget: Budget) {
   claim never panics
   claim terminates
 
-  // The reductions within a branch get no steps, so they add nothing to their half of the effort.
-  claim before reduce.reduce(_, _, _, given) { given.left == 0 }
+  // A branch never looks for outclassed options, so it adds nothing to their half of the effort.
+  claim reduce.reduce never called
 
   if @has_begun {
     budget.spend(resuming_passes * problem.pass_steps)
@@ -226,8 +227,7 @@ fn explore(
   }
 
   // Looking for outclassed options in every branch was timed, and cost more than it saved.
-  var nothing = Budget.empty()
-  _ = reduce.reduce(problem, [], edit partial, edit nothing)
+  _ = forcing.settle(problem, edit partial)
 
   guess = guess_at(problem, partial, branch, best.cost, edit budget)
   best.improve(problem, guess.picks)

@@ -34,13 +34,6 @@ pub fn Shares.by_group(problem: Problem, allowed: [Bool]) -> Shares {
   Shares { groups: Groups.of(problem, allowed).labels, left: List.filled(allowed.size, 0) }
 }
 
-// With no steps to share, there's no need to find the groups.
-pub fn Shares.of_nothing(problem: Problem) -> Shares {
-  claim result.is_for(problem)
-
-  Shares { groups: List.filled(problem.costs.size, 0), left: [0] }
-}
-
 // Divides the budget among the groups of these options. Each pays a step from its own share for
 // each unit of its size, since sorting it out is work too.
 pub fn Shares.deal(edit self, problem: Problem, options: [Size], edit budget: Budget) {

@@ -29,10 +29,7 @@ pub fn Solution.find(
   claim partial.is_for(problem) and are_sound(problem, old partial.decisions, result.steps)
   claim partial.decisions == after(old partial.decisions, result.steps, result.steps.size)
   claim every step in result.steps { step.is_fair(problem) }
-  claim every option, decision in partial.decisions {
-    decision != :open or partial.is_in_doubt(problem, option)
-  }
-
+  claim partial.leaves_only_choices(problem)
   claim result.best.is_for(problem)
   claim is_lean_cover(problem, kept_in(partial.decisions), result.best.picks)
   claim is_within(kept_in(partial.decisions), kept_in(old partial.decisions))
