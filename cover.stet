@@ -7,6 +7,7 @@ part report, revise, revise_proof, revise_rules, rules, rules_proof
 import ./solver/budget { Budget }
 import ./solver/groups
 import ./solver/numbering { Numbered }
+import ./solver/outclassing { Reporting }
 import ./solver/partial { Decision, Partial, kept_in, opening, taken_in }
 import ./solver/patch
 import ./solver/piece_search
@@ -155,7 +156,7 @@ pub fn solve(
   var budget = Budget.new(effort)
   Solution { steps, best, lower_bound } = Solution.find(
     numbered.problem,
-    name_sizes(options),
+    by_name(options),
     edit partial,
     effort - effort / 2,
     edit budget,
@@ -200,7 +201,7 @@ pub fn shortages(
   shortages_in(options, times, numbering.number_needs(options, times), all_but(options, barred))
 }
 
-fn name_sizes(options: [Option]) -> List<Size> { options.map(option => option.name.size) }
+fn by_name(options: [Option]) -> Reporting { :by_name(options.map(option => option.name.size)) }
 
 fn all_but(options: [Option], barred: [Text]) -> List<Bool> {
   claim result == unbarred(options, barred)

@@ -181,7 +181,7 @@ test "looking for outclassed options gets half of the effort" {
   options = List.filled_by(100, number => option("{number}", 7, "x"))
   numbered = numbering.number_needs(options, Map())
   var partial = Partial.all_open(numbered.problem), budget = Budget.new(default_effort)
-  steps = reduce.reduce(numbered.problem, name_sizes(options), edit partial, edit budget)
+  steps = reduce.reduce(numbered.problem, by_name(options), edit partial, edit budget)
   expect steps.size == 100
   needed = default_effort - budget.left
 

@@ -214,7 +214,7 @@ pub fn revise(
   proof numbering_is_at_charges(options, in_use, fee, times, numbered)
   proof numbered.agrees_on(options, times, allowed)
   spec start = opening(allowed)
-  found = Proposal.find(numbered.problem, allowed, name_sizes(options), effort)
+  found = Proposal.find(numbered.problem, allowed, by_name(options), effort)
   Verdict { picks: picked, cost: total, steps } =
     savings.pass_up(numbered.problem, allowed, found, minimum_saving)
 

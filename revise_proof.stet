@@ -269,13 +269,13 @@ spec fn proposal_for(
   if check_options(options, used, fee) returns _
       and numbering.number_needs(options, times, used, fee) returns _
       and all_but(options, barred) returns _
-      and name_sizes(options) returns _ {
+      and by_name(options) returns _ {
     whole = numbering.number_needs(options, times, used, fee).problem
     allowed = all_but(options, barred)
     if whole.fits()
         and whole.is_cover(allowed)
-        and Proposal.find(whole, allowed, name_sizes(options), effort) returns _ {
-      return Proposal.find(whole, allowed, name_sizes(options), effort)
+        and Proposal.find(whole, allowed, by_name(options), effort) returns _ {
+      return Proposal.find(whole, allowed, by_name(options), effort)
     }
   }
 

@@ -3,6 +3,7 @@
 import ./budget { Budget }
 import ./floors { is_floor }
 import ./groups { Groups, cost_within }
+import ./outclassing { Reporting }
 import ./partial { Partial, kept_in, opening }
 import ./patch { Patch, is_no_worse, plain_picks }
 import ./problem { Cost, Problem }
@@ -40,11 +41,11 @@ pub spec fn Proposal.is_for(self, problem: Problem, allowed: [Bool]) -> Bool {
 pub fn Proposal.find(
   problem: Problem,
   allowed: [Bool],
-  name_sizes: [Size],
+  reporting: Reporting,
   effort: Size,
 ) -> Proposal {
   proved require problem.fits() and problem.is_cover(allowed)
-  proved require name_sizes.size == problem.costs.size
+  proved require reporting.is_for(problem)
   claim result.is_for(problem, allowed) and is_floor(problem, opening(allowed), result.lower_bound)
   claim pays_for_any_need(problem, allowed, result.lower_bound)
   claim never panics
@@ -60,7 +61,7 @@ pub fn Proposal.find(
 
   var partial = Partial.allowing(problem, allowed)
   Solution { steps, best: found, lower_bound } =
-    Solution.find(problem, name_sizes, edit partial, effort - effort / 2, edit budget)
+    Solution.find(problem, reporting, edit partial, effort - effort / 2, edit budget)
   best = patch.weigh(problem, allowed, repair, steps, found.picks)
   Proposal { groups: patch.groups, repair, best, steps, lower_bound }
 }

@@ -98,7 +98,5 @@ fn cheapest_cover(problem: Problem, take partial: Partial, edit budget: Budget) 
   claim never panics
   claim terminates
 
-  // These reductions aren't reported, so no name has to be paid for.
-  name_sizes: List<Size> = List.filled(problem.costs.size, 0)
-  Solution.find(problem, name_sizes, edit partial, budget.left / 2, edit budget).best.picks
+  Solution.find(problem, :unreported, edit partial, budget.left / 2, edit budget).best.picks
 }

@@ -2,6 +2,7 @@
 
 import ./budget { Budget }
 import ./floors { is_floor }
+import ./outclassing { Reporting }
 import ./partial { Partial, kept_in }
 import ./piece_search
 import ./problem { Cost, Problem }
@@ -18,13 +19,13 @@ pub data Solution { steps: List<Step>, best: Selection, lower_bound: Cost }
 // `reserved` steps of the budget are kept for the search, and the reductions may take the others.
 pub fn Solution.find(
   problem: Problem,
-  name_sizes: [Size],
+  reporting: Reporting,
   edit partial: Partial,
   reserved: Size,
   edit budget: Budget,
 ) -> Solution {
   proved require reserved <= budget.left
-  proved require problem.fits() and name_sizes.size == problem.costs.size
+  proved require problem.fits() and reporting.is_for(problem)
   proved require partial.is_for(problem) and problem.is_cover(kept_in(partial.decisions))
   claim partial.is_for(problem) and are_sound(problem, old partial.decisions, result.steps)
   claim partial.decisions == after(old partial.decisions, result.steps, result.steps.size)
@@ -41,7 +42,7 @@ pub fn Solution.find(
   claim before reduce.reduce(_, _, _, given) { given.left <= old budget.left - reserved }
 
   var share = budget.split_off(budget.left - reserved)
-  steps = reduce.reduce(problem, name_sizes, edit partial, edit share)
+  steps = reduce.reduce(problem, reporting, edit partial, edit share)
   budget.take_back(share)
   proof reasons.staying_decided(problem, old partial.decisions, steps, 0, steps.size)
 
