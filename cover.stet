@@ -5,6 +5,7 @@ pub module
 part report, revise, revise_proof, revise_rules, rules, rules_proof
 
 import ./solver/budget { Budget }
+import ./solver/comparing { adds_within, is_no_worse }
 import ./solver/groups
 import ./solver/numbering { Numbered }
 import ./solver/outclassing { Reporting }

@@ -84,7 +84,7 @@ proof fn totals_within_agree(
   claim cost_of(charged, those_within(picks, within))
     == groups.cost_within(numbered.problem, picks, within)
   claim adds_any(charged, in_use, those_within(picks, within))
-    == patch.adds_within(numbered.problem, picks, within)
+    == adds_within(numbered.problem, picks, within)
 }
 
 proof fn no_worse_is_worth_it(
@@ -100,7 +100,7 @@ proof fn no_worse_is_worth_it(
 
   require numbered.is_for(charged, times), picks.size == charged.size
   require every at, option in charged { numbered.problem.in_use.has(at) == in_use.has(option.name) }
-  require patch.is_no_worse(numbered.problem, allowed, picks, patched)
+  require is_no_worse(numbered.problem, allowed, picks, patched)
 
   claim is_worth_it_in_each_group(charged, times, in_use, barred, picks)
   claim is_worth_it(charged, in_use, picks, plain_patch(charged, times, in_use, barred))

@@ -3,13 +3,14 @@
 
 part patch_proof
 
-import ./floors
-import ./groups { Groups, cost_within, is_closed, paid_within }
-import ./partial { Decision, agrees, kept_in, opening }
+import ./comparing { cheaper_of, is_no_worse, is_no_worse_in }
+import ./groups { Groups, cost_within, is_closed }
+import ./partial { kept_in, opening }
 import ./problem { Problem, is_cheapest_first, is_picked }
 import ./reasons { Step, after, are_sound }
 import ./selection { Selection }
-import ./terms { is_essential, is_lean, is_lean_cover, is_within, staying_in }
+import ./terms { is_lean, is_lean_cover, is_within, staying_in }
+import ./tidying { tidied }
 
 pub type Patch {
   pub readonly groups: Groups,
@@ -76,8 +77,8 @@ pub fn Patch.weigh(
 
   // It starts lean, so that no new rival is brought in for an option that was spare.
   patch = tidied(problem, allowed, lean, steps)
-  proof chaining(problem, allowed, lean, repair, plain)
-  proof chaining(problem, allowed, patch, lean, plain)
+  proof comparing.chaining(problem, allowed, lean, repair, plain)
+  proof comparing.chaining(problem, allowed, patch, lean, plain)
   found_costs = groups.costs(problem, found)
   plain_costs = groups.costs(problem, plain)
   patch_costs = groups.costs(problem, patch)
@@ -105,63 +106,20 @@ pub fn Patch.weigh(
       prove is_no_worse_in(problem, patch, plain, members)
     } else {
       prove cost_within(problem, mixed, members) == cost_within(problem, found, members)
-      if problem.in_use.is_empty() { having_to_add(problem, allowed, found, plain, members) }
+      if problem.in_use.is_empty() {
+        comparing.having_to_add(problem, allowed, found, plain, members)
+      }
     }
   }
 
-  proof joining_groups(problem, allowed, groups, mixed, plain)
+  proof comparing.joining_groups(problem, allowed, groups, mixed, plain)
   spec untrimmed = mixed
   best = Selection.trimmed(problem, mixed)
-  proof picking_less(problem, allowed, best.picks, untrimmed)
-  proof picking_less(problem, allowed, plain, plain_picks(problem, allowed))
-  proof chaining(problem, allowed, best.picks, untrimmed, plain)
-  proof chaining(problem, allowed, best.picks, plain, plain_picks(problem, allowed))
+  proof comparing.picking_less(problem, allowed, best.picks, untrimmed)
+  proof comparing.picking_less(problem, allowed, plain, plain_picks(problem, allowed))
+  proof comparing.chaining(problem, allowed, best.picks, untrimmed, plain)
+  proof comparing.chaining(problem, allowed, best.picks, plain, plain_picks(problem, allowed))
   best
-}
-
-// Returns a cover, with the rival in each group where that's cheaper.
-pub fn cheaper_of(
-  problem: Problem,
-  allowed: [Bool],
-  groups: Groups,
-  cover: [Bool],
-  rival: [Bool],
-) -> List<Bool> {
-  proved require problem.fits() and groups.is_for(problem, allowed)
-  proved require problem.is_cover(cover) and is_within(cover, allowed)
-  proved require problem.is_cover(rival) and is_within(rival, allowed)
-  claim problem.is_cover(result) and is_no_worse(problem, allowed, result, cover)
-  claim every option in 0..result.size {
-    result[option] == cover[option] or result[option] == rival[option]
-  }
-
-  claim every group in 0..allowed.size {
-    members = groups.members(group)
-    cost_within(problem, result, members)
-      == min(cost_within(problem, cover, members), cost_within(problem, rival, members))
-  }
-
-  claim if is_lean_cover(problem, allowed, cover) and is_lean_cover(problem, allowed, rival) {
-    is_lean_cover(problem, allowed, result)
-  }
-
-  claim never panics
-
-  costs = groups.costs(problem, cover)
-  rival_costs = groups.costs(problem, rival)
-  uses_rival = List.filled_by(costs.size, group => rival_costs[group] < costs[group])
-  mixed = groups.mix(cover, rival, uses_rival)
-  proof groups.covering(problem, allowed, cover, rival, uses_rival, mixed)
-  proof groups.mix_keeps_group_costs(problem, cover, rival, uses_rival, mixed)
-
-  proof joining_groups(problem, allowed, groups, mixed, cover)
-  prove if is_lean_cover(problem, allowed, cover) and is_lean_cover(problem, allowed, rival) {
-    is_lean_cover(problem, allowed, mixed)
-  } by {
-    staying_lean(problem, allowed, groups, cover, rival, uses_rival, mixed)
-  }
-
-  mixed
 }
 
 // Picks the allowed options that are in use, and for each need that those leave short, as many of
@@ -223,51 +181,4 @@ fn fill(problem: Problem, allowed: [Bool], need: Size, missing: Size, edit picks
 
   for option in others[..missing] { picks[option] = true }
   proof terms.each_adds_one(problem, staying, picks, others[..missing], need)
-}
-
-// Makes a cover keep to the reductions, and removes its spare options.
-fn tidied(problem: Problem, allowed: [Bool], cover: [Bool], steps: [Step]) -> List<Bool> {
-  proved require problem.fits() and are_sound(problem, opening(allowed), steps)
-  proved require problem.is_cover(cover) and is_within(cover, allowed)
-  proved require every step in steps { step.is_fair(problem) }
-  claim is_no_worse(problem, allowed, result, cover)
-  claim problem.is_cover(result)
-    and is_within(result, kept_in(after(opening(allowed), steps, steps.size)))
-  claim never panics
-
-  var picks = copy cover
-  for at, step in steps {
-    // The picks are a cover that keeps to the steps so far, and no group has paid for that.
-    invariant problem.is_cover(picks) and agrees(after(opening(allowed), steps, at), picks)
-    invariant is_no_worse(problem, allowed, picks, cover)
-
-    spec before = picks
-    follow(step, edit picks)
-    proof following(problem, after(opening(allowed), steps, at), step, before, picks)
-    proof following_fairly(
-      problem,
-      allowed,
-      after(opening(allowed), steps, at),
-      step,
-      before,
-      picks,
-    )
-  }
-
-  Selection.trimmed(problem, picks).picks
-}
-
-// Removes an option that was set aside, and puts a rival in its place unless all are picked.
-fn follow(step: Step, edit picks: List<Bool>) {
-  proved require step.option < picks.size
-    and every rival in step.rivals() { rival < picks.size and rival != step.option }
-  claim has_followed(step, old picks, picks)
-  claim never panics
-
-  if step.reason is :forced_by(_) or not picks[step.option] { return }
-  picks[step.option] = false
-  if step.reason is :outclassed_by(rivals)
-      and rivals.first_where(rival => not picks[rival]) is some(rival) {
-    picks[rival] = true
-  }
 }

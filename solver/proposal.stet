@@ -1,11 +1,12 @@
 // Does all of a revision's searching, so that none of it can depend on the minimum saving.
 
 import ./budget { Budget }
+import ./comparing { is_no_worse }
 import ./floors { is_floor }
 import ./groups { Groups, cost_within }
 import ./outclassing { Reporting }
 import ./partial { Partial, kept_in, opening }
-import ./patch { Patch, is_no_worse, plain_picks }
+import ./patch { Patch, plain_picks }
 import ./problem { Cost, Problem }
 import ./reasons { Step, after, are_sound }
 import ./reduce

@@ -4,8 +4,9 @@
 part repair_proof
 
 import ./budget { Budget }
+import ./comparing { cheaper_of, is_no_worse }
 import ./partial { Decision, Partial, kept_in }
-import ./patch as patching { Patch, is_no_worse, plain_picks }
+import ./patch { Patch, plain_picks }
 import ./problem { Problem, is_picked }
 import ./selection { Selection }
 import ./solution { Solution }
@@ -20,7 +21,7 @@ pub fn find(problem: Problem, allowed: [Bool], patch: Patch, edit budget: Budget
   claim terminates
 
   if problem.in_use.is_empty() {
-    proof patching.picking_less(problem, allowed, patch.lean, plain_picks(problem, allowed))
+    proof comparing.picking_less(problem, allowed, patch.lean, plain_picks(problem, allowed))
     prove with_staying(problem, allowed, patch.lean) == patch.lean
     return patch.lean
   }
@@ -33,7 +34,7 @@ pub fn find(problem: Problem, allowed: [Bool], patch: Patch, edit budget: Budget
   found = cheapest_cover(problem, Partial.allowing(problem, filled), edit budget)
   spec untrimmed = filled
   lean = Selection.trimmed(problem, filled).picks
-  repair = patching.cheaper_of(problem, allowed, patch.groups, lean, found)
+  repair = cheaper_of(problem, allowed, patch.groups, lean, found)
   proof keeping_less(problem, allowed, repair, untrimmed)
   repair
 }
@@ -70,12 +71,12 @@ fn with_additions(
 
   // A search that's cut short can do worse than the plain patch.
   plain = without_spare_additions(problem, allowed, patch.plain)
-  cheaper = patching.cheaper_of(problem, allowed, patch.groups, plain, proposed)
+  cheaper = cheaper_of(problem, allowed, patch.groups, plain, proposed)
   filled = without_spare_additions(problem, allowed, cheaper)
-  proof patching.picking_less(problem, allowed, plain, plain_picks(problem, allowed))
-  proof patching.chaining(problem, allowed, cheaper, plain, plain_picks(problem, allowed))
-  proof patching.picking_less(problem, allowed, filled, cheaper)
-  proof patching.chaining(problem, allowed, filled, cheaper, plain_picks(problem, allowed))
+  proof comparing.picking_less(problem, allowed, plain, plain_picks(problem, allowed))
+  proof comparing.chaining(problem, allowed, cheaper, plain, plain_picks(problem, allowed))
+  proof comparing.picking_less(problem, allowed, filled, cheaper)
+  proof comparing.chaining(problem, allowed, filled, cheaper, plain_picks(problem, allowed))
   filled
 }
 

@@ -33,7 +33,7 @@ proof fn keeping_less(problem: Problem, allowed: [Bool], few: [Bool], many: [Boo
 
   claim is_no_worse(problem, allowed, few, plain) and adds_only_what_is_short(problem, allowed, few)
 
-  patching.picking_less(problem, allowed, few, many)
+  comparing.picking_less(problem, allowed, few, many)
   less = with_staying(problem, allowed, few)
   more = with_staying(problem, allowed, many)
   prove every need in 0..problem.demands.size {

@@ -2,10 +2,11 @@
 
 part savings_proof
 
+import ./comparing { is_no_worse }
 import ./groups { Groups, cost_within, has_one_in_use }
 import ./overruling
 import ./partial { kept_in, opening }
-import ./patch { is_no_worse, plain_picks }
+import ./patch { plain_picks }
 import ./problem { Cost, Problem, is_picked }
 import ./proposal { Proposal }
 import ./reasons { Step, after, are_sound }
@@ -37,8 +38,8 @@ pub fn pass_up(problem: Problem, allowed: [Bool], found: Proposal, minimum: Cost
   picks = groups.mix(best.picks, repair, is_held)
   if picks == best.picks { return Verdict { picks, cost: best.cost, steps } }
 
-  proof patch.staying_lean(problem, allowed, groups, best.picks, repair, is_held, picks)
-  proof patch.staying_no_worse(problem, allowed, groups, best.picks, repair, is_held, picks)
+  proof comparing.staying_lean(problem, allowed, groups, best.picks, repair, is_held, picks)
+  proof comparing.staying_no_worse(problem, allowed, groups, best.picks, repair, is_held, picks)
   proof groups.mix_keeps_group_costs(problem, best.picks, repair, is_held, picks)
   proof no_dearer_in_all(problem, allowed, groups, best.picks, picks)
   prove if minimum == 0 { problem.cost_of(picks) <= problem.cost_of(best.picks) } by {
