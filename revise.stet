@@ -187,14 +187,15 @@ pub fn revise(
   }
 
   // The effort is handed out once. The repair gets at most a quarter, the reductions at most half,
-  // and the search that comes after the repair at least half.
+  // and the search that isn't part of the repair at least half.
+  spec has_nothing_to_repair = every option in options { not in_use.has(option.name) }
   claim Budget.new.calls.size <= 1
   claim before Budget.new(steps) { steps == effort }
   claim before repairing.find(_, _, _, given) { given.left <= effort / 4 }
   claim before reduce.reduce(_, _, _, given) { given.left <= effort / 2 }
   claim before piece_search.solve(_, given) { given.left <= effort }
   claim before piece_search.solve(_, given) {
-    if repairing.find returned _ { effort / 2 <= given.left }
+    if has_nothing_to_repair or repairing.find returned _ { effort / 2 <= given.left }
   }
 
   used = Set.of(in_use)
@@ -215,6 +216,7 @@ pub fn revise(
   proof numbered.agrees_on(options, times, allowed)
   spec start = opening(allowed)
   found = Proposal.find(numbered.problem, allowed, by_name(options), effort)
+  prove repairing.is_repair(numbered.problem, allowed, found.repair)
   Verdict { picks: picked, cost: total, steps } =
     savings.pass_up(numbered.problem, allowed, found, minimum_saving)
 

@@ -25,6 +25,12 @@ pub proof fn having_to_add(
   require is_lean(problem, lean)
 
   claim if adds_within(problem, lean, within) { adds_within(problem, other, within) }
+
+  prove every option in 0..lean.size {
+    if lean[option] and within[option] { adds_within(problem, other, within) }
+  } by {
+    prove is_essential(problem, lean, option)
+  }
 }
 
 // What's no worse in each group is no worse in any of them together.

@@ -40,6 +40,7 @@ pub fn number_needs(
   }
 
   claim result.has_needs_of(options, times)
+  claim result.problem.in_use.is_empty() == every option in options { not in_use.has(option.name) }
   claim every at, option in options {
     result.problem.costs[at] == option.cost + fee_for(option, in_use, fee)
       and result.problem.in_use.has(at) == in_use.has(option.name)
@@ -67,6 +68,7 @@ pub fn fee_for(option: Option, in_use: Set<Text>, fee: Cost) -> Cost {
 
 fn positions_of(options: [Option], names: Set<Text>) -> Set<Size> {
   claim every at, option in options { result.has(at) == names.has(option.name) }
+  claim result.is_empty() == every option in options { not names.has(option.name) }
 
   var positions = Set<Size>()
   for at, option in options {

@@ -20,12 +20,6 @@ pub fn find(problem: Problem, allowed: [Bool], patch: Patch, edit budget: Budget
   claim never panics
   claim terminates
 
-  if problem.in_use.is_empty() {
-    proof comparing.picking_less(problem, allowed, patch.lean, plain_picks(problem, allowed))
-    prove with_staying(problem, allowed, patch.lean) == patch.lean
-    return patch.lean
-  }
-
   var share = budget.split_off(budget.left / 2)
   filled = with_additions(problem, allowed, patch, edit share)
   budget.take_back(share)

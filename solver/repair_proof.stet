@@ -42,3 +42,12 @@ proof fn keeping_less(problem: Problem, allowed: [Bool], few: [Bool], many: [Boo
     terms.more_meet_more(problem, less, more, need)
   }
 }
+
+// With nothing in use, the lean patch keeps a repair's promises.
+pub proof fn lean_patch_is_repair(problem: Problem, allowed: [Bool], patch: Patch) {
+  require problem.in_use.is_empty(), patch.is_for(problem, allowed)
+  claim is_repair(problem, allowed, patch.lean)
+
+  comparing.picking_less(problem, allowed, patch.lean, plain_picks(problem, allowed))
+  prove with_staying(problem, allowed, patch.lean) == patch.lean
+}

@@ -1,4 +1,5 @@
-// Holds each group to its repair, unless it has a saving that's worth the change.
+// Holds each group to its repair, unless it has a saving that's worth the change. This is the
+// second of the two choices that proposal.stet describes.
 
 part savings_proof
 
