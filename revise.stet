@@ -46,6 +46,7 @@ pub fn revise(
   effort: Size = default_effort,
   minimum_saving: Cost = 0,
 ) -> Revision fails Refusal uses nothing {
+  spec request = Request { options, in_use, barred, fee, times, effort }
   spec charged = at_charges(options, in_use, fee)
 
   // Every call returns a revision or a refusal.
@@ -113,33 +114,12 @@ pub fn revise(
 
   // A group with an option in use gets its repair, unless it saves something against that, and at
   // least the minimum. So it never totals more.
+  claim if succeeds { request.is_repair(request.repair()) }
   claim if succeeds {
-    picks = picks_of(options, result.chosen)
-    any repair: List<Bool> {
-      is_repair(charged, times, in_use, barred, repair)
-        and is_judged_by_group(charged, times, in_use, barred, minimum_saving, repair, picks, picks)
-    }
+    request.keeps_to_repair(minimum_saving, picks_of(options, result.chosen))
   }
 
-  // The minimum is only applied once the search is over. `passing_up` says what follows from that.
-  claim if succeeds {
-    proposal_for(options, in_use, barred, fee, times, effort) is some(found)
-      and result.lower_bound == found.lower_bound
-      and result.total - result.passed_up == found.best.cost
-      and (minimum_saving > 0 or result.passed_up == 0)
-      and found.repair.size == options.size
-      and is_repair(charged, times, in_use, barred, found.repair)
-      and is_judged_by_group(
-        charged,
-        times,
-        in_use,
-        barred,
-        minimum_saving,
-        found.repair,
-        found.best.picks,
-        picks_of(options, result.chosen),
-      )
-  }
+  claim if succeeds { minimum_saving > 0 or result.passed_up == 0 }
 
   // The names in use, less those dropped, plus those added, are exactly those chosen.
   claim if succeeds {
@@ -198,6 +178,9 @@ pub fn revise(
     if has_nothing_to_repair or repairing.find returned _ { effort / 2 <= given.left }
   }
 
+  // This one isn't a promise. It lets `passing_up` tell that two calls had the same search.
+  claim if succeeds { request.leads_to(minimum_saving, result) }
+
   used = Set.of(in_use)
   prove options.sum(option => charge(option, in_use, fee))
     == options.sum(option => option.cost + numbering.fee_for(option, used, fee))
@@ -237,13 +220,10 @@ pub fn revise(
   dropped = dropped_names(options, times, numbered, positions, in_use, barred, picked)
   reductions = steps.map(step => reduction(options, numbered, step))
   proof no_worse_is_worth_it(charged, times, in_use, barred, numbered, picked)
-  proof numbered_repair_is_repair(charged, times, in_use, barred, numbered, found.repair)
-  proof numbered_verdict_holds_by_group(
-    charged, times, in_use, barred, minimum_saving, numbered, found, picked,
-  )
-  proof held_groups_stay_held(
-    charged, times, in_use, barred, found, minimum_saving, picked, minimum_saving, picked,
-  )
+  prove identical(request.proposal(), found)
+  proof numbered_repair_is_repair(request, numbered, found.repair)
+  proof numbered_verdict_holds_by_group(request, minimum_saving, numbered, found, picked)
+  proof judged_picks_keep_to_repair(request, minimum_saving, found.best.picks, picked)
   proof barred_start_set_aside(charged, barred, start)
   proof sound_steps_are_true_reductions(
     charged,
@@ -282,8 +262,7 @@ pub proof fn passing_up(
   effort: Size,
   minimum_saving: Cost,
 ) {
-  spec most = Int.max_value()
-  spec charged = at_charges(options, in_use, fee)
+  spec request = Request { options, in_use, barred, fee, times, effort }
 
   // The totals differ by the savings passed up, and the bound is the same.
   claim if revise(options, in_use, barred, fee, times, effort) returns usual {
@@ -292,48 +271,26 @@ pub proof fn passing_up(
     }
   }
 
-  // A group is held to its repair if it saves too little, and otherwise gets the same options. It's
-  // the same repair with no minimum, with this one and with the largest.
+  // The minimum only changes the groups that would have saved too little.
   claim if revise(options, in_use, barred, fee, times, effort) returns usual
-      and revise(options, in_use, barred, fee, times, effort, minimum_saving) returns answer
-      and revise(options, in_use, barred, fee, times, effort, most) returns held {
-    best = picks_of(options, usual.chosen)
-    any repair: List<Bool> {
-      is_repair(charged, times, in_use, barred, repair)
-        and is_judged_by_group(charged, times, in_use, barred, 0, repair, best, best)
-        and is_judged_by_group(
-          charged,
-          times,
-          in_use,
-          barred,
-          minimum_saving,
-          repair,
-          best,
-          picks_of(options, answer.chosen),
-        )
-        and is_judged_by_group(
-          charged,
-          times,
-          in_use,
-          barred,
-          most,
-          repair,
-          best,
-          picks_of(options, held.chosen),
-        )
-    }
+      and revise(options, in_use, barred, fee, times, effort, minimum_saving) returns answer {
+    request.is_judged_by_group(
+      minimum_saving,
+      picks_of(options, usual.chosen),
+      picks_of(options, answer.chosen),
+    )
   }
 
   if revise(options, in_use, barred, fee, times, effort) returns usual
       and revise(options, in_use, barred, fee, times, effort, minimum_saving) returns answer
-      and revise(options, in_use, barred, fee, times, effort, most) returns held
-      and proposal_for(options, in_use, barred, fee, times, effort) is some(found) {
-    best = picks_of(options, usual.chosen)
-    picks = picks_of(options, answer.chosen)
-    held_picks = picks_of(options, held.chosen)
-    held_groups_stay_held(charged, times, in_use, barred, found, 0, best, 0, best)
-    held_groups_stay_held(charged, times, in_use, barred, found, 0, best, minimum_saving, picks)
-    held_groups_stay_held(charged, times, in_use, barred, found, 0, best, most, held_picks)
+      and request.proposal() is some(found) {
+    held_groups_stay_held(
+      request,
+      minimum_saving,
+      found.best.picks,
+      picks_of(options, usual.chosen),
+      picks_of(options, answer.chosen),
+    )
   }
 }
 

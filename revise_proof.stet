@@ -155,20 +155,17 @@ proof fn closed_set_is_whole_groups(
   claim are_whole_groups(charged, times, barred, within)
 }
 
-proof fn numbered_repair_is_repair(
-  charged: [Option],
-  times: Map<Text, Size>,
-  in_use: [Text],
-  barred: [Text],
-  numbered: Numbered,
-  repair: [Bool],
-) {
+proof fn numbered_repair_is_repair(request: Request, numbered: Numbered, repair: [Bool]) {
+  spec charged = request.charged()
+  spec times = request.times
+  spec in_use = request.in_use
+  spec barred = request.barred
   spec allowed = unbarred(charged, barred)
 
   require numbered.is_for(charged, times), repairing.is_repair(numbered.problem, allowed, repair)
   require every at, option in charged { numbered.problem.in_use.has(at) == in_use.has(option.name) }
 
-  claim is_repair(charged, times, in_use, barred, repair)
+  claim request.is_repair(repair)
 
   no_worse_is_worth_it(charged, times, in_use, barred, numbered, repair)
   numbered.agrees_on(charged, times, repair)
@@ -193,29 +190,30 @@ proof fn numbered_repair_is_repair(
 }
 
 proof fn numbered_verdict_holds_by_group(
-  charged: [Option],
-  times: Map<Text, Size>,
-  in_use: [Text],
-  barred: [Text],
+  request: Request,
   minimum: Int,
   numbered: Numbered,
   found: Proposal,
   picks: [Bool],
 ) {
+  spec charged = request.charged()
+  spec times = request.times
+  spec in_use = request.in_use
+  spec barred = request.barred
   spec allowed = unbarred(charged, barred)
   spec repair = found.repair
   spec best = found.best.picks
 
   require numbered.is_for(charged, times), found.groups.is_for(numbered.problem, allowed)
   require every at, option in charged { numbered.problem.in_use.has(at) == in_use.has(option.name) }
-  require repair.size == best.size == picks.size == charged.size
+  require request.repair() == repair, repair.size == best.size == picks.size == charged.size
   require savings.is_judged(numbered.problem, allowed, found.groups, minimum, repair, best, picks)
 
-  claim is_judged_by_group(charged, times, in_use, barred, minimum, repair, best, picks)
+  claim request.is_judged_by_group(minimum, best, picks)
 
   prove every group: List<Bool> {
     if is_one_group(charged, times, barred, group) {
-      if saves_too_little(charged, in_use, barred, minimum, repair, best, group) {
+      if request.saves_too_little(minimum, best, group) {
         those_within(picks, group) == those_within(repair, group)
       } else {
         those_within(picks, group) == those_within(best, group)
@@ -226,36 +224,45 @@ proof fn numbered_verdict_holds_by_group(
       one_group_has_one_label(charged, times, barred, numbered, found.groups, group, member)
       totals_within_agree(charged, times, in_use, numbered, best, group)
       totals_within_agree(charged, times, in_use, numbered, repair, group)
-      prove saves_too_little(charged, in_use, barred, minimum, repair, best, group)
+      prove request.saves_too_little(minimum, best, group)
         == savings.saves_too_little(numbered.problem, allowed, minimum, repair, best, group)
     }
   }
 }
 
-// A group that's held at one minimum is held at any higher one. So what's picked at the lower can
-// stand for the best that was found.
-proof fn held_groups_stay_held(
-  charged: [Option],
-  times: Map<Text, Size>,
-  in_use: [Text],
-  barred: [Text],
-  found: Proposal,
-  lower: Int,
-  usual: [Bool],
-  minimum: Int,
-  picks: [Bool],
-) {
-  spec repair = found.repair
-  spec best = found.best.picks
-
-  require lower <= minimum
-  require is_judged_by_group(charged, times, in_use, barred, lower, repair, best, usual)
-  require is_judged_by_group(charged, times, in_use, barred, minimum, repair, best, picks)
-
-  claim is_judged_by_group(charged, times, in_use, barred, minimum, repair, usual, picks)
+// A group that isn't held gets the best picks, so those that it ends up with save enough.
+proof fn judged_picks_keep_to_repair(request: Request, minimum: Int, best: [Bool], picks: [Bool]) {
+  require request.is_judged_by_group(minimum, best, picks)
+  claim request.keeps_to_repair(minimum, picks)
 }
 
-// What a revision's search proposes, whatever the minimum saving.
+// A group that's held with no minimum is held with any. So what's picked with none can stand for
+// the best that was found.
+proof fn held_groups_stay_held(
+  request: Request,
+  minimum: Cost,
+  best: [Bool],
+  usual: [Bool],
+  picks: [Bool],
+) {
+  require request.is_judged_by_group(0, best, usual)
+  require request.is_judged_by_group(minimum, best, picks)
+  claim request.is_judged_by_group(minimum, usual, picks)
+}
+
+// The answer is the request's proposal, with the minimum applied to it afterward.
+spec fn Request.leads_to(self, minimum: Int, answer: Revision) -> Bool {
+  @proposal() is some(found)
+    and answer.lower_bound == found.lower_bound
+    and answer.total - answer.passed_up == found.best.cost
+    and @is_judged_by_group(minimum, found.best.picks, picks_of(@options, answer.chosen))
+}
+
+// What a revision's search proposes.
+spec fn Request.proposal(self) -> Proposal? {
+  proposal_for(@options, @in_use, @barred, @fee, @times, @effort)
+}
+
 spec fn proposal_for(
   options: [Option],
   in_use: [Text],

@@ -2,6 +2,19 @@
 
 part of cover
 
+// All that `revise` is given, apart from the minimum saving. Only claims use it, but it isn't a
+// spec type, since `repair` passes its fields to the solver's own code.
+pub data Request {
+  options: List<Option>,
+  in_use: List<Text>,
+  barred: List<Text>,
+  fee: Cost,
+  times: Map<Text, Size>,
+  effort: Size,
+}
+
+pub spec fn Request.charged(self) -> [Option] { at_charges(@options, @in_use, @fee) }
+
 pub spec fn charge(option: Option, in_use: [Text], fee: Cost) -> Int {
   option.cost + if in_use.has(option.name) { 0 } else { fee }
 }
@@ -170,25 +183,25 @@ pub spec fn is_one_group(
   }
 }
 
+// The repair that `revise` finds. It can't depend on the minimum, which a Request doesn't have.
+pub spec fn Request.repair(self) -> [Bool] {
+  if @proposal() is some(found) { found.repair } else { [] }
+}
+
 // A cover with nothing barred, which in no group totals more than the plain patch. None of its new
 // options could go, even if all those in use stayed. How cheap it is depends on the effort.
-pub spec fn is_repair(
-  charged: [Option],
-  times: Map<Text, Size>,
-  in_use: [Text],
-  barred: [Text],
-  repair: [Bool],
-) -> Bool {
+pub spec fn Request.is_repair(self, repair: [Bool]) -> Bool {
   opaque
-  staying = those_in_use(charged, in_use, unbarred(charged, barred))
+  charged = @charged()
+  staying = those_in_use(charged, @in_use, unbarred(charged, @barred))
   both = range_list(0, charged.size).map(at => staying[at] or repair.get(at) == true)
-  is_cover(charged, times, repair)
-    and has_none_barred(charged, barred, repair)
-    and is_worth_it_in_each_group(charged, times, in_use, barred, repair)
+  is_cover(charged, @times, repair)
+    and has_none_barred(charged, @barred, repair)
+    and is_worth_it_in_each_group(charged, @times, @in_use, @barred, repair)
     and every at, option in charged {
-      if repair[at] and not in_use.has(option.name) {
+      if repair[at] and not @in_use.has(option.name) {
         any need in option.meets {
-          times_met(charged, both, need) <= times_required(charged, times, need)
+          times_met(charged, both, need) <= times_required(charged, @times, need)
         }
       }
     }
@@ -196,38 +209,33 @@ pub spec fn is_repair(
 
 // The group has an option in use, and against the repair the picks save nothing there, or less than
 // the minimum.
-pub spec fn saves_too_little(
-  charged: [Option],
-  in_use: [Text],
-  barred: [Text],
-  minimum: Int,
-  repair: [Bool],
-  picks: [Bool],
-  group: [Bool],
-) -> Bool {
+pub spec fn Request.saves_too_little(self, minimum: Int, picks: [Bool], group: [Bool]) -> Bool {
+  charged = @charged()
   saving =
-    cost_of(charged, those_within(repair, group)) - cost_of(charged, those_within(picks, group))
+    cost_of(charged, those_within(@repair(), group)) - cost_of(charged, those_within(picks, group))
   (saving <= 0 or saving < minimum) and any at in 0..charged.size {
-    group.get(at) == true and in_use.has(charged[at].name) and not barred.has(charged[at].name)
+    group.get(at) == true and @in_use.has(charged[at].name) and not @barred.has(charged[at].name)
+  }
+}
+
+// The picks only depart from the repair in a group that saves enough, or has nothing in use.
+pub spec fn Request.keeps_to_repair(self, minimum: Int, picks: [Bool]) -> Bool {
+  opaque
+  every group: List<Bool> {
+    if is_one_group(@charged(), @times, @barred, group)
+        and @saves_too_little(minimum, picks, group) {
+      those_within(picks, group) == those_within(@repair(), group)
+    }
   }
 }
 
 // Each group picks just its repair if the `usual` picks save too little, and otherwise just those.
-pub spec fn is_judged_by_group(
-  charged: [Option],
-  times: Map<Text, Size>,
-  in_use: [Text],
-  barred: [Text],
-  minimum: Int,
-  repair: [Bool],
-  usual: [Bool],
-  picks: [Bool],
-) -> Bool {
+pub spec fn Request.is_judged_by_group(self, minimum: Int, usual: [Bool], picks: [Bool]) -> Bool {
   opaque
   every group: List<Bool> {
-    if is_one_group(charged, times, barred, group) {
-      if saves_too_little(charged, in_use, barred, minimum, repair, usual, group) {
-        those_within(picks, group) == those_within(repair, group)
+    if is_one_group(@charged(), @times, @barred, group) {
+      if @saves_too_little(minimum, usual, group) {
+        those_within(picks, group) == those_within(@repair(), group)
       } else {
         those_within(picks, group) == those_within(usual, group)
       }
