@@ -6,6 +6,7 @@ part report, revise, revise_proof, revise_rules, rules, rules_proof
 
 import ./solver/budget { Budget }
 import ./solver/comparing { adds_within, is_no_worse }
+import ./solver/floors { is_floor }
 import ./solver/groups
 import ./solver/numbering { Numbered }
 import ./solver/outclassing { Reporting }
@@ -91,15 +92,7 @@ pub fn solve(
     result.cost == cost_of(options, picks_of(options, result.chosen))
   }
 
-  claim if succeeds {
-    every choice in result.chosen {
-      is_justified(options, times, picks_of(options, result.chosen), choice)
-    }
-  }
-
-  claim if succeeds {
-    every i in 1..result.chosen.size { result.chosen[i - 1].position < result.chosen[i].position }
-  }
+  claim if succeeds { are_justified(options, times, result.chosen) }
 
   // Every reason for a reduction is true, and the answer keeps to it.
   claim if succeeds {

@@ -1,4 +1,6 @@
-// Revises a choice that's already in use.
+// Revises a choice that's already in use. What a caller is promised is in the claims of `revise`
+// and `passing_up`, whose terms are in revise_rules.stet. What only serves to prove those is in
+// revise_proof.stet.
 
 part of cover
 
@@ -48,110 +50,51 @@ pub fn revise(
 ) -> Revision fails Refusal uses nothing {
   spec request = Request { options, in_use, barred, fee, times, effort }
   spec charged = at_charges(options, in_use, fee)
+  spec picks = picks_of(options, result.chosen)
 
   // Every call returns a revision or a refusal.
   claim never panics
   claim terminates
 
   // The answer is a cover with nothing barred, and none of its options can be removed.
-  claim if succeeds { is_cover(options, times, picks_of(options, result.chosen)) }
   claim if succeeds {
-    has_none_barred(options, barred, picks_of(options, result.chosen))
+    is_cover(options, times, picks) and has_none_barred(options, barred, picks)
   }
 
-  claim if succeeds {
-    every choice in result.chosen {
-      is_justified(options, times, picks_of(options, result.chosen), choice)
-    }
-  }
-
-  claim if succeeds {
-    every i in 1..result.chosen.size { result.chosen[i - 1].position < result.chosen[i].position }
-  }
+  claim if succeeds { are_justified(options, times, result.chosen) }
 
   // Its sums are right.
+  claim if succeeds { result.cost == cost_of(options, picks) }
+  claim if succeeds { result.fees == fee * result.added.size }
   claim if succeeds {
-    result.cost == cost_of(options, picks_of(options, result.chosen))
+    result.total == result.cost + result.fees == cost_of(charged, picks)
   }
 
-  claim if succeeds {
-    result.total == cost_of(charged, picks_of(options, result.chosen))
-  }
-
-  claim if succeeds {
-    result.fees == fee * result.added.size and result.total == result.cost + result.fees
-  }
-
-  // No cover without barred options totals less than the lower bound.
-  claim if succeeds {
-    every picks: List<Bool> {
-      if is_cover(options, times, picks) and has_none_barred(options, barred, picks) {
-        result.lower_bound <= cost_of(charged, picks)
-      }
-    }
-  }
-
-  // And the bound is at least what any one need would cost to meet alone.
-  claim if succeeds {
-    every need: Text {
-      can_meet_for(charged, times, unbarred(options, barred), need, result.lower_bound)
-    }
-  }
+  // No cover without barred options totals less than the lower bound. And the bound is at least
+  // what any one need would cost to meet alone.
+  claim if succeeds { request.has_no_cover_under(result.lower_bound) }
+  claim if succeeds { request.can_meet_any_need_for(result.lower_bound) }
 
   // It never costs more than the plain patch, and changes nothing for nothing.
+  spec patched = plain_patch(charged, times, in_use, barred)
+  claim if succeeds { is_worth_it(charged, in_use, picks, patched) }
   claim if succeeds {
-    is_worth_it(
-      charged,
-      in_use,
-      picks_of(options, result.chosen),
-      plain_patch(charged, times, in_use, barred),
-    )
-  }
-
-  claim if succeeds {
-    is_worth_it_in_each_group(charged, times, in_use, barred, picks_of(options, result.chosen))
+    is_worth_it_in_each_group(charged, times, in_use, barred, picks)
   }
 
   // A group with an option in use gets its repair, unless it saves something against that, and at
   // least the minimum. So it never totals more.
   claim if succeeds { request.is_repair(request.repair()) }
-  claim if succeeds {
-    request.keeps_to_repair(minimum_saving, picks_of(options, result.chosen))
-  }
-
+  claim if succeeds { request.keeps_to_repair(minimum_saving, picks) }
   claim if succeeds { minimum_saving > 0 or result.passed_up == 0 }
 
   // The names in use, less those dropped, plus those added, are exactly those chosen.
-  claim if succeeds {
-    every name: Text {
-      is_chosen = is_picked_by_name(options, picks_of(options, result.chosen), name)
-      result.added.has(name) == (is_chosen and not in_use.has(name))
-        and (any dropped in result.dropped { dropped.name == name })
-          == (in_use.has(name) and not is_chosen)
-    }
-  }
+  claim if succeeds { request.are_the_changes(picks, result.added, result.dropped) }
 
   // Every reason is true.
+  claim if succeeds { request.are_true_drops(picks, result.dropped) }
   claim if succeeds {
-    every dropped in result.dropped {
-      is_true_drop(
-        options,
-        times,
-        barred,
-        those_in_use(options, in_use, picks_of(options, result.chosen)),
-        dropped,
-      )
-    }
-  }
-
-  claim if succeeds {
-    are_true_reductions(
-      charged,
-      times,
-      picks_of(options, result.chosen),
-      result.reductions,
-      as_set_aside(barred),
-    )
+    are_true_reductions(charged, times, picks, result.reductions, as_set_aside(barred))
   }
 
   // It refuses only what it has to, in this order, and whatever it refuses for is so.
@@ -179,7 +122,7 @@ pub fn revise(
   }
 
   // This one isn't a promise. It lets `passing_up` tell that two calls had the same search.
-  claim if succeeds { request.leads_to(minimum_saving, result) }
+  claim if succeeds { request.is_answered_by(minimum_saving, result) }
 
   used = Set.of(in_use)
   prove options.sum(option => charge(option, in_use, fee))
@@ -205,15 +148,7 @@ pub fn revise(
 
   proof numbered.agrees_on(options, times, picked)
   proof numbered.agrees_on(charged, times, picked)
-  prove every picks: List<Bool> {
-    if is_cover(options, times, picks) and has_none_barred(options, barred, picks) {
-      found.lower_bound <= cost_of(charged, picks)
-    }
-  } by {
-    numbered.agrees_on(options, times, picks)
-    numbered.agrees_on(charged, times, picks)
-  }
-
+  proof floor_bounds_the_total(request, numbered, found.lower_bound)
   proof amount_can_meet_any_need(charged, times, numbered, allowed, found.lower_bound)
   chosen = choices(options, times, numbered, picked)
   added = added_names(options, used, picked)

@@ -46,6 +46,23 @@ proof fn barred_start_set_aside(options: [Option], barred: [Text], start: [Decis
   claim are_told(options, as_set_aside(barred), start)
 }
 
+proof fn floor_bounds_the_total(request: Request, numbered: Numbered, floor: Int) {
+  require numbered.has_needs_of(request.options, request.times)
+  require numbered.is_for(request.charged(), request.times)
+  require is_floor(numbered.problem, opening(unbarred(request.options, request.barred)), floor)
+  claim request.has_no_cover_under(floor)
+
+  prove every picks: List<Bool> {
+    if is_cover(request.options, request.times, picks)
+        and has_none_barred(request.options, request.barred, picks) {
+      floor <= cost_of(request.charged(), picks)
+    }
+  } by {
+    numbered.agrees_on(request.options, request.times, picks)
+    numbered.agrees_on(request.charged(), request.times, picks)
+  }
+}
+
 proof fn plain_patches_agree(
   charged: [Option],
   times: Map<Text, Size>,
@@ -251,7 +268,7 @@ proof fn held_groups_stay_held(
 }
 
 // The answer is the request's proposal, with the minimum applied to it afterward.
-spec fn Request.leads_to(self, minimum: Int, answer: Revision) -> Bool {
+spec fn Request.is_answered_by(self, minimum: Int, answer: Revision) -> Bool {
   @proposal() is some(found)
     and answer.lower_bound == found.lower_bound
     and answer.total - answer.passed_up == found.best.cost

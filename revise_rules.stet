@@ -41,6 +41,20 @@ pub spec fn has_none_barred(options: [Option], barred: [Text], picks: [Bool]) ->
   every at, option in options { not (picks.get(at) == true and barred.has(option.name)) }
 }
 
+pub spec fn Request.has_no_cover_under(self, total: Int) -> Bool {
+  every picks: List<Bool> {
+    if is_cover(@options, @times, picks) and has_none_barred(@options, @barred, picks) {
+      total <= cost_of(@charged(), picks)
+    }
+  }
+}
+
+pub spec fn Request.can_meet_any_need_for(self, total: Int) -> Bool {
+  every need: Text {
+    can_meet_for(@charged(), @times, unbarred(@options, @barred), need, total)
+  }
+}
+
 // A revision's reductions are judged as if the barred options had been set aside before them.
 pub spec fn as_set_aside(barred: [Text]) -> [Reduction] {
   barred.map(name => Reduction { option: name, reason: :not_needed })
@@ -52,6 +66,25 @@ pub spec fn those_in_use(options: [Option], in_use: [Text], picks: [Bool]) -> [B
 
 pub spec fn is_picked_by_name(options: [Option], picks: [Bool], name: Text) -> Bool {
   any at in 0..options.size { picks.get(at) == true and options[at].name == name }
+}
+
+// Just the picked names that aren't in use are added, and just the others in use are dropped.
+pub spec fn Request.are_the_changes(
+  self,
+  picks: [Bool],
+  added: [Text],
+  dropped: [Dropped],
+) -> Bool {
+  every name: Text {
+    is_chosen = is_picked_by_name(@options, picks, name)
+    added.has(name) == (is_chosen and not @in_use.has(name))
+      and (any each in dropped { each.name == name }) == (@in_use.has(name) and not is_chosen)
+  }
+}
+
+pub spec fn Request.are_true_drops(self, picks: [Bool], dropped: [Dropped]) -> Bool {
+  staying = those_in_use(@options, @in_use, picks)
+  every each in dropped { is_true_drop(@options, @times, @barred, staying, each) }
 }
 
 // The reason is the first that fits. `staying` has the chosen options that are in use.

@@ -90,6 +90,13 @@ pub spec fn is_justified(
     }
 }
 
+// Each choice is justified among them all, and they're in the options' order.
+pub spec fn are_justified(options: [Option], times: Map<Text, Size>, chosen: [Choice]) -> Bool {
+  (every choice in chosen {
+    is_justified(options, times, picks_of(options, chosen), choice)
+  }) and every i in 1..chosen.size { chosen[i - 1].position < chosen[i].position }
+}
+
 pub spec fn is_forced(reductions: [Reduction], name: Text) -> Bool {
   any reduction in reductions {
     reduction.option == name and reduction.reason is :forced_by(_)
