@@ -1,8 +1,12 @@
 # cover
-Picks a low-cost set of overlapping options that meets every need as often as required, such as which tests to run or which suppliers to keep. It says why each option stays, and gives a lower bound, so you know how far from the cheapest the answer can be.
+This package picks a low-cost set of options that together meet a list of needs, such as which tests to run or which suppliers to keep. You give it the options, each with a cost and the needs that it meets, and say which needs must be met more than once. It tells you what to choose and why each chosen option stays. It also gives a lower bound, so you know how far from the cheapest the answer can be.
 
-## Using it
-Add it to your Stet program with `stet add PATH/TO/cover local/cover`. It uses no ports.
+Use `solve` to choose from scratch. Use `revise` if you already have a choice, and want to change it only where you have to, or where that pays.
+
+Add the package to your Stet program with `stet add PATH/TO/cover local/cover`. It uses no ports. Each example below is a whole program, and is followed by what it prints.
+
+## Solving
+This program chooses among six suppliers, and requires two sources of bolts.
 
 ```stet
 import local/cover { Option }
@@ -35,37 +39,46 @@ Settled before the search:
 ```
 demo/main.stet is the same program.
 
-`solve(options, times, effort)` takes:
-- **options.** Each has its own name, a whole-number cost of 0 or more, and the needs that it meets. Each can be chosen once.
-- **times** (optional), a `Map<Text, Size>`. Every need that an option meets is required once, unless this gives another number. Use 0 to waive a need. List a need here to be told if no option meets it.
-- **effort** (optional), the steps of work that the whole call may take. The default is 500 million, which takes one to four seconds and up to a few hundred megabytes beyond what the input needs. Both grow with the effort. It stops sooner if it proves its answer cheapest. With 0 it takes the forced options and builds a greedy cover. Effort isn't measured by the clock, so the same input always gives the same answer.
+`solve(options, times, effort)` takes these arguments, of which only the first has to be given:
+- **options** are what you can choose from. Each has its own name, a whole-number cost of 0 or more, and the needs that it meets. Each can be chosen once, so a need that's required twice takes two options.
+- **times** is a `Map<Text, Size>` that says how often a need is required. A need that isn't listed is required once if an option meets it. Use 0 to waive a need. List a need here if you want to be told when no option meets it.
+- **effort** is how many steps of work the whole call may take. The default suits most problems, and [a later section](#effort-and-how-good-the-answers-are) says what it buys.
 
-It returns a `Cover`:
+It returns a `Cover`, which prints as the report above and has these fields:
 
 | Field | What it is |
 |-|-|
-| `chosen` | Each chosen option's `position`, `name` and `cost`, and `needed_for`, the needs that would fall short without it |
-| `cost` | Their total cost |
-| `lower_bound` | No cover costs less. If it equals `cost`, the answer is a cheapest one. It's at least what any one need would cost to meet alone |
-| `reductions` | The options that were settled before the search, in order, each `:forced_by(need)`, `:outclassed_by(options)` or `:not_needed`. Each reason holds given those before it |
+| `chosen` | The chosen options, in the order that you gave them. Each has its `position`, `name` and `cost`, and `needed_for` lists the needs that would fall short without it. |
+| `cost` | The sum of their costs. |
+| `lower_bound` | No cover costs less than this. If it equals `cost`, the answer is a cheapest one. |
+| `reductions` | The options that were settled before the search, in order. Each has a reason, which holds given those before it. |
 
-An option is *forced* if a need would fall short without it, even with every other option that's left. It's *outclassed* if enough others cost no more and meet all of its needs that are still short.
+A reduction has one of three reasons:
+- `:forced_by(need)` means that the need would fall short without the option, even with every other option that's left.
+- `:outclassed_by(options)` means that enough other options cost no more, and meet all of its needs that are still short.
+- `:not_needed` means that it meets no need that's still short.
 
-Or it fails with `:uncoverable(shortages)`, `:duplicate_name(name)`, or `:costs_too_large` if all the costs together overflow an Int. Each shortage has the `need`, the times `required` and the options `available`. To cover as much as can be covered, lower those needs first:
-
-```stet
-var times: Map<Text, Size> = Map.of_pairs([("bolts", 4), ("rope", 1)])
-for short in cover.shortages(suppliers, times) { times[short.need] = short.available }
-answer = cover.solve(suppliers, times)
-```
-
-## Revising a choice
-If you already have a choice, `revise` changes it only where it has to, or where that pays.
+## Revising
+In this program, you already use five of those suppliers and one that has closed. You want to stop using Birch, and it costs you 5 to sign up a new supplier.
 
 ```stet
-in_use: List<Text> = ["Gray", "Birch", "Cole", "Dunn", "Eads", "Fox"]
-revision = cover.revise(suppliers, in_use, barred: ["Birch"], fee: 5, times: Map.of_pairs([("bolts", 2)]))
-Console.print("{revision}")
+import local/cover { Option }
+
+fn main() {
+  suppliers = [
+    Option { name: "Acme", cost: 40, meets: ["bolts", "nuts"] },
+    Option { name: "Birch", cost: 35, meets: ["bolts", "paint"] },
+    Option { name: "Cole", cost: 30, meets: ["nuts", "paint"] },
+    Option { name: "Dunn", cost: 20, meets: ["glass"] },
+    Option { name: "Eads", cost: 45, meets: ["glass"] },
+    Option { name: "Fox", cost: 25, meets: ["bolts", "wire"] },
+  ]
+
+  in_use: List<Text> = ["Gray", "Birch", "Cole", "Dunn", "Eads", "Fox"]
+  times: Map<Text, Size> = Map.of_pairs([("bolts", 2)])
+  revision = cover.revise(suppliers, in_use, barred: ["Birch"], fee: 5, times: times)
+  Console.print("{revision}")
+}
 ```
 ```text
 Cost 115 and fees 5 make 120, which is the least possible.
@@ -89,78 +102,130 @@ Settled before the search:
 ```
 If nothing is added or dropped, the second line is `No change.`
 
-`revise(options, in_use, barred, fee, times, effort, minimum_saving)` takes what `solve` does, and:
-- **in_use,** the names of the options that you use today.
-- **barred** (optional), names that are never chosen, even if they're in use. Bar an option rather than deleting it, so that the needs that only it meets are still required. `shortages` takes `barred` too, and ignores unknown names.
-- **fee** (optional), 0 or more, for each chosen option that isn't in use.
-- **minimum_saving** (optional), 0 or more, the least that's worth a change, as [below](#passing-up-small-savings). With no minimum, the smallest saving can change much of a choice.
+`revise(options, in_use, barred, fee, times, effort, minimum_saving)` takes what `solve` does, and four more arguments. Only `options` and `in_use` have to be given.
+- **in_use** has the names of the options that you use today.
+- **barred** has names that are never chosen, even if they're in use. Bar an option rather than deleting it, so that the needs that only it meets are still required. A name that's repeated in either list counts once.
+- **fee** is an amount of 0 or more that you pay for each chosen option that isn't in use.
+- **minimum_saving** is the least saving that's [worth a change](#passing-up-small-savings), in the costs' unit. The default of 0 takes every saving, and then the smallest one can change much of your choice.
 
-A name that's repeated counts once. An option's *charge* is its cost, plus the fee if it isn't in use, and a revision seeks the lowest total charge. It returns a `Revision`:
+An option's *charge* is its cost, plus the fee if it isn't in use. `revise` seeks the lowest total charge, and returns a `Revision` with these fields:
 
 | Field | What it is |
 |-|-|
-| `chosen`, `cost` | As in a `Cover`, with the options' own costs and positions |
-| `fees`, `total` | The fees for the added options, and those plus `cost` |
-| `lower_bound` | No cover without barred options totals less |
-| `reductions` | As in a `Cover`, but they compare charges, and never name a barred option |
-| `added` | The names of the chosen options that aren't in use, in the options' order |
-| `dropped` | Each `name` in use that isn't chosen, in the order first listed, with the first `reason` that fits: `:gone` if no option has that name, `:barred`, `:replaced(needs)` with those of its needs that the chosen options in use would alone leave short, or else `:spare` |
-| `passed_up` | `total`, less the total that you'd get with no minimum saving |
+| `chosen`, `cost` | These are as in a `Cover`, with the options' own costs and positions. |
+| `fees`, `total` | The fees for the added options, and those plus `cost`. |
+| `lower_bound` | No cover without barred options totals less than this. |
+| `reductions` | These are as in a `Cover`, but they compare charges, and never name a barred option. |
+| `added` | The names of the chosen options that aren't in use, in the options' order. |
+| `dropped` | Each `name` in use that isn't chosen, in the order first listed, with a `reason`. |
+| `passed_up` | `total`, less the total that you'd get with no minimum saving. |
 
-The *plain patch* is every unbarred option in use, plus, for each need that those leave short by k, the k cheapest other unbarred options that meet it, earlier first on ties. At any effort, a revision totals no more than that. And if the patch adds nothing, the revision adds something only for a strictly lower total. Both also hold within each *group*: unbarred options that are joined by chains of shared, unwaived needs.
+A dropped name has the first of these reasons that fits:
+1. `:gone` means that no option has that name.
+2. `:barred` means that you barred it.
+3. `:replaced(needs)` lists those of its needs that the chosen options in use would alone leave short.
+4. `:spare` means that there are no such needs.
 
-Of two options with the same charge and needs, one in use is preferred, and otherwise the earlier. With nothing in use, nothing barred and no fee, the bound and reductions are `solve`'s. So is the choice, except in a group where `solve`'s costs more than the plain patch, as it can if its search isn't finished.
+## When a call is refused
+`solve` and `revise` fail with a `Refusal`, for the first of these that applies:
+1. `:duplicate_name(name)` means that two options share a name. `:costs_too_large` means that all the options' costs together overflow an Int. In a revision it's their charges that count, whether they're barred or not.
+2. `:unknown_barred(name)` gives the first barred name that no option has. Only `revise` fails with this.
+3. `:uncoverable(shortages)` means that there's no cover. Each shortage has the `need`, the times that it's `required`, and how many unbarred options are `available`.
 
-It refuses for the first of these that applies:
-1. `:duplicate_name(name)`, or `:costs_too_large` if all the options' charges, barred or not, overflow together.
-2. `:unknown_barred(name)`, for the first barred name that no option has. `solve` never fails with this case of `Refusal`.
-3. `:uncoverable(shortages)`, in which barred options don't count as available.
-
-### The repair
-Each group that has an option in use is judged against its *repair*, going by charges:
-1. The repair adds the cheapest new options that can be found for just the needs that the unbarred options in use leave short. None of those could go while all the ones in use stayed.
-2. Then it keeps the cheapest cover that can be found among those and the ones in use, so the spare ones are dropped.
-
-A group's *saving* is its repair's total, less its total in the revision that you'd get with no minimum. If that's 0, or less than your minimum, the group gets its repair. Otherwise it's revised as usual. A group with nothing in use is solved afresh. So if one supplier is renamed, you swap just that one, unless changing more would cost strictly less.
-
-The repair never totals more than the plain patch, though it may have options from outside that. There are two limits:
-- **With too little effort, the repair may not be the cheapest.** Finding it takes up to a quarter of the one effort, and doesn't depend on the minimum. A saving is measured from the repair that was found.
-- **A group that does save enough may still change throughout,** including swaps that save nothing themselves. A fee discourages those.
-
-### Passing up small savings
-Give a `minimum_saving`, in the costs' unit, to leave a group alone unless changing it saves at least that much. The default of 0 takes every saving.
+`shortages(options, times, barred)` returns the same list without failing, and ignores a barred name that no option has. To cover as much as can be covered, lower each short need to what's available:
 
 ```stet
-in_use: List<Text> = ["Acme", "Birch", "Eads", "Fox"]
-revision = cover.revise(suppliers, in_use, times: Map.of_pairs([("bolts", 2)]), minimum_saving: 11)
+import local/cover { Option }
+
+fn main() {
+  suppliers = [
+    Option { name: "Acme", cost: 40, meets: ["bolts", "nuts"] },
+    Option { name: "Birch", cost: 35, meets: ["bolts", "paint"] },
+  ]
+
+  var times: Map<Text, Size> = Map.of_pairs([("bolts", 4), ("rope", 1)])
+  for short in cover.shortages(suppliers, times) {
+    Console.print("{short}")
+    times[short.need] = short.available
+  }
+
+  Console.print("What can be covered costs {cover.solve(suppliers, times).cost}.")
+}
 ```
-Swapping Eads for Dunn saves 25, but swapping Acme for Cole saves only 10, so the report begins:
 ```text
-Cost 120 and fees 0 make 120. No cover totals less than 110.
+bolts requires 4 options and has 2
+rope requires 1 option and has 0
+What can be covered costs 75.
+```
+
+## What a revision changes
+### Groups
+`revise` judges each unrelated part of your list by itself. Two unbarred options are in the same *group* if they share a need that isn't waived, or if a chain of such options joins them. Among the six suppliers, Dunn and Eads are one group, and the other four are another. A barred option is in no group.
+
+### The repair
+A group with nothing in use is solved afresh. Any other group is judged against its *repair*, which is what you'd get by mending only what's broken:
+1. The repair adds the cheapest new options that can be found for just the needs that the unbarred options in use leave short.
+2. Then it keeps the cheapest cover that can be found among those and the ones in use, so the spare ones are dropped.
+
+A group's *saving* is its repair's total, less its total in the revision that you'd get with no minimum. Fees count in that, and dropping spare options doesn't, since the repair has already dropped them. If the saving is 0, or less than your minimum, the group gets its repair. So if one supplier is renamed, you swap just that one, unless changing more would cost strictly less.
+
+There are three limits to this:
+- **With too little effort, the repair may not be the cheapest.** A saving is measured from the repair that was found.
+- **A group that does save enough may still change throughout,** including swaps that save nothing themselves. A fee discourages those, and a minimum doesn't.
+- **A group that gets its repair may list fewer reductions.** If the repair has an option that would have been set aside, the group's `reductions` list only what's still forced or unneeded.
+
+### Passing up small savings
+In this program, swapping Eads for Dunn saves 25, which is worth the change. Swapping Acme for Cole saves only 10, which isn't.
+
+```stet
+import local/cover { Option }
+
+fn main() {
+  suppliers = [
+    Option { name: "Acme", cost: 40, meets: ["nuts"] },
+    Option { name: "Cole", cost: 30, meets: ["nuts"] },
+    Option { name: "Dunn", cost: 20, meets: ["glass"] },
+    Option { name: "Eads", cost: 45, meets: ["glass"] },
+  ]
+
+  revision = cover.revise(suppliers, in_use: ["Acme", "Eads"], minimum_saving: 11)
+  Console.print("{revision}")
+}
+```
+```text
+Cost 60 and fees 0 make 60. No cover totals less than 50.
 Savings of 10 were passed up.
 Added:
   Dunn
 Dropped:
   Eads is replaced for glass
+Chosen:
+  Acme (cost 40) is needed for nuts
+  Dunn (cost 20) is needed for glass
+Settled before the search:
+  Eads is set aside: it's outclassed by Dunn
+  Dunn is forced: too few other options are left for glass
 ```
-Each group is judged alone, by its saving against its [repair](#the-repair). Fees count in that.
-- If it's less than the minimum, the group gets its repair. So one that's still covered gets nothing new, and if nothing is spare it stays as it is.
-- The repair has no spare options, so dropping them doesn't count toward the saving.
-- The lower bound and the refusals are the same whatever the minimum.
-- If a group gets its repair, and that has an option that would have been set aside, its `reductions` list only what's still forced or unneeded.
 
-**A fee or a minimum?** Use a fee if each new option really costs you something, such as the work of signing up a supplier. It's counted in the totals, and steers the search toward adding fewer options. Use a minimum if a small saving just isn't worth the bother, since the totals then stay real money. It doesn't limit how much changes in a group that does save enough. You can give both.
+Use a minimum if a small saving just isn't worth the bother, since the totals then stay real money. Use a fee if each new option really costs you something, since it's counted in the totals, and steers the search toward adding fewer options. You can give both. A minimum never changes whether a call is refused, or why.
 
-## How it works, and how well
-It takes forced options and drops outclassed ones until neither is left, though looking for outclassed ones gets at most half of the effort. Each group of options that share no need with the rest has its own share of that, and what it doesn't use goes to the others. Then it splits the rest into *pieces*. Two options that are left are in the same piece if both meet a need that's still short, or if a chain of such options joins them. A need that's waived, or that the forced options already meet often enough, joins nothing.
+### The most that a revision can cost
+Whatever the effort, you never pay more than for the *plain patch*. That keeps every unbarred option in use. Then, for each need that those leave short by k, it adds the k cheapest other unbarred options that meet it, with the earlier first on ties. A repair may have options from outside the plain patch.
 
-Each piece gets its own cover and its own lower bound, and the answer adds those to the forced options' cost. A piece starts with a greedy cover, and with what its dearest need would cost alone as its bound. Those are improved by branch and bound, with a price for each need as the bound, and by swapping options in and out.
+With nothing in use, nothing barred and no fee, a revision has the same bound and reductions as `solve`. It has the same choice too, except in a group where `solve`'s costs more than the plain patch, as it can if the search isn't finished.
 
-The pieces share the effort that the reductions leave, half of it equally and half by their size. So one that's too hard to finish can't starve the others, wherever it stands in the list. What a piece doesn't use goes to those that aren't yet proved cheapest.
+## Effort, and how good the answers are
+The default effort is 500 million steps, which takes one to four seconds, and up to a few hundred megabytes beyond what the input needs. Both grow with the effort. A call stops sooner if it proves its answer cheapest. With an effort of 0, it takes the forced options and builds a greedy cover. Effort isn't measured by the clock, so the same input always gives the same answer.
 
-A revision first finds the repairs, by solving two smaller problems in the same way. The effort for that comes out of the reductions' half. Then the whole problem is searched at its charges, and each group's result is compared with its repair. A minimum saving is applied last, with no further search. On a very large problem, a revision can take about twice as long as `solve`.
+A call works in two stages:
+1. **The reductions** take forced options and drop outclassed ones until neither is left, though looking for outclassed ones gets at most half of the effort. Each [group](#groups) has its own share of that, and what it doesn't use goes to the others.
+2. **The search** gets the rest of the effort. It first splits what's left into *pieces*, which are like groups, except that only the needs that are still short join options. Each piece starts with a greedy cover, and with what its dearest need would cost alone as its bound. Those are improved by branch and bound, with a price for each need as the bound, and by swapping options in and out. The answer adds the pieces' covers and bounds to the forced options.
 
-These are from bench/main.stet, on random problems with the default effort:
+The pieces share half of the search's effort equally, and half by their size. So one that's too hard to finish can't starve the others, wherever it stands in the list. What a piece doesn't use goes to those that aren't yet proved cheapest.
+
+A revision first finds the repairs, by solving two smaller problems in the same way. That takes up to a quarter of the effort, which comes out of the reductions' half. The minimum saving is applied last, with no further search. On a very large problem, a revision can take about twice as long as `solve`.
+
+These figures are from bench/main.stet, on random problems with the default effort:
 
 | Options | Needs | Cost with no effort | Cost | Lower bound | Time |
 |-:|-:|-:|-:|-:|-:|
@@ -175,46 +240,41 @@ These are from bench/main.stet, on random problems with the default effort:
 A gap between the cost and the bound may be the bound's fault. It's wide when costs are equal, or when a few options that are far dearer than the rest overlap in several needs. Very large problems, and those with many hard pieces, need more than the default effort to get a close bound, or to improve on the greedy cover at all. More effort usually gives a cheaper cover, but can give a slightly dearer one.
 
 ## What's proved
-These hold for every call of `solve`, with any effort. The claims are on `solve`, and their terms are in rules.stet.
-- It never panics and always ends, so a problem that has a cover gets one, unless two options share a name or the costs overflow.
-- The chosen options meet every need as often as required, and `cost` is the sum of their costs.
+These hold for every call of `solve` and `revise`, with any effort and any minimum saving. For a revision, they go by charges, and leave out the barred options.
+- The call never panics and always ends. It refuses only when it has to, in [the order above](#when-a-call-is-refused), and every refusal is true.
+- `:uncoverable` names exactly the needs that fall short, once each, with the right counts. So does `shortages`, which also never panics and always ends.
+- The chosen options meet every need as often as required, and `cost`, `fees` and `total` are the right sums.
 - No chosen option can be removed. Its `needed_for` isn't empty, and has exactly the needs that would fall short without it, once each.
-- No valid cover of the whole problem costs less than `lower_bound`, however it falls into pieces. And that's at least what any one need would cost to meet alone, as often as it's required.
-- Every reason in `reductions` is true, given those before it, and no option is listed twice. A forced option is in `chosen`, and one that's set aside isn't. No option that's left off the list is forced or unneeded.
-- Every refusal is true. `:duplicate_name` gives a name that two options share, and `:costs_too_large` means that the costs overflow. `:uncoverable` comes only if neither is so, and names exactly the needs that fall short, once each, with the right counts. `shortages` names them in the same way, and also never panics and always ends.
-- The reductions are allowed at most half of the effort, and the search of all the pieces together at least half and at most all.
+- No valid cover costs less than `lower_bound`. And that's at least what any one need would cost to meet alone, as often as it's required.
+- Every reason in `reductions` is true, given those before it, and no option is listed twice. A forced option is chosen, and one that's set aside isn't.
+- The reductions are allowed at most half of the effort, the main search at least half, and a revision's repairs at most a quarter. They all come out of the one effort.
+- Inside a piece's search, the branch that's explored next is one with the lowest bound.
 
-These hold for every call of `revise`, with any effort and any minimum saving. The claims are in revise.stet, and their terms are in revise_rules.stet.
-- It never panics and always ends.
-- The chosen options meet every need as often as required. None is barred, none can be removed, and each `needed_for` is exact. `cost`, `fees` and `total` are the right sums.
-- No cover without barred options totals less than `lower_bound`. And that's at least what any one need would cost to meet alone, at the unbarred options' charges.
-- The total is at most the [plain patch](#revising-a-choice)'s, and strictly less if the revision adds something and the patch doesn't. That's so for the whole problem, and within each group.
+For `solve`, it's also proved that no option that's left out of `reductions` is forced or unneeded.
+
+For `revise`, these are also proved:
+- No barred option is chosen, or named in a reduction.
+- The total is at most the [plain patch](#the-most-that-a-revision-can-cost)'s, and strictly less if the revision adds something and the patch doesn't. That's so for the whole problem, and within each group.
 - The [repair](#the-repair) is a cover with nothing barred, and in no group totals more than the plain patch. None of its new options could go while all those in use stayed. It's the same whatever the minimum.
 - A group with an option in use gets exactly its repair unless it saves something against that, and at least the minimum. So it never totals more than its repair.
-- A group that saves that much, or has no option in use, gets the same options as with no minimum. A barred option doesn't count as in use here.
-- `total`, less `passed_up`, is the total that you'd get with no minimum. The minimum doesn't change `lower_bound`.
-- `added` has exactly the chosen names that aren't in use, and `dropped` exactly the names in use that aren't chosen. So the names in use, less those dropped, plus those added, are those chosen.
+- A group that saves that much, or has no option in use, gets the same options as with no minimum.
+- `passed_up` is the right amount, and the minimum doesn't change `lower_bound`.
+- `added` has exactly the chosen names that aren't in use, and `dropped` has exactly the names in use that aren't chosen.
 - Each dropped name has the first reason that fits, and a replaced one has exactly the right needs, once each.
-- Every reason in `reductions` is true of the charges, given those before it, and none names a barred option. A forced option is chosen, and one that's set aside isn't.
-- It refuses only when it has to, in the order above, and every refusal is true. With barred names, `shortages` still names exactly the needs that fall short.
-- The repair is allowed at most a quarter of the effort, the reductions at most half, and the search that follows the repair at least half. They all come out of the one effort.
 
-That the repair is cheap is only tested. The proofs would allow any that keeps the rules above.
+The claims are on `solve` in cover.stet, and on `revise` and `passing_up` in revise.stet. Their terms are in rules.stet and revise_rules.stet.
 
-Inside a piece's search, it's proved that the branch that it explores next is one with the lowest bound.
-
-The proofs don't cover running out of memory, which includes having 2^32 options or needs, and they don't say how long a call takes. They cover how the effort is handed out, but that the work keeps to it is only tested. They rely on what Stet's own libraries claim, such as sorting, maps and union-find.
+The proofs don't cover running out of memory, which includes having 2^32 options or needs, and they don't say how long a call takes. They rely on what Stet's own libraries claim, such as sorting, maps and union-find.
 
 ## What's only tested
-- That the work keeps to the effort. test/effort.sh counts the work that's really done by `solve`, and by `revise` with and without a minimum saving, on ten shapes of problem, against the effort and against the size of the input.
-- That the pieces are as small as the rule above makes them, that no group or piece starves another in the reductions, the search or a repair, and that unused effort is passed on.
-- That, given enough effort, a repair adds the cheapest new options and keeps the cheapest cover. Small groups are compared with trying every choice.
-- That long names can't make an answer huge. The names that its reasons repeat take at most about one byte for every two steps of effort.
-- That, given enough effort, `solve` leaves no outclassed option.
-- That of two options with the same cost and needs, the later is never chosen without the earlier, and that a revision prefers one that's in use.
-- That a revision with nothing in use, nothing barred and no fee has `solve`'s answer, as described above.
-- That a revision's reductions leave no option that's forced or unneeded.
-- That the cost is low and the bound is close, even with several dear needs among cheap ones, and that more effort raises the bound of a search that can't finish. Small problems are compared with trying every choice, and larger ones with dynamic programming and known optima.
-- That it gives the same answer each time. The compiler checks that it uses no clock or other port.
-- The printed report, and the order of the needs in `needed_for` and in a refusal.
-- The order of `added`, of `dropped` and of a replaced option's needs, and that no name is added or dropped twice.
+- The cost is low and the bound is close, even with several dear needs among cheap ones, and more effort raises the bound of a search that can't finish. Small problems are compared with trying every choice, and larger ones with dynamic programming and known optima.
+- Given enough effort, a repair adds the cheapest new options and keeps the cheapest cover. Small groups are compared with trying every choice. The proofs would allow any repair that keeps the rules above.
+- The work keeps to the effort that's handed out. test/effort.sh counts the work that's really done by `solve`, and by `revise` with and without a minimum saving, on ten shapes of problem. It compares that with the effort and with the size of the input.
+- The pieces are as small as their definition makes them. No group or piece starves another in the reductions, the search or a repair, and unused effort is passed on.
+- Long names can't make an answer huge. The names that its reasons repeat take at most about one byte for every two steps of effort.
+- Given enough effort, `solve` leaves no outclassed option. A revision's reductions leave no option that's forced or unneeded.
+- Of two options with the same cost and needs, the later is never chosen without the earlier. In a revision, of two with the same charge and needs, one that's in use is preferred.
+- A revision with nothing in use, nothing barred and no fee has `solve`'s answer, as [described above](#the-most-that-a-revision-can-cost).
+- A call gives the same answer each time. The compiler checks that it uses no clock or other port.
+- The reports print as shown. test/readme.sh runs the examples on this page.
+- The needs in `needed_for`, in a refusal and in a replaced option's reason come in the right order, as do `added` and `dropped`. No name is added or dropped twice.

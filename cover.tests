@@ -222,7 +222,7 @@ test "the earlier of equal options are chosen, even when it's the search that ch
   expect names_of(solve(options, Map.of_pairs([("x", 2), ("y", 3)])).chosen) == words("a b f")
 }
 
-test "the example in README.md prints what it shows" {
+test "the first example in README.md prints what it shows" {
   expect "{solve(suppliers(), bolts_twice)}" == """
     Cost 110, which is the least possible.
     Chosen:
