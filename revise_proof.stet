@@ -59,7 +59,6 @@ proof fn floor_bounds_the_total(request: Request, numbered: Numbered, floor: Int
     }
   } by {
     numbered.agrees_on(request.options, request.times, picks)
-    numbered.agrees_on(request.charged(), request.times, picks)
   }
 }
 

@@ -19,8 +19,9 @@ pub fn settle(problem: Problem, edit partial: Partial) -> List<Step> {
   var steps = List<Step>(), queue = Queue.of(problem, dearest_first(problem))
   while queue.pop() is some(option) {
     invariant partial.is_for(problem) and queue.misses_none(problem, partial)
+
+    // The steps so far account for every decision, and each of them had a true reason.
     invariant lead_to(problem, old partial.decisions, steps, partial.decisions)
-    invariant every each in steps { each.reason is not :outclassed_by(_) }
     decreases (partial.decisions.count(decision => decision == :open), queue.waiting.size)
 
     if partial.decisions[option] != :open { continue }

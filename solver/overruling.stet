@@ -81,7 +81,6 @@ fn replay(
     proof reasons.staying_decided(problem, start, steps, 0, at)
     proof reasons.staying_decided(problem, start, standing, 0, standing.size)
     proof still_holding(problem, allowed, groups, step, after(start, steps, at), partial.decisions)
-    proof reasons.adding_step(problem, start, standing, step)
     step.apply(problem, edit partial)
     standing.push(step)
   }

@@ -148,9 +148,6 @@ fn best_given_repair(
 
   proof {
     comparing.picking_less(problem, allowed, best.picks, untrimmed)
-    comparing.chaining(problem, allowed, best.picks, untrimmed, fallback)
-    comparing.chaining(problem, allowed, best.picks, fallback, untidy)
-    comparing.chaining(problem, allowed, best.picks, untidy, repair)
     comparing.chaining(problem, allowed, best.picks, repair, plain_picks(problem, allowed))
     prove every group in 0..allowed.size {
       is_no_worse_in(problem, best.picks, untidy, patch.groups.members(group))
@@ -188,7 +185,6 @@ fn best_afresh(
 
   proof {
     groups.covering(problem, allowed, searched, fallback, is_too_dear, mixed)
-    comparing.picking_less(problem, allowed, patch.lean, plain)
     comparing.chaining(problem, allowed, fallback, patch.lean, plain)
     prove every group in 0..allowed.size {
       is_no_worse_in(problem, mixed, plain, groups.members(group))
@@ -211,6 +207,5 @@ fn best_afresh(
   spec untrimmed = mixed
   best = Selection.trimmed(problem, mixed)
   proof comparing.picking_less(problem, allowed, best.picks, untrimmed)
-  proof comparing.chaining(problem, allowed, best.picks, untrimmed, plain)
   best
 }

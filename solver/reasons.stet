@@ -112,7 +112,6 @@ pub proof fn true_step_leads_on(
   adding_step(problem, start, steps, step)
   if step.reason is :forced_by(need) {
     floors.taking_forced(problem, before, step.option, need)
-    prove kept_in(end) == kept_in(before)
   } else {
     // Any cover that has this option can be matched by one that uses its rivals instead.
     floors.dropping_outclassed(problem, before, step.option, step.rivals())

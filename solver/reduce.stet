@@ -100,6 +100,8 @@ fn take_round(
   var steps = List<Step>(), cut_short = List<Size>(), queue = Queue.of(problem, waiting)
   while queue.pop() is some(option) {
     invariant partial.is_for(problem) and queue.misses_none(problem, partial)
+
+    // The steps so far account for every decision, and each of them had a true reason.
     invariant lead_to(problem, old partial.decisions, steps, partial.decisions)
     decreases (partial.decisions.count(decision => decision == :open), queue.waiting.size)
 

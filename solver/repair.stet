@@ -56,6 +56,14 @@ fn with_additions(
   })
 
   prove kept_in(decisions) == offered
+
+  // An allowed option that's in use marks its own group, so it's offered.
+  prove every option in 0..allowed.size {
+    if allowed[option] and problem.in_use.has(option) {
+      is_in_use[patch.groups.labels[option]] and decisions[option] == :taken
+    }
+  }
+
   found = cheapest_cover(problem, Partial.new(problem, decisions), edit budget)
   proposed = List.filled_by(found.size, option => found[option] or decisions[option] == :taken)
   prove is_within(staying_in(problem, allowed), proposed)

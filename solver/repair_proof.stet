@@ -49,5 +49,4 @@ pub proof fn lean_patch_is_repair(problem: Problem, allowed: [Bool], patch: Patc
   claim is_repair(problem, allowed, patch.lean)
 
   comparing.picking_less(problem, allowed, patch.lean, plain_picks(problem, allowed))
-  prove with_staying(problem, allowed, patch.lean) == patch.lean
 }

@@ -53,7 +53,6 @@ fn Selection.trimmed_if_cover(
   order = cheapest_first(problem.costs, problem.in_use)
   for at, option in reverse order {
     invariant problem.is_cover(picks) and problem.is_tally(picks, counts)
-    invariant is_within(picks, old picks)
     invariant every other in 0..picks.size {
       if fixed.has(other) { picks[other] == (old picks)[other] }
     }
