@@ -125,14 +125,16 @@ fn find_rivals(
   claim budget.left <= old budget.left
   claim never panics
 
-  var wanted = 0
+  // One pass finds both, since a wide option may be looked at very often.
+  var wanted = 0, rarest = try short.first()
   for at, need in short {
     invariant every seen in short[..at] { problem.demands[seen] - partial.taken[seen] <= wanted }
+    invariant short.has(rarest)
 
     wanted = max(wanted, problem.demands[need] - partial.taken[need])
+    if partial.available[need] < partial.available[rarest] { rarest = need }
   }
 
-  rarest = try short.min_by(need => partial.available[need])
   bits = signature(short)
 
   var rivals = Set<Size>()
