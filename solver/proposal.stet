@@ -80,11 +80,12 @@ pub fn Proposal.find(
   claim before reduce.reduce(_, _, _, given) { given.left <= effort / 2 }
 
   patch = Patch.of(problem, allowed)
-  var budget = Budget.new(effort), partial = Partial.allowing(problem, allowed)
+  var budget = Budget.new(effort)
   reserved = effort - effort / 2
 
   // With nothing in use there's nothing to repair, so the search goes just as it would in `solve`.
   if problem.in_use.is_empty() {
+    var partial = Partial.allowing(problem, allowed)
     Solution { steps, best: searched, lower_bound } =
       Solution.find(problem, reporting, edit partial, reserved, edit budget)
     best = best_afresh(problem, allowed, patch, steps, searched.picks)
@@ -96,6 +97,7 @@ pub fn Proposal.find(
   repair = repairing.find(problem, allowed, patch, edit share)
   budget.take_back(share)
 
+  var partial = Partial.allowing(problem, allowed)
   Solution { steps, best: searched, lower_bound } =
     Solution.find(problem, reporting, edit partial, reserved, edit budget)
   best = best_given_repair(problem, allowed, patch, repair, steps, searched.picks)
